@@ -92,13 +92,10 @@ pub fn Scanner.new() -> Scanner { Scanner {} }
 // Between tags, the caller deals with the text itself, and only scans from the next brace.
 pub fn Scanner.is_between_tags(self) -> Bool { @state is :text }
 
-// Scans from `start` to the end of a tag, a byte that's wrong or the end of the input. Returns
-// where it stopped, and what it found.
-pub fn Scanner.scan(edit self, input: [u8], start: Size) -> (Size, Token) {
-  require start <= input.size
-
-  for at in start..input.size {
-    byte = input[at]
+// Scans to the end of a tag, a byte that's wrong or the end of the input. Returns where it stopped,
+// and what it found.
+pub fn Scanner.scan(edit self, input: [u8]) -> (Size, Token) {
+  for at, byte in input {
     (state, action) = transition(@state, class_of(byte))
     @state = state
     match action {

@@ -1,6 +1,6 @@
 fn scanned(input: Str) -> (Size, Token) {
   var scanner = Scanner()
-  scanner.scan(input, 0)
+  scanner.scan(input)
 }
 
 test "each tag is read, wherever the input is cut" {
@@ -18,8 +18,8 @@ test "each tag is read, wherever the input is cut" {
   for (input, tag, name) in cases {
     for cut in 0..input.size {
       var scanner = Scanner()
-      expect scanner.scan(input.bytes[..cut], 0) == (cut, :nothing)
-      expect scanner.scan(input.bytes[cut..], 0) == (input.size - cut, :tag(tag))
+      expect scanner.scan(input.bytes[..cut]) == (cut, :nothing)
+      expect scanner.scan(input.bytes[cut..]) == (input.size - cut, :tag(tag))
       expect scanner.name.text() == name and scanner.is_between_tags()
     }
   }
@@ -53,7 +53,7 @@ test "a name has up to 64 bytes" {
 test "the input may end after a lone brace, but not inside a tag" {
   input = each(`{`, `{{`, `{{a`, `{{a}`, `{{# a}`)
   var scanner = Scanner()
-  _ = scanner.scan(input, 0)
+  _ = scanner.scan(input)
   expect scanner.finish() == if input == `{` { :tag(:brace) } else { :invalid(:unclosed_tag) }
   expect scanner.finish() == :nothing
 }

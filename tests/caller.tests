@@ -1,0 +1,80 @@
+// A caller for the tests to share. It cuts everything into pieces, checks that each step keeps its
+// promises, and records what happened.
+
+import filler { Filler, Refusal }
+
+pub data Site { values: List<(Text, Text)> = [] }
+
+// The sizes of the input's pieces and of the output buffers. Each list is used in a cycle.
+pub data Pace { pieces: List<Size>, buffers: List<Size> }
+
+pub data Outcome { output: List<u8> = [], asked: List<Text> = [], refusal: Refusal? = none }
+
+type Caller { filler: Filler = Filler(), outcome: Outcome = Outcome {}, calls: Size = 0 }
+
+pub fn run_at(pace: Pace, template: [u8], site: Site) -> Outcome {
+  var caller = Caller {}
+  caller.send(template, site, pace, is_value: false)
+  caller.outcome
+}
+
+// Fills a template at several paces, and expects them all to agree.
+pub fn run(template: Str, site: Site = Site {}) -> Outcome {
+  whole = run_at(Pace { pieces: [4096], buffers: [4096] }, template, site)
+  for piece in [1, 3, 4096] {
+    for buffer in [1, 9, 4096] {
+      expect run_at(Pace { pieces: [piece], buffers: [buffer] }, template, site) == whole
+    }
+  }
+
+  whole
+}
+
+// Returns what a template becomes, or fails with its refusal.
+pub fn filled(template: Str, site: Site = Site {}) -> Text {
+  outcome = run(template, site)
+  if outcome.refusal is some(refusal) { fail refusal }
+  outcome.output.utf8_lossy()
+}
+
+// Fills a template whose only placeholder is `x`.
+pub fn with_x(template: Str, value: Str) -> Text {
+  filled(template, Site { values: [("x", value)] })
+}
+
+pub fn look_up(pairs: [(Text, Text)], name: Str) -> Text {
+  pair = pairs.first_where(each => each.0 == name) else panic("the test has no {name}")
+  pair.1
+}
+
+fn Caller.send(edit self, source: [u8], site: Site, pace: Pace, is_value: Bool) {
+  var rest = source
+  while @outcome.refusal is none {
+    piece = rest.first_items(pace.pieces[@calls % pace.pieces.size])
+    var buffer = List.filled(pace.buffers[@calls % pace.buffers.size], u8(0))
+    @calls += 1
+
+    is_last = piece.size == rest.size
+    step = if is_value {
+      @filler.feed_value(piece, edit buffer, is_last)
+    } else {
+      @filler.feed(piece, edit buffer, is_last)
+    }
+
+    @outcome.output.extend(buffer[..step.written])
+    rest = rest[step.consumed..]
+    match step.pause {
+      :needs_input => expect step.consumed == piece.size and not is_last
+      :needs_room => expect step.written == buffer.size
+      :needs_value => {
+        @outcome.asked.push(@filler.name())
+        @send(look_up(site.values, @filler.name()), site, pace, is_value: true)
+      }
+      :ended => {
+        expect rest.is_empty()
+        return
+      }
+      :refused(refusal) => @outcome.refusal = refusal
+    }
+  }
+}
