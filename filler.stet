@@ -7,10 +7,12 @@ pub module
 
 import ./engine/name
 import ./engine/problem
-import ./engine/scanner { Scanner, Token }
+import ./engine/scanner { Scanner, Tag, Token }
+import ./engine/sections { Sections }
 import ./engine/writer { Writer }
 
 pub const max_name_size = name.max_size
+pub const max_section_depth = sections.max_depth
 
 pub type Problem = problem.Problem
 
@@ -27,17 +29,25 @@ pub type Pause =
   | needs_input       // All of the input was consumed. Repeat the call with the next piece.
   | needs_room        // The output is full. Repeat the call with what wasn't consumed.
   | needs_value       // Pass the value of `name()` to `feed_value`.
+  | needs_condition   // Tell `answer` whether `name()` is true.
   | ended             // The template or value that was being fed is completely written.
   | refused(Refusal)  // The template is wrong, and nothing more will be written.
 
 // What one call did. It wrote `output[..written]`, and may have used the rest as scratch space.
 pub data Step { consumed: Size, written: Size, pause: Pause }
 
-type Phase = scanning | writing_brace | awaiting_value | ended | refused(Refusal)
+type Phase =
+  | scanning
+  | writing_brace
+  | awaiting_value
+  | awaiting_condition(wanted: Bool)
+  | ended
+  | refused(Refusal)
 
 pub type Filler {
   phase: Phase = :scanning,
   scanner: Scanner = Scanner(),
+  sections: Sections = Sections(),
   writer: Writer = Writer(),
   offset: Int = 0,
 }
@@ -48,6 +58,8 @@ pub fn Filler.new() -> Filler { Filler {} }
 pub fn Filler.name(self) -> Str { @scanner.name.text() }
 
 pub fn Filler.needs_value(self) -> Bool { @phase is :awaiting_value }
+
+pub fn Filler.needs_condition(self) -> Bool { @phase is :awaiting_condition(_) }
 
 // Reads a piece of the template. `is_last` says that no piece follows this one. While a question
 // is open, this only asks it again.
@@ -63,6 +75,7 @@ pub fn Filler.feed(edit self, input: [u8], edit output: [u8], is_last: Bool) -> 
         @phase = :scanning
       }
       :awaiting_value => return Step { consumed, written, pause: :needs_value }
+      :awaiting_condition(_) => return Step { consumed, written, pause: :needs_condition }
       :ended => return Step { consumed, written, pause: :ended }
       :refused(refusal) => return Step { consumed, written, pause: :refused(refusal) }
     }
@@ -70,12 +83,16 @@ pub fn Filler.feed(edit self, input: [u8], edit output: [u8], is_last: Bool) -> 
     rest = input[consumed..]
     if rest.is_empty() {
       if not is_last { return Step { consumed, written, pause: :needs_input } }
-      if @scanner.is_between_tags() { @phase = :ended } else { @apply(@scanner.finish()) }
+      if @scanner.is_between_tags() { @end_source() } else { @apply(@scanner.finish()) }
     } else if rest[0] == '{' or not @scanner.is_between_tags() {
       (size, token) = @scanner.scan(rest)
       consumed += size
       @offset += size
       @apply(token)
+    } else if @sections.is_hidden() {
+      size = rest.find_or_end('{')
+      consumed += size
+      @offset += size
     } else {
       if written == output.size { return Step { consumed, written, pause: :needs_room } }
       size = @writer.copy_text(rest, edit output[written..])
@@ -100,14 +117,44 @@ pub fn Filler.feed_value(edit self, input: [u8], edit output: [u8], is_last: Boo
   Step { consumed, written, pause: :ended }
 }
 
+// Says whether the condition that was asked about is true.
+pub fn Filler.answer(edit self, is_true: Bool) {
+  require @needs_condition()
+
+  @sections.open(@phase == :awaiting_condition(wanted: is_true))
+  @phase = :scanning
+}
+
 fn Filler.apply(edit self, token: Token) {
   match token {
-    :nothing | :tag(:comment) => {}
-    :tag(:brace) => @phase = :writing_brace
-    :tag(:value) => @phase = :awaiting_value
-    :tag(_) => @refuse(:malformed_tag)
+    :nothing => {}
+    :tag(tag) => @obey(tag) catch problem { @refuse(problem) }
     :invalid(problem) => @refuse(problem)
   }
+}
+
+fn Filler.obey(edit self, tag: Tag) fails Problem {
+  is_hidden = @sections.is_hidden()
+  match tag {
+    :comment => {}
+    :when | :unless if @sections.is_full() => fail :sections_too_deep
+    :otherwise => @sections.switch_branch()
+    :end => @sections.close()
+
+    // A false branch is only read to find its end, so nobody is asked about what's in it.
+    :when | :unless if is_hidden => @sections.open(false)
+    :value | :fragment | :brace if is_hidden => {}
+
+    :when => @phase = :awaiting_condition(wanted: true)
+    :unless => @phase = :awaiting_condition(wanted: false)
+    :brace => @phase = :writing_brace
+    :value => @phase = :awaiting_value
+    :fragment => fail :malformed_tag
+  }
+}
+
+fn Filler.end_source(edit self) {
+  if @sections.depth > 0 { @refuse(:unclosed_section) } else { @phase = :ended }
 }
 
 fn Filler.refuse(edit self, problem: Problem) {

@@ -1,8 +1,16 @@
 // The reasons for which a template is refused.
 
 import ./name
+import ./sections
 
-pub type Problem = malformed_tag | unclosed_tag | name_too_long
+pub type Problem =
+  | malformed_tag
+  | unclosed_tag
+  | name_too_long
+  | no_open_section
+  | second_else
+  | unclosed_section
+  | sections_too_deep
 
 pub Problem is Shown {
   fn text(self) -> Text {
@@ -10,6 +18,10 @@ pub Problem is Shown {
       :malformed_tag => "a tag is malformed"
       :unclosed_tag => "a tag is never closed"
       :name_too_long => "a name is longer than {name.max_size} bytes"
+      :no_open_section => "an else or an end is outside any section"
+      :second_else => "a section has a second else"
+      :unclosed_section => "a section is never closed"
+      :sections_too_deep => "sections are nested more than {sections.max_depth} deep"
     }
   }
 }

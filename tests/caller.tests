@@ -3,7 +3,8 @@
 
 import filler { Filler, Refusal }
 
-pub data Site { values: List<(Text, Text)> = [] }
+// The conditions in `truths` are true, and all others are false.
+pub data Site { values: List<(Text, Text)> = [], truths: List<Text> = [] }
 
 // The sizes of the input's pieces and of the output buffers. Each list is used in a cycle.
 pub data Pace { pieces: List<Size>, buffers: List<Size> }
@@ -69,6 +70,10 @@ fn Caller.send(edit self, source: [u8], site: Site, pace: Pace, is_value: Bool) 
       :needs_value => {
         @outcome.asked.push(@filler.name())
         @send(look_up(site.values, @filler.name()), site, pace, is_value: true)
+      }
+      :needs_condition => {
+        @outcome.asked.push("?{@filler.name()}")
+        @filler.answer(site.truths.any(name => name == @filler.name()))
       }
       :ended => {
         expect rest.is_empty()
