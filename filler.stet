@@ -5,6 +5,7 @@
 
 pub module
 
+import ./engine/fragments { Fragments, Inclusion }
 import ./engine/name
 import ./engine/problem
 import ./engine/scanner { Scanner, Tag, Token }
@@ -13,11 +14,12 @@ import ./engine/writer { Writer }
 
 pub const max_name_size = name.max_size
 pub const max_section_depth = sections.max_depth
+pub const max_fragment_depth = fragments.max_depth
 
 pub type Problem = problem.Problem
 
-// `offset` is how many bytes of the template had been read. That's the position of a byte that's
-// wrong, or the end of a tag that's out of place.
+// `offset` is how many bytes of the template or the fragment had been read. That's the position of
+// a byte that's wrong, or the end of a tag that's out of place.
 pub data Refusal { problem: Problem, offset: Int }
 
 pub Refusal is Shown {
@@ -26,11 +28,13 @@ pub Refusal is Shown {
 
 // Why a call returned, which says what the caller does next.
 pub type Pause =
-  | needs_input       // All of the input was consumed. Repeat the call with the next piece.
-  | needs_room        // The output is full. Repeat the call with what wasn't consumed.
-  | needs_value       // Pass the value of `name()` to `feed_value`.
-  | needs_condition   // Tell `answer` whether `name()` is true.
-  | ended             // The template or value that was being fed is completely written.
+  | needs_input      // All of the input was consumed. Repeat the call with the next piece.
+  | needs_room       // The output is full. Repeat the call with what wasn't consumed.
+  | needs_value      // Pass the value of `name()` to `feed_value`.
+  | needs_condition  // Tell `answer` whether `name()` is true.
+  // Pass the fragment `name()` to `feed`, and resume this source when it has ended.
+  | needs_fragment
+  | ended             // The template, fragment or value that was being fed is completely written.
   | refused(Refusal)  // The template is wrong, and nothing more will be written.
 
 // What one call did. It wrote `output[..written]`, and may have used the rest as scratch space.
@@ -41,6 +45,8 @@ type Phase =
   | writing_brace
   | awaiting_value
   | awaiting_condition(wanted: Bool)
+  | entering_fragment
+  | leaving_fragment
   | ended
   | refused(Refusal)
 
@@ -48,6 +54,7 @@ pub type Filler {
   phase: Phase = :scanning,
   scanner: Scanner = Scanner(),
   sections: Sections = Sections(),
+  fragments: Fragments = Fragments(),
   writer: Writer = Writer(),
   offset: Int = 0,
 }
@@ -57,12 +64,17 @@ pub fn Filler.new() -> Filler { Filler {} }
 // The name that's being asked for. It stays the same until the filler next reads a tag.
 pub fn Filler.name(self) -> Str { @scanner.name.text() }
 
+// The fragment that's being read, or none for the template itself.
+pub fn Filler.fragment_name(self) -> Str? { (try @fragments.innermost()).name.text() }
+
+pub fn Filler.fragment_depth(self) -> Size { @fragments.depth }
+
 pub fn Filler.needs_value(self) -> Bool { @phase is :awaiting_value }
 
 pub fn Filler.needs_condition(self) -> Bool { @phase is :awaiting_condition(_) }
 
-// Reads a piece of the template. `is_last` says that no piece follows this one. While a question
-// is open, this only asks it again.
+// Reads a piece of the template, or of the innermost fragment. `is_last` says that no piece of it
+// follows this one. While a value or a condition is needed, this only asks for it again.
 pub fn Filler.feed(edit self, input: [u8], edit output: [u8], is_last: Bool) -> Step {
   var consumed: Size = 0, written: Size = 0
   loop {
@@ -76,6 +88,14 @@ pub fn Filler.feed(edit self, input: [u8], edit output: [u8], is_last: Bool) -> 
       }
       :awaiting_value => return Step { consumed, written, pause: :needs_value }
       :awaiting_condition(_) => return Step { consumed, written, pause: :needs_condition }
+      :entering_fragment => {
+        @phase = :scanning
+        return Step { consumed, written, pause: :needs_fragment }
+      }
+      :leaving_fragment => {
+        @phase = :scanning
+        return Step { consumed, written, pause: :ended }
+      }
       :ended => return Step { consumed, written, pause: :ended }
       :refused(refusal) => return Step { consumed, written, pause: :refused(refusal) }
     }
@@ -138,6 +158,7 @@ fn Filler.obey(edit self, tag: Tag) fails Problem {
   match tag {
     :comment => {}
     :when | :unless if @sections.is_full() => fail :sections_too_deep
+    :otherwise | :end if not @has_own_section() => fail :no_open_section
     :otherwise => @sections.switch_branch()
     :end => @sections.close()
 
@@ -149,12 +170,35 @@ fn Filler.obey(edit self, tag: Tag) fails Problem {
     :unless => @phase = :awaiting_condition(wanted: false)
     :brace => @phase = :writing_brace
     :value => @phase = :awaiting_value
-    :fragment => fail :malformed_tag
+    :fragment => @enter_fragment()
   }
 }
 
+fn Filler.enter_fragment(edit self) fails Problem {
+  @fragments.enter(Inclusion {
+    name: @scanner.name,
+    outer_sections: @sections.depth,
+    outer_offset: @offset,
+  })
+
+  @offset = 0
+  @phase = :entering_fragment
+}
+
 fn Filler.end_source(edit self) {
-  if @sections.depth > 0 { @refuse(:unclosed_section) } else { @phase = :ended }
+  if @has_own_section() {
+    @refuse(:unclosed_section)
+  } else if @fragments.depth > 0 {
+    @offset = @fragments.leave()
+    @phase = :leaving_fragment
+  } else {
+    @phase = :ended
+  }
+}
+
+// Whether a section is open that began in the template or the fragment that's being read.
+fn Filler.has_own_section(self) -> Bool {
+  @sections.depth > (@fragments.innermost()?.outer_sections else 0)
 }
 
 fn Filler.refuse(edit self, problem: Problem) {

@@ -1,5 +1,6 @@
 // The reasons for which a template is refused.
 
+import ./fragments
 import ./name
 import ./sections
 
@@ -11,6 +12,8 @@ pub type Problem =
   | second_else
   | unclosed_section
   | sections_too_deep
+  | includes_itself
+  | fragments_too_deep
 
 pub Problem is Shown {
   fn text(self) -> Text {
@@ -22,6 +25,8 @@ pub Problem is Shown {
       :second_else => "a section has a second else"
       :unclosed_section => "a section is never closed"
       :sections_too_deep => "sections are nested more than {sections.max_depth} deep"
+      :includes_itself => "a fragment includes itself"
+      :fragments_too_deep => "fragments are nested more than {fragments.max_depth} deep"
     }
   }
 }

@@ -31,7 +31,8 @@ pub fn Sections.open(edit self, is_true: Bool) {
 
 // Moves to the second branch of the innermost section.
 pub fn Sections.switch_branch(edit self) fails Problem {
-  if @depth == 0 { fail :no_open_section }
+  require @depth > 0
+
   top = @depth - 1
   if @stack[top].has_else { fail :second_else }
 
@@ -42,8 +43,9 @@ pub fn Sections.switch_branch(edit self) fails Problem {
   }
 }
 
-pub fn Sections.close(edit self) fails Problem {
-  if @depth == 0 { fail :no_open_section }
+pub fn Sections.close(edit self) {
+  require @depth > 0
+
   @true_depth = min(@true_depth, @depth - 1)
   @depth -= 1
 }

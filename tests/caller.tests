@@ -4,7 +4,11 @@
 import filler { Filler, Refusal }
 
 // The conditions in `truths` are true, and all others are false.
-pub data Site { values: List<(Text, Text)> = [], truths: List<Text> = [] }
+pub data Site {
+  values: List<(Text, Text)> = [],
+  truths: List<Text> = [],
+  fragments: List<(Text, Text)> = [],
+}
 
 // The sizes of the input's pieces and of the output buffers. Each list is used in a cycle.
 pub data Pace { pieces: List<Size>, buffers: List<Size> }
@@ -74,6 +78,10 @@ fn Caller.send(edit self, source: [u8], site: Site, pace: Pace, is_value: Bool) 
       :needs_condition => {
         @outcome.asked.push("?{@filler.name()}")
         @filler.answer(site.truths.any(name => name == @filler.name()))
+      }
+      :needs_fragment => {
+        @outcome.asked.push(">{@filler.name()}")
+        @send(look_up(site.fragments, @filler.name()), site, pace, is_value: false)
       }
       :ended => {
         expect rest.is_empty()

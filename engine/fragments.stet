@@ -1,0 +1,40 @@
+// The fixed stack of fragments that are being read. The caller holds their bytes.
+
+import ./name { Name }
+import ./problem { Problem }
+
+pub const max_depth = 32
+
+pub data Inclusion {
+  name: Name = Name(),
+  outer_sections: Size = 0,  // These were open before the fragment began, so it can't close them.
+  outer_offset: Int = 0,     // This is where the source that included it resumes.
+}
+
+pub type Fragments {
+  stack: [Inclusion; max_depth] = [Inclusion {}; max_depth],
+  pub readonly depth: Size = 0,
+} where depth <= max_depth
+
+pub fn Fragments.new() -> Fragments { Fragments {} }
+
+pub fn Fragments.innermost(self) -> read Inclusion? { @stack[..@depth].last() }
+
+pub fn Fragments.is_open(self, name: Str) -> Bool {
+  @stack[..@depth].any(open => open.name.text() == name)
+}
+
+pub fn Fragments.enter(edit self, inclusion: Inclusion) fails Problem {
+  if @is_open(inclusion.name.text()) { fail :includes_itself }
+  if @depth == max_depth { fail :fragments_too_deep }
+  @stack[@depth] = inclusion
+  @depth += 1
+}
+
+// Returns the offset at which the outer source resumes.
+pub fn Fragments.leave(edit self) -> Int {
+  require @depth > 0
+
+  @depth -= 1
+  @stack[@depth].outer_offset
+}
