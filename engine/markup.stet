@@ -1,0 +1,162 @@
+// The rules of HTML's tokenizer, as far as they decide where a value would land.
+//
+// They're written to be read, and only run at build time, when context.stet makes them a table.
+
+import ./words
+
+pub type Place = text | attribute
+
+pub type State =
+  | text
+  | tag_open      // After <
+  | end_tag_open  // After </
+  | tag_name(Text)
+  | in_tag(Element, TagPart)
+  | bang         // After <!
+  | bang_dash    // After <!-
+  | declaration  // Such as a doctype, which runs to the next >
+  | comment(Comment)
+  | code(Code, recent: Text)
+
+// The content of a title or a textarea is followed as if it were markup, as it is in SVG. Where a
+// browser takes it for text, a value in it is only escaped more than it had to be.
+pub type Element = ordinary | script | style
+
+pub type TagPart =
+  | before_name
+  | in_name(Text)
+  | after_name(Attribute)
+  | before_value(Attribute)
+  | unquoted
+  | quoted(quote: u8, Attribute)
+
+pub type Attribute = plain | code
+
+pub type Comment = start | start_dash | body | dash | two_dashes | dashes_bang
+
+// In a script, `<!--` and then `<script` make a browser pass over the next `</script`.
+pub type Code = style | script | commented_script | nested_script
+
+const code_elements: List<Text> = ["script", "style"]
+const code_attributes: List<Text> = ["on", "style", "srcdoc"]
+
+const blank = ascii_set(" \t\n\r\u{c}")
+const ends_name = ascii_set(" \t\n\r\u{c}/>")
+
+// Returns none where no escape would make a value safe.
+pub fn State.place(self) -> Place? {
+  match self {
+    :text => :text
+    :in_tag(_, :quoted(_, :plain)) => :attribute
+    else => none
+  }
+}
+
+pub fn State.after(self, byte: u8) -> State {
+  match self {
+    :text => if byte == '<' { :tag_open } else { :text }
+    :tag_open => match byte {
+      '<' => :tag_open
+      '/' => :end_tag_open
+      '!' => :bang
+      '?' => :declaration
+      else => if byte.is_letter() { :tag_name(words.spell("", byte, code_elements)) } else { :text }
+    }
+    :end_tag_open if byte.is_letter() => :tag_name(words.other)
+    :tag_name(name) if ends_name.has(byte) => after_tag_name(element_named(name), byte)
+    :tag_name(name) => :tag_name(words.spell(name, byte, code_elements))
+    :in_tag(element, part) if byte == '>' and part is not :quoted(_, _) => content_of(element)
+    :in_tag(element, part) => :in_tag(element, part.after(byte))
+    :bang if byte == '-' => :bang_dash
+    :bang_dash if byte == '-' => :comment(:start)
+    :end_tag_open | :bang | :bang_dash | :declaration => if byte == '>' {
+      :text
+    } else {
+      :declaration
+    }
+    :comment(comment) => in_comment(comment, byte)
+    :code(code, recent) => in_code(code, recent, byte)
+  }
+}
+
+fn after_tag_name(element: Element, byte: u8) -> State {
+  if byte == '>' { content_of(element) } else { :in_tag(element, :before_name) }
+}
+
+table element_named(name: Str) -> Element {
+  "script" => :script
+  "style"  => :style
+  else     => :ordinary
+}
+
+table content_of(element: Element) -> State {
+  :ordinary => :text
+  :script   => :code(:script, recent: "")
+  :style    => :code(:style, recent: "")
+}
+
+fn TagPart.after(self, byte: u8) -> TagPart {
+  match self {
+    :before_name | :after_name(_) | :before_value(_) if blank.has(byte) => self
+    :after_name(attribute) if byte == '=' => :before_value(attribute)
+    :before_name | :after_name(_) => if byte == '/' {
+      :before_name
+    } else {
+      spell_attribute("", byte)
+    }
+    :in_name(name) if byte == '=' => :before_value(attribute_named(name))
+    :in_name(name) if blank.has(byte) => :after_name(attribute_named(name))
+    :in_name(name) => if byte == '/' { :before_name } else { spell_attribute(name, byte) }
+    :before_value(attribute) => if byte is '"' | '\'' {
+      :quoted(quote: byte, attribute)
+    } else {
+      :unquoted
+    }
+    :unquoted => if blank.has(byte) { :before_name } else { :unquoted }
+    :quoted(quote, _) if byte == quote => :before_name
+    :quoted(_, _) => self
+  }
+}
+
+// Every name that begins with "on" is taken for an event handler.
+fn spell_attribute(name: Str, byte: u8) -> TagPart {
+  :in_name(if name == "on" { "on" } else { words.spell(name, byte, code_attributes) })
+}
+
+fn attribute_named(name: Str) -> Attribute {
+  if words.is_any(name, code_attributes) { :code } else { :plain }
+}
+
+table in_comment(comment: Comment, byte: u8) -> State {
+  :start or :start_dash or :two_dashes or :dashes_bang | '>' => :text
+  :start                              | '-'                  => :comment(:start_dash)
+  :start_dash or :dash or :two_dashes | '-'                  => :comment(:two_dashes)
+  :body or :dashes_bang               | '-'                  => :comment(:dash)
+  :two_dashes                         | '!'                  => :comment(:dashes_bang)
+  _                                   | _                    => :comment(:body)
+}
+
+fn in_code(code: Code, recent: Str, byte: u8) -> State {
+  if recent is "</script" | "</style" and ends_name.has(byte) {
+    if code is :nested_script {
+      :code(:commented_script, recent: "")
+    } else {
+      after_tag_name(:ordinary, byte)
+    }
+  } else if recent == "<script" and ends_name.has(byte) {
+    :code(:nested_script, recent: "")
+  } else if recent == "<!-" and byte == '-' {
+    :code(:commented_script, recent: "--")
+  } else if recent == "--" and byte == '>' {
+    :code(:script, recent: "")
+  } else {
+    :code(code, recent: words.slide(recent, byte, markers_in(code)))
+  }
+}
+
+table markers_in(code: Code) -> List<Text> {
+  :style            => ["</style"]
+  :script           => ["</script", "<!-"]
+  :commented_script => ["</script", "<script", "--"]
+  :nested_script    => ["</script", "--"]
+}
