@@ -6,6 +6,7 @@
 pub module
 
 import ./engine/fragments { Fragments, Inclusion }
+import ./engine/markup { Place }
 import ./engine/name
 import ./engine/problem
 import ./engine/scanner { Scanner, Tag, Token }
@@ -43,7 +44,7 @@ pub data Step { consumed: Size, written: Size, pause: Pause }
 type Phase =
   | scanning
   | writing_brace
-  | awaiting_value
+  | awaiting_value(Place)
   | awaiting_condition(wanted: Bool)
   | entering_fragment
   | leaving_fragment
@@ -69,7 +70,7 @@ pub fn Filler.fragment_name(self) -> Str? { (try @fragments.innermost()).name.te
 
 pub fn Filler.fragment_depth(self) -> Size { @fragments.depth }
 
-pub fn Filler.needs_value(self) -> Bool { @phase is :awaiting_value }
+pub fn Filler.needs_value(self) -> Bool { @phase is :awaiting_value(_) }
 
 pub fn Filler.needs_condition(self) -> Bool { @phase is :awaiting_condition(_) }
 
@@ -86,7 +87,7 @@ pub fn Filler.feed(edit self, input: [u8], edit output: [u8], is_last: Bool) -> 
         written += 1
         @phase = :scanning
       }
-      :awaiting_value => return Step { consumed, written, pause: :needs_value }
+      :awaiting_value(_) => return Step { consumed, written, pause: :needs_value }
       :awaiting_condition(_) => return Step { consumed, written, pause: :needs_condition }
       :entering_fragment => {
         @phase = :scanning
@@ -127,7 +128,8 @@ pub fn Filler.feed(edit self, input: [u8], edit output: [u8], is_last: Bool) -> 
 pub fn Filler.feed_value(edit self, input: [u8], edit output: [u8], is_last: Bool) -> Step {
   require @needs_value()
 
-  (consumed, written) = @writer.write_value(input, edit output)
+  :awaiting_value(place) = @phase else never
+  (consumed, written) = @writer.write_value(place, input, edit output)
   if consumed < input.size or @writer.has_pending() {
     return Step { consumed, written, pause: :needs_room }
   }
@@ -169,7 +171,7 @@ fn Filler.obey(edit self, tag: Tag) fails Problem {
     :when => @phase = :awaiting_condition(wanted: true)
     :unless => @phase = :awaiting_condition(wanted: false)
     :brace => @phase = :writing_brace
-    :value => @phase = :awaiting_value
+    :value => @phase = :awaiting_value(@writer.place() else fail :misplaced_value)
     :fragment => @enter_fragment()
   }
 }

@@ -14,6 +14,7 @@ pub type Problem =
   | sections_too_deep
   | includes_itself
   | fragments_too_deep
+  | misplaced_value
 
 pub Problem is Shown {
   fn text(self) -> Text {
@@ -27,6 +28,7 @@ pub Problem is Shown {
       :sections_too_deep => "sections are nested more than {sections.max_depth} deep"
       :includes_itself => "a fragment includes itself"
       :fragments_too_deep => "fragments are nested more than {fragments.max_depth} deep"
+      :misplaced_value => "a placeholder is where no escape would make its value safe"
     }
   }
 }

@@ -1,11 +1,16 @@
 // Writes the template's own text, and escaped values, into whatever room there is.
 
+import ./context { Context }
 import ./escapes { Escape }
+import ./markup { Place }
 
 // `pending` is the part of an escape that didn't fit in the last buffer.
-pub type Writer { pending: Escape = Escape {} }
+pub type Writer { context: Context = context.text, pending: Escape = Escape {} }
 
 pub fn Writer.new() -> Writer { Writer {} }
+
+// Where a value would land now, if anywhere.
+pub fn Writer.place(self) -> Place? { context.place(@context) }
 
 pub fn Writer.has_pending(self) -> Bool { @pending.size > 0 }
 
@@ -13,6 +18,7 @@ pub fn Writer.has_pending(self) -> Bool { @pending.size > 0 }
 pub fn Writer.copy_text(edit self, input: [u8], edit output: [u8]) -> Size {
   size = input.first_items(output.size).find_or_end('{')
   output[..size].copy_from(input[..size])
+  for byte in input[..size] { @context = context.after(@context, byte) }
   size
 }
 
@@ -21,11 +27,12 @@ pub fn Writer.write_brace(edit self, edit output: [u8]) {
   require not output.is_empty()
 
   output[0] = '{'
+  @context = context.after(@context, '{')
 }
 
 // Escapes as much of a value as fits, and returns how many bytes it consumed and wrote.
-pub fn Writer.write_value(edit self, input: [u8], edit output: [u8]) -> (Size, Size) {
-  table = escapes.for_text
+pub fn Writer.write_value(edit self, place: Place, input: [u8], edit output: [u8]) -> (Size, Size) {
+  table = escapes.for_place(place)
   var consumed: Size = 0, written = @drain(edit output)
 
   // While there's room for a whole word, an escape takes one store and no branch.

@@ -1,0 +1,35 @@
+import filler { Refusal }
+import ./caller { Site, filled, run, with_x }
+
+test "a value in a quoted attribute has its quotes escaped too" {
+  value = `"Bo's" <&>`
+  escaped = "&quot;Bo&#39;s&quot; &lt;&amp;&gt;"
+  expect with_x(`<p title="{{x}}">`, value) == "<p title=\"{escaped}\">"
+  expect with_x(`<p title='{{x}}'>`, value) == "<p title='{escaped}'>"
+  expect with_x(`<p id="{{x}}">{{x}}`, `"`) == `<p id="&quot;">"`
+}
+
+test "a placeholder is refused anywhere else, before its value is asked for" {
+  before = each(
+    "<",
+    "<p ",
+    "<p id=",
+    `<p id={{{}}"`,
+    `<p onclick="`,
+    `<p style="`,
+    "<script>",
+    "<style>",
+    "<!-- ",
+  )
+  outcome = run(before + `{{x}}`)
+  expect outcome.refusal == Refusal { problem: :misplaced_value, offset: before.size + 5 }
+  expect outcome.asked.is_empty()
+}
+
+test "a value's place depends on what was written, and not on the template's layout" {
+  site = Site { values: [("x", `"`)], fragments: [("open", `<p id="`), ("show", `{{x}}`)] }
+  expect filled(`{{>open}}{{>show}}">{{>show}}`, site) == `<p id="&quot;">"`
+  expect filled(`{{?no}}<script>{{/}}{{# <script> }}{{x}}`, site) == `"`
+  expect filled(`<p{{!no}} hidden{{/}} id="{{x}}">`, site) == `<p hidden id="&quot;">`
+  expect filled(`<scr{{?no}}x{{/}}ipt>{{x}}`, site) fails Refusal { problem: :misplaced_value, .. }
+}
