@@ -36,7 +36,7 @@ pub type Pause =
   // Pass the fragment `name()` to `feed`, and resume this source when it has ended.
   | needs_fragment
   | ended             // The template, fragment or value that was being fed is completely written.
-  | refused(Refusal)  // The template is wrong, and nothing more will be written.
+  | refused(Refusal)  // Nothing more will be written.
 
 // What one call did. It wrote `output[..written]`, and may have used the rest as scratch space.
 pub data Step { consumed: Size, written: Size, pause: Pause }
@@ -120,6 +120,7 @@ pub fn Filler.feed(edit self, input: [u8], edit output: [u8], is_last: Bool) -> 
       consumed += size
       written += size
       @offset += size
+      if @writer.met_unsafe_link() { @refuse(:unsafe_link) }
     }
   }
 }
@@ -130,6 +131,12 @@ pub fn Filler.feed_value(edit self, input: [u8], edit output: [u8], is_last: Boo
 
   :awaiting_value(place) = @phase else never
   (consumed, written) = @writer.write_value(place, input, edit output)
+  if @writer.met_unsafe_link() {
+    refusal = Refusal { problem: :unsafe_link, offset: @offset }
+    @phase = :refused(refusal)
+    return Step { consumed, written, pause: :refused(refusal) }
+  }
+
   if consumed < input.size or @writer.has_pending() {
     return Step { consumed, written, pause: :needs_room }
   }
@@ -171,7 +178,7 @@ fn Filler.obey(edit self, tag: Tag) fails Problem {
     :when => @phase = :awaiting_condition(wanted: true)
     :unless => @phase = :awaiting_condition(wanted: false)
     :brace => @phase = :writing_brace
-    :value => @phase = :awaiting_value(@writer.place() else fail :misplaced_value)
+    :value => @phase = :awaiting_value(@writer.begin_value() else fail :misplaced_value)
     :fragment => @enter_fragment()
   }
 }

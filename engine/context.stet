@@ -3,8 +3,9 @@
 
 import ./markup { Place, State }
 
-// If the rules outgrow these, the build fails.
-const max_states = 512
+// If the rules outgrow these, the build fails. A power of two for the states would make the columns
+// compete for the same cache sets.
+const max_states = 800
 const max_classes = 48
 
 // A state's number in the table.
@@ -20,11 +21,14 @@ type Table {
   classes: [Class; 256] = [0; 256],
   columns: [Column; max_classes] = [[0; max_states]; max_classes],
   places: [Place?; max_states] = [none; max_states],
+  is_in_scheme: [Bool; max_states] = [false; max_states],
+  at_placeholder: Column = [0; max_states],
 }
 
 const compiled: Table = compile(reachable_states())
 
 pub const text: Context = 0
+pub const unsafe_link: Context = 1
 
 pub fn after(context: Context, byte: u8) -> Context {
   compiled.columns[compiled.classes[byte]][context]
@@ -33,12 +37,16 @@ pub fn after(context: Context, byte: u8) -> Context {
 // Returns none where no escape would make a value safe.
 pub fn place(context: Context) -> Place? { compiled.places[context] }
 
+pub fn is_in_scheme(context: Context) -> Bool { compiled.is_in_scheme[context] }
+
+pub fn at_placeholder(context: Context) -> Context { compiled.at_placeholder[context] }
+
 fn reachable_states() -> List<State> {
-  var found: List<State> = [:text], explored = 0
+  var found: List<State> = [:text, :unsafe_link], explored = 0
   var seen = Set.of(found)
   while explored < found.size {
-    for byte in 0..256 {
-      next = found[explored].after(u8(byte))
+    state = found[explored]
+    for next in List.filled_by(256, byte => state.after(u8(byte))) + [state.at_placeholder()] {
       if not seen.has(next) {
         seen.add(next)
         found.push(next)
@@ -53,15 +61,18 @@ fn reachable_states() -> List<State> {
 
 fn compile(states: [State]) -> Table {
   var table = Table {}, contexts = Map<State, Context>(), classes = Map<Column, Class>()
+  for context, state in states { contexts[state] = u16(context) }
+
   for context, state in states {
-    contexts[state] = u16(context)
     table.places[context] = state.place()
+    table.is_in_scheme[context] = state.is_in_scheme()
+    table.at_placeholder[context] = context_of(state.at_placeholder(), contexts)
   }
 
   for byte in 0..256 {
     var column: Column = [0; max_states]
     for context, state in states {
-      column[context] = contexts.get(state.after(u8(byte))) else panic("every state was reached")
+      column[context] = context_of(state.after(u8(byte)), contexts)
     }
 
     class = classes.get(column) else u8(classes.size)
@@ -71,4 +82,8 @@ fn compile(states: [State]) -> Table {
   }
 
   table
+}
+
+fn context_of(state: State, contexts: Map<State, Context>) -> Context {
+  contexts.get(state) else panic("every state was reached")
 }

@@ -11,17 +11,28 @@ pub data Escape { word: u64 = 0, size: u8 = 0 } where size <= max_size
 
 pub type Escapes = [Escape; 256]
 
-const tables: [Escapes; 2] = arrays.filled_by(place => make_table(Place.all[place]))
+const tables: [Escapes; 4] = arrays.filled_by(place => make_table(Place.all[place]))
 
 pub fn for_place(place: Place) -> read Escapes { tables[Int(place)] }
 
 table escaped(place: Place, byte: u8) -> List<u8> {
-  _          | '&'  => "&amp;".bytes
-  _          | '<'  => "&lt;".bytes
-  _          | '>'  => "&gt;".bytes
-  :attribute | '"'  => "&quot;".bytes
-  :attribute | '\'' => "&#39;".bytes
-  _          | _    => [byte]
+  _           | 'a'..='z' or 'A'..='Z' or '0'..='9' => [byte]
+  _           | '-' or '.' or '_' or '~'            => [byte]
+  :link_part  | _                                   => percent_encoded(byte)
+  _           | '&'                                 => "&amp;".bytes
+  :whole_link | ':' or '/' or '?' or '#' or '[' or ']' or '@' or '%' => [byte]
+  :whole_link | '!' or '$' or '(' or ')' or '*' or '+' or ',' or ';' or '=' => [byte]
+  :whole_link | _                                   => percent_encoded(byte)
+  _           | '<'                                 => "&lt;".bytes
+  _           | '>'                                 => "&gt;".bytes
+  :attribute  | '"'                                 => "&quot;".bytes
+  :attribute  | '\''                                => "&#39;".bytes
+  _           | _                                   => [byte]
+}
+
+fn percent_encoded(byte: u8) -> List<u8> {
+  digits = "0123456789ABCDEF"
+  ['%', digits[byte / 16], digits[byte % 16]]
 }
 
 fn make_table(place: Place) -> Escapes { arrays.filled_by(byte => pack(escaped(place, u8(byte)))) }

@@ -2,9 +2,10 @@
 //
 // They're written to be read, and only run at build time, when context.stet makes them a table.
 
+import ./link { Link }
 import ./words
 
-pub type Place = text | attribute
+pub type Place = text | attribute | whole_link | link_part
 
 pub type State =
   | text
@@ -17,6 +18,7 @@ pub type State =
   | declaration  // Such as a doctype, which runs to the next >
   | comment(Comment)
   | code(Code, recent: Text)
+  | unsafe_link  // The byte that leads here mustn't be written.
 
 // The content of a title or a textarea is followed as if it were markup, as it is in SVG. Where a
 // browser takes it for text, a value in it is only escaped more than it had to be.
@@ -30,7 +32,7 @@ pub type TagPart =
   | unquoted
   | quoted(quote: u8, Attribute)
 
-pub type Attribute = plain | code
+pub type Attribute = plain | code | link(Link)
 
 pub type Comment = start | start_dash | body | dash | two_dashes | dashes_bang
 
@@ -40,6 +42,12 @@ pub type Code = style | script | commented_script | nested_script
 const code_elements: List<Text> = ["script", "style"]
 const code_attributes: List<Text> = ["on", "style", "srcdoc"]
 
+const link_attributes: List<Text> = [
+  "href", "src", "action", "formaction", "poster", "cite", "data", "background", "xlink:href",
+]
+
+const known_attributes: List<Text> = code_attributes + link_attributes
+
 const blank = ascii_set(" \t\n\r\u{c}")
 const ends_name = ascii_set(" \t\n\r\u{c}/>")
 
@@ -48,8 +56,18 @@ pub fn State.place(self) -> Place? {
   match self {
     :text => :text
     :in_tag(_, :quoted(_, :plain)) => :attribute
+    :in_tag(_, :quoted(_, :link(so_far))) if so_far == link.start => :whole_link
+    :in_tag(_, :quoted(_, :link(:in_scheme(_, _) | :settled))) => :link_part
     else => none
   }
+}
+
+// Only here can the bytes of an escaped value change the state.
+pub fn State.is_in_scheme(self) -> Bool { self is :in_tag(_, :quoted(_, :link(:in_scheme(_, _)))) }
+
+pub fn State.at_placeholder(self) -> State {
+  :in_tag(element, :quoted(quote, :link(so_far))) = self else return self
+  :in_tag(element, :quoted(quote, :link(so_far.at_placeholder())))
 }
 
 pub fn State.after(self, byte: u8) -> State {
@@ -66,7 +84,10 @@ pub fn State.after(self, byte: u8) -> State {
     :tag_name(name) if ends_name.has(byte) => after_tag_name(element_named(name), byte)
     :tag_name(name) => :tag_name(words.spell(name, byte, code_elements))
     :in_tag(element, part) if byte == '>' and part is not :quoted(_, _) => content_of(element)
-    :in_tag(element, part) => :in_tag(element, part.after(byte))
+    :in_tag(element, part) => match part.after(byte) {
+      :quoted(_, :link(:forbidden)) => :unsafe_link
+      next => :in_tag(element, next)
+    }
     :bang if byte == '-' => :bang_dash
     :bang_dash if byte == '-' => :comment(:start)
     :end_tag_open | :bang | :bang_dash | :declaration => if byte == '>' {
@@ -76,6 +97,7 @@ pub fn State.after(self, byte: u8) -> State {
     }
     :comment(comment) => in_comment(comment, byte)
     :code(code, recent) => in_code(code, recent, byte)
+    :unsafe_link => self
   }
 }
 
@@ -114,16 +136,18 @@ fn TagPart.after(self, byte: u8) -> TagPart {
     }
     :unquoted => if blank.has(byte) { :before_name } else { :unquoted }
     :quoted(quote, _) if byte == quote => :before_name
+    :quoted(quote, :link(so_far)) => :quoted(quote, :link(so_far.after(byte)))
     :quoted(_, _) => self
   }
 }
 
 // Every name that begins with "on" is taken for an event handler.
 fn spell_attribute(name: Str, byte: u8) -> TagPart {
-  :in_name(if name == "on" { "on" } else { words.spell(name, byte, code_attributes) })
+  :in_name(if name == "on" { "on" } else { words.spell(name, byte, known_attributes) })
 }
 
 fn attribute_named(name: Str) -> Attribute {
+  if words.is_any(name, link_attributes) { return :link(link.start) }
   if words.is_any(name, code_attributes) { :code } else { :plain }
 }
 

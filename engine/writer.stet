@@ -9,16 +9,21 @@ pub type Writer { context: Context = context.text, pending: Escape = Escape {} }
 
 pub fn Writer.new() -> Writer { Writer {} }
 
-// Where a value would land now, if anywhere.
-pub fn Writer.place(self) -> Place? { context.place(@context) }
-
 pub fn Writer.has_pending(self) -> Bool { @pending.size > 0 }
+
+// Whether writing stopped at a byte that would have made a link unsafe.
+pub fn Writer.met_unsafe_link(self) -> Bool { @context == context.unsafe_link }
 
 // Copies the template's text up to its next brace, and returns how many bytes it copied.
 pub fn Writer.copy_text(edit self, input: [u8], edit output: [u8]) -> Size {
-  size = input.first_items(output.size).find_or_end('{')
-  output[..size].copy_from(input[..size])
-  for byte in input[..size] { @context = context.after(@context, byte) }
+  size = min(input.size, output.size)
+  for at, byte in input[..size] {
+    if byte == '{' { return at }
+    @context = context.after(@context, byte)
+    if @met_unsafe_link() { return at }
+    output[at] = byte
+  }
+
   size
 }
 
@@ -30,23 +35,34 @@ pub fn Writer.write_brace(edit self, edit output: [u8]) {
   @context = context.after(@context, '{')
 }
 
+// Returns where the value will land, or none if no escape would make it safe.
+pub fn Writer.begin_value(edit self) -> Place? {
+  place = context.place(@context)
+  @context = context.at_placeholder(@context)
+  place
+}
+
 // Escapes as much of a value as fits, and returns how many bytes it consumed and wrote.
 pub fn Writer.write_value(edit self, place: Place, input: [u8], edit output: [u8]) -> (Size, Size) {
   table = escapes.for_place(place)
   var consumed: Size = 0, written = @drain(edit output)
-
-  // While there's room for a whole word, an escape takes one store and no branch.
-  while consumed < input.size and written + 8 <= output.size {
-    escape = table[input[consumed]]
-    output.store_le64(written, escape.word)
-    consumed += 1
-    written += escape.size
-  }
-
+  var is_in_scheme = context.is_in_scheme(@context)
   while consumed < input.size and written < output.size {
-    @pending = table[input[consumed]]
+    escape = table[input[consumed]]
+    if is_in_scheme {
+      for byte in escape.word.le_bytes()[..escape.size] { @context = context.after(@context, byte) }
+      if @met_unsafe_link() { break }
+      is_in_scheme = context.is_in_scheme(@context)
+    }
+
     consumed += 1
-    written += @drain(edit output[written..])
+    if written + 8 <= output.size {
+      output.store_le64(written, escape.word)
+      written += escape.size
+    } else {
+      @pending = escape
+      written += @drain(edit output[written..])
+    }
   }
 
   (consumed, written)

@@ -1,0 +1,82 @@
+import filler { Refusal }
+import ./caller { Site, filled, run, with_x }
+
+// Fills the inside of an href.
+fn link(template: Str, value: Str) -> Text {
+  with_x("<a href=\"{template}", value).trim_prefix(`<a href="`)
+}
+
+test "a value inside a link is one percent-encoded part of it" {
+  expect link(`/menu/{{x}}`, "São Paulo/../a") == "/menu/S%C3%A3o%20Paulo%2F..%2Fa"
+  expect link(`?q={{x}}`, `a&b=c#"'<%-_~`) == "?q=a%26b%3Dc%23%22%27%3C%25-_~"
+  expect link(`menu{{x}}`, ":a") == "menu%3Aa"
+  expect link(`courier://order/{{x}}`, "7") == "courier://order/7"
+}
+
+test "a value that begins a link keeps its structure" {
+  expect link(`{{x}}`, "https://a.example/b%20c?d=1&e=2#f")
+    == "https://a.example/b%20c?d=1&amp;e=2#f"
+  expect link(`{{x}}`, `/a b"'<>\`) == "/a%20b%22%27%3C%3E%5C"
+  expect link(` {{x}}{{x}}`, "/a") == " /a%2Fa"
+  expect link(`{{x}}`, "fish&chips:2") == "fish&amp;chips:2"
+
+  harmless = each("", "HTTP://a", "mailto:a@b.example", "tel:+1555", "menu.html", "12:30", "/a:b")
+  expect link(`{{x}}`, harmless) == harmless
+}
+
+test "each link attribute is known, in either case and either quote" {
+  name = each(
+    "href",
+    "SRC",
+    "action",
+    "formaction",
+    "poster",
+    "cite",
+    "data",
+    "background",
+    "xlink:href",
+  )
+  expect with_x("<a {name} = '/" + `{{x}}' id='{{x}}'>`, "a b") == "<a {name} = '/a%20b' id='a b'>"
+  expect with_x(`<a data-city="{{x}}" hreflang="{{x}}">`, "a: b")
+    == `<a data-city="a: b" hreflang="a: b">`
+}
+
+test "a value's unsafe scheme is refused before its colon is written" {
+  scheme = each("javascript", "JavaScript", "data", "file", "htt", "httpss", "web+app")
+  outcome = run(`<a href="{{x}}">`, Site { values: [("x", "{scheme}:alert(1)")] })
+  expect outcome.refusal == Refusal { problem: :unsafe_link, offset: 14 }
+  expect outcome.output.utf8_lossy() == "<a href=\"{scheme}"
+}
+
+test "a value can't disguise a scheme" {
+  expect link(`{{x}}`, " javascript:a") == "%20javascript:a"
+  expect link(`{{x}}`, "java\tscript:a") == "java%09script:a"
+  expect link(`{{x}}`, "javascript&#58;a") == "javascript&amp;#58;a"
+}
+
+test "a value can't make an unsafe scheme with the template's help" {
+  (before, value, after) = each(
+    ("", "javascript", ":a"),
+    ("java", "script", ":a"),
+    ("", "java", "\nscript:a"),
+    ("", "javascript", "&#58;a"),
+    ("", "javascript", "&colon;a"),
+    ("", "", " javascript:a"),
+  )
+  expect link(before + `{{x}}` + after, value) fails Refusal { problem: :unsafe_link, .. }
+  expect link(`{{x}}://a`, "ftp") fails Refusal { problem: :unsafe_link, offset: 14 }
+  expect link(`{{x}}://a`, "https") == "https://a" and link(`http{{x}}://a`, "s") == "https://a"
+}
+
+test "the template may write a script link, but can't put a value in it" {
+  script = each(
+    "javascript:f(",
+    " Java\tScript:",
+    "data:text/html,",
+    "vbscript:",
+    "&#106;avascript:",
+    "javascript&",
+  )
+  expect link(script, "") == script
+  expect link(script + `{{x}}`, "1") fails Refusal { problem: :misplaced_value, .. }
+}
