@@ -1,0 +1,89 @@
+// Reads the output with someone else's HTML tokenizer, which shares none of the filler's rules.
+
+import html
+import random
+import ./caller { Outcome, Pace, Site, run_at, with_x }
+
+const scraps: List<Text> = [
+  "<p",
+  "<a ",
+  "</p",
+  ">",
+  ">",
+  "/",
+  " ",
+  "=",
+  `"`,
+  "'",
+  " id=",
+  ` id="`,
+  " id='",
+  ` href="`,
+  " src='/",
+  ` onclick="`,
+  "<",
+  "</",
+  "<!",
+  "<?",
+  "<!--",
+  "-",
+  "-->",
+  "--!>",
+  "<script>",
+  "</script>",
+  "<style>",
+  "</style>",
+]
+
+const hostile = `"'></script></style>--><b onclick=f() `
+
+fn fill(template: Str, value: Str) -> Outcome {
+  run_at(Pace { pieces: [256], buffers: [256] }, template, Site { values: [("x", value)] })
+}
+
+// A page's tags, attribute names and comments.
+fn shape(page: [u8]) -> List<Text> {
+  html.tokens(page.utf8_lossy()).filter_map(token => match token {
+    :start(tag) => "{tag.name} {tag.attributes.map(attribute => attribute.0)}"
+    :end(name) => "/{name}"
+    :comment(text) => "!{text}"
+    :text(_) => none
+  })
+}
+
+test "in any jumble of markup, a value leaves the page's shape alone" (seed: u32) {
+  var rng = random.new(seed), before = ""
+  for _ in 0..20 {
+    before.add(scraps[rng.below(scraps.size)])
+    template = before + `{{x}}"'><hr>`
+    harmless = fill(template, "/a")
+    attacked = fill(template, hostile)
+    expect attacked.refusal == harmless.refusal
+    expect shape(attacked.output) == shape(harmless.output)
+  }
+}
+
+test "a value reads back as it was supplied" (text: Text) {
+  // HTML itself rewrites these two as it reads.
+  value = text.replace("\r", "").replace("\u{0}", "") + hostile
+  [:start(tag), :text(content)] =
+    html.tokens(with_x(`<a id='{{x}}' href="/{{x}}">{{x}}`, value)) else panic("the shape changed")
+  expect content == value and tag.get("id") == value
+  expect (try tag.get("href")).percent_decode() == "/{value}"
+}
+
+test "no mix of values and template text makes a script link" {
+  parts = ["", " ", "\t", "java", "script", "javascript", ":", "script:", "&#58;", "&", "colon;"]
+  for before in parts {
+    for value in parts {
+      for after in parts {
+        // What was written before a refusal counts too, since the caller may have sent it.
+        outcome = fill(`<a href="` + before + `{{x}}` + after, value)
+        if outcome.asked.is_empty() { continue }
+        [:start(tag)] =
+          html.tokens(outcome.output.utf8_lossy() + `">`) else panic("the shape changed")
+        expect not (try tag.get("href")).replace("\t", "").trim().starts_with("javascript:")
+      }
+    }
+  }
+}
