@@ -1,0 +1,89 @@
+// Fills a delivery service's launch page for two cities. Templates go in 16 bytes at a time, as
+// they might from a file or a socket, and the pages come out through one 64-byte buffer.
+
+import filler { Filler, Step }
+import system { Stdout }
+
+const templates = embed "templates/"
+const piece_size = 16
+
+// The conditions in `truths` hold in this city.
+data City { values: Map<Text, Text>, truths: Set<Text> }
+
+type Missing = template(Text) | value(Text)
+
+type Printer { filler: Filler = Filler(), buffer: [u8; 64] = [0; 64] }
+
+// A fragment is printed by a nested call, so each call remembers its own position.
+fn Printer.print_template(edit self, template: [u8], city: City) {
+  var rest = template
+  loop {
+    piece = rest.first_items(piece_size)
+    step = @filler.feed(piece, edit @buffer, is_last: piece.size == rest.size)
+    @send(step)
+    rest = rest[step.consumed..]
+    match step.pause {
+      :needs_input | :needs_room => {}
+      :needs_value => @print_value(city.value(@filler.name()))
+      :needs_condition => @filler.answer(city.truths.has(@filler.name()))
+      :needs_fragment => @print_template(find_template(templates, @filler.name()), city)
+      :ended => return
+      :refused(refusal) => fail refusal
+    }
+  }
+}
+
+fn Printer.print_value(edit self, value: [u8]) {
+  // If the value is refused, the next `feed` says so too.
+  var rest = value
+  while @filler.needs_value() {
+    step = @filler.feed_value(rest, edit @buffer, is_last: true)
+    @send(step)
+    rest = rest[step.consumed..]
+  }
+}
+
+fn Printer.send(self, step: Step) { Stdout.write(@buffer[..step.written]) }
+
+fn City.value(self, name: Str) -> Str {
+  from self
+
+  @values.get(name) else fail Missing.value(name)
+}
+
+fn find_template(files: [(Str, [u8])], name: Str) -> [u8] {
+  from files
+
+  for (file, contents) in files {
+    if file == name { return contents }
+  }
+
+  fail Missing.template(name)
+}
+
+fn main() {
+  sao_paulo = City {
+    values: Map.of_pairs([
+      ("city", "São Paulo"),
+      ("dish", `Rice & "Feijão"`),
+      ("fee", "R$ 4,90"),
+      ("help_link", "https://help.example/br?lang=pt&from=launch"),
+    ]),
+    truths: Set.of(["is_open", "has_fee"]),
+  }
+
+  // It has no fee, and is never asked for one.
+  st_johns = City {
+    values: Map.of_pairs([
+      ("city", "St. John's"),
+      ("dish", "Fish & Chips <3"),
+      ("help_link", "tel:+17095550100"),
+    ]),
+    truths: Set(),
+  }
+
+  for city in [sao_paulo, st_johns] {
+    var printer = Printer {}
+    printer.print_template(find_template(templates, "page.html"), city)
+  }
+}

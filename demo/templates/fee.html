@@ -1,0 +1,1 @@
+<p>Delivery is {{?has_fee}}{{fee}}{{:}}free{{/}}.</p>

@@ -1,0 +1,2 @@
+<a href="/menu?city={{city}}" title="{{dish}}">Menu</a>
+{{>fee.html}}

@@ -1,0 +1,2 @@
+<p>We open in {{city}} soon, with {{dish}}.</p>
+{{>fee.html}}
