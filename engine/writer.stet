@@ -4,6 +4,11 @@ import ./context { Context }
 import ./escapes { Escape }
 import ./markup { Place }
 
+// Between HTML's tags, no other byte needs a look, so a vector search can pass over them. It's only
+// tried after each block, since the short runs in dense markup go faster without it.
+const ends_prose = ascii_set(`{<`)
+const block_size = 32
+
 // `pending` is the part of an escape that didn't fit in the last buffer.
 pub type Writer { context: Context = context.text, pending: Escape = Escape {} }
 
@@ -17,13 +22,39 @@ pub fn Writer.met_unsafe_link(self) -> Bool { @context == context.unsafe_link }
 // Copies the template's text up to its next brace, and returns how many bytes it copied.
 pub fn Writer.copy_text(edit self, input: [u8], edit output: [u8]) -> Size {
   size = min(input.size, output.size)
-  for at, byte in input[..size] {
+  var copied: Size = 0
+  while copied < size {
+    end = min(copied + block_size, size)
+    copied += @copy_by_byte(input[copied..end], edit output[copied..end])
+    if copied < end { break }
+
+    if @context == context.text {
+      copied += copy_until(ends_prose, input[copied..size], edit output[copied..size])
+    }
+  }
+
+  copied
+}
+
+// Follows each byte as it's copied, and stops at a brace or an unsafe link.
+fn Writer.copy_by_byte(edit self, input: [u8], edit output: [u8]) -> Size {
+  require output.size == input.size
+
+  for at, byte in input {
     if byte == '{' { return at }
     @context = context.after(@context, byte)
     if @met_unsafe_link() { return at }
     output[at] = byte
   }
 
+  input.size
+}
+
+inline fn copy_until(stops: AsciiSet, input: [u8], edit output: [u8]) -> Size {
+  require output.size == input.size
+
+  size = input.find_in_or_end(stops)
+  output[..size].copy_from(input[..size])
   size
 }
 

@@ -33,3 +33,9 @@ test "a value's place depends on what was written, and not on the template's lay
   expect filled(`<p{{!no}} hidden{{/}} id="{{x}}">`, site) == `<p hidden id="&quot;">`
   expect filled(`<scr{{?no}}x{{/}}ipt>{{x}}`, site) fails Refusal { problem: :misplaced_value, .. }
 }
+
+test "markup and tags are noticed after prose of any length" {
+  prose = "z".repeat(each(0..100))
+  expect with_x(prose + `<p id="{{x}}">` + prose + `{{x}}`, `"`)
+    == prose + `<p id="&quot;">` + prose + `"`
+}
