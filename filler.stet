@@ -5,6 +5,8 @@
 
 pub module
 
+must only panic explicitly
+
 import ./engine/fragments { Fragments, Inclusion }
 import ./engine/markup { Place }
 import ./engine/name
@@ -41,6 +43,15 @@ pub type Pause =
 // What one call did. It wrote `output[..written]`, and may have used the rest as scratch space.
 pub data Step { consumed: Size, written: Size, pause: Pause }
 
+// A step stays inside its buffers, and only asks for more of one when it has used all of it.
+spec fn Step.is_honest(self, input_size: Int, room: Int, is_last: Bool) -> Bool {
+  @consumed <= input_size and @written <= room and match @pause {
+    :needs_input => @consumed == input_size and not is_last
+    :needs_room => @written == room
+    else => true
+  }
+}
+
 type Phase =
   | scanning
   | writing_brace
@@ -59,8 +70,13 @@ pub type Filler {
   writer: Writer = Writer(),
   offset: Int = 0,
 }
+  claim if @phase is :awaiting_condition(_) { not @sections.is_full() }
 
-pub fn Filler.new() -> Filler { Filler {} }
+pub fn Filler.new() -> Filler {
+  claim never allocates
+
+  Filler {}
+}
 
 // The name that's being asked for. It stays the same until the filler next reads a tag.
 pub fn Filler.name(self) -> Str { @scanner.name.text() }
@@ -77,8 +93,21 @@ pub fn Filler.needs_condition(self) -> Bool { @phase is :awaiting_condition(_) }
 // Reads a piece of the template, or of the innermost fragment. `is_last` says that no piece of it
 // follows this one. While a value or a condition is needed, this only asks for it again.
 pub fn Filler.feed(edit self, input: [u8], edit output: [u8], is_last: Bool) -> Step {
+  claim never allocates
+  claim terminates
+  claim result.is_honest(input.size, output.size, is_last)
+
   var consumed: Size = 0, written: Size = 0
   loop {
+    invariant consumed <= input.size and written <= output.size
+
+    // A pass that consumes nothing lets go of a lone brace, or leads to a pause.
+    decreases (
+      input.size - consumed,
+      Int(not @scanner.is_between_tags()),
+      Int(@phase is :scanning | :writing_brace),
+    )
+
     match @phase {
       :scanning => {}
       :writing_brace => {
@@ -108,18 +137,18 @@ pub fn Filler.feed(edit self, input: [u8], edit output: [u8], is_last: Bool) -> 
     } else if rest[0] == '{' or not @scanner.is_between_tags() {
       (size, token) = @scanner.scan(rest)
       consumed += size
-      @offset += size
+      @advance(size)
       @apply(token)
     } else if @sections.is_hidden() {
       size = rest.find_or_end('{')
       consumed += size
-      @offset += size
+      @advance(size)
     } else {
       if written == output.size { return Step { consumed, written, pause: :needs_room } }
       size = @writer.copy_text(rest, edit output[written..])
       consumed += size
       written += size
-      @offset += size
+      @advance(size)
       if @writer.met_unsafe_link() { @refuse(:unsafe_link) }
     }
   }
@@ -128,6 +157,10 @@ pub fn Filler.feed(edit self, input: [u8], edit output: [u8], is_last: Bool) -> 
 // Writes a piece of the value that was asked for. `is_last` says that no piece follows this one.
 pub fn Filler.feed_value(edit self, input: [u8], edit output: [u8], is_last: Bool) -> Step {
   require @needs_value()
+
+  claim never allocates
+  claim terminates
+  claim result.is_honest(input.size, output.size, is_last)
 
   :awaiting_value(place) = @phase else never
   (consumed, written) = @writer.write_value(place, input, edit output)
@@ -150,11 +183,19 @@ pub fn Filler.feed_value(edit self, input: [u8], edit output: [u8], is_last: Boo
 pub fn Filler.answer(edit self, is_true: Bool) {
   require @needs_condition()
 
+  claim never allocates
+
   @sections.open(@phase == :awaiting_condition(wanted: is_true))
   @phase = :scanning
 }
 
+fn Filler.advance(edit self, size: Size) {
+  @offset = @offset.checked_add(size) else panic("no template is 2^63 bytes long")
+}
+
 fn Filler.apply(edit self, token: Token) {
+  proved require @phase is :scanning
+
   match token {
     :nothing => {}
     :tag(tag) => @obey(tag) catch problem { @refuse(problem) }
@@ -163,6 +204,8 @@ fn Filler.apply(edit self, token: Token) {
 }
 
 fn Filler.obey(edit self, tag: Tag) fails Problem {
+  proved require @phase is :scanning
+
   is_hidden = @sections.is_hidden()
   match tag {
     :comment => {}

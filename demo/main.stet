@@ -26,6 +26,7 @@ fn Printer.print_template(edit self, template: [u8], city: City) {
       :needs_input | :needs_room => {}
       :needs_value => @print_value(city.value(@filler.name()))
       :needs_condition => @filler.answer(city.truths.has(@filler.name()))
+      // allow(may-not-terminate): the filler limits how deep fragments nest.
       :needs_fragment => @print_template(find_template(templates, @filler.name()), city)
       :ended => return
       :refused(refusal) => fail refusal

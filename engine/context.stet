@@ -61,7 +61,9 @@ fn reachable_states() -> List<State> {
 
 fn compile(states: [State]) -> Table {
   var table = Table {}, contexts = Map<State, Context>(), classes = Map<Column, Class>()
-  for context, state in states { contexts[state] = u16(context) }
+  for context, state in states {
+    contexts[state] = Context.of(context) else panic("max_states is too small")
+  }
 
   for context, state in states {
     table.places[context] = state.place()
@@ -75,7 +77,7 @@ fn compile(states: [State]) -> Table {
       column[context] = context_of(state.after(u8(byte)), contexts)
     }
 
-    class = classes.get(column) else u8(classes.size)
+    class = classes.get(column) else Class.of(classes.size) else panic("max_classes is too small")
     classes[column] = class
     table.classes[byte] = class
     table.columns[class] = column

@@ -38,5 +38,6 @@ fn percent_encoded(byte: u8) -> List<u8> {
 fn make_table(place: Place) -> Escapes { arrays.filled_by(byte => pack(escaped(place, u8(byte)))) }
 
 fn pack(bytes: [u8]) -> Escape {
+  if bytes.size > max_size { panic("an escape doesn't fit in a word") }
   Escape { word: bytes.load_le64_padded(), size: u8(bytes.size) }
 }
