@@ -72,6 +72,9 @@ pub type Filler {
 }
   claim if @phase is :awaiting_condition(_) { not @sections.is_full() }
 
+  // In a false branch, the filler only scans or refuses.
+  claim if @sections.is_hidden() { @phase is :scanning | :refused(_) }
+
 pub fn Filler.new() -> Filler {
   claim never allocates
 
@@ -97,6 +100,11 @@ pub fn Filler.feed(edit self, input: [u8], edit output: [u8], is_last: Bool) -> 
   claim terminates
   claim result.is_honest(input.size, output.size, is_last)
 
+  // Nothing in a false branch is requested.
+  claim if result.pause is :needs_value | :needs_condition | :needs_fragment {
+    not @sections.is_hidden()
+  }
+
   var consumed: Size = 0, written: Size = 0
   loop {
     invariant consumed <= input.size and written <= output.size
@@ -112,9 +120,8 @@ pub fn Filler.feed(edit self, input: [u8], edit output: [u8], is_last: Bool) -> 
       :scanning => {}
       :writing_brace => {
         if written == output.size { return Step { consumed, written, pause: :needs_room } }
-        @writer.write_brace(edit output[written..])
+        @write_brace(edit output[written..])
         written += 1
-        @phase = :scanning
       }
       :awaiting_value(_) => return Step { consumed, written, pause: :needs_value }
       :awaiting_condition(_) => return Step { consumed, written, pause: :needs_condition }
@@ -145,11 +152,9 @@ pub fn Filler.feed(edit self, input: [u8], edit output: [u8], is_last: Bool) -> 
       @advance(size)
     } else {
       if written == output.size { return Step { consumed, written, pause: :needs_room } }
-      size = @writer.copy_text(rest, edit output[written..])
+      size = @copy_text(rest, edit output[written..])
       consumed += size
       written += size
-      @advance(size)
-      if @writer.met_unsafe_link() { @refuse(:unsafe_link) }
     }
   }
 }
@@ -161,6 +166,13 @@ pub fn Filler.feed_value(edit self, input: [u8], edit output: [u8], is_last: Boo
   claim never allocates
   claim terminates
   claim result.is_honest(input.size, output.size, is_last)
+
+  // A value is never read as template syntax: it can't begin, add to or end a tag, a section or a
+  // fragment, or make the filler ask for anything.
+  claim identical(@scanner, old @scanner) and identical(@sections, old @sections)
+  claim identical(@fragments, old @fragments)
+  claim @phase == old @phase
+    or @phase is :scanning | :refused(Refusal { problem: :unsafe_link, .. })
 
   :awaiting_value(place) = @phase else never
   (consumed, written) = @writer.write_value(place, input, edit output)
@@ -186,6 +198,23 @@ pub fn Filler.answer(edit self, is_true: Bool) {
   claim never allocates
 
   @sections.open(@phase == :awaiting_condition(wanted: is_true))
+  @phase = :scanning
+}
+
+// This and `write_brace` are all that `feed` writes with, and neither is called in a false branch.
+fn Filler.copy_text(edit self, input: [u8], edit output: [u8]) -> Size {
+  proved require not @sections.is_hidden()
+
+  size = @writer.copy_text(input, edit output)
+  @advance(size)
+  if @writer.met_unsafe_link() { @refuse(:unsafe_link) }
+  size
+}
+
+fn Filler.write_brace(edit self, edit output: [u8]) {
+  proved require not @sections.is_hidden() and not output.is_empty()
+
+  @writer.write_brace(edit output)
   @phase = :scanning
 }
 
@@ -227,6 +256,8 @@ fn Filler.obey(edit self, tag: Tag) fails Problem {
 }
 
 fn Filler.enter_fragment(edit self) fails Problem {
+  proved require not @sections.is_hidden()
+
   @fragments.enter(Inclusion {
     name: @scanner.name,
     outer_sections: @sections.depth,
@@ -238,7 +269,8 @@ fn Filler.enter_fragment(edit self) fails Problem {
 }
 
 fn Filler.end_source(edit self) {
-  if @has_own_section() {
+  // No fragment begins in a false branch, so one that's still open is this source's own.
+  if @has_own_section() or @sections.is_hidden() {
     @refuse(:unclosed_section)
   } else if @fragments.depth > 0 {
     @offset = @fragments.leave()

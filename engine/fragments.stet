@@ -15,6 +15,10 @@ pub type Fragments {
   stack: [Inclusion; max_depth] = [Inclusion {}; max_depth],
   pub readonly depth: Size = 0,
 } where depth <= max_depth
+  // No fragment is ever open inside itself.
+  claim every inner in 0..@depth {
+    every outer in 0..inner { @stack[outer].name.text() != @stack[inner].name.text() }
+  }
 
 pub fn Fragments.new() -> Fragments { Fragments {} }
 
@@ -25,6 +29,8 @@ pub fn Fragments.is_open(self, name: Str) -> Bool {
 }
 
 pub fn Fragments.enter(edit self, inclusion: Inclusion) fails Problem {
+  claim fails == ((old self).is_open(inclusion.name.text()) or old @depth == max_depth)
+
   if @is_open(inclusion.name.text()) { fail :includes_itself }
   if @depth == max_depth { fail :fragments_too_deep }
   @stack[@depth] = inclusion

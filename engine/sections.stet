@@ -13,10 +13,16 @@ pub type Sections {
   pub readonly depth: Size = 0,
   true_depth: Size = 0,
 } where true_depth <= depth <= max_depth
+  claim every level in 0..@true_depth { @stack[level].is_true }
+  claim @true_depth == @depth or not @stack[@true_depth].is_true
 
 pub fn Sections.new() -> Sections { Sections {} }
 
-pub fn Sections.is_hidden(self) -> Bool { @true_depth < @depth }
+pub fn Sections.is_hidden(self) -> Bool {
+  claim result == any level in 0..@depth { not @stack[level].is_true }
+
+  @true_depth < @depth
+}
 
 pub fn Sections.is_full(self) -> Bool { @depth == max_depth }
 
