@@ -1,4 +1,4 @@
-import filler { Refusal }
+import filler { Filler, Refusal, Step }
 import ./caller { Site, filled, run, with_x }
 
 // Fills the inside of an href.
@@ -79,4 +79,12 @@ test "the template may write a script link, but can't put a value in it" {
   )
   expect link(script, "") == script
   expect link(script + `{{x}}`, "1") fails Refusal { problem: :misplaced_value, .. }
+}
+
+test "once a value is refused, the template can't go on" {
+  var filler = Filler(), buffer = [u8(0); 32]
+  _ = filler.feed(`<a href="{{x}}`, edit buffer, is_last: false)
+  pause = filler.feed_value("javascript:a", edit buffer, is_last: true).pause
+  expect pause is :refused(_) and not filler.needs_value()
+  expect filler.feed(`:b">`, edit buffer, is_last: true) == Step { consumed: 0, written: 0, pause }
 }

@@ -1,4 +1,4 @@
-import filler { Refusal }
+import filler { Filler, Refusal }
 import ./caller { Site, filled, run, with_x }
 
 test "a value in a quoted attribute has its quotes escaped too" {
@@ -38,4 +38,20 @@ test "markup and tags are noticed after prose of any length" {
   prose = "z".repeat(each(0..100))
   expect with_x(prose + `<p id="{{x}}">` + prose + `{{x}}`, `"`)
     == prose + `<p id="&quot;">` + prose + `"`
+}
+
+test "no byte of a value, UTF-8 or not, can end its place" {
+  (before, breaks_out) = each(
+    ("", "<>"),
+    (`<p id="`, `<>"'`),
+    (`<a href="`, "<>\"' \t\n\r\\"),
+    (`<a href="/`, `<>"' /?#&=:@\`),
+  )
+  for byte in 0..256 {
+    var filler = Filler(), buffer = [u8(0); 16]
+    expect filler.feed(before + `{{x}}`, edit buffer, is_last: true).pause == :needs_value
+    step = filler.feed_value([u8(byte)], edit buffer, is_last: true)
+    expect step.pause == :ended and step.written > 0
+    expect not buffer[..step.written].any(written => breaks_out.bytes.has(written))
+  }
 }
