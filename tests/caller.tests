@@ -47,8 +47,9 @@ pub fn with_x(template: Str, value: Str) -> Text {
   filled(template, Site { values: [("x", value)] })
 }
 
+// A name that the site lacks stands for itself, since a damaged template may ask for any name.
 pub fn look_up(pairs: [(Text, Text)], name: Str) -> Text {
-  pair = pairs.first_where(each => each.0 == name) else panic("the test has no {name}")
+  pair = pairs.first_where(each => each.0 == name) else return name
   pair.1
 }
 

@@ -147,7 +147,11 @@ test "at any pace, the filler asks and writes what the plain version does" (seed
   expect outcome.refusal?.problem == if has_cycle { :includes_itself } else { none }
 }
 
-test "a damaged template has the same outcome at any pace" (seed: u32) {
+test "a damaged template has the same outcome at any pace" (seed: u32) { compare_damaged(seed) }
+
+test "so does one whose damage happens to make a new placeholder" { compare_damaged(307_039_943) }
+
+fn compare_damaged(seed: u32) {
   var rng = random.new(seed)
   page = draw_page(edit rng)
   var source = source_of(page.body).into_bytes()
