@@ -1,6 +1,5 @@
 // How each byte of a value is written.
 
-import arrays
 import ./markup { Place }
 
 const max_size = 7
@@ -11,7 +10,8 @@ pub data Escape { word: u64 = 0, size: u8 = 0 } where size <= max_size
 
 pub type Escapes = [Escape; 256]
 
-const tables: [Escapes; 4] = arrays.filled_by(place => make_table(Place.all[place]))
+const place_count = 4
+const tables: [Escapes; place_count] = make_tables()
 
 pub fn for_place(place: Place) -> read Escapes { tables[Int(place)] }
 
@@ -35,7 +35,14 @@ fn percent_encoded(byte: u8) -> List<u8> {
   ['%', digits[byte / 16], digits[byte % 16]]
 }
 
-fn make_table(place: Place) -> Escapes { arrays.filled_by(byte => pack(escaped(place, u8(byte)))) }
+fn make_tables() -> [Escapes; place_count] {
+  var made = [[Escape {}; 256]; place_count]
+  for place in Place.all {
+    for byte in 0..256 { made[Int(place)][byte] = pack(escaped(place, u8(byte))) }
+  }
+
+  made
+}
 
 fn pack(bytes: [u8]) -> Escape {
   if bytes.size > max_size { panic("an escape doesn't fit in a word") }
