@@ -10,5 +10,16 @@
 2. Nothing in a false branch is asked of me, or written.
 3. I get the same result however I cut up the input, and with a one-byte output buffer as with a large one.
 4. A fragment that includes itself, directly or through others, is refused.
-5. A value can't break out of the text, attribute or link that it lands in, or turn a link into a script.
+5. A value can't break out of the text, attribute or link that it lands in, or give a link a scheme that runs a script.
 6. Filling never allocates, and no template or value can crash it or make a call hang.
+
+## Other rules
+- A false branch still has to be well formed, and its sections count toward the limit.
+- A tag or a section has to end in the template or fragment where it began. HTML needn't: a fragment may open a tag that its includer closes.
+- A `{` that ends a fragment is text, and doesn't join with a `{` after the fragment.
+- Nothing is remembered, so a name that's used twice is asked for twice.
+- Fragments are the same if their names match byte for byte. The outermost template has no name, so if it includes itself, the refusal comes inside that copy.
+- A template's comment ends at its first `}}`.
+- Bytes aren't checked for being UTF-8, and a piece may end inside a character.
+- If a placeholder comes before the end of a link's scheme, the scheme has to be a safe one even where the template writes the colon. A character reference there that could hide a colon is refused too.
+- A scheme that the template writes in full, such as `courier:`, is trusted.

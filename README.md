@@ -1,2 +1,109 @@
 # filler
-A streaming template filler, as a Stet package. SPEC.md describes it, and NOTES.md has its rules.
+A Stet package that fills HTML templates while both the input and the output move in pieces of any size, down to one byte. It pauses to ask you for each value, condition and fragment, escapes each value for the place where it lands, and never allocates.
+
+## Start here
+Add it with `stet add DIR local/filler`, where DIR is this folder.
+
+```stet
+import local/filler { Filler }
+import system { Stdout }
+
+fn print_filled(edit filler: Filler, template: [u8], edit buffer: [u8]) {
+  var rest = template
+  loop {
+    step = filler.feed(rest, edit buffer, is_last: true)
+    Stdout.write(buffer[..step.written])
+    rest = rest[step.consumed..]
+
+    // A real program would look each answer up by `filler.name()`.
+    match step.pause {
+      :needs_input | :needs_room => {}
+      :needs_value => print_value(edit filler, "Fish & Chips", edit buffer)
+      :needs_condition => filler.answer(true)
+      // allow(may-not-terminate): the filler limits how deep fragments nest.
+      :needs_fragment => print_filled(edit filler, `<a href="/{{dish}}">{{dish}}</a>`, edit buffer)
+      :ended => return
+      :refused(refusal) => fail refusal
+    }
+  }
+}
+
+fn print_value(edit filler: Filler, value: [u8], edit buffer: [u8]) {
+  var rest = value
+  while filler.needs_value() {
+    step = filler.feed_value(rest, edit buffer, is_last: true)
+    Stdout.write(buffer[..step.written])
+    rest = rest[step.consumed..]
+  }
+}
+
+fn main() {
+  var filler = Filler(), buffer = [u8(0); 8]
+  print_filled(edit filler, `{{?is_open}}Try {{>special}}{{:}}Closed{{/}}`, edit buffer)
+}
+```
+That prints `Try <a href="/Fish%20%26%20Chips">Fish &amp; Chips</a>`.
+
+demo/main.stet fills a launch page for two cities, with its templates in pieces too. Build and run it with `stet build demo/main.stet -o tmp/demo && tmp/demo`.
+
+## Templates
+| Tag | What it does |
+|-|-|
+| `{{city}}` | Writes a value |
+| `{{?open}}` … `{{/}}` | Keeps a section if the condition is true |
+| `{{!open}}` … `{{/}}` | Keeps it if the condition is false |
+| `{{:}}` | Begins a section's else branch |
+| `{{>menu.html}}` | Splices in a fragment, which is another template |
+| `{{# a note }}` | Writes nothing |
+| `{{{}}` | Writes `{`. You only need it before another `{` |
+
+A name has ASCII letters, digits and `_`, and after its first byte also `.` and `-`. Blanks around it are ignored. A name has up to 64 bytes, sections nest 64 deep, and fragments 32 deep (`max_name_size`, `max_section_depth` and `max_fragment_depth`).
+
+## Calls
+Make a `Filler()` for each document. `feed` takes a piece of a template or a fragment, and `feed_value` a piece of a value. Pass `is_last: true` with the piece that ends one, which may be empty. Both return a `Step`: send `output[..written]` on, keep `input[consumed..]` to offer again, and act on `pause`. The rest of `output` is scratch space.
+
+| Pause | What to do |
+|-|-|
+| `needs_input` | Call again with the next piece |
+| `needs_room` | Send the output on, and call again |
+| `needs_value` | Pass the value of `name()` to `feed_value`, until it has ended |
+| `needs_condition` | Tell `answer` whether `name()` is true |
+| `needs_fragment` | Pass the fragment `name()` to `feed`, until it has ended |
+| `ended` | Go back to the source that you were feeding before. If there's none, you're done |
+| `refused(refusal)` | Stop. It has a `problem`, and a byte `offset` in `fragment_name()`, or in the template if that's none. Every later `feed` repeats it |
+
+Calling `feed_value` or `answer` when it wasn't asked for panics. What was written before a refusal stays written, so hold the output back if a reader mustn't see half a page.
+
+## Escaping
+The filler follows the HTML that it writes, so it knows where each value lands.
+
+| Where | What happens |
+|-|-|
+| Text | `&`, `<` and `>` become character references |
+| A quoted attribute | So do `"` and `'` |
+| Inside a link, as in `href="/menu/{{dish}}"` | All but letters, digits and `-._~` is percent-encoded |
+| The start of a link, as in `href="{{url}}"` | The URL keeps its punctuation. A scheme other than http, https, mailto or tel is refused as `unsafe_link` |
+| Anywhere else: in a tag, an unquoted attribute, a comment, a script or a style, an `on…`, `style` or `srcdoc` attribute, or a `javascript:`, `vbscript:` or `data:` link | The placeholder is refused as `misplaced_value` |
+
+The link attributes are `href`, `src`, `action`, `formaction`, `poster`, `cite`, `data`, `background` and `xlink:href`.
+
+Values needn't be trusted, but templates and fragments are. The filler doesn't judge where a link leads or what an element does with an attribute, so don't give a stranger's value to `<script src>`, `<base href>`, a `<meta>` refresh or an SVG animation. It also expects any tag or comment that begins inside an element such as `<title>`, `<textarea>` or `<noscript>` to end there, and an SVG `<script>` or `<style>` to hold no tags.
+
+## Speed
+bench/main.stet times 64 MB templates. On one core of a server, with a 16 KB buffer, it fills about 7 GB/s of prose, 750 MB/s of dense markup, 500 MB/s of menu rows with seven tags each, and 1.5 GB/s of one long value. With a one-byte buffer, the menu rows run at 160 MB/s. The constant tables take about 100 KB.
+
+## What's proved, and what's tested
+These are proved for every input:
+- Making a filler, `feed`, `feed_value` and `answer` never allocate.
+- `feed` and `feed_value` always end, and stay inside their buffers. They only ask for room when the output is full, and for input when they've consumed it all.
+- Nothing panics, apart from a call out of turn or a template of 2^63 bytes.
+- What you pass to `feed_value` can't begin, add to or end a tag, a section or a fragment.
+- While any open section is marked false, the filler asks for nothing, and never calls the code that writes. That sections are marked as your answers and the template's tags say is only tested.
+- Two fragments with the same name are never open at once, and the fragment stack refuses one only for that or for its depth. Reading the name from its tag is only tested.
+
+These are only tested:
+- The output, the questions and the refusal are the same for all sizes of piece and buffer. Generated pages are compared with a plain version at random sizes, and damaged ones with a run that takes a byte at a time.
+- Finding where a value lands, escaping it, and refusing unsafe links. Every byte is tried in every place, and an independent HTML tokenizer checks that a hostile value leaves a page's shape alone.
+
+## Where things are
+filler.stet is the interface and the main loop. In engine/, scanner.stet has the state table for tags, sections.stet and fragments.stet are the stacks, and writer.stet fills the output. markup.stet and link.stet are the rules for where a value lands, which context.stet makes into a table at build time.
