@@ -25,6 +25,8 @@ pub fn Fragments.new() -> Fragments { Fragments {} }
 pub fn Fragments.innermost(self) -> read Inclusion? { @stack[..@depth].last() }
 
 pub fn Fragments.is_open(self, name: Str) -> Bool {
+  claim result == any level in 0..@depth { @stack[level].name.text() == name }
+
   @stack[..@depth].any(open => open.name.text() == name)
 }
 
