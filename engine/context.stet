@@ -1,11 +1,11 @@
 // Follows the HTML that's written, at one table lookup for each byte. The table is made from the
 // rules in markup.stet at build time.
 
-import ./markup { Place, State }
+import ./markup { Landmark, Place, State }
 
 // If the rules outgrow these, the build fails. A power of two for the states would make the columns
 // compete for the same cache sets.
-const max_states = 800
+const max_states = 960
 const max_classes = 48
 
 // A state's number in the table.
@@ -23,12 +23,18 @@ type Table {
   places: [Place?; max_states] = [none; max_states],
   is_in_scheme: [Bool; max_states] = [false; max_states],
   at_placeholder: Column = [0; max_states],
+  landmarks: [Landmark?; max_states] = [none; max_states],
+  first_marked: Size = 0,
 }
 
 const compiled: Table = compile(reachable_states())
 
 pub const text: Context = 0
 pub const unsafe_link: Context = 1
+pub const lost: Context = 2
+pub const raw_text: Context = 3
+
+const first_marked = compiled.first_marked
 
 pub fn after(context: Context, byte: u8) -> Context {
   compiled.columns[compiled.classes[byte]][context]
@@ -41,8 +47,13 @@ pub fn is_in_scheme(context: Context) -> Bool { compiled.is_in_scheme[context] }
 
 pub fn at_placeholder(context: Context) -> Context { compiled.at_placeholder[context] }
 
+pub fn has_landmark(context: Context) -> Bool { context >= first_marked }
+
+pub fn landmark(context: Context) -> Landmark? { compiled.landmarks[context] }
+
+// Those with a landmark come last, so that telling them from the others takes no lookup.
 fn reachable_states() -> List<State> {
-  var found: List<State> = [:text, :unsafe_link], explored = 0
+  var found: List<State> = [:text, :unsafe_link, :lost, :raw_text(recent: "")], explored = 0
   var seen = Set.of(found)
   while explored < found.size {
     state = found[explored]
@@ -56,7 +67,7 @@ fn reachable_states() -> List<State> {
     explored += 1
   }
 
-  found
+  found.sorted_by(state => state is :marked(_, _))
 }
 
 fn compile(states: [State]) -> Table {
@@ -65,7 +76,9 @@ fn compile(states: [State]) -> Table {
     contexts[state] = Context.of(context) else panic("max_states is too small")
   }
 
+  table.first_marked = states.count(state => state is not :marked(_, _))
   for context, state in states {
+    table.landmarks[context] = state.landmark()
     table.places[context] = state.place()
     table.is_in_scheme[context] = state.is_in_scheme()
     table.at_placeholder[context] = context_of(state.at_placeholder(), contexts)

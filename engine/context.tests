@@ -1,8 +1,11 @@
 test "the table agrees with the rules for every state and byte" {
   states = reachable_states()
   expect states[text] == :text and states[unsafe_link] == :unsafe_link
+  expect states[lost] == :lost and states[raw_text] == :raw_text(recent: "")
   for position, state in states {
     context: Context = u16(position)
+    expect landmark(context) == state.landmark()
+    expect has_landmark(context) == (state.landmark() is not none)
     expect place(context) == state.place() and is_in_scheme(context) == state.is_in_scheme()
     expect states[at_placeholder(context)] == state.at_placeholder()
     for byte in 0..256 {

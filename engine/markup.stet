@@ -12,16 +12,25 @@ pub type State =
   | tag_open      // After <
   | end_tag_open  // After </
   | tag_name(Text)
+  | end_tag_name(Text)
   | in_tag(Element, TagPart)
   | bang         // After <!
   | bang_dash    // After <!-
   | declaration  // Such as a doctype, which runs to the next >
   | comment(Comment)
   | code(Code, recent: Text)
-  | unsafe_link  // The byte that leads here mustn't be written.
+  | unsafe_link              // The byte that leads here mustn't be written.
+  | lost                     // Browsers could disagree about where this is, so no value may follow.
+  | raw_text(recent: Text)   // A second reading, which only looks for a container's end tag.
+  | marked(Landmark, State)  // It's the inner state, and a landmark has just been passed.
 
-// The content of a title or a textarea is followed as if it were markup, as it is in SVG. Where a
-// browser takes it for text, a value in it is only escaped more than it had to be.
+// What reader.stet has to be told, since it depends on more than a table can remember.
+pub type Landmark = opens(Container) | closes(Container)
+
+// An element whose content is followed as markup, which it is in SVG or with scripts turned off.
+// Elsewhere a browser takes it for text, up to the first end tag of that name.
+pub type Container = title | textarea | noscript | iframe | xmp | noembed | noframes
+
 pub type Element = ordinary | script | style
 
 pub type TagPart =
@@ -39,7 +48,10 @@ pub type Comment = start | start_dash | body | dash | two_dashes | dashes_bang
 // In a script, `<!--` and then `<script` make a browser pass over the next `</script`.
 pub type Code = style | script | commented_script | nested_script
 
-const code_elements: List<Text> = ["script", "style"]
+const container_names: List<Text> = Container.all.map(container => "{container.name}")
+const container_ends: List<Text> = container_names.map(name => "</{name}")
+const known_elements: List<Text> = container_names + ["script", "style"]
+
 const code_attributes: List<Text> = ["on", "style", "srcdoc"]
 
 const link_attributes: List<Text> = [
@@ -51,10 +63,14 @@ const known_attributes: List<Text> = code_attributes + link_attributes
 const blank = ascii_set(" \t\n\r\u{c}")
 const ends_name = ascii_set(" \t\n\r\u{c}/>")
 
+pub fn State.landmark(self) -> Landmark? {
+  if self is :marked(landmark, _) { landmark } else { none }
+}
+
 // Returns none where no escape would make a value safe.
 pub fn State.place(self) -> Place? {
   match self {
-    :text => :text
+    :text | :marked(_, :text) => :text
     :in_tag(_, :quoted(_, :plain)) => :attribute
     :in_tag(_, :quoted(_, :link(so_far))) if so_far == link.start => :whole_link
     :in_tag(_, :quoted(_, :link(:in_scheme(_, _) | :settled))) => :link_part
@@ -66,6 +82,7 @@ pub fn State.place(self) -> Place? {
 pub fn State.is_in_scheme(self) -> Bool { self is :in_tag(_, :quoted(_, :link(:in_scheme(_, _)))) }
 
 pub fn State.at_placeholder(self) -> State {
+  if self is :marked(_, inner) { return inner }
   :in_tag(element, :quoted(quote, :link(so_far))) = self else return self
   :in_tag(element, :quoted(quote, :link(so_far.at_placeholder())))
 }
@@ -78,11 +95,17 @@ pub fn State.after(self, byte: u8) -> State {
       '/' => :end_tag_open
       '!' => :bang
       '?' => :declaration
-      else => if byte.is_letter() { :tag_name(words.spell("", byte, code_elements)) } else { :text }
+      else => if byte.is_letter() {
+        :tag_name(words.spell("", byte, known_elements))
+      } else {
+        :text
+      }
     }
-    :end_tag_open if byte.is_letter() => :tag_name(words.other)
-    :tag_name(name) if ends_name.has(byte) => after_tag_name(element_named(name), byte)
-    :tag_name(name) => :tag_name(words.spell(name, byte, code_elements))
+    :end_tag_open if byte.is_letter() => :end_tag_name(words.spell("", byte, known_elements))
+    :tag_name(name) if ends_name.has(byte) => after_start_tag_name(name, byte)
+    :tag_name(name) => :tag_name(words.spell(name, byte, known_elements))
+    :end_tag_name(name) if ends_name.has(byte) => after_end_tag_name(name, byte)
+    :end_tag_name(name) => :end_tag_name(words.spell(name, byte, known_elements))
     :in_tag(element, part) if byte == '>' and part is not :quoted(_, _) => content_of(element)
     :in_tag(element, part) => match part.after(byte) {
       :quoted(_, :link(:forbidden)) => :unsafe_link
@@ -97,7 +120,26 @@ pub fn State.after(self, byte: u8) -> State {
     }
     :comment(comment) => in_comment(comment, byte)
     :code(code, recent) => in_code(code, recent, byte)
-    :unsafe_link => self
+    :unsafe_link | :lost => self
+    :raw_text(recent) if ends_name.has(byte) and words.is_any(recent, container_ends) => {
+      after_end_tag_name(recent.trim_prefix("</"), byte)
+    }
+    :raw_text(recent) => :raw_text(recent: words.slide(recent, byte, container_ends))
+    :marked(_, inner) => inner.after(byte)
+  }
+}
+
+fn after_start_tag_name(name: Str, byte: u8) -> State {
+  next = after_tag_name(element_named(name), byte)
+  if Container.from_name(name) is some(container) { :marked(:opens(container), next) } else { next }
+}
+
+fn after_end_tag_name(name: Str, byte: u8) -> State {
+  next = after_tag_name(:ordinary, byte)
+  if Container.from_name(name) is some(container) {
+    :marked(:closes(container), next)
+  } else {
+    next
   }
 }
 

@@ -1,8 +1,8 @@
 // Writes the template's own text, and escaped values, into whatever room there is.
 
-import ./context { Context }
 import ./escapes { Escape }
 import ./markup { Place }
+import ./reader { Reader }
 
 // Between HTML's tags, no other byte needs a look, so a vector search can pass over them. It's only
 // tried after each block, since the short runs in dense markup go faster without it.
@@ -10,14 +10,14 @@ const ends_prose = ascii_set(`{<`)
 const block_size = 32
 
 // `pending` is the part of an escape that didn't fit in the last buffer.
-pub type Writer { context: Context = context.text, pending: Escape = Escape {} }
+pub type Writer { reader: Reader = Reader(), pending: Escape = Escape {} }
 
 pub fn Writer.new() -> Writer { Writer {} }
 
 pub fn Writer.has_pending(self) -> Bool { @pending.size > 0 }
 
 // Whether writing stopped at a byte that would have made a link unsafe.
-pub fn Writer.met_unsafe_link(self) -> Bool { @context == context.unsafe_link }
+pub fn Writer.met_unsafe_link(self) -> Bool { @reader.met_unsafe_link() }
 
 // Copies the template's text up to its next brace, and returns how many bytes it copied.
 pub fn Writer.copy_text(edit self, input: [u8], edit output: [u8]) -> Size {
@@ -28,7 +28,7 @@ pub fn Writer.copy_text(edit self, input: [u8], edit output: [u8]) -> Size {
     copied += @copy_by_byte(input[copied..end], edit output[copied..end])
     if copied < end { break }
 
-    if @context == context.text {
+    if @reader.is_in_prose() {
       copied += copy_until(ends_prose, input[copied..size], edit output[copied..size])
     }
   }
@@ -42,7 +42,7 @@ fn Writer.copy_by_byte(edit self, input: [u8], edit output: [u8]) -> Size {
 
   for at, byte in input {
     if byte == '{' { return at }
-    @context = context.after(@context, byte)
+    @reader = @reader.after(byte)
     if @met_unsafe_link() { return at }
     output[at] = byte
   }
@@ -63,13 +63,13 @@ pub fn Writer.write_brace(edit self, edit output: [u8]) {
   require not output.is_empty()
 
   output[0] = '{'
-  @context = context.after(@context, '{')
+  @reader = @reader.after('{')
 }
 
 // Returns where the value will land, or none if no escape would make it safe.
 pub fn Writer.begin_value(edit self) -> Place? {
-  place = context.place(@context)
-  @context = context.at_placeholder(@context)
+  place = @reader.place()
+  @reader = @reader.at_placeholder()
   place
 }
 
@@ -77,13 +77,13 @@ pub fn Writer.begin_value(edit self) -> Place? {
 pub fn Writer.write_value(edit self, place: Place, input: [u8], edit output: [u8]) -> (Size, Size) {
   table = escapes.for_place(place)
   var consumed: Size = 0, written = @drain(edit output)
-  var is_in_scheme = context.is_in_scheme(@context)
+  var is_in_scheme = @reader.is_in_scheme()
   while consumed < input.size and written < output.size {
     escape = table[input[consumed]]
     if is_in_scheme {
-      for byte in escape.word.le_bytes()[..escape.size] { @context = context.after(@context, byte) }
+      for byte in escape.word.le_bytes()[..escape.size] { @reader = @reader.after(byte) }
       if @met_unsafe_link() { break }
-      is_in_scheme = context.is_in_scheme(@context)
+      is_in_scheme = @reader.is_in_scheme()
     }
 
     consumed += 1

@@ -1,0 +1,66 @@
+// Tests the HTML that a browser reads in one way or another, by the tree that it's building.
+
+import filler { Refusal }
+import ./caller { Site, filled, run, with_x }
+
+const containers: List<Text> = [
+  "title", "textarea", "NoScript", "iframe", "xmp", "noembed", "noframes",
+]
+
+fn expect_misplaced(template: Str) {
+  outcome = run(template)
+  expect outcome.refusal?.problem == :misplaced_value and outcome.asked.is_empty()
+}
+
+// Expects a value after `before` to be written as text.
+fn expect_text(before: Str) { expect with_x(before + `{{x}}`, `"<`) == before + `"&lt;` }
+
+test "a value isn't written into a tag that follows a textarea's hidden end" {
+  before = `<textarea><a title="</textarea><img src=x `
+  outcome = run(before + `{{c}}">`, Site { values: [("c", "onerror=alert(1) ")] })
+  expect outcome.refusal == Refusal { problem: :misplaced_value, offset: before.size + 5 }
+  expect outcome.output.utf8() == before and outcome.asked.is_empty()
+}
+
+test "no value follows an end tag that only one reading sees" {
+  name = each(containers)
+  (start, end) = each((`<a id="`, `">`), ("<!--", "-->"), ("<script>", "</script>"), ("<a ", ""))
+  page = "<{name}>{start}</{name}{each(">", " >", "/>")}{end}"
+  expect_misplaced(page + `{{x}}`)
+  expect filled(page) == page
+}
+
+test "any of the open elements may be the one that's text" {
+  name = each("noscript", "textarea")
+  expect_misplaced(`<noscript><textarea><a id="</` + name + `>">{{x}}`)
+  expect_misplaced(`<noscript><textarea></noscript><a id="</textarea>">{{x}}`)
+}
+
+test "a value can't finish an end tag" {
+  expect_misplaced(`<textarea><a id="` + each("<", "</", "</text", "</textarea") + `{{x}}`)
+}
+
+test "an end tag is noticed after prose of any length" {
+  prose = "z".repeat(each(0..70))
+  expect_misplaced("<title>{prose}<!--</title>-->" + `{{x}}`)
+  expect_text("<title>{prose}</title>{prose}<!--</title>-->")
+}
+
+test "values are written where the readings agree" {
+  name = each(containers)
+  expect_text("<{name}>")
+  expect_text("<{name} id=a>1 < 2 <b id='</b>'><!-- </p> -->")
+  expect_text("<{name}></{name}><!-- <{name}></{name}> -->")
+  expect_text("<{name}s><!-- </{name}> -->")
+  expect_text("<{name}><!-- </{name}s> -->")
+  expect_text("<noscript><style>p \{}</style><!-- </title> -->")
+}
+
+test "a link inside a noscript is still a link" {
+  expect with_x(`<noscript><iframe src="/?id={{x}}"></iframe></noscript>{{x}}`, "a b")
+    == `<noscript><iframe src="/?id=a%20b"></iframe></noscript>a b`
+  expect with_x(`<noscript><a href="{{x}}">`, "javascript:a") fails Refusal {
+    problem: :unsafe_link,
+    ..,
+  }
+}
