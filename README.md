@@ -87,7 +87,7 @@ The filler follows the HTML that it writes, so it knows where each value lands.
 
 The link attributes are `href`, `src`, `action`, `formaction`, `poster`, `cite`, `data`, `background` and `xlink:href`.
 
-Values needn't be trusted, but templates and fragments are. The filler doesn't judge where a link leads or what an element does with an attribute, so don't give a stranger's value to `<script src>`, `<base href>`, a `<meta>` refresh or an SVG animation. It also expects an SVG `<script>` or `<style>` to hold no tags.
+Values needn't be trusted, but templates and fragments are. The filler doesn't judge where a link leads or what an element does with an attribute, so don't give a stranger's value to `<script src>`, `<base href>`, a `<meta>` refresh or an SVG animation.
 
 ## Speed
 bench/main.stet times 64 MB templates. On one core of a server, with a 16 KB buffer, it fills about 7 GB/s of prose, 750 MB/s of dense markup, 500 MB/s of menu rows with seven tags each, and 1.5 GB/s of one long value. With a one-byte buffer, the menu rows run at 160 MB/s. The constant tables take about 100 KB.

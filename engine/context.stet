@@ -5,7 +5,7 @@ import ./markup { Landmark, Place, State }
 
 // If the rules outgrow these, the build fails. A power of two for the states would make the columns
 // compete for the same cache sets.
-const max_states = 960
+const max_states = 1184
 const max_classes = 48
 
 // A state's number in the table.
@@ -29,10 +29,24 @@ type Table {
 
 const compiled: Table = compile(reachable_states())
 
+// These states come first in the table, so that they can be named.
+const named_states: List<State> = [
+  :text,
+  :unsafe_link,
+  :lost,
+  :raw_text(recent: ""),
+  :tag_open,
+  :doubtful_code(:script, recent: ""),
+  :doubtful_code(:style, recent: ""),
+]
+
 pub const text: Context = 0
 pub const unsafe_link: Context = 1
 pub const lost: Context = 2
 pub const raw_text: Context = 3
+pub const tag_open: Context = 4
+pub const doubtful_script: Context = 5
+pub const doubtful_style: Context = 6
 
 const first_marked = compiled.first_marked
 
@@ -53,7 +67,7 @@ pub fn landmark(context: Context) -> Landmark? { compiled.landmarks[context] }
 
 // Those with a landmark come last, so that telling them from the others takes no lookup.
 fn reachable_states() -> List<State> {
-  var found: List<State> = [:text, :unsafe_link, :lost, :raw_text(recent: "")], explored = 0
+  var found = copy named_states, explored = 0
   var seen = Set.of(found)
   while explored < found.size {
     state = found[explored]

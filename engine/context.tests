@@ -2,6 +2,9 @@ test "the table agrees with the rules for every state and byte" {
   states = reachable_states()
   expect states[text] == :text and states[unsafe_link] == :unsafe_link
   expect states[lost] == :lost and states[raw_text] == :raw_text(recent: "")
+  expect states[tag_open] == :tag_open
+  expect states[doubtful_script] == :doubtful_code(:script, recent: "")
+  expect states[doubtful_style] == :doubtful_code(:style, recent: "")
   for position, state in states {
     context: Context = u16(position)
     expect landmark(context) == state.landmark()

@@ -2,7 +2,9 @@
 //
 // They're written to be read, and only run at build time, when context.stet makes them a table.
 
+import ./cdata { Cdata }
 import ./link { Link }
+import ./nesting { Container }
 import ./words
 
 pub type Place = text | attribute | whole_link | link_part
@@ -19,17 +21,16 @@ pub type State =
   | declaration  // Such as a doctype, which runs to the next >
   | comment(Comment)
   | code(Code, recent: Text)
+  | doubtful_code(Element, recent: Text)  // A script or a style that may be read as markup
+  | cdata_open(Element, matched: Size)
+  | cdata(Element, Cdata)
   | unsafe_link              // The byte that leads here mustn't be written.
   | lost                     // Browsers could disagree about where this is, so no value may follow.
   | raw_text(recent: Text)   // A second reading, which only looks for a container's end tag.
   | marked(Landmark, State)  // It's the inner state, and a landmark has just been passed.
 
 // What reader.stet has to be told, since it depends on more than a table can remember.
-pub type Landmark = opens(Container) | closes(Container)
-
-// An element whose content is followed as markup, which it is in SVG or with scripts turned off.
-// Elsewhere a browser takes it for text, up to the first end tag of that name.
-pub type Container = title | textarea | noscript | iframe | xmp | noembed | noframes
+pub type Landmark = opens(Container) | closes(Container) | script_begins | style_begins
 
 pub type Element = ordinary | script | style
 
@@ -49,7 +50,10 @@ pub type Comment = start | start_dash | body | dash | two_dashes | dashes_bang
 pub type Code = style | script | commented_script | nested_script
 
 const container_names: List<Text> = Container.all.map(container => "{container.name}")
-const container_ends: List<Text> = container_names.map(name => "</{name}")
+
+const container_ends: List<Text> =
+  Container.all.filter(each => each.may_be_text).map(each => "</{each.name}")
+
 const known_elements: List<Text> = container_names + ["script", "style"]
 
 const code_attributes: List<Text> = ["on", "style", "srcdoc"]
@@ -112,6 +116,7 @@ pub fn State.after(self, byte: u8) -> State {
       next => :in_tag(element, next)
     }
     :bang if byte == '-' => :bang_dash
+    :bang if byte == '[' => :cdata_open(:ordinary, matched: 3)
     :bang_dash if byte == '-' => :comment(:start)
     :end_tag_open | :bang | :bang_dash | :declaration => if byte == '>' {
       :text
@@ -120,6 +125,18 @@ pub fn State.after(self, byte: u8) -> State {
     }
     :comment(comment) => in_comment(comment, byte)
     :code(code, recent) => in_code(code, recent, byte)
+    :doubtful_code(element, recent) => in_doubtful_code(element, recent, byte)
+    :cdata_open(element, matched) if cdata.opener.get(matched) == byte => {
+      if matched + 1 < cdata.opener.size { return :cdata_open(element, matched: matched + 1) }
+      :cdata(element, cdata.start)
+    }
+    :cdata_open(:ordinary, _) => if byte == '>' { :text } else { :declaration }
+    :cdata_open(_, _) => :lost
+    :cdata(element, so_far) => match so_far.after(byte) {
+      :ended => if element is :ordinary { :text } else { :doubtful_code(element, recent: "") }
+      :disputed => :lost
+      next => :cdata(element, next)
+    }
     :unsafe_link | :lost => self
     :raw_text(recent) if ends_name.has(byte) and words.is_any(recent, container_ends) => {
       after_end_tag_name(recent.trim_prefix("</"), byte)
@@ -155,8 +172,8 @@ table element_named(name: Str) -> Element {
 
 table content_of(element: Element) -> State {
   :ordinary => :text
-  :script   => :code(:script, recent: "")
-  :style    => :code(:style, recent: "")
+  :script   => :marked(:script_begins, :code(:script, recent: ""))
+  :style    => :marked(:style_begins, :code(:style, recent: ""))
 }
 
 fn TagPart.after(self, byte: u8) -> TagPart {
@@ -225,4 +242,15 @@ table markers_in(code: Code) -> List<Text> {
   :script           => ["</script", "<!-"]
   :commented_script => ["</script", "<script", "--"]
   :nested_script    => ["</script", "--"]
+}
+
+// Both readings end it in the same place if it holds no tag or comment.
+fn in_doubtful_code(element: Element, recent: Str, byte: u8) -> State {
+  end_tag = "</{element.name}"
+  if recent == end_tag and ends_name.has(byte) { return after_tag_name(:ordinary, byte) }
+  if recent == "<" and byte == '!' { return :cdata_open(element, matched: 2) }
+
+  next = words.slide(recent, byte, [end_tag])
+  is_text = recent == "" or (recent == "<" and not byte.is_letter() and byte != '?')
+  if is_text or next.size > recent.size { :doubtful_code(element, recent: next) } else { :lost }
 }

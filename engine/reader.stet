@@ -1,17 +1,20 @@
 // Reads the output in each way that a browser could.
 //
-// Whether a browser takes the content of a title or a textarea for markup or for text depends on
-// the tree that it's building. So both readings are followed. If they'd end the element in
+// Whether a browser takes the content of a textarea or a script for markup or for text depends on
+// the tree that it's building. So both readings are followed. If they could end the element in
 // different places, the reader is lost, and no value may follow.
 
 import ./context { Context }
-import ./markup { Container, Landmark, Place }
+import ./markup { Landmark, Place }
+import ./nesting { Nesting }
 
 pub type Reader {
   as_markup: Context = context.text,
-  as_text: Context = context.raw_text,  // It only moves while a container is open.
-  open_containers: u16 = 0,             // Each has a bit.
+  as_text: Context = context.raw_text,  // It only moves where the markup may be text.
+  nesting: Nesting = Nesting(),
 }
+
+const lost = Reader { as_markup: context.lost }
 
 pub fn Reader.new() -> Reader { Reader {} }
 
@@ -36,17 +39,17 @@ pub fn Reader.at_placeholder(self) -> Reader {
 }
 
 pub inline fn Reader.after(self, byte: u8) -> Reader {
-  next = Reader { ..self, as_markup: context.after(@as_markup, byte) }
-  if @open_containers == 0 and not context.has_landmark(next.as_markup) { return next }
-  next.reconciled(byte)
+  as_markup = context.after(@as_markup, byte)
+  if @nesting.may_be_text() or context.has_landmark(as_markup) { return @after_with_care(byte) }
+  Reader { ..self, as_markup }
 }
 
-// Brings the other fields up to `as_markup`, which has read the byte already.
-fn Reader.reconciled(self, byte: u8) -> Reader {
-  if @met_unsafe_link() { return self }
+fn Reader.after_with_care(self, byte: u8) -> Reader {
+  var next = Reader { ..self, as_markup: context.after(@as_markup, byte) }
+  if next.met_unsafe_link() { return next }
 
-  var next = self
-  if @open_containers != 0 { next.read_as_text(byte) }
+  if @as_markup == context.tag_open and byte.is_letter() { next.nesting.begin_tag() }
+  if @nesting.may_be_text() { next.read_as_text(byte) }
   if context.landmark(next.as_markup) is some(landmark) { next.pass(landmark) }
   next
 }
@@ -54,21 +57,15 @@ fn Reader.reconciled(self, byte: u8) -> Reader {
 fn Reader.read_as_text(edit self, byte: u8) {
   @as_text = context.after(@as_text, byte)
   some(:closes(container)) = context.landmark(@as_text) else return
-  if @is_open(container) and @as_text != @as_markup { self = lost }
+  if @nesting.may_be_text_of(container) and @as_text != @as_markup { self = lost }
   @as_text = context.raw_text
 }
 
 fn Reader.pass(edit self, landmark: Landmark) {
   match landmark {
-    :opens(container) => @open_containers |= bit_of(container)
-    :closes(container) => @open_containers &= ~bit_of(container)
+    :opens(container) => @nesting.open(container)
+    :closes(container) => @nesting.close(container)
+    :script_begins => if @nesting.script_may_be_markup() { @as_markup = context.doubtful_script }
+    :style_begins => if @nesting.style_may_be_markup() { @as_markup = context.doubtful_style }
   }
 }
-
-const lost = Reader { as_markup: context.lost }
-
-fn Reader.is_open(self, container: Container) -> Bool {
-  (@open_containers & bit_of(container)) != 0
-}
-
-fn bit_of(container: Container) -> u16 { u16(1) << Int(container) }

@@ -52,9 +52,21 @@ fn shape(page: [u8]) -> List<Text> {
 }
 
 test "in any jumble of markup, a value leaves the page's shape alone" (seed: u32) {
+  attack_jumble(scraps, seed)
+}
+
+test "so it does around an element that a browser may read in two ways" (seed: u32) {
+  name = each("textarea", "title", "script", "style")
+  attack_jumble(
+    ["<{name}>", "</{name}>", "<svg>", "</svg>", "<![CDATA[", "]]>", "<a id='", "'>", ">", "<img "],
+    seed,
+  )
+}
+
+fn attack_jumble(choices: [Text], seed: u32) {
   var rng = random.new(seed), before = ""
   for _ in 0..20 {
-    before.add(scraps[rng.below(scraps.size)])
+    before.add(choices[rng.below(choices.size)])
     template = before + `{{x}}"'><hr>`
     harmless = fill(template, "/a")
     attacked = fill(template, hostile)

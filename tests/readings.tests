@@ -64,3 +64,75 @@ test "a link inside a noscript is still a link" {
     ..,
   }
 }
+
+test "no value follows a tag or a comment in a script or a style that may be markup" {
+  outside = each(
+    "<svg>",
+    "<svg><svg></svg>",
+    "<math>",
+    "<math></svg>",
+    "<frameset>",
+    "<template><col>",
+    "<template><template><table></table></template><col>",
+    "<template><title><table></title><col>",
+    "<svg><foreignObject><p></svg></p></foreignObject>",
+    "<svg><desc><p></desc></svg></p></desc>",
+    "<svg><title><textarea></svg></textarea></title>",
+    "<svg>".repeat(256) + "</svg>".repeat(255),
+  )
+  for name in ["script", "style"] {
+    expect_misplaced("{outside}<{name}><a id='</{name}>" + `{{x}}`)
+  }
+}
+
+test "anything that SVG would take for a tag or a comment counts" {
+  name = each("script", "style")
+  inside = each(
+    "<!--",
+    "<?",
+    "<!",
+    "</a ",
+    "<b>",
+    "<{name}>",
+    "<![cdata[]]>",
+    "<![CDATA[",
+    "<![CDATA[<!--]]>",
+  )
+  expect_misplaced("<svg><{name} id=a>{inside}</{name}>]]></{name}>" + `{{x}}`)
+}
+
+test "a select makes only a style doubtful" {
+  expect_misplaced(`<select><style><option id="</style>{{x}}`)
+  expect_text("<select></select><script>a<b</script>")
+}
+
+test "values follow an SVG's plain script or style, and any that's outside it" {
+  expect_text(
+    each(
+      "<svg><style>a > b</STYLE >",
+      "<svg><script>1 << 2</script>",
+      "<svg><script><</script>",
+      "<svg><script><![CDATA[ a<b[c[0]]]]></script>",
+      "<svg><style><![CDATA[ a > b ]]></style>",
+      "<svg><title>Map</title><desc>Zones</desc><svg><path/></svg></svg><script>a<b</script>",
+      "<noscript><img></noscript><svg></svg><script>a<b</script>",
+      "<template><table><col></table></template><script>a<b</script>",
+    )
+  )
+}
+
+test "a value isn't put in an SVG's script or style" {
+  expect_misplaced(
+    each("<svg><script>", "<svg><style><![CDATA[]]>", "<svg><style></script>") + `{{x}}`
+  )
+}
+
+test "no value is in a CDATA section, or after one in which HTML would find a tag" {
+  expect_misplaced(
+    "<svg><![CDATA[" + each(">", "]>", "] ]>", `><a id="]]><img `, `><a id="]]>`) + `{{x}}`
+  )
+}
+
+test "text resumes after any other CDATA section" {
+  expect_text(each("<![CDATA[]]>", "<![CDATA[ a < b > c ]]]>", "<![CDATA>", "<![endif]>"))
+}
