@@ -83,11 +83,11 @@ The filler follows the HTML that it writes, so it knows where each value lands.
 | A quoted attribute | So do `"` and `'` |
 | Inside a link, as in `href="/menu/{{dish}}"` | All but letters, digits and `-._~` is percent-encoded |
 | The start of a link, as in `href="{{url}}"` | The URL keeps its punctuation. A scheme other than http, https, mailto or tel is refused as `unsafe_link` |
-| Anywhere else: in a tag, an unquoted attribute, a comment, a script or a style, an `on…`, `style` or `srcdoc` attribute, or a `javascript:`, `vbscript:` or `data:` link | The placeholder is refused as `misplaced_value` |
+| Anywhere else: in a tag, an unquoted attribute, a comment, a script or a style, an `on…`, `style` or `srcdoc` attribute, an SVG animation's `to`, `from`, `by` or `values`, or a `javascript:`, `vbscript:` or `data:` link | The placeholder is refused as `misplaced_value` |
 
 The link attributes are `href`, `src`, `action`, `formaction`, `poster`, `cite`, `data`, `background` and `xlink:href`.
 
-Values needn't be trusted, but templates and fragments are. The filler doesn't judge where a link leads or what an element does with an attribute, so don't give a stranger's value to `<script src>`, `<base href>`, a `<meta>` refresh or an SVG animation.
+Values needn't be trusted, but templates and fragments are. The filler doesn't judge where a link leads or what an element does with an attribute, so don't give a stranger's value to `<script src>`, `<base href>` or a `<meta>` refresh.
 
 ## Speed
 bench/main.stet times 64 MB templates. On one core of a server, with a 16 KB buffer, it fills about 7 GB/s of prose, 750 MB/s of dense markup, 500 MB/s of menu rows with seven tags each, and 1.5 GB/s of one long value. With a one-byte buffer, the menu rows run at 160 MB/s. The constant tables take about 100 KB.

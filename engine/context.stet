@@ -5,7 +5,7 @@ import ./markup { Landmark, Place, State }
 
 // If the rules outgrow these, the build fails. A power of two for the states would make the columns
 // compete for the same cache sets.
-const max_states = 1184
+const max_states = 1440
 const max_classes = 48
 
 // A state's number in the table.

@@ -32,7 +32,7 @@ pub type State =
 // What reader.stet has to be told, since it depends on more than a table can remember.
 pub type Landmark = opens(Container) | closes(Container) | script_begins | style_begins
 
-pub type Element = ordinary | script | style
+pub type Element = ordinary | script | style | animation
 
 pub type TagPart =
   | before_name
@@ -54,7 +54,7 @@ const container_names: List<Text> = Container.all.map(container => "{container.n
 const container_ends: List<Text> =
   Container.all.filter(each => each.may_be_text).map(each => "</{each.name}")
 
-const known_elements: List<Text> = container_names + ["script", "style"]
+const known_elements: List<Text> = container_names + ["script", "style", "set", "animate"]
 
 const code_attributes: List<Text> = ["on", "style", "srcdoc"]
 
@@ -62,7 +62,11 @@ const link_attributes: List<Text> = [
   "href", "src", "action", "formaction", "poster", "cite", "data", "background", "xlink:href",
 ]
 
+// An SVG animation can copy these into another element's link.
+const animated_attributes: List<Text> = ["to", "from", "by", "values"]
+
 const known_attributes: List<Text> = code_attributes + link_attributes
+const known_in_animation: List<Text> = known_attributes + animated_attributes
 
 const blank = ascii_set(" \t\n\r\u{c}")
 const ends_name = ascii_set(" \t\n\r\u{c}/>")
@@ -111,7 +115,7 @@ pub fn State.after(self, byte: u8) -> State {
     :end_tag_name(name) if ends_name.has(byte) => after_end_tag_name(name, byte)
     :end_tag_name(name) => :end_tag_name(words.spell(name, byte, known_elements))
     :in_tag(element, part) if byte == '>' and part is not :quoted(_, _) => content_of(element)
-    :in_tag(element, part) => match part.after(byte) {
+    :in_tag(element, part) => match part.after(byte, element) {
       :quoted(_, :link(:forbidden)) => :unsafe_link
       next => :in_tag(element, next)
     }
@@ -165,29 +169,30 @@ fn after_tag_name(element: Element, byte: u8) -> State {
 }
 
 table element_named(name: Str) -> Element {
-  "script" => :script
-  "style"  => :style
-  else     => :ordinary
+  "script"           => :script
+  "style"            => :style
+  "set" or "animate" => :animation
+  else               => :ordinary
 }
 
 table content_of(element: Element) -> State {
-  :ordinary => :text
-  :script   => :marked(:script_begins, :code(:script, recent: ""))
-  :style    => :marked(:style_begins, :code(:style, recent: ""))
+  :ordinary or :animation => :text
+  :script                 => :marked(:script_begins, :code(:script, recent: ""))
+  :style                  => :marked(:style_begins, :code(:style, recent: ""))
 }
 
-fn TagPart.after(self, byte: u8) -> TagPart {
+fn TagPart.after(self, byte: u8, element: Element) -> TagPart {
   match self {
     :before_name | :after_name(_) | :before_value(_) if blank.has(byte) => self
     :after_name(attribute) if byte == '=' => :before_value(attribute)
     :before_name | :after_name(_) => if byte == '/' {
       :before_name
     } else {
-      spell_attribute("", byte)
+      spell_attribute("", byte, element)
     }
     :in_name(name) if byte == '=' => :before_value(attribute_named(name))
     :in_name(name) if blank.has(byte) => :after_name(attribute_named(name))
-    :in_name(name) => if byte == '/' { :before_name } else { spell_attribute(name, byte) }
+    :in_name(name) => if byte == '/' { :before_name } else { spell_attribute(name, byte, element) }
     :before_value(attribute) => if byte is '"' | '\'' {
       :quoted(quote: byte, attribute)
     } else {
@@ -201,13 +206,14 @@ fn TagPart.after(self, byte: u8) -> TagPart {
 }
 
 // Every name that begins with "on" is taken for an event handler.
-fn spell_attribute(name: Str, byte: u8) -> TagPart {
-  :in_name(if name == "on" { "on" } else { words.spell(name, byte, known_attributes) })
+fn spell_attribute(name: Str, byte: u8, element: Element) -> TagPart {
+  known = if element is :animation { known_in_animation } else { known_attributes }
+  :in_name(if name == "on" { "on" } else { words.spell(name, byte, known) })
 }
 
 fn attribute_named(name: Str) -> Attribute {
   if words.is_any(name, link_attributes) { return :link(link.start) }
-  if words.is_any(name, code_attributes) { :code } else { :plain }
+  if words.is_any(name, code_attributes + animated_attributes) { :code } else { :plain }
 }
 
 table in_comment(comment: Comment, byte: u8) -> State {

@@ -88,3 +88,13 @@ test "once a value is refused, the template can't go on" {
   expect pause is :refused(_) and not filler.needs_value()
   expect filler.feed(`:b">`, edit buffer, is_last: true) == Step { consumed: 0, written: 0, pause }
 }
+
+test "a value can't reach a link through an SVG animation" {
+  tag = "<svg><a><{each("set", "Animate")} attributeName=href {each("to", "from", "by", "values")}"
+  expect with_x(tag + `="{{x}}">`, "javascript:a") fails Refusal { problem: :misplaced_value, .. }
+}
+
+test "an animation's other attributes take values, and so does another element's `to`" {
+  before = each(`<animate dur="`, `<set total="`, `<set to="1"><p id="`, `<router-link to="`)
+  expect with_x(before + `{{x}}`, "1 s") == before + "1 s"
+}
