@@ -38,10 +38,13 @@ pub fn Reader.at_placeholder(self) -> Reader {
   Reader { ..self, as_markup: context.at_placeholder(@as_markup) }
 }
 
-pub inline fn Reader.after(self, byte: u8) -> Reader {
-  as_markup = context.after(@as_markup, byte)
-  if @nesting.may_be_text() or context.has_landmark(as_markup) { return @after_with_care(byte) }
-  Reader { ..self, as_markup }
+pub inline fn Reader.follow(edit self, byte: u8) {
+  next = context.after(@as_markup, byte)
+  if @nesting.may_be_text() or context.has_landmark(next) {
+    self = @after_with_care(byte)
+  } else {
+    @as_markup = next
+  }
 }
 
 fn Reader.after_with_care(self, byte: u8) -> Reader {

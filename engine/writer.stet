@@ -42,7 +42,7 @@ fn Writer.copy_by_byte(edit self, input: [u8], edit output: [u8]) -> Size {
 
   for at, byte in input {
     if byte == '{' { return at }
-    @reader = @reader.after(byte)
+    @reader.follow(byte)
     if @met_unsafe_link() { return at }
     output[at] = byte
   }
@@ -63,7 +63,7 @@ pub fn Writer.write_brace(edit self, edit output: [u8]) {
   require not output.is_empty()
 
   output[0] = '{'
-  @reader = @reader.after('{')
+  @reader.follow('{')
 }
 
 // Returns where the value will land, or none if no escape would make it safe.
@@ -81,7 +81,7 @@ pub fn Writer.write_value(edit self, place: Place, input: [u8], edit output: [u8
   while consumed < input.size and written < output.size {
     escape = table[input[consumed]]
     if is_in_scheme {
-      for byte in escape.word.le_bytes()[..escape.size] { @reader = @reader.after(byte) }
+      for byte in escape.word.le_bytes()[..escape.size] { @reader.follow(byte) }
       if @met_unsafe_link() { break }
       is_in_scheme = @reader.is_in_scheme()
     }
