@@ -7,6 +7,7 @@ pub module
 
 must only panic explicitly
 
+import ./engine/escapes
 import ./engine/fragments { Fragments, Inclusion }
 import ./engine/markup { Place }
 import ./engine/name
@@ -71,6 +72,13 @@ pub type Filler {
   offset: Int = 0,
 }
   claim if @phase is :awaiting_condition(_) { not @sections.is_full() }
+
+  // Only the value that's being written has any of an escape left over.
+  claim match @phase {
+    :awaiting_value(place) => @writer.pending.stays_in(place)
+    :refused(_) => true
+    else => not @writer.has_pending()
+  }
 
   // In a false branch, the filler only scans or refuses.
   claim if @sections.is_hidden() { @phase is :scanning | :refused(_) }
@@ -174,6 +182,11 @@ pub fn Filler.feed_value(edit self, input: [u8], edit output: [u8], is_last: Boo
   claim @phase == old @phase
     or @phase is :scanning | :refused(Refusal { problem: :unsafe_link, .. })
 
+  // No byte is written that could end the place where the filler found the placeholder.
+  claim if old @phase is :awaiting_value(found) {
+    every at in 0..result.written { not escapes.breaks_out(found, output[at]) }
+  }
+
   :awaiting_value(place) = @phase else never
   (consumed, written) = @writer.write_value(place, input, edit output)
   if @writer.met_unsafe_link() {
@@ -213,6 +226,7 @@ fn Filler.copy_text(edit self, input: [u8], edit output: [u8]) -> Size {
 
 fn Filler.write_brace(edit self, edit output: [u8]) {
   proved require not @sections.is_hidden() and not output.is_empty()
+  proved require @phase is :writing_brace
 
   @writer.write_brace(edit output)
   @phase = :scanning
@@ -256,7 +270,7 @@ fn Filler.obey(edit self, tag: Tag) fails Problem {
 }
 
 fn Filler.enter_fragment(edit self) fails Problem {
-  proved require not @sections.is_hidden()
+  proved require @phase is :scanning and not @sections.is_hidden()
 
   @fragments.enter(Inclusion {
     name: @scanner.name,
@@ -269,6 +283,8 @@ fn Filler.enter_fragment(edit self) fails Problem {
 }
 
 fn Filler.end_source(edit self) {
+  proved require @phase is :scanning
+
   // No fragment begins in a false branch, so one that's still open is this source's own.
   if @has_own_section() or @sections.is_hidden() {
     @refuse(:unclosed_section)

@@ -1,3 +1,5 @@
+import ./escapes { breaks_out }
+
 test "the table agrees with the rules for every state and byte" {
   states = reachable_states()
   expect states[text] == :text and states[unsafe_link] == :unsafe_link
@@ -21,5 +23,23 @@ test "a brace is never what makes a link unsafe" {
   for position in 0..reachable_states().size {
     context: Context = u16(position)
     expect context == unsafe_link or after(context, '{') != unsafe_link
+  }
+}
+
+// The writer relies on this, since it only follows a value's bytes in a scheme.
+test "no byte that a value may write takes any state out of its place" {
+  states = reachable_states()
+  for state in states {
+    found = state.place() else continue
+    inside = state.at_placeholder()
+    for byte in 0..256 {
+      if breaks_out(found, u8(byte)) { continue }
+      next = inside.after(u8(byte))
+      if inside.is_in_scheme() {
+        expect next is :in_tag(_, :quoted(_, :link(_))) | :unsafe_link
+      } else {
+        expect next == inside
+      }
+    }
   }
 }

@@ -8,12 +8,52 @@ const max_size = 7
 // that a single store writes them all.
 pub data Escape { word: u64 = 0, size: u8 = 0 } where size <= max_size
 
+pub spec fn Escape.bytes(self) -> [u8] { @word.le_bytes()[..@size] }
+
 pub type Escapes = [Escape; 256]
 
 const place_count = 4
 const tables: [Escapes; place_count] = make_tables()
 
-pub fn for_place(place: Place) -> read Escapes { tables[Int(place)] }
+pub fn for_place(place: Place) -> read Escapes {
+  claim every byte in 0..256 { result[byte].stays_in(place) } by {
+    prove are_tables_safe
+    each_stays_in_place(tables, place, byte)
+  }
+
+  tables[Int(place)]
+}
+
+// The bytes that a value must never put in a place. This is for claims, and doesn't look at
+// `escaped`.
+pub table breaks_out(place: Place, byte: u8) -> Bool {
+  _                                       | '<' or '>'      => true
+  :attribute or :whole_link or :link_part | '"' or '\''     => true
+  :whole_link or :link_part               | 0..=' ' or '\\' => true
+  :link_part                              | ':' or '/' or '?' or '#' or '&' or '=' or '@' or ';' => true
+  _                                       | _               => false
+}
+
+pub fn Escape.stays_in(self, place: Place) -> Bool {
+  every at in 0..Int(@size) { not breaks_out(place, @word.le_bytes()[at]) }
+}
+
+fn all_stay_in_place(all: [Escapes; place_count]) -> Bool {
+  every index, place in Place.all {
+    every byte in 0..256 { all[index][byte].stays_in(place) }
+  }
+}
+
+// The build works this out, and the proof takes it from there.
+const are_tables_safe: Bool = all_stay_in_place(tables)
+
+proof fn each_stays_in_place(all: [Escapes; place_count], place: Place, byte: Int) {
+  require all_stay_in_place(all) and 0 <= byte < 256
+
+  claim all[Int(place)][byte].stays_in(place)
+
+  prove Place.all[Int(place)] == place
+}
 
 table escaped(place: Place, byte: u8) -> List<u8> {
   _           | 'a'..='z' or 'A'..='Z' or '0'..='9' => [byte]

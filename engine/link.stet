@@ -3,6 +3,8 @@
 // Output can't be taken back, but a scheme means nothing until its colon. So its letters are
 // written as they come, and the colon is where it's judged.
 
+part proofs/schemes
+
 import ./words
 
 // A value may only choose one of these.

@@ -1,6 +1,6 @@
 // Writes the template's own text, and escaped values, into whatever room there is.
 
-import ./escapes { Escape }
+import ./escapes { Escape, breaks_out }
 import ./markup { Place }
 import ./reader { Reader }
 
@@ -10,7 +10,7 @@ const ends_prose = ascii_set(`{<`)
 const block_size = 32
 
 // `pending` is the part of an escape that didn't fit in the last buffer.
-pub type Writer { reader: Reader = Reader(), pending: Escape = Escape {} }
+pub type Writer { reader: Reader = Reader(), pub readonly pending: Escape = Escape {} }
 
 pub fn Writer.new() -> Writer { Writer {} }
 
@@ -75,10 +75,18 @@ pub fn Writer.begin_value(edit self) -> Place? {
 
 // Escapes as much of a value as fits, and returns how many bytes it consumed and wrote.
 pub fn Writer.write_value(edit self, place: Place, input: [u8], edit output: [u8]) -> (Size, Size) {
+  proved require @pending.stays_in(place)
+
+  claim @pending.stays_in(place)
+  claim result.1 <= output.size and every at in 0..result.1 { not breaks_out(place, output[at]) }
+
   table = escapes.for_place(place)
   var consumed: Size = 0, written = @drain(edit output)
   var is_in_scheme = @reader.is_in_scheme()
   while consumed < input.size and written < output.size {
+    invariant @pending.stays_in(place) and written <= output.size
+    invariant every at in 0..written { not breaks_out(place, output[at]) }
+
     escape = table[input[consumed]]
     if is_in_scheme {
       for byte in escape.word.le_bytes()[..escape.size] { @reader.follow(byte) }
@@ -100,8 +108,16 @@ pub fn Writer.write_value(edit self, place: Place, input: [u8], edit output: [u8
 }
 
 fn Writer.drain(edit self, edit output: [u8]) -> Size {
+  claim result == min(Int(old @pending.size), output.size)
+  claim output[..result] == (old @pending).bytes()[..result]
+  claim @pending.bytes() == (old @pending).bytes()[result..]
+
   var written: Size = 0
   while @pending.size > 0 and written < output.size {
+    invariant written <= output.size and written + @pending.size == old @pending.size
+    invariant output[..written] == (old @pending).bytes()[..written]
+    invariant @pending.bytes() == (old @pending).bytes()[written..]
+
     output[written] = u8.wrap(@pending.word)
     @pending = Escape { word: @pending.word >> 8, size: @pending.size - 1 }
     written += 1

@@ -1,0 +1,99 @@
+// Proves that the rules for a link find the scheme that a browser does.
+// - Links with a character reference before their colon are only tested.
+
+part of link
+
+// How far the URL standard has got with a link's scheme, which it keeps in lower case.
+pub spec type Url = unfinished(List<u8>) | with_scheme(List<u8>) | relative
+
+pub spec fn Url.after(self, byte: u8) -> Url {
+  :unfinished(scheme) = self else return self
+  if byte is 0x09 | 0x0A | 0x0D or (scheme.size == 0 and byte <= 0x20) { return self }
+  if byte.is_letter() { return :unfinished(scheme + [byte.lower_ascii()]) }
+  if scheme.size == 0 { return :relative }
+  if byte.is_digit() or byte is '+' | '-' | '.' { return :unfinished(scheme + [byte]) }
+  if byte == ':' { :with_scheme(scheme) } else { :relative }
+}
+
+pub spec fn Url.after_all(self, bytes: [u8]) -> Url {
+  if bytes.size == 0 { self } else { @after(bytes[0]).after_all(bytes[1..]) }
+}
+
+pub spec fn Link.after_all(self, bytes: [u8]) -> Link {
+  if bytes.size == 0 { self } else { @after(bytes[0]).after_all(bytes[1..]) }
+}
+
+pub spec fn url_of(bytes: [u8]) -> Url { Url.unfinished([]).after_all(bytes) }
+
+pub spec fn is_harmless(scheme: [u8]) -> Bool {
+  scheme == "http".bytes
+    or scheme == "https".bytes
+    or scheme == "mailto".bytes
+    or scheme == "tel".bytes
+}
+
+pub spec fn runs_script(scheme: [u8]) -> Bool {
+  scheme == "javascript".bytes or scheme == "vbscript".bytes or scheme == "data".bytes
+}
+
+// If a placeholder comes before the end of a scheme, then whoever writes the rest, the link is
+// forbidden just if it gets a scheme other than http, https, mailto or tel.
+pub proof fn a_value_only_makes_a_harmless_scheme(before: [u8], rest: [u8]) {
+  require not before.has('&') and not rest.has('&')
+  require url_of(before) is :unfinished(_)
+
+  claim (start.after_all(before).at_placeholder().after_all(rest) is :forbidden)
+    == (url_of(before).after_all(rest) is :with_scheme(scheme) and not is_harmless(scheme))
+
+  agree_after_all(start, :unfinished([]), false, before)
+  agree_after_all(start.after_all(before).at_placeholder(), url_of(before), true, rest)
+}
+
+// A script link that the template writes is known for one, however it's spelled.
+pub proof fn a_script_link_is_noticed(written: [u8]) {
+  require not written.has('&')
+
+  claim if url_of(written) is :with_scheme(scheme) and runs_script(scheme) {
+    start.after_all(written) is :script
+  }
+
+  agree_after_all(start, :unfinished([]), false, written)
+}
+
+spec fn may_become_known(scheme: [u8]) -> Bool {
+  any known in known_schemes { scheme.is_prefix_of(known.bytes) }
+}
+
+spec fn agree(link: Link, url: Url, has_value: Bool) -> Bool {
+  match url {
+    :unfinished(scheme) => link is :in_scheme(word, flag)
+      and flag == has_value
+      and word.size <= 10
+      and (word.bytes == scheme or (word == words.other and not may_become_known(scheme)))
+    :with_scheme(scheme) => if has_value and not is_harmless(scheme) {
+      link is :forbidden
+    } else if runs_script(scheme) {
+      link is :script
+    } else {
+      link is :settled
+    }
+    :relative => link is :settled
+  }
+}
+
+proof fn agree_after(link: Link, url: Url, has_value: Bool, byte: u8) {
+  require agree(link, url, has_value) and byte != '&'
+
+  claim agree(link.after(byte), url.after(byte), has_value)
+}
+
+proof fn agree_after_all(link: Link, url: Url, has_value: Bool, bytes: [u8]) {
+  require agree(link, url, has_value) and not bytes.has('&')
+
+  claim agree(link.after_all(bytes), url.after_all(bytes), has_value)
+
+  if bytes.size > 0 {
+    agree_after(link, url, has_value, bytes[0])
+    agree_after_all(link.after(bytes[0]), url.after(bytes[0]), has_value, bytes[1..])
+  }
+}
