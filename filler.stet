@@ -210,6 +210,13 @@ pub fn Filler.answer(edit self, is_true: Bool) {
 
   claim never allocates
 
+  // The new section's first branch is true just if the answer is the one that its tag wanted.
+  claim if old @phase is :awaiting_condition(wanted) {
+    @sections.branches() == (old @sections).branches() + [is_true == wanted]
+  }
+
+  claim identical(self, Filler { ..old self, sections: @sections, phase: :scanning })
+
   @sections.open(@phase == :awaiting_condition(wanted: is_true))
   @phase = :scanning
 }
@@ -248,6 +255,22 @@ fn Filler.apply(edit self, token: Token) {
 
 fn Filler.obey(edit self, tag: Tag) fails Problem {
   proved require @phase is :scanning
+
+  spec was = (old @sections).branches()
+
+  // Only these tags change which branches are true. A condition that's asked about waits for
+  // `answer`.
+  claim @sections.branches() == match tag {
+    _ if fails => was
+    :when | :unless if was.has(false) => was + [false]
+    :otherwise => was[..was.size - 1] + [not was[was.size - 1]]
+    :end => was[..was.size - 1]
+    else => was
+  }
+
+  claim if succeeds and tag is :when | :unless and not was.has(false) {
+    @phase == :awaiting_condition(wanted: tag is :when)
+  }
 
   is_hidden = @sections.is_hidden()
   match tag {

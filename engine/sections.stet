@@ -18,8 +18,15 @@ pub type Sections {
 
 pub fn Sections.new() -> Sections { Sections {} }
 
+// Whether the branch that's being read is the true one, for each open section from the outermost
+// in.
+pub spec fn Sections.branches(self) -> [Bool] { @stack[..@depth].map(section => section.is_true) }
+
+pub spec fn Sections.is_in_else(self) -> Bool { @depth > 0 and @stack[@depth - 1].has_else }
+
 pub fn Sections.is_hidden(self) -> Bool {
   claim result == any level in 0..@depth { not @stack[level].is_true }
+  claim result == @branches().has(false)
 
   @true_depth < @depth
 }
@@ -28,6 +35,8 @@ pub fn Sections.is_full(self) -> Bool { @depth == max_depth }
 
 pub fn Sections.open(edit self, is_true: Bool) {
   require not @is_full()
+
+  claim @branches() == (old self).branches() + [is_true] and not @is_in_else()
 
   was_hidden = @is_hidden()
   @stack[@depth] = Section { is_true }
@@ -38,6 +47,14 @@ pub fn Sections.open(edit self, is_true: Bool) {
 // Moves to the second branch of the innermost section.
 pub fn Sections.switch_branch(edit self) fails Problem {
   require @depth > 0
+
+  spec was = (old self).branches()
+  claim fails == (old self).is_in_else()
+  claim if fails {
+    self == old self
+  } else {
+    @is_in_else() and @branches() == was[..@depth - 1] + [not was[@depth - 1]]
+  }
 
   top = @depth - 1
   if @stack[top].has_else { fail :second_else }
@@ -51,6 +68,8 @@ pub fn Sections.switch_branch(edit self) fails Problem {
 
 pub fn Sections.close(edit self) {
   require @depth > 0
+
+  claim @branches() == (old self).branches()[..old @depth - 1]
 
   @true_depth = min(@true_depth, @depth - 1)
   @depth -= 1
