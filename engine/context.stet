@@ -65,6 +65,38 @@ pub fn has_landmark(context: Context) -> Bool { context >= first_marked }
 
 pub fn landmark(context: Context) -> Landmark? { compiled.landmarks[context] }
 
+pub proof fn only_an_angle_ends_text(byte: u8) {
+  require byte != '<'
+
+  claim after(text, byte) == text and after(raw_text, byte) == raw_text
+  claim landmark(text) is none and landmark(raw_text) is none
+
+  prove is_text_steady
+
+  steady_for(compiled, byte)
+}
+
+// The build works this out, and the proof takes it from there.
+const is_text_steady: Bool = compiled.has_steady_text()
+
+fn Table.has_steady_text(self) -> Bool {
+  every byte in 0..256 { byte == '<' or @keeps_text(u8(byte)) }
+}
+
+fn Table.keeps_text(self, byte: u8) -> Bool {
+  column = @columns[@classes[byte]]
+  column[text] == text
+    and column[raw_text] == raw_text
+    and @landmarks[text] is none
+    and @landmarks[raw_text] is none
+}
+
+proof fn steady_for(table: Table, byte: u8) {
+  require table.has_steady_text() and byte != '<'
+
+  claim table.keeps_text(byte)
+}
+
 // Those with a landmark come last, so that telling them from the others takes no lookup.
 fn reachable_states() -> List<State> {
   var found = copy named_states, explored = 0

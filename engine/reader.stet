@@ -47,6 +47,31 @@ pub inline fn Reader.follow(edit self, byte: u8) {
   }
 }
 
+// This is for claims, which can't call a function that edits its argument.
+pub fn Reader.after(self, byte: u8) -> Reader {
+  claim never panics
+
+  var next = self
+  next.follow(byte)
+  next
+}
+
+pub spec fn Reader.after_all(self, bytes: [u8]) -> Reader {
+  if bytes.size == 0 {
+    self
+  } else {
+    @after_all(bytes[..bytes.size - 1]).after(bytes[bytes.size - 1])
+  }
+}
+
+pub proof fn prose_changes_nothing(reader: Reader, byte: u8) {
+  require reader.is_in_prose() and byte != '<'
+
+  claim reader.after(byte) == reader
+
+  context.only_an_angle_ends_text(byte)
+}
+
 fn Reader.after_with_care(self, byte: u8) -> Reader {
   var next = Reader { ..self, as_markup: context.after(@as_markup, byte) }
   if next.met_unsafe_link() { return next }

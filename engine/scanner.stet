@@ -95,25 +95,38 @@ pub fn Scanner.is_between_tags(self) -> Bool { @state is :text }
 // Scans to the end of a tag, a byte that's wrong or the end of the input. Returns where it stopped,
 // and what it found.
 pub fn Scanner.scan(edit self, input: [u8]) -> (Size, Token) {
+  claim (old self).scan_by_byte(input) == Scan { scanner: self, size: result.0, token: result.1 }
+
+  spec whole = @scan_by_byte(input)
   for at, byte in input {
-    (state, action) = transition(@state, class_of(byte))
-    @state = state
-    match action {
-      :skip => {}
-      :begin(tag) => @begin(tag)
-      :begin_value => {
-        @begin(:value)
-        @name.push(byte)
-      }
-      :add_to_name if @name.is_full() => return (at, :invalid(:name_too_long))
-      :add_to_name => @name.push(byte)
-      :finish => return (at + 1, :tag(@tag))
-      :release_brace => return (at, :tag(:brace))
-      :reject => return (at, :invalid(:malformed_tag))
-    }
+    invariant whole == @scan_by_byte(input[at..]).preceded_by(at)
+
+    (size, token) = @step(byte)
+    if token is not :nothing { return (at + size, token) }
   }
 
   (input.size, :nothing)
+}
+
+// Returns 1 if the byte was consumed and 0 if it wasn't, and what it completed.
+inline fn Scanner.step(edit self, byte: u8) -> (Size, Token) {
+  (state, action) = transition(@state, class_of(byte))
+  @state = state
+  match action {
+    :skip => {}
+    :begin(tag) => @begin(tag)
+    :begin_value => {
+      @begin(:value)
+      @name.push(byte)
+    }
+    :add_to_name if @name.is_full() => return (0, :invalid(:name_too_long))
+    :add_to_name => @name.push(byte)
+    :finish => return (1, :tag(@tag))
+    :release_brace => return (0, :tag(:brace))
+    :reject => return (0, :invalid(:malformed_tag))
+  }
+
+  (1, :nothing)
 }
 
 // Returns what was left half read when a template or a fragment ended.
@@ -128,4 +141,30 @@ pub fn Scanner.finish(edit self) -> Token {
 fn Scanner.begin(edit self, tag: Tag) {
   @tag = tag
   @name.clear()
+}
+
+// The rest is for claims, which can't call a function that edits its argument.
+pub fn Scanner.after(self, byte: u8) -> (Scanner, Size, Token) {
+  claim never panics
+  claim result.1 == 1
+    or result.1 == 0
+      and (result.2 is :invalid(_)
+        or (result.2 == :tag(:brace) and result.0.is_between_tags() and not @is_between_tags()))
+
+  var next = self
+  (size, token) = next.step(byte)
+  (next, size, token)
+}
+
+pub spec data Scan { scanner: Scanner, size: Int, token: Token }
+
+spec fn Scan.preceded_by(self, size: Int) -> Scan { Scan { ..self, size: size + @size } }
+
+pub spec fn Scanner.scan_by_byte(self, input: [u8]) -> Scan {
+  claim 0 <= result.size <= input.size
+
+  if input.size == 0 { return Scan { scanner: self, size: 0, token: :nothing } }
+  (scanner, size, token) = @after(input[0])
+  if token is not :nothing { return Scan { scanner, size, token } }
+  scanner.scan_by_byte(input[1..]).preceded_by(1)
 }

@@ -10,7 +10,7 @@ const ends_prose = ascii_set(`{<`)
 const block_size = 32
 
 // `pending` is the part of an escape that didn't fit in the last buffer.
-pub type Writer { reader: Reader = Reader(), pub readonly pending: Escape = Escape {} }
+pub type Writer { pub readonly reader: Reader = Reader(), pub readonly pending: Escape = Escape {} }
 
 pub fn Writer.new() -> Writer { Writer {} }
 
@@ -19,17 +19,68 @@ pub fn Writer.has_pending(self) -> Bool { @pending.size > 0 }
 // Whether writing stopped at a byte that would have made a link unsafe.
 pub fn Writer.met_unsafe_link(self) -> Bool { @reader.met_unsafe_link() }
 
+// What copying does to the reader, and how many bytes it copies, if it looks at each of them.
+pub spec data Copied { reader: Reader, size: Int }
+
+spec fn Copied.preceded_by(self, size: Int) -> Copied { Copied { ..self, size: size + @size } }
+
+pub spec fn plain_copy(reader: Reader, input: [u8]) -> Copied {
+  claim 0 <= result.size <= input.size
+
+  if input.size == 0 or input[0] == '{' { return Copied { reader, size: 0 } }
+  next = reader.after(input[0])
+  if next.met_unsafe_link() { return Copied { reader: next, size: 0 } }
+  plain_copy(next, input[1..]).preceded_by(1)
+}
+
+proof fn copy_may_be_cut(reader: Reader, input: [u8], cut: Int) {
+  require 0 <= cut <= input.size
+
+  spec first = plain_copy(reader, input[..cut])
+  claim plain_copy(reader, input)
+    == if first.size < cut {
+      first
+    } else {
+      plain_copy(first.reader, input[cut..]).preceded_by(cut)
+    }
+
+  if cut > 0 { copy_may_be_cut(reader.after(input[0]), input[1..], cut - 1) }
+}
+
+proof fn prose_may_be_skipped(start: Reader, input: [u8], size: Int) {
+  require start.is_in_prose() and 0 <= size <= input.size
+  require every at in 0..size { input[at] is not '{' | '<' }
+
+  claim plain_copy(start, input) == plain_copy(start, input[size..]).preceded_by(size)
+
+  if size > 0 {
+    reader.prose_changes_nothing(start, input[0])
+    prose_may_be_skipped(start, input[1..], size - 1)
+  }
+}
+
 // Copies the template's text up to its next brace, and returns how many bytes it copied.
 pub fn Writer.copy_text(edit self, input: [u8], edit output: [u8]) -> Size {
+  spec whole = plain_copy(old @reader, input[..min(input.size, output.size)])
+
+  claim whole == Copied { reader: @reader, size: result }
+  claim output[..result] == input[..result]
+
   size = min(input.size, output.size)
   var copied: Size = 0
   while copied < size {
+    invariant copied <= size and output[..copied] == input[..copied]
+    invariant whole == plain_copy(@reader, input[copied..size]).preceded_by(copied)
+
     end = min(copied + block_size, size)
+    proof copy_may_be_cut(@reader, input[copied..size], end - copied)
     copied += @copy_by_byte(input[copied..end], edit output[copied..end])
     if copied < end { break }
 
     if @reader.is_in_prose() {
-      copied += copy_until(ends_prose, input[copied..size], edit output[copied..size])
+      prose_size = copy_until(ends_prose, input[copied..size], edit output[copied..size])
+      proof prose_may_be_skipped(@reader, input[copied..size], prose_size)
+      copied += prose_size
     }
   }
 
@@ -40,7 +91,15 @@ pub fn Writer.copy_text(edit self, input: [u8], edit output: [u8]) -> Size {
 fn Writer.copy_by_byte(edit self, input: [u8], edit output: [u8]) -> Size {
   require output.size == input.size
 
+  spec whole = plain_copy(old @reader, input)
+
+  claim whole == Copied { reader: @reader, size: result }
+  claim output[..result] == input[..result]
+
   for at, byte in input {
+    invariant output[..at] == input[..at]
+    invariant whole == plain_copy(@reader, input[at..]).preceded_by(at)
+
     if byte == '{' { return at }
     @reader.follow(byte)
     if @met_unsafe_link() { return at }
