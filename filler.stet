@@ -7,11 +7,14 @@ pub module
 
 must only panic explicitly
 
+part plain, proofs/runs
+
 import ./engine/escapes
 import ./engine/fragments { Fragments, Inclusion }
 import ./engine/markup { Place }
 import ./engine/name
 import ./engine/problem
+import ./engine/reader { Reader }
 import ./engine/scanner { Scanner, Tag, Token }
 import ./engine/sections { Sections }
 import ./engine/writer { Writer }
@@ -113,9 +116,21 @@ pub fn Filler.feed(edit self, input: [u8], edit output: [u8], is_last: Bool) -> 
     not @sections.is_hidden()
   }
 
+  // The buffer's size makes no difference. A call does all that the plain version does, or else it
+  // runs out of room, and what it wrote and what remains to be done add up to that.
+  spec whole = (old self).plain_feed(input, is_last)
+
+  claim whole
+    == if result.pause is :needs_room {
+      @plain_feed(input[result.consumed..], is_last).preceded_by(output[..result.written])
+    } else {
+      @paused(result.pause, input[result.consumed..]).preceded_by(output[..result.written])
+    }
+
   var consumed: Size = 0, written: Size = 0
   loop {
     invariant consumed <= input.size and written <= output.size
+    invariant whole == @plain_feed(input[consumed..], is_last).preceded_by(output[..written])
 
     // A pass that consumes nothing lets go of a lone brace, or leads to a pause.
     decreases (
@@ -150,16 +165,19 @@ pub fn Filler.feed(edit self, input: [u8], edit output: [u8], is_last: Bool) -> 
       if not is_last { return Step { consumed, written, pause: :needs_input } }
       if @scanner.is_between_tags() { @end_source() } else { @apply(@scanner.finish()) }
     } else if rest[0] == '{' or not @scanner.is_between_tags() {
+      proof plain_scans(self, rest, is_last)
       (size, token) = @scanner.scan(rest)
       consumed += size
       @advance(size)
       @apply(token)
     } else if @sections.is_hidden() {
       size = rest.find_or_end('{')
+      proof plain_skips(self, rest, is_last, size)
       consumed += size
       @advance(size)
     } else {
       if written == output.size { return Step { consumed, written, pause: :needs_room } }
+      proof plain_copies(self, rest, is_last, min(rest.size, output.size - written))
       size = @copy_text(rest, edit output[written..])
       consumed += size
       written += size

@@ -14,6 +14,8 @@ pub type Writer { pub readonly reader: Reader = Reader(), pub readonly pending: 
 
 pub fn Writer.new() -> Writer { Writer {} }
 
+pub spec fn Writer.with_reader(self, reader: Reader) -> Writer { Writer { ..self, reader } }
+
 pub fn Writer.has_pending(self) -> Bool { @pending.size > 0 }
 
 // Whether writing stopped at a byte that would have made a link unsafe.

@@ -1,0 +1,109 @@
+// What `feed` has to do, worked out a byte at a time and with no buffer to fill. It's only for
+// claims. It shares the filler's rules for each byte and tag, and so only speaks for how input and
+// output are cut up.
+
+part of filler
+
+// Where a source stops the filler: the state that it leaves, the input that's unread, and all
+// that's written.
+spec data Run { filler: Filler, rest: List<u8>, output: List<u8>, pause: Pause }
+
+spec fn Run.preceded_by(self, output: [u8]) -> Run { Run { ..self, output: output + @output } }
+
+spec fn Filler.paused(self, pause: Pause, rest: [u8]) -> Run {
+  Run { filler: self, rest, output: [], pause }
+}
+
+spec fn Filler.plain_feed(self, input: [u8], is_last: Bool) -> Run {
+  opaque
+
+  decreases (
+    input.size,
+    Int(@phase is :scanning | :writing_brace),
+    Int(not @scanner.is_between_tags()),
+    Int(@phase is :writing_brace),
+  )
+
+  match @phase {
+    :scanning => {}
+    :writing_brace => return @after_brace().plain_feed(input, is_last).preceded_by(['{'])
+    :awaiting_value(_) => return @paused(:needs_value, input)
+    :awaiting_condition(_) => return @paused(:needs_condition, input)
+    :entering_fragment => return Filler { ..self, phase: :scanning }.paused(:needs_fragment, input)
+    :leaving_fragment => return Filler { ..self, phase: :scanning }.paused(:ended, input)
+    :ended => return @paused(:ended, input)
+    :refused(refusal) => return @paused(:refused(refusal), input)
+  }
+
+  if input.size == 0 {
+    return if is_last {
+      @after_end().plain_feed(input, is_last)
+    } else {
+      @paused(:needs_input, input)
+    }
+  }
+
+  byte = input[0]
+  if byte == '{' or not @scanner.is_between_tags() {
+    (scanner, size, token) = @scanner.after(byte)
+    return @scanned(scanner, size, token).plain_feed(input[size..], is_last)
+  }
+
+  if @sections.is_hidden() { return @advanced(1).plain_feed(input[1..], is_last) }
+
+  reader = @writer.reader.after(byte)
+  if reader.met_unsafe_link() { return @with_reader(reader).stopped_at_link(input) }
+  @with_reader(reader).advanced(1).plain_feed(input[1..], is_last).preceded_by([byte])
+}
+
+// The filler panics where this stops counting.
+spec fn Filler.advanced(self, size: Int) -> Filler {
+  Filler { ..self, offset: min(@offset + max(size, 0), Int.max_value()) }
+}
+
+spec fn Filler.with_reader(self, reader: Reader) -> Filler {
+  Filler { ..self, writer: @writer.with_reader(reader) }
+}
+
+spec fn Filler.stopped_at_link(self, rest: [u8]) -> Run {
+  refusal = Refusal { problem: :unsafe_link, offset: @offset }
+  Filler { ..self, phase: :refused(refusal) }.paused(:refused(refusal), rest)
+}
+
+spec fn Filler.scanned(self, scanner: Scanner, size: Int, token: Token) -> Filler {
+  require @phase is :scanning
+
+  Filler { ..self, scanner }.advanced(size).after_token(token)
+}
+
+spec fn Filler.after_brace(self) -> Filler {
+  require @phase is :writing_brace
+
+  Filler { ..self, phase: :scanning }.with_reader(@writer.reader.after('{'))
+}
+
+// A claim can't call a function that edits its argument, so these two edit a copy.
+fn Filler.after_token(self, token: Token) -> Filler {
+  proved require @phase is :scanning
+
+  claim never panics
+  claim result.scanner == @scanner
+  claim if token is :nothing { result == self }
+  claim if token is :invalid(_) { result.phase is :refused(_) }
+
+  var next = self
+  next.apply(token)
+  next
+}
+
+fn Filler.after_end(self) -> Filler {
+  proved require @phase is :scanning
+
+  claim never panics
+  claim result.scanner.is_between_tags()
+  claim if @scanner.is_between_tags() { result.phase is not :scanning | :writing_brace }
+
+  var next = self
+  if next.scanner.is_between_tags() { next.end_source() } else { next.apply(next.scanner.finish()) }
+  next
+}
