@@ -7,7 +7,7 @@ pub module
 
 must only panic explicitly
 
-part plain, proofs/runs
+part plain, laws, proofs/runs
 
 import ./engine/escapes
 import ./engine/fragments { Fragments, Inclusion }
@@ -78,7 +78,7 @@ pub type Filler {
 
   // Only the value that's being written has any of an escape left over.
   claim match @phase {
-    :awaiting_value(place) => @writer.pending.stays_in(place)
+    :awaiting_value(place) => @writer.pending.stays_in(place) and not @writer.met_unsafe_link()
     :refused(_) => true
     else => not @writer.has_pending()
   }
@@ -200,6 +200,14 @@ pub fn Filler.feed_value(edit self, input: [u8], edit output: [u8], is_last: Boo
   claim @phase == old @phase
     or @phase is :scanning | :refused(Refusal { problem: :unsafe_link, .. })
 
+  // The buffer's size makes no difference, as in `feed`.
+  claim (old self).plain_feed_value(input, is_last)
+    == if result.pause is :needs_room {
+      @plain_feed_value(input[result.consumed..], is_last).preceded_by(output[..result.written])
+    } else {
+      @paused(result.pause, input[result.consumed..]).preceded_by(output[..result.written])
+    }
+
   // No byte is written that could end the place where the filler found the placeholder.
   claim if old @phase is :awaiting_value(found) {
     every at in 0..result.written { not escapes.breaks_out(found, output[at]) }
@@ -241,7 +249,7 @@ pub fn Filler.answer(edit self, is_true: Bool) {
 
 // This and `write_brace` are all that `feed` writes with, and neither is called in a false branch.
 fn Filler.copy_text(edit self, input: [u8], edit output: [u8]) -> Size {
-  proved require not @sections.is_hidden()
+  proved require @phase is :scanning and not @sections.is_hidden()
 
   size = @writer.copy_text(input, edit output)
   @advance(size)

@@ -1,6 +1,6 @@
-// What `feed` has to do, worked out a byte at a time and with no buffer to fill. It's only for
-// claims. It shares the filler's rules for each byte and tag, and so only speaks for how input and
-// output are cut up.
+// What `feed` and `feed_value` have to do, worked out a byte at a time and with no buffer to fill.
+// It's only for claims. It shares the filler's rules for each byte and tag, and so only speaks for
+// how input and output are cut up.
 
 part of filler
 
@@ -56,12 +56,31 @@ spec fn Filler.plain_feed(self, input: [u8], is_last: Bool) -> Run {
   @with_reader(reader).advanced(1).plain_feed(input[1..], is_last).preceded_by([byte])
 }
 
+spec fn Filler.plain_feed_value(self, input: [u8], is_last: Bool) -> Run {
+  require @needs_value()
+
+  :awaiting_value(place) = @phase else never
+  escaped = @writer.owed(place, input)
+  done = Writer().with_reader(escaped.reader)
+  run = if escaped.reader.met_unsafe_link() {
+    Filler { ..self, writer: done, phase: :scanning }.stopped_at_link(input[escaped.size..])
+  } else if is_last {
+    Filler { ..self, writer: done, phase: :scanning }.paused(:ended, [])
+  } else {
+    Filler { ..self, writer: done }.paused(:needs_input, [])
+  }
+
+  run.preceded_by(escaped.output)
+}
+
 // The filler panics where this stops counting.
 spec fn Filler.advanced(self, size: Int) -> Filler {
   Filler { ..self, offset: min(@offset + max(size, 0), Int.max_value()) }
 }
 
 spec fn Filler.with_reader(self, reader: Reader) -> Filler {
+  require @phase is :scanning
+
   Filler { ..self, writer: @writer.with_reader(reader) }
 }
 

@@ -97,6 +97,28 @@ proof fn steady_for(table: Table, byte: u8) {
   claim table.keeps_text(byte)
 }
 
+pub proof fn a_placeholder_is_safe(context: Context) {
+  claim if place(context) is not none { at_placeholder(context) != unsafe_link }
+
+  prove are_placeholders_safe
+
+  safe_for(compiled, context)
+}
+
+const are_placeholders_safe: Bool = compiled.has_safe_placeholders()
+
+fn Table.has_safe_placeholders(self) -> Bool {
+  every context in 0..max_states {
+    @places[context] is none or @at_placeholder[context] != unsafe_link
+  }
+}
+
+proof fn safe_for(table: Table, context: Context) {
+  require table.has_safe_placeholders()
+
+  claim table.places[context] is none or table.at_placeholder[context] != unsafe_link
+}
+
 // Those with a landmark come last, so that telling them from the others takes no lookup.
 fn reachable_states() -> List<State> {
   var found = copy named_states, explored = 0

@@ -5,8 +5,9 @@ import ./markup { Place }
 const max_size = 7
 
 // The few bytes that stand for one byte of a value. They're packed in a word, lowest first, so
-// that a single store writes them all.
-pub data Escape { word: u64 = 0, size: u8 = 0 } where size <= max_size
+// that a single store writes them all. The rest of the word is zero.
+pub data Escape { word: u64 = 0, size: u8 = 0 }
+  where size <= max_size and (word >> (8 * Int(size))) == 0
 
 pub spec fn Escape.bytes(self) -> [u8] { @word.le_bytes()[..@size] }
 

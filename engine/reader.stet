@@ -35,6 +35,10 @@ pub fn Reader.place(self) -> Place? {
 }
 
 pub fn Reader.at_placeholder(self) -> Reader {
+  claim if @place() is not none { not result.met_unsafe_link() } by {
+    context.a_placeholder_is_safe(@as_markup)
+  }
+
   Reader { ..self, as_markup: context.at_placeholder(@as_markup) }
 }
 
@@ -45,6 +49,12 @@ pub inline fn Reader.follow(edit self, byte: u8) {
   } else {
     @as_markup = next
   }
+}
+
+pub fn Reader.follow_all(edit self, bytes: [u8]) {
+  claim self == (old self).after_all(bytes)
+
+  for byte in bytes { @follow(byte) }
 }
 
 // This is for claims, which can't call a function that edits its argument.

@@ -129,28 +129,74 @@ pub fn Writer.write_brace(edit self, edit output: [u8]) {
 
 // Returns where the value will land, or none if no escape would make it safe.
 pub fn Writer.begin_value(edit self) -> Place? {
+  claim if result is not none { not @met_unsafe_link() }
+
   place = @reader.place()
   @reader = @reader.at_placeholder()
   place
 }
 
+// What escaping does to the reader, how many bytes it consumes and what it writes, given endless
+// room.
+pub spec data Escaped { reader: Reader, size: Int, output: List<u8> }
+
+pub spec fn Escaped.preceded_by(self, size: Int, output: [u8]) -> Escaped {
+  Escaped { ..self, size: size + @size, output: output + @output }
+}
+
+pub spec fn plain_escape(reader: Reader, place: Place, input: [u8]) -> Escaped {
+  claim 0 <= result.size <= input.size
+  claim result.size == input.size or result.reader.met_unsafe_link()
+
+  if input.size == 0 or reader.met_unsafe_link() { return Escaped { reader, size: 0, output: [] } }
+  bytes = escapes.for_place(place)[input[0]].bytes()
+  next = if reader.is_in_scheme() { reader.after_all(bytes) } else { reader }
+  if next.met_unsafe_link() { return Escaped { reader: next, size: 0, output: [] } }
+  plain_escape(next, place, input[1..]).preceded_by(1, bytes)
+}
+
+pub proof fn escape_may_be_cut(reader: Reader, place: Place, first: [u8], second: [u8]) {
+  spec begun = plain_escape(reader, place, first)
+  claim plain_escape(reader, place, first + second)
+    == plain_escape(begun.reader, place, second).preceded_by(begun.size, begun.output)
+
+  if first.size > 0 {
+    bytes = escapes.for_place(place)[first[0]].bytes()
+    next = if reader.is_in_scheme() { reader.after_all(bytes) } else { reader }
+    escape_may_be_cut(next, place, first[1..], second)
+  }
+}
+
+// All that has yet to be written, if `input` is the rest of the value.
+pub spec fn Writer.owed(self, place: Place, input: [u8]) -> Escaped {
+  plain_escape(@reader, place, input).preceded_by(0, @pending.bytes())
+}
+
 // Escapes as much of a value as fits, and returns how many bytes it consumed and wrote.
 pub fn Writer.write_value(edit self, place: Place, input: [u8], edit output: [u8]) -> (Size, Size) {
-  proved require @pending.stays_in(place)
+  proved require @pending.stays_in(place) and not @met_unsafe_link()
 
+  spec whole = (old self).owed(place, input)
+
+  claim result.0 <= input.size and result.1 <= output.size
+  claim whole == @owed(place, input[result.0..]).preceded_by(result.0, output[..result.1])
+  claim if @met_unsafe_link() { not @has_pending() }
   claim @pending.stays_in(place)
-  claim result.1 <= output.size and every at in 0..result.1 { not breaks_out(place, output[at]) }
+  claim every at in 0..result.1 { not breaks_out(place, output[at]) }
 
   table = escapes.for_place(place)
   var consumed: Size = 0, written = @drain(edit output)
   var is_in_scheme = @reader.is_in_scheme()
   while consumed < input.size and written < output.size {
     invariant @pending.stays_in(place) and written <= output.size
+    invariant consumed <= input.size and (written == output.size or not @has_pending())
+    invariant is_in_scheme == @reader.is_in_scheme() and not @met_unsafe_link()
+    invariant whole == @owed(place, input[consumed..]).preceded_by(consumed, output[..written])
     invariant every at in 0..written { not breaks_out(place, output[at]) }
 
     escape = table[input[consumed]]
     if is_in_scheme {
-      for byte in escape.word.le_bytes()[..escape.size] { @reader.follow(byte) }
+      @reader.follow_all(escape.word.le_bytes()[..escape.size])
       if @met_unsafe_link() { break }
       is_in_scheme = @reader.is_in_scheme()
     }
