@@ -15,7 +15,7 @@ import ./engine/markup { Place }
 import ./engine/name
 import ./engine/problem
 import ./engine/reader { Reader }
-import ./engine/scanner { Scanner, Tag, Token }
+import ./engine/scanner { Scanner, Spelling, Tag, Token }
 import ./engine/sections { Sections }
 import ./engine/writer { Writer }
 

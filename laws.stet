@@ -4,7 +4,7 @@ part of filler
 
 // Where a template or a fragment is cut makes no difference. If the first piece is used up, the
 // second carries on from there. If not, the second is only more to offer again.
-pub proof fn a_source_may_be_cut(filler: Filler, first: [u8], second: [u8], is_last: Bool) {
+internal proof fn a_source_may_be_cut(filler: Filler, first: [u8], second: [u8], is_last: Bool) {
   decreases (
     first.size,
     Int(filler.phase is :scanning | :writing_brace),
@@ -37,7 +37,7 @@ pub proof fn a_source_may_be_cut(filler: Filler, first: [u8], second: [u8], is_l
 }
 
 // Nor does it matter where a value is cut.
-pub proof fn a_value_may_be_cut(filler: Filler, first: [u8], second: [u8], is_last: Bool) {
+internal proof fn a_value_may_be_cut(filler: Filler, first: [u8], second: [u8], is_last: Bool) {
   require filler.needs_value()
 
   spec begun = filler.plain_feed_value(first, false)
@@ -52,4 +52,57 @@ pub proof fn a_value_may_be_cut(filler: Filler, first: [u8], second: [u8], is_la
   if filler.phase is :awaiting_value(place) {
     writer.escape_may_be_cut(filler.writer.reader, place, first, second)
   }
+}
+
+// The filler is ready for a tag, and `input` begins with this one.
+spec fn Filler.meets(self, spelling: Spelling, input: [u8]) -> Bool {
+  @phase is :scanning
+    and @scanner.is_between_tags()
+    and spelling.is_valid()
+    and spelling.text().is_prefix_of(input)
+}
+
+// Outside a false branch, `{{?name}}` and `{{!name}}` ask about that name. `answer` claims that the
+// first branch is then true just if the answer is the one that's `wanted`.
+internal proof fn a_section_asks_its_condition(
+  filler: Filler,
+  spelling: Spelling,
+  input: [u8],
+  is_last: Bool,
+) {
+  require filler.meets(spelling, input) and spelling.tag is :when | :unless
+  require not filler.sections.branches().has(false) and filler.sections.depth < 64
+
+  spec run = filler.plain_feed(input, is_last)
+
+  claim run.pause is :needs_condition and run.filler.name().bytes == spelling.name
+  claim run.filler.phase == :awaiting_condition(wanted: spelling.tag is :when)
+  claim run.output == [] and run.rest == input[spelling.text().size..]
+  claim run.filler.sections == filler.sections
+
+  a_tag_is_obeyed(filler, spelling, input, is_last)
+}
+
+// `{{:}}` turns the innermost branch over, `{{/}}` drops it, and a section inside a false branch is
+// false too. None of them asks or writes anything.
+internal proof fn the_other_section_tags_ask_nothing(filler: Filler, spelling: Spelling) {
+  require filler.meets(spelling, spelling.text())
+  require match spelling.tag {
+    :otherwise => filler.has_own_section() and not filler.sections.is_in_else()
+    :end => filler.has_own_section()
+    :when | :unless => filler.sections.branches().has(false) and filler.sections.depth < 64
+    else => false
+  }
+
+  spec run = filler.plain_feed(spelling.text(), false)
+  spec was = filler.sections.branches()
+
+  claim run.pause is :needs_input and run.output == []
+  claim run.filler.sections.branches() == match spelling.tag {
+    :otherwise => was[..was.size - 1] + [not was[was.size - 1]]
+    :end => was[..was.size - 1]
+    else => was + [false]
+  }
+
+  a_tag_is_obeyed(filler, spelling, spelling.text(), false)
 }

@@ -1,5 +1,7 @@
 // Reads the template's tags with a state table, so that the input may stop at any byte.
 
+part proofs/spelling
+
 import ./name { Name }
 import ./problem { Problem }
 

@@ -58,3 +58,18 @@ proof fn plain_copies(filler: Filler, input: [u8], is_last: Bool, room: Int) {
     plain_copies(filler.with_reader(reader).advanced(1), input[1..], is_last, room - 1)
   }
 }
+
+proof fn a_tag_is_obeyed(filler: Filler, spelling: Spelling, input: [u8], is_last: Bool) {
+  require filler.meets(spelling, input)
+
+  spec size = spelling.text().size
+  spec finished = filler.scanner.scan_by_byte(input).scanner
+
+  claim finished.name.text().bytes == spelling.name and finished.is_between_tags()
+  claim filler.plain_feed(input, is_last)
+    == filler.scanned(finished, size, :tag(spelling.tag)).plain_feed(input[size..], is_last)
+
+  prove input == spelling.text() + input[size..]
+  scanner.a_tag_is_read(filler.scanner, spelling, input[size..])
+  plain_scans(filler, input, is_last)
+}
