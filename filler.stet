@@ -75,6 +75,7 @@ pub type Filler {
   offset: Int = 0,
 }
   claim if @phase is :awaiting_condition(_) { not @sections.is_full() }
+  claim if @phase is :ended { @fragments.depth == 0 }
 
   // Only the value that's being written has any of an escape left over.
   claim match @phase {

@@ -106,3 +106,48 @@ internal proof fn the_other_section_tags_ask_nothing(filler: Filler, spelling: S
 
   a_tag_is_obeyed(filler, spelling, spelling.text(), false)
 }
+
+// Outside a false branch, `feed` refuses `{{>name}}` if that fragment is open, however far out.
+// Otherwise it asks for it, unless the stack is full.
+internal proof fn feed_refuses_just_an_open_fragment(
+  filler: Filler,
+  spelling: Spelling,
+  input: [u8],
+  output: [u8],
+  is_last: Bool,
+) {
+  require filler.meets(spelling, input) and spelling.tag is :fragment
+  require not filler.sections.branches().has(false) and output.size > 0
+
+  spec is_open = any open in filler.fragments.names() { open.text().bytes == spelling.name }
+
+  claim if filler.after_feed(input, output, is_last) returns (next, step) {
+    step.written == 0
+      and step.consumed == spelling.text().size
+      and if is_open {
+        step.pause is :refused(Refusal { problem: :includes_itself, .. })
+      } else if filler.fragment_depth() == 32 {
+        step.pause is :refused(Refusal { problem: :fragments_too_deep, .. })
+      } else {
+        step.pause is :needs_fragment and next.name().bytes == spelling.name
+      }
+  }
+
+  a_fragment_tag_is_obeyed(filler, spelling, input, is_last)
+}
+
+// A claim can't call `feed`, which edits its arguments, so this calls it on copies.
+fn Filler.after_feed(self, input: [u8], output: [u8], is_last: Bool) -> (Filler, Step) {
+  spec run = @plain_feed(input, is_last)
+
+  claim if run.output.size < output.size {
+    result.0 == run.filler
+      and result.1.pause == run.pause
+      and result.1.written == run.output.size
+      and result.1.consumed == input.size - run.rest.size
+  }
+
+  var next = self, buffer = copy output
+  step = next.feed(input, edit buffer, is_last)
+  (next, step)
+}

@@ -24,6 +24,18 @@ spec fn Filler.plain_feed(self, input: [u8], is_last: Bool) -> Run {
     Int(@phase is :writing_brace),
   )
 
+  // A fragment is open from when it's asked for until it has ended. No call stops in the middle of
+  // either, so none begins there.
+  spec names = @fragments.names()
+
+  claim result.filler.phase is not :entering_fragment | :leaving_fragment
+  claim result.filler.fragments.names() == match result.pause {
+    _ if @phase is :entering_fragment | :leaving_fragment => names
+    :needs_fragment => names + [result.filler.scanner.name]
+    :ended if names.size > 0 => names[..names.size - 1]
+    else => names
+  }
+
   match @phase {
     :scanning => {}
     :writing_brace => return @after_brace().plain_feed(input, is_last).preceded_by(['{'])

@@ -24,14 +24,20 @@ pub fn Fragments.new() -> Fragments { Fragments {} }
 
 pub fn Fragments.innermost(self) -> read Inclusion? { @stack[..@depth].last() }
 
+// The names of those that are open, from the outermost in.
+pub spec fn Fragments.names(self) -> [Name] { @stack[..@depth].map(open => open.name) }
+
 pub fn Fragments.is_open(self, name: Str) -> Bool {
   claim result == any level in 0..@depth { @stack[level].name.text() == name }
+  claim result == any open in @names() { open.text() == name }
 
   @stack[..@depth].any(open => open.name.text() == name)
 }
 
 pub fn Fragments.enter(edit self, inclusion: Inclusion) fails Problem {
   claim fails == ((old self).is_open(inclusion.name.text()) or old @depth == max_depth)
+  claim if (old self).is_open(inclusion.name.text()) { fails :includes_itself }
+  claim @names() == (old self).names() + if fails { [] } else { [inclusion.name] }
 
   if @is_open(inclusion.name.text()) { fail :includes_itself }
   if @depth == max_depth { fail :fragments_too_deep }
@@ -42,6 +48,8 @@ pub fn Fragments.enter(edit self, inclusion: Inclusion) fails Problem {
 // Returns the offset at which the outer source resumes.
 pub fn Fragments.leave(edit self) -> Int {
   require @depth > 0
+
+  claim @names() == (old self).names()[..old @depth - 1]
 
   @depth -= 1
   @stack[@depth].outer_offset

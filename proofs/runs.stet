@@ -73,3 +73,39 @@ proof fn a_tag_is_obeyed(filler: Filler, spelling: Spelling, input: [u8], is_las
   scanner.a_tag_is_read(filler.scanner, spelling, input[size..])
   plain_scans(filler, input, is_last)
 }
+
+proof fn a_fragment_tag_is_obeyed(filler: Filler, spelling: Spelling, input: [u8], is_last: Bool) {
+  require filler.meets(spelling, input) and spelling.tag is :fragment
+  require not filler.sections.is_hidden()
+
+  spec run = filler.plain_feed(input, is_last)
+  spec is_open = any open in filler.fragments.names() { open.text().bytes == spelling.name }
+
+  claim run.output.size == 0 and run.rest.size == input.size - spelling.text().size
+  claim if is_open {
+    run.pause is :refused(Refusal { problem: :includes_itself, .. })
+  } else if filler.fragment_depth() == 32 {
+    run.pause is :refused(Refusal { problem: :fragments_too_deep, .. })
+  } else {
+    run.pause is :needs_fragment and run.filler.name().bytes == spelling.name
+  }
+
+  a_tag_is_obeyed(filler, spelling, input, is_last)
+  finished = filler.scanner.scan_by_byte(input).scanner
+  prove filler.fragments.is_open(finished.name.text()) == is_open
+  a_fragment_is_entered(Filler { ..filler, scanner: finished }.advanced(spelling.text().size))
+}
+
+proof fn a_fragment_is_entered(filler: Filler) {
+  require filler.phase is :scanning and not filler.sections.is_hidden()
+
+  spec phase = filler.after_token(:tag(:fragment)).phase
+
+  claim if filler.fragments.is_open(filler.name()) {
+    phase is :refused(Refusal { problem: :includes_itself, .. })
+  } else if filler.fragment_depth() == 32 {
+    phase is :refused(Refusal { problem: :fragments_too_deep, .. })
+  } else {
+    phase is :entering_fragment
+  }
+}
