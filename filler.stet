@@ -161,16 +161,23 @@ pub fn Filler.feed(edit self, input: [u8], edit output: [u8], is_last: Bool) -> 
       :refused(refusal) => return Step { consumed, written, pause: :refused(refusal) }
     }
 
+    // Each branch keeps the invariant by doing the first part of what remains.
+    spec remaining = @plain_feed(input[consumed..], is_last)
+    spec so_far = output[..written]
+    prove whole == remaining.preceded_by(so_far)
+
     rest = input[consumed..]
     if rest.is_empty() {
       if not is_last { return Step { consumed, written, pause: :needs_input } }
       if @scanner.is_between_tags() { @end_source() } else { @apply(@scanner.finish()) }
+      prove remaining == @plain_feed(input[consumed..], is_last)
     } else if rest[0] == '{' or not @scanner.is_between_tags() {
       proof plain_scans(self, rest, is_last)
       (size, token) = @scanner.scan(rest)
       consumed += size
       @advance(size)
       @apply(token)
+      prove remaining == @plain_feed(input[consumed..], is_last)
     } else if @sections.is_hidden() {
       size = rest.find_or_end('{')
       proof plain_skips(self, rest, is_last, size)
@@ -182,6 +189,8 @@ pub fn Filler.feed(edit self, input: [u8], edit output: [u8], is_last: Bool) -> 
       size = @copy_text(rest, edit output[written..])
       consumed += size
       written += size
+      prove output[..written] == so_far + rest[..size]
+      prove remaining == @plain_feed(input[consumed..], is_last).preceded_by(rest[..size])
     }
   }
 }
@@ -251,6 +260,12 @@ pub fn Filler.answer(edit self, is_true: Bool) {
 // This and `write_brace` are all that `feed` writes with, and neither is called in a false branch.
 fn Filler.copy_text(edit self, input: [u8], edit output: [u8]) -> Size {
   proved require @phase is :scanning and not @sections.is_hidden()
+
+  spec copied = writer.plain_copy(old @writer.reader, input[..min(input.size, output.size)])
+  spec next = (old self).with_reader(copied.reader).advanced(copied.size)
+
+  claim result == copied.size and output[..result] == input[..result]
+  claim self == if copied.reader.met_unsafe_link() { next.stopped_at_link([]).filler } else { next }
 
   size = @writer.copy_text(input, edit output)
   @advance(size)

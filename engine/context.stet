@@ -72,8 +72,6 @@ pub proof fn only_an_angle_ends_text(byte: u8) {
   claim landmark(text) is none and landmark(raw_text) is none
 
   prove is_text_steady
-
-  steady_for(compiled, byte)
 }
 
 // The build works this out, and the proof takes it from there.
@@ -91,18 +89,10 @@ fn Table.keeps_text(self, byte: u8) -> Bool {
     and @landmarks[raw_text] is none
 }
 
-proof fn steady_for(table: Table, byte: u8) {
-  require table.has_steady_text() and byte != '<'
-
-  claim table.keeps_text(byte)
-}
-
 pub proof fn a_placeholder_is_safe(context: Context) {
   claim if place(context) is not none { at_placeholder(context) != unsafe_link }
 
   prove are_placeholders_safe
-
-  safe_for(compiled, context)
 }
 
 const are_placeholders_safe: Bool = compiled.has_safe_placeholders()
@@ -111,12 +101,6 @@ fn Table.has_safe_placeholders(self) -> Bool {
   every context in 0..max_states {
     @places[context] is none or @at_placeholder[context] != unsafe_link
   }
-}
-
-proof fn safe_for(table: Table, context: Context) {
-  require table.has_safe_placeholders()
-
-  claim table.places[context] is none or table.at_placeholder[context] != unsafe_link
 }
 
 // Those with a landmark come last, so that telling them from the others takes no lookup.

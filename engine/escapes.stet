@@ -52,8 +52,6 @@ proof fn each_stays_in_place(all: [Escapes; place_count], place: Place, byte: In
   require all_stay_in_place(all) and 0 <= byte < 256
 
   claim all[Int(place)][byte].stays_in(place)
-
-  prove Place.all[Int(place)] == place
 }
 
 table escaped(place: Place, byte: u8) -> List<u8> {

@@ -71,7 +71,6 @@ pub fn Writer.copy_text(edit self, input: [u8], edit output: [u8]) -> Size {
   size = min(input.size, output.size)
   var copied: Size = 0
   while copied < size {
-    invariant copied <= size and output[..copied] == input[..copied]
     invariant whole == plain_copy(@reader, input[copied..size]).preceded_by(copied)
 
     end = min(copied + block_size, size)
@@ -180,7 +179,12 @@ pub fn Writer.write_value(edit self, place: Place, input: [u8], edit output: [u8
 
   claim result.0 <= input.size and result.1 <= output.size
   claim whole == @owed(place, input[result.0..]).preceded_by(result.0, output[..result.1])
-  claim if @met_unsafe_link() { not @has_pending() }
+  claim if @met_unsafe_link() {
+    not @has_pending()
+  } else {
+    result.1 == output.size or (result.0 == input.size and not @has_pending())
+  }
+
   claim @pending.stays_in(place)
   claim every at in 0..result.1 { not breaks_out(place, output[at]) }
 
@@ -221,10 +225,6 @@ fn Writer.drain(edit self, edit output: [u8]) -> Size {
 
   var written: Size = 0
   while @pending.size > 0 and written < output.size {
-    invariant written <= output.size and written + @pending.size == old @pending.size
-    invariant output[..written] == (old @pending).bytes()[..written]
-    invariant @pending.bytes() == (old @pending).bytes()[written..]
-
     output[written] = u8.wrap(@pending.word)
     @pending = Escape { word: @pending.word >> 8, size: @pending.size - 1 }
     written += 1

@@ -92,7 +92,6 @@ proof fn a_fragment_tag_is_obeyed(filler: Filler, spelling: Spelling, input: [u8
 
   a_tag_is_obeyed(filler, spelling, input, is_last)
   finished = filler.scanner.scan_by_byte(input).scanner
-  prove filler.fragments.is_open(finished.name.text()) == is_open
   a_fragment_is_entered(Filler { ..filler, scanner: finished }.advanced(spelling.text().size))
 }
 

@@ -81,19 +81,12 @@ spec fn agree(link: Link, url: Url, has_value: Bool) -> Bool {
   }
 }
 
-proof fn agree_after(link: Link, url: Url, has_value: Bool, byte: u8) {
-  require agree(link, url, has_value) and byte != '&'
-
-  claim agree(link.after(byte), url.after(byte), has_value)
-}
-
 proof fn agree_after_all(link: Link, url: Url, has_value: Bool, bytes: [u8]) {
   require agree(link, url, has_value) and not bytes.has('&')
 
   claim agree(link.after_all(bytes), url.after_all(bytes), has_value)
 
   if bytes.size > 0 {
-    agree_after(link, url, has_value, bytes[0])
     agree_after_all(link.after(bytes[0]), url.after(bytes[0]), has_value, bytes[1..])
   }
 }

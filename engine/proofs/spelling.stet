@@ -107,9 +107,6 @@ proof fn reads_to_close(start: Scanner, letters: [u8], trail: [u8], rest: [u8]) 
     passes(start, letters[0], letters[1..] + (trail + (['}', '}'] + rest)))
     reads_to_close(start.after(letters[0]).0, letters[1..], trail, rest)
   } else if trail.size > 0 {
-    passes(start, trail[0], trail[1..] + (['}', '}'] + rest))
     reads_to_close(start.after(trail[0]).0, letters, trail[1..], rest)
-  } else {
-    passes(start, '}', ['}'] + rest)
   }
 }
