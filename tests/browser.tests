@@ -84,6 +84,7 @@ test "whatever byte stands at the *, a value lands where the tokenizer says" {
     "<!--*",
     "<!--*>",
     "<!---*",
+    "<!---*>",
     "<!-- -*>",
     "<!-- --*",
     "<!-- --*>",

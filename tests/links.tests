@@ -61,6 +61,10 @@ test "a value can't make an unsafe scheme with the template's help" {
     ("", "java", "\nscript:a"),
     ("", "javascript", "&#58;a"),
     ("", "javascript", "&colon;a"),
+    ("", "java", "&Tab;script:a"),
+    ("", "java", "&NewLine;script:a"),
+    ("", "web", "&plus;app:a"),
+    ("", "", "&fjlig;:a"),
     ("", "", " javascript:a"),
   )
   expect link(before + `{{x}}` + after, value) fails Refusal { problem: :unsafe_link, .. }
