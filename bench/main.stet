@@ -66,6 +66,7 @@ fn repeated(part: Str) -> Text { part.repeat(template_size / part.size) }
 fn main() {
   report("prose", repeated(prose))
   report("dense markup", repeated(markup))
+  report("markup in a noscript", "<noscript>" + repeated(markup))
   report("style sheet", "<style>" + repeated(`.dish { margin: 0 auto; color: #333 } `))
   report("menu rows", repeated(menu))
   report("menu rows, 1-byte buffer", repeated(menu), buffer_size: 1)

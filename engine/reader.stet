@@ -44,7 +44,8 @@ pub fn Reader.at_placeholder(self) -> Reader {
 
 pub inline fn Reader.follow(edit self, byte: u8) {
   next = context.after(@as_markup, byte)
-  if @nesting.may_be_text() or context.has_landmark(next) {
+  may_be_in_tag_name = @nesting.may_be_text() and (byte == '<' or @as_text != context.raw_text)
+  if may_be_in_tag_name or context.has_landmark(next) {
     self = @after_with_care(byte)
   } else {
     @as_markup = next
@@ -84,8 +85,6 @@ pub proof fn prose_changes_nothing(reader: Reader, byte: u8) {
 
 fn Reader.after_with_care(self, byte: u8) -> Reader {
   var next = Reader { ..self, as_markup: context.after(@as_markup, byte) }
-  if next.met_unsafe_link() { return next }
-
   if @as_markup == context.tag_open and byte.is_letter() { next.nesting.begin_tag() }
   if @nesting.may_be_text() { next.read_as_text(byte) }
   if context.landmark(next.as_markup) is some(landmark) { next.pass(landmark) }
