@@ -15,6 +15,7 @@ pub type State =
   | end_tag_open  // After </
   | tag_name(Text)
   | end_tag_name(Text)
+  | after_slash(Container)  // After <title/
   | in_tag(Element, TagPart)
   | bang         // After <!
   | bang_dash    // After <!-
@@ -30,7 +31,12 @@ pub type State =
   | marked(Landmark, State)  // It's the inner state, and a landmark has just been passed.
 
 // What reader.stet has to be told, since it depends on more than a table can remember.
-pub type Landmark = opens(Container) | closes(Container) | script_begins | style_begins
+pub type Landmark =
+  | opens(Container)
+  | self_closes(Container)
+  | closes(Container)
+  | script_begins
+  | style_begins
 
 pub type Element = ordinary | script | style | animation
 
@@ -112,6 +118,8 @@ pub fn State.after(self, byte: u8) -> State {
     :end_tag_open if byte.is_letter() => :end_tag_name(words.spell("", byte, known_elements))
     :tag_name(name) if ends_name.has(byte) => after_start_tag_name(name, byte)
     :tag_name(name) => :tag_name(words.spell(name, byte, known_elements))
+    :after_slash(container) if byte == '>' => :marked(:self_closes(container), :text)
+    :after_slash(_) => :in_tag(:ordinary, TagPart.before_name.after(byte, :ordinary))
     :end_tag_name(name) if ends_name.has(byte) => after_end_tag_name(name, byte)
     :end_tag_name(name) => :end_tag_name(words.spell(name, byte, known_elements))
     :in_tag(element, part) if byte == '>' and part is not :quoted(_, _) => content_of(element)
@@ -152,7 +160,11 @@ pub fn State.after(self, byte: u8) -> State {
 
 fn after_start_tag_name(name: Str, byte: u8) -> State {
   next = after_tag_name(element_named(name), byte)
-  if Container.from_name(name) is some(container) { :marked(:opens(container), next) } else { next }
+  container = Container.from_name(name) else return next
+  :marked(
+    :opens(container),
+    if byte == '/' and container.may_be_text { :after_slash(container) } else { next },
+  )
 }
 
 fn after_end_tag_name(name: Str, byte: u8) -> State {

@@ -26,6 +26,7 @@ pub table Container | may_be_text: Bool {
 
 pub type Nesting {
   text_containers: u16 = 0,  // Each that's open has a bit.
+  self_closed: u16 = 0,      // Those of them that hold text, or in SVG nothing.
   svg_depth: u8 = 0,
   has_select: Bool = false,
   may_start_template: Bool = false,
@@ -49,11 +50,12 @@ pub fn Nesting.style_may_be_markup(self) -> Bool { @script_may_be_markup() or @h
 
 // Notes any start tag. One that's HTML inside SVG can make a browser ignore the `</svg>`.
 pub fn Nesting.begin_tag(edit self) {
-  if @svg_depth > 0 and @may_be_text() { @is_unsure = true }
+  if @svg_depth > 0 and (@text_containers & ~@self_closed) != 0 { @is_unsure = true }
 }
 
 pub fn Nesting.open(edit self, container: Container) {
   if container.may_be_text { @text_containers |= bit_of(container) }
+  @self_closed &= ~bit_of(container)
   match container {
     :svg if @svg_depth < 255 => @svg_depth += 1
     :svg | :foreignobject | :math | :frameset => @is_unsure = true
@@ -64,6 +66,9 @@ pub fn Nesting.open(edit self, container: Container) {
     else => {}
   }
 }
+
+// HTML ignores the slash in `<title/>`, so the element may still be open.
+pub fn Nesting.self_close(edit self, container: Container) { @self_closed |= bit_of(container) }
 
 pub fn Nesting.close(edit self, container: Container) {
   @text_containers &= ~bit_of(container)

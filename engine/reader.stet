@@ -101,6 +101,7 @@ fn Reader.read_as_text(edit self, byte: u8) {
 fn Reader.pass(edit self, landmark: Landmark) {
   match landmark {
     :opens(container) => @nesting.open(container)
+    :self_closes(container) => @nesting.self_close(container)
     :closes(container) => @nesting.close(container)
     :script_begins => if @nesting.script_may_be_markup() { @as_markup = context.doubtful_script }
     :style_begins => if @nesting.style_may_be_markup() { @as_markup = context.doubtful_style }

@@ -136,3 +136,13 @@ test "no value is in a CDATA section, or after one in which HTML would find a ta
 test "text resumes after any other CDATA section" {
   expect_text(each("<![CDATA[]]>", "<![CDATA[ a < b > c ]]]>", "<![CDATA>", "<![endif]>"))
 }
+
+test "an icon's empty title casts no doubt on later scripts, but may still be text" {
+  expect_text("<svg><title/><desc/><path/></svg><script>a<b</script>")
+  expect_misplaced(`<title/><a id="</title>{{x}}`)
+  expect_misplaced(
+    each("<svg><title/ >", "<svg><title/><title>")
+      + `<p></svg></p></title><script>a<b</script>{{x}}`
+  )
+  expect with_x(`<iframe/src="/{{x}}">`, " ") == `<iframe/src="/%20">`
+}
