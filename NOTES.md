@@ -3,6 +3,7 @@
 ## Open questions
 - SPEC.md doesn't say who decides where a value lands. The filler works it out by following the HTML that it writes, so a template's author can't pick the wrong escape.
 - SPEC.md names three places for a value. Anywhere else, such as in a script or an unquoted attribute, the placeholder is refused, since none of the three escapes is safe there.
+- Should the filler also judge where a link leads? Rule 5 doesn't ask it to. So a value can still pick the https host in `<script src>`, `<base href>` or a `<meta>` refresh, be `..` in a path, or be empty and so turn `/{{a}}/{{b}}` into a link to another host.
 - SPEC.md asks for fixed stacks and gives no sizes. They hold 64 sections and 32 fragments, and a name has up to 64 bytes.
 
 ## Rules that must always hold
@@ -23,3 +24,7 @@
 - Bytes aren't checked for being UTF-8, and a piece may end inside a character.
 - If a placeholder comes before the end of a link's scheme, the scheme has to be a safe one even where the template writes the colon. A character reference there that could hide a colon is refused too.
 - A scheme that the template writes in full, such as `courier:`, is trusted.
+- Every placeholder is refused after the end tag of an open title, textarea, noscript, iframe, xmp, noembed, noframes or desc, if that end tag is inside a tag, a comment, a script or a style. So is one whose value could finish such an end tag.
+- Every placeholder is refused after a script or a style that may be read as markup, if it holds what would then be a tag or a comment, such as `a<b`. `a < b` is fine.
+- A script or a style may be read as markup inside an `<svg>`. It may anywhere after a `<math>`, a `<foreignObject>`, a `<frameset>`, a tag inside an SVG's title or desc, or a `<col>` that follows a template's tag with no `<table>` between. A style also may after a `<select>`.
+- A placeholder is refused inside a CDATA section, and anywhere after one that holds `</`, `<!`, or a `<` after a `>`.

@@ -87,10 +87,12 @@ The filler follows the HTML that it writes, so it knows where each value lands.
 
 The link attributes are `href`, `src`, `action`, `formaction`, `poster`, `cite`, `data`, `background` and `xlink:href`.
 
+Browsers read a few elements as markup or as text, by what's around them. If the two readings could end one in different places, as in `<textarea><a title="</textarea>`, every later placeholder is refused as `misplaced_value`. NOTES.md lists the cases.
+
 Values needn't be trusted, but templates and fragments are. The filler doesn't judge where a link leads or what an element does with an attribute, so don't give a stranger's value to `<script src>`, `<base href>` or a `<meta>` refresh.
 
 ## Speed
-bench/main.stet times 64 MB templates. On one core of a server, with a 16 KB buffer, it fills about 7 GB/s of prose, 750 MB/s of dense markup, 500 MB/s of menu rows with seven tags each, and 1.5 GB/s of one long value. With a one-byte buffer, the menu rows run at 160 MB/s. The constant tables take about 100 KB.
+bench/main.stet times 64 MB templates. On one core of a server, with a 16 KB buffer, it fills about 7 GB/s of prose, 750 MB/s of dense markup, 500 MB/s of menu rows with seven tags each, and 1.5 GB/s of one long value. With a one-byte buffer, the menu rows run at 160 MB/s. The constant tables take about 165 KB.
 
 ## What's proved, and what's tested
 These are proved for every input:
@@ -98,12 +100,20 @@ These are proved for every input:
 - `feed` and `feed_value` always end, and stay inside their buffers. They only ask for room when the output is full, and for input when they've consumed it all.
 - Nothing panics, apart from a call out of turn or a template of 2^63 bytes.
 - What you pass to `feed_value` can't begin, add to or end a tag, a section or a fragment.
-- While any open section is marked false, the filler asks for nothing, and never calls the code that writes. That sections are marked as your answers and the template's tags say is only tested.
-- Two fragments with the same name are never open at once, and the fragment stack refuses one only for that or for its depth. Reading the name from its tag is only tested.
+- While any open section is in a false branch, the filler asks for nothing, and never calls the code that writes.
+- `{{?name}}` and `{{!name}}` ask about that name, and the first branch is true just if you answer true or false respectively. `{{:}}` turns the innermost branch over, `{{/}}` ends it, and no other tag changes a branch. A section inside a false branch opens without a question.
+- The output, the questions and the refusal are the same wherever a template, a fragment or a value is cut, and with any size of buffer. Each call is proved to match a version that takes a byte at a time and has no buffer. That version shares the filler's rules for a single byte or tag, so this doesn't say that those are right.
+- A fragment is open from when it's asked for until it has ended. Outside a false branch, `feed` refuses `{{>name}}` as `includes_itself` if that fragment is open, and otherwise asks for it unless 32 are open.
+- A value never writes `<` or `>`. Where the filler has found it to be in an attribute or a link, it writes no quote. In a link it writes no space, lower control byte or backslash, and after a link's start none of `:/?#&=@;`.
+- If a placeholder comes before the end of a link's scheme, the rules in engine/link.stet forbid the link just if it gets a scheme other than http, https, mailto or tel, as the URL standard reads it. They also notice any `javascript:`, `vbscript:` or `data:` link that a template writes. Both proofs leave out links that have an `&` before the colon.
 
 These are only tested:
-- The output, the questions and the refusal are the same for all sizes of piece and buffer. Generated pages are compared with a plain version at random sizes, and damaged ones with a run that takes a byte at a time.
-- Finding where a value lands, escaping it, and refusing unsafe links. Every byte is tried in every place, and an independent HTML tokenizer checks that a hostile value leaves a page's shape alone.
+- Finding where a value lands. Each ASCII byte is tried at about 50 points in tags, comments and scripts, against an independent HTML tokenizer, which also checks that a hostile value leaves the shape of random markup alone.
+- Refusing a placeholder where browsers could disagree. That tokenizer covers titles, textareas, CDATA, and scripts and styles in SVG. The other cases have examples written by hand, and none has been tried in a real browser.
+- That the filler acts on the rules for links, and what it does with a character reference in a scheme. The table that it runs is compared with the rules for every state and byte.
+- Reading placeholders, comments and `{{{}}`, refusing malformed templates, and that an escaped value reads back as it was supplied. Generated pages are also compared with a plain expander that shares none of the filler's code.
 
 ## Where things are
-filler.stet is the interface and the main loop. In engine/, scanner.stet has the state table for tags, sections.stet and fragments.stet are the stacks, and writer.stet fills the output. markup.stet and link.stet are the rules for where a value lands, which context.stet makes into a table at build time.
+filler.stet is the interface and the main loop. plain.stet is the version that it's proved to match, and laws.stet states the rules for cutting input and for each tag. The proofs/ folders have the lemmas.
+
+In engine/, scanner.stet has the state table for tags, sections.stet and fragments.stet are the stacks, and writer.stet fills the output. markup.stet, cdata.stet and link.stet are the rules for where a value lands, which context.stet makes into a table at build time. reader.stet runs that table, and nesting.stet remembers what it can't.
