@@ -102,3 +102,13 @@ test "an animation's other attributes take values, and so does another element's
   before = each(`<animate dur="`, `<set total="`, `<set to="1"><p id="`, `<router-link to="`)
   expect with_x(before + `{{x}}`, "1 s") == before + "1 s"
 }
+
+test "a value in a srcset, a ping or a codebase is in a link" {
+  expect with_x(`<img srcset="/{{x}}.jpg 2x">`, "a 1x, //evil.example/b")
+    == `<img srcset="/a%201x%2C%20%2F%2Fevil.example%2Fb.jpg 2x">`
+  expect with_x(`<a ping="/{{x}}">`, "a //evil.example") == `<a ping="/a%20%2F%2Fevil.example">`
+  expect with_x(`<object codebase="{{x}}">`, "javascript:a") fails Refusal {
+    problem: :unsafe_link,
+    ..,
+  }
+}
