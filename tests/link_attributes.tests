@@ -1,0 +1,101 @@
+// Fills each attribute that holds links, and splits it up again as the HTML standard says to.
+
+import filler { Refusal }
+import html
+import random
+import ./caller { Site, filled, with_x }
+
+type Syntax = one_link | spaced_links | images
+
+const attributes: List<(Text, Syntax)> = [
+  ("a href", :one_link),
+  ("a xlink:href", :one_link),
+  ("blockquote cite", :one_link),
+  ("body background", :one_link),
+  ("button formaction", :one_link),
+  ("form action", :one_link),
+  ("html manifest", :one_link),
+  ("img longdesc", :one_link),
+  ("object codebase", :one_link),
+  ("object data", :one_link),
+  ("script src", :one_link),
+  ("set href", :one_link),
+  ("video poster", :one_link),
+  ("a ping", :spaced_links),
+  ("img srcset", :images),
+  ("link imagesrcset", :images),
+]
+
+const blank = ascii_set(" \t\n\r\u{c}")
+const blank_or_comma = ascii_set(" \t\n\r\u{c},")
+
+fn images_in(srcset: Str) -> List<Text> {
+  var rest = srcset, found = List<Text>()
+  loop {
+    rest = rest[rest.skip(0, blank_or_comma)..]
+    if rest.is_empty() { return found }
+    link = rest[..rest.find_in(blank) else rest.size]
+    found.push(link.trim_chars(","))
+    rest = rest[link.size..]
+    if not link.ends_with(",") { rest = rest.cut(',').1 else "" }
+  }
+}
+
+fn links_in(page: Str, syntax: Syntax) -> List<Text> {
+  [:start(tag)] = html.tokens(page) else panic("the shape changed")
+  value = tag.attributes[0].1
+  match syntax {
+    :one_link => [value]
+    :spaced_links => value.split_in(blank).filter(link => not link.is_empty()).map(link => "{link}")
+    :images => images_in(value)
+  }
+}
+
+table separators(syntax: Syntax) -> List<Text> {
+  :one_link     => [""]
+  :spaced_links => [" ", "\n\t", "\u{c}"]
+  :images       => [", ", ",,\n", " ,", " 2x,", "\t{`{{width}}`}w , ,"]
+}
+
+// Each is a link's template, and what it has to decode to.
+const links: List<(Text, Text)> = [
+  (`{{url}}`, ",/a b,"),
+  (`{{site}}/{{part}}`, "https://a.example/PART"),
+  (`/{{part}}`, "/PART"),
+  (`w_9,{{part}},{{part}}.jpg`, "w_9,PART,PART.jpg"),
+  ("data:,a", "data:,a"),
+]
+
+test "whatever the values, an attribute has just the links that its template gave it" (seed: u32) {
+  var rng = random.new(seed)
+  part = "a 1x, //evil.example/?\n,"
+  site = Site {
+    values: [("url", ",/a b,"), ("site", "https://a.example"), ("part", part), ("width", part)],
+  }
+
+  for (attribute, syntax) in attributes {
+    var template = "<{attribute}='", expected = List<Text>()
+    for _ in 0..if syntax is :one_link { 1 } else { 4 } {
+      (link, decoded) = links[rng.below(links.size)]
+      template.add(link + separators(syntax)[rng.below(separators(syntax).size)])
+      expected.push(decoded)
+    }
+
+    found = links_in(filled(template + "'>", site), syntax)
+    expect found.map(link => {
+      link.replace(part.percent_encode(), "PART").replace("%20", " ").replace("%2C", ",")
+    }) == expected
+  }
+}
+
+test "a value can't give any of an attribute's links an unsafe scheme" {
+  for (attribute, syntax) in attributes {
+    for separator in separators(syntax) {
+      before = if syntax is :one_link { "" } else { "/a{separator}" }
+      expect with_x("<{attribute}='{before}" + `{{x}}`, "javascript:a") fails Refusal {
+        problem: :unsafe_link,
+        ..,
+      }
+    }
+  }
+}
