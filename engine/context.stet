@@ -5,7 +5,7 @@ import ./markup { Landmark, Place, State }
 
 // If the rules outgrow these, the build fails. A power of two for the states would make the columns
 // compete for the same cache sets.
-const max_states = 1440
+const max_states = 1824
 const max_classes = 48
 
 // A state's number in the table.
@@ -21,7 +21,7 @@ type Table {
   classes: [Class; 256] = [0; 256],
   columns: [Column; max_classes] = [[0; max_states]; max_classes],
   places: [Place?; max_states] = [none; max_states],
-  is_in_scheme: [Bool; max_states] = [false; max_states],
+  is_undecided: [Bool; max_states] = [false; max_states],
   at_placeholder: Column = [0; max_states],
   landmarks: [Landmark?; max_states] = [none; max_states],
   first_marked: Size = 0,
@@ -57,7 +57,7 @@ pub fn after(context: Context, byte: u8) -> Context {
 // Returns none where no escape would make a value safe.
 pub fn place(context: Context) -> Place? { compiled.places[context] }
 
-pub fn is_in_scheme(context: Context) -> Bool { compiled.is_in_scheme[context] }
+pub fn is_undecided(context: Context) -> Bool { compiled.is_undecided[context] }
 
 pub fn at_placeholder(context: Context) -> Context { compiled.at_placeholder[context] }
 
@@ -132,7 +132,7 @@ fn compile(states: [State]) -> Table {
   for context, state in states {
     table.landmarks[context] = state.landmark()
     table.places[context] = state.place()
-    table.is_in_scheme[context] = state.is_in_scheme()
+    table.is_undecided[context] = state.is_undecided()
     table.at_placeholder[context] = context_of(state.at_placeholder(), contexts)
   }
 

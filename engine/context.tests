@@ -11,7 +11,7 @@ test "the table agrees with the rules for every state and byte" {
     context: Context = u16(position)
     expect landmark(context) == state.landmark()
     expect has_landmark(context) == (state.landmark() is not none)
-    expect place(context) == state.place() and is_in_scheme(context) == state.is_in_scheme()
+    expect place(context) == state.place() and is_undecided(context) == state.is_undecided()
     expect states[at_placeholder(context)] == state.at_placeholder()
     for byte in 0..256 {
       expect states[after(context, u8(byte))] == state.after(u8(byte))
@@ -35,7 +35,7 @@ test "no byte that a value may write takes any state out of its place" {
     for byte in 0..256 {
       if breaks_out(found, u8(byte)) { continue }
       next = inside.after(u8(byte))
-      if inside.is_in_scheme() {
+      if inside.is_undecided() {
         expect next is :in_tag(_, :quoted(_, :link(_))) | :unsafe_link
       } else {
         expect next == inside

@@ -13,7 +13,7 @@ pub spec fn Escape.bytes(self) -> [u8] { @word.le_bytes()[..@size] }
 
 pub type Escapes = [Escape; 256]
 
-const place_count = 4
+const place_count = 5
 const tables: [Escapes; place_count] = make_tables()
 
 pub fn for_place(place: Place) -> read Escapes {
@@ -28,11 +28,12 @@ pub fn for_place(place: Place) -> read Escapes {
 // The bytes that a value must never put in a place. This is for claims, and doesn't look at
 // `escaped`.
 pub table breaks_out(place: Place, byte: u8) -> Bool {
-  _                                       | '<' or '>'      => true
-  :attribute or :whole_link or :link_part | '"' or '\''     => true
-  :whole_link or :link_part               | 0..=' ' or '\\' => true
-  :link_part                              | ':' or '/' or '?' or '#' or '&' or '=' or '@' or ';' => true
-  _                                       | _               => false
+  _                           | '<' or '>'                               => true
+  :attribute or :whole_link or :listed_image or :link_part | '"' or '\'' => true
+  :whole_link or :listed_image or :link_part | 0..=' ' or '\\'           => true
+  :listed_image or :link_part | ','                                      => true
+  :link_part                  | ':' or '/' or '?' or '#' or '&' or '=' or '@' or ';' => true
+  _                           | _                                        => false
 }
 
 pub fn Escape.stays_in(self, place: Place) -> Bool {
@@ -55,18 +56,19 @@ proof fn each_stays_in_place(all: [Escapes; place_count], place: Place, byte: In
 }
 
 table escaped(place: Place, byte: u8) -> List<u8> {
-  _           | 'a'..='z' or 'A'..='Z' or '0'..='9' => [byte]
-  _           | '-' or '.' or '_' or '~'            => [byte]
-  :link_part  | _                                   => percent_encoded(byte)
-  _           | '&'                                 => "&amp;".bytes
-  :whole_link | ':' or '/' or '?' or '#' or '[' or ']' or '@' or '%' => [byte]
-  :whole_link | '!' or '$' or '(' or ')' or '*' or '+' or ',' or ';' or '=' => [byte]
-  :whole_link | _                                   => percent_encoded(byte)
-  _           | '<'                                 => "&lt;".bytes
-  _           | '>'                                 => "&gt;".bytes
-  :attribute  | '"'                                 => "&quot;".bytes
-  :attribute  | '\''                                => "&#39;".bytes
-  _           | _                                   => [byte]
+  _                            | 'a'..='z' or 'A'..='Z' or '0'..='9' => [byte]
+  _                            | '-' or '.' or '_' or '~'            => [byte]
+  :link_part                   | _                                   => percent_encoded(byte)
+  _                            | '&'                                 => "&amp;".bytes
+  :whole_link                  | ','                                 => [byte]
+  :whole_link or :listed_image | ':' or '/' or '?' or '#' or '[' or ']' or '@' or '%' => [byte]
+  :whole_link or :listed_image | '!' or '$' or '(' or ')' or '*' or '+' or ';' or '=' => [byte]
+  :whole_link or :listed_image | _                                   => percent_encoded(byte)
+  _                            | '<'                                 => "&lt;".bytes
+  _                            | '>'                                 => "&gt;".bytes
+  :attribute                   | '"'                                 => "&quot;".bytes
+  :attribute                   | '\''                                => "&#39;".bytes
+  _                            | _                                   => [byte]
 }
 
 fn percent_encoded(byte: u8) -> List<u8> {

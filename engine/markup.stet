@@ -3,11 +3,12 @@
 // They're written to be read, and only run at build time, when context.stet makes them a table.
 
 import ./cdata { Cdata }
-import ./link { Link }
+import ./link
+import ./link_list { LinkList, Position }
 import ./nesting { Container }
 import ./words
 
-pub type Place = text | attribute | whole_link | link_part
+pub type Place = text | attribute | whole_link | listed_image | link_part
 
 pub type State =
   | text
@@ -48,7 +49,7 @@ pub type TagPart =
   | unquoted
   | quoted(quote: u8, Attribute)
 
-pub type Attribute = plain | code | link(Link)
+pub type Attribute = plain | code | link(LinkList)
 
 pub type Comment = start | start_dash | body | dash | two_dashes | dashes_bang
 
@@ -68,10 +69,17 @@ const link_attributes: List<Text> = [
   "href", "src", "action", "formaction", "poster", "cite", "data", "background", "xlink:href",
 ]
 
+// These mean nothing on a script, a style or an animation, so the table has no states for them
+// there.
+const ordinary_link_attributes: List<Text> = [
+  "srcset", "imagesrcset", "ping", "codebase", "longdesc", "manifest",
+]
+
 // An SVG animation can copy these into another element's link.
 const animated_attributes: List<Text> = ["to", "from", "by", "values"]
 
 const known_attributes: List<Text> = code_attributes + link_attributes
+const known_in_ordinary: List<Text> = known_attributes + ordinary_link_attributes
 const known_in_animation: List<Text> = known_attributes + animated_attributes
 
 const blank = ascii_set(" \t\n\r\u{c}")
@@ -86,14 +94,23 @@ pub fn State.place(self) -> Place? {
   match self {
     :text | :marked(_, :text) => :text
     :in_tag(_, :quoted(_, :plain)) => :attribute
-    :in_tag(_, :quoted(_, :link(so_far))) if so_far == link.start => :whole_link
-    :in_tag(_, :quoted(_, :link(:in_scheme(_, _) | :settled))) => :link_part
+    :in_tag(_, :quoted(_, :link(links))) => place_in(links)
     else => none
   }
 }
 
+fn place_in(links: LinkList) -> Place? {
+  if links.current == link.start {
+    return if links.position is :before_image | :in_image { :listed_image } else { :whole_link }
+  }
+
+  if links.current is :in_scheme(_, _) | :settled { :link_part } else { none }
+}
+
 // Only here can the bytes of an escaped value change the state.
-pub fn State.is_in_scheme(self) -> Bool { self is :in_tag(_, :quoted(_, :link(:in_scheme(_, _)))) }
+pub fn State.is_undecided(self) -> Bool {
+  self is :in_tag(_, :quoted(_, :link(links))) and links.is_undecided()
+}
 
 pub fn State.at_placeholder(self) -> State {
   if self is :marked(_, inner) { return inner }
@@ -124,7 +141,7 @@ pub fn State.after(self, byte: u8) -> State {
     :end_tag_name(name) => :end_tag_name(words.spell(name, byte, known_elements))
     :in_tag(element, part) if byte == '>' and part is not :quoted(_, _) => content_of(element)
     :in_tag(element, part) => match part.after(byte, element) {
-      :quoted(_, :link(:forbidden)) => :unsafe_link
+      :quoted(_, :link(links)) if links.current is :forbidden => :unsafe_link
       next => :in_tag(element, next)
     }
     :bang if byte == '-' => :bang_dash
@@ -219,13 +236,27 @@ fn TagPart.after(self, byte: u8, element: Element) -> TagPart {
 
 // Every name that begins with "on" is taken for an event handler.
 fn spell_attribute(name: Str, byte: u8, element: Element) -> TagPart {
-  known = if element is :animation { known_in_animation } else { known_attributes }
+  known = match element {
+    :ordinary => known_in_ordinary
+    :animation => known_in_animation
+    :script | :style => known_attributes
+  }
+
   :in_name(if name == "on" { "on" } else { words.spell(name, byte, known) })
 }
 
 fn attribute_named(name: Str) -> Attribute {
-  if words.is_any(name, link_attributes) { return :link(link.start) }
+  if words.is_any(name, link_attributes + ordinary_link_attributes) {
+    return :link(LinkList { position: first_position(name) })
+  }
+
   if words.is_any(name, code_attributes + animated_attributes) { :code } else { :plain }
+}
+
+table first_position(attribute: Str) -> Position {
+  "srcset" or "imagesrcset" => :before_image
+  "ping"                    => :before_ping
+  else                      => :only_link
 }
 
 table in_comment(comment: Comment, byte: u8) -> State {

@@ -27,7 +27,7 @@ pub fn Reader.is_in_prose(self) -> Bool {
 }
 
 // Only here can the bytes of an escaped value change anything.
-pub fn Reader.is_in_scheme(self) -> Bool { context.is_in_scheme(@as_markup) }
+pub fn Reader.is_undecided(self) -> Bool { context.is_undecided(@as_markup) }
 
 // Returns none where no escape would make a value safe, as where it could finish an end tag.
 pub fn Reader.place(self) -> Place? {

@@ -149,7 +149,7 @@ pub spec fn plain_escape(reader: Reader, place: Place, input: [u8]) -> Escaped {
 
   if input.size == 0 or reader.met_unsafe_link() { return Escaped { reader, size: 0, output: [] } }
   bytes = escapes.for_place(place)[input[0]].bytes()
-  next = if reader.is_in_scheme() { reader.after_all(bytes) } else { reader }
+  next = if reader.is_undecided() { reader.after_all(bytes) } else { reader }
   if next.met_unsafe_link() { return Escaped { reader: next, size: 0, output: [] } }
   plain_escape(next, place, input[1..]).preceded_by(1, bytes)
 }
@@ -161,7 +161,7 @@ pub proof fn escape_may_be_cut(reader: Reader, place: Place, first: [u8], second
 
   if first.size > 0 {
     bytes = escapes.for_place(place)[first[0]].bytes()
-    next = if reader.is_in_scheme() { reader.after_all(bytes) } else { reader }
+    next = if reader.is_undecided() { reader.after_all(bytes) } else { reader }
     escape_may_be_cut(next, place, first[1..], second)
   }
 }
@@ -190,19 +190,19 @@ pub fn Writer.write_value(edit self, place: Place, input: [u8], edit output: [u8
 
   table = escapes.for_place(place)
   var consumed: Size = 0, written = @drain(edit output)
-  var is_in_scheme = @reader.is_in_scheme()
+  var is_undecided = @reader.is_undecided()
   while consumed < input.size and written < output.size {
     invariant @pending.stays_in(place) and written <= output.size
     invariant consumed <= input.size and (written == output.size or not @has_pending())
-    invariant is_in_scheme == @reader.is_in_scheme() and not @met_unsafe_link()
+    invariant is_undecided == @reader.is_undecided() and not @met_unsafe_link()
     invariant whole == @owed(place, input[consumed..]).preceded_by(consumed, output[..written])
     invariant every at in 0..written { not breaks_out(place, output[at]) }
 
     escape = table[input[consumed]]
-    if is_in_scheme {
+    if is_undecided {
       @reader.follow_all(escape.word.le_bytes()[..escape.size])
       if @met_unsafe_link() { break }
-      is_in_scheme = @reader.is_in_scheme()
+      is_undecided = @reader.is_undecided()
     }
 
     consumed += 1
