@@ -112,3 +112,10 @@ test "a value in a srcset, a ping or a codebase is in a link" {
     ..,
   }
 }
+
+test "an empty value can't turn the next part of a path into a host" {
+  site = Site { values: [("language", ""), ("city", "evil.example")] }
+  outcome = run(`<script src="/{{language}}/{{city}}/menu.js">`, site)
+  expect outcome.output.utf8() == `<script src="/`
+  expect outcome.refusal == Refusal { problem: :unsafe_link, offset: 26 }
+}
