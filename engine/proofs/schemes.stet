@@ -1,16 +1,24 @@
-// Proves that the rules for a link find the scheme that a browser does.
-// - Links with a character reference before their colon are only tested.
+// Proves that the rules for a link read its start as a browser does.
+// - Links with a character reference there are only tested.
 
 part of link
 
-// How far the URL standard has got with a link's scheme, which it keeps in lower case.
-pub spec type Url = unfinished(List<u8>) | with_scheme(List<u8>) | relative
+// How far the URL standard has got with a link on a web page. It keeps a scheme in lower case.
+pub spec type Url = unfinished(List<u8>) | with_scheme(List<u8>) | at_root | with_host | relative
 
 pub spec fn Url.after(self, byte: u8) -> Url {
+  if byte is 0x09 | 0x0A | 0x0D { return self }
+  if self is :at_root {
+    return if byte is '/' | '\\' { :with_host } else { :relative }
+  }
+
   :unfinished(scheme) = self else return self
-  if byte is 0x09 | 0x0A | 0x0D or (scheme.size == 0 and byte <= 0x20) { return self }
+  if scheme.size == 0 and byte <= 0x20 { return self }
   if byte.is_letter() { return :unfinished(scheme + [byte.lower_ascii()]) }
-  if scheme.size == 0 { return :relative }
+  if scheme.size == 0 {
+    return if byte is '/' | '\\' { :at_root } else { :relative }
+  }
+
   if byte.is_digit() or byte is '+' | '-' | '.' { return :unfinished(scheme + [byte]) }
   if byte == ':' { :with_scheme(scheme) } else { :relative }
 }
@@ -49,6 +57,19 @@ pub proof fn a_value_only_makes_a_harmless_scheme(before: [u8], rest: [u8]) {
   agree_after_all(start.after_all(before).at_placeholder(), url_of(before), true, rest)
 }
 
+// If a placeholder is in a path on the page's own site, the link is forbidden just if it then names
+// a host.
+pub proof fn a_value_keeps_a_path_on_its_site(before: [u8], rest: [u8]) {
+  require not before.has('&') and not rest.has('&')
+  require url_of(before) is :at_root | :relative
+
+  claim (start.after_all(before).at_placeholder().after_all(rest) is :forbidden)
+    == (url_of(before).after_all(rest) is not :at_root | :relative)
+
+  agree_after_all(start, :unfinished([]), false, before)
+  agree_after_all(start.after_all(before).at_placeholder(), url_of(before), true, rest)
+}
+
 // A script link that the template writes is known for one, however it's spelled.
 pub proof fn a_script_link_is_noticed(written: [u8]) {
   require not written.has('&')
@@ -77,7 +98,7 @@ spec fn agree(link: Link, url: Url, has_value: Bool) -> Bool {
     } else {
       link is :settled
     }
-    :relative => link is :settled
+    :at_root | :with_host | :relative => link is :settled
   }
 }
 
