@@ -3,7 +3,7 @@
 ## Open questions
 - SPEC.md doesn't say who decides where a value lands. The filler works it out by following the HTML that it writes, so a template's author can't pick the wrong escape.
 - SPEC.md names three places for a value. Anywhere else, such as in a script or an unquoted attribute, the placeholder is refused, since none of the three escapes is safe there.
-- Should the filler also judge where a link leads? Rule 5 doesn't ask it to. So a value can still pick the https host in `<script src>`, `<base href>` or a `<meta>` refresh, be `..` in a path, or be empty and so turn `/{{a}}/{{b}}` into a link to another host.
+- Should the filler also judge where a link leads? Rule 5 doesn't ask it to. So a value can still pick the https host in `<script src>`, `<base href>` or a `<meta>` refresh, or be `..` in a path.
 - SPEC.md asks for fixed stacks and gives no sizes. They hold 64 sections and 32 fragments, and a name has up to 64 bytes.
 
 ## Rules that must always hold
@@ -11,7 +11,7 @@
 2. Nothing in a false branch is asked of me, or written.
 3. I get the same result however I cut up the input, and with a one-byte output buffer as with a large one.
 4. A fragment that includes itself, directly or through others, is refused.
-5. A value can't break out of the text, attribute or link that it lands in, or give a link a scheme that runs a script.
+5. A value can't break out of the text, attribute or link that it lands in, give a link a scheme that runs a script, or turn my template's path into a host.
 6. Filling never allocates, and no template or value can crash it or make a call hang.
 
 ## Other rules

@@ -81,7 +81,7 @@ The filler follows the HTML that it writes, so it knows where each value lands.
 |-|-|
 | Text | `&`, `<` and `>` become character references |
 | A quoted attribute | So do `"` and `'` |
-| Inside a link, as in `href="/menu/{{dish}}"` | All but letters, digits and `-._~` is percent-encoded |
+| Inside a link, as in `href="/menu/{{dish}}"` | All but letters, digits and `-._~` is percent-encoded. If an empty value would turn a path into a host, as in `/{{language}}/{{city}}`, the link is refused as `unsafe_link` |
 | The start of a link, as in `href="{{url}}"` | The URL keeps its punctuation. A scheme other than http, https, mailto or tel is refused as `unsafe_link` |
 | Anywhere else: in a tag, an unquoted attribute, a comment, a script or a style, an `on…`, `style` or `srcdoc` attribute, an SVG animation's `to`, `from`, `by` or `values`, or a `javascript:`, `vbscript:` or `data:` link | The placeholder is refused as `misplaced_value` |
 

@@ -5,8 +5,8 @@ import ./markup { Landmark, Place, State }
 
 // If the rules outgrow these, the build fails. A power of two for the states would make the columns
 // compete for the same cache sets.
-const max_states = 1824
-const max_classes = 48
+const max_states = 1856
+const max_classes = 50
 
 // A state's number in the table.
 pub type Context = u16 where it < max_states

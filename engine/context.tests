@@ -26,7 +26,7 @@ test "a brace is never what makes a link unsafe" {
   }
 }
 
-// The writer relies on this, since it only follows a value's bytes in a scheme.
+// The writer relies on this, since it only follows a value's bytes where they may decide something.
 test "no byte that a value may write takes any state out of its place" {
   states = reachable_states()
   for state in states {

@@ -1,4 +1,5 @@
-// The rules for a link's scheme, which is what decides whether following it runs a script.
+// The rules for a link's start, which decides whether following it runs a script or leaves the
+// site.
 //
 // Output can't be taken back, but a scheme means nothing until its colon. So its letters are
 // written as they come, and the colon is where it's judged.
@@ -16,9 +17,10 @@ const script_schemes: List<Text> = ["javascript", "vbscript", "data"]
 
 const known_schemes: List<Text> = safe_schemes + script_schemes
 
-// `has_value` says that a placeholder came before the scheme was settled.
+// `has_value` says that a placeholder came before the scheme was settled, or just after the slash.
 pub type Link =
   | in_scheme(Text, has_value: Bool)
+  | after_slash(has_value: Bool)  // A second slash would turn the path into a host.
   | after_ampersand(has_value: Bool)
   | settled  // It has a harmless scheme, or is relative.
   | script
@@ -27,7 +29,11 @@ pub type Link =
 pub const start: Link = :in_scheme("", has_value: false)
 
 pub fn Link.at_placeholder(self) -> Link {
-  if self is :in_scheme(scheme, _) { :in_scheme(scheme, has_value: true) } else { self }
+  match self {
+    :in_scheme(scheme, _) => :in_scheme(scheme, has_value: true)
+    :after_slash(_) => :after_slash(has_value: true)
+    else => self
+  }
 }
 
 pub fn Link.after(self, byte: u8) -> Link {
@@ -39,10 +45,17 @@ pub fn Link.after(self, byte: u8) -> Link {
       'a'..='z' | 'A'..='Z' => :in_scheme(words.spell(scheme, byte, known_schemes), has_value)
       '0'..='9' | '+' | '-' | '.' if not scheme.is_empty() => :in_scheme(words.other, has_value)
       ':' if not scheme.is_empty() => judge(scheme, has_value)
+      '/' | '\\' if scheme.is_empty() => :after_slash(has_value: false)
       '&' => :after_ampersand(has_value)
       else => :settled
     }
-    :after_ampersand(has_value) if may_hide_scheme(byte) => if has_value {
+    :after_slash(has_value) => match byte {
+      '\t' | '\n' | '\r' => self
+      '/' | '\\' if has_value => :forbidden
+      '&' if has_value => :after_ampersand(has_value)
+      else => :settled
+    }
+    :after_ampersand(has_value) if may_hide_syntax(byte) => if has_value {
       :forbidden
     } else {
       :script
@@ -57,6 +70,6 @@ fn judge(scheme: Str, has_value: Bool) -> Link {
   if words.is_any(scheme, script_schemes) { :script } else { :settled }
 }
 
-// Whether a character reference that begins with this byte could spell part of a scheme, as `&#58;`
-// and `&colon;` do. None that begins with "a" can, which lets `&amp;` through.
-fn may_hide_scheme(byte: u8) -> Bool { byte == '#' or (byte.is_letter() and byte != 'a') }
+// Whether a character reference that begins with this byte could spell a slash or part of a scheme,
+// as `&#47;` and `&colon;` do. None that begins with "a" can, which lets `&amp;` through.
+fn may_hide_syntax(byte: u8) -> Bool { byte == '#' or (byte.is_letter() and byte != 'a') }

@@ -51,5 +51,5 @@ pub fn LinkList.at_placeholder(self) -> LinkList {
 
 // Only here can the bytes of an escaped value change anything.
 pub fn LinkList.is_undecided(self) -> Bool {
-  @current is :in_scheme(_, _) or @position is :after_comma
+  @current is :in_scheme(_, _) | :after_slash(_) or @position is :after_comma
 }

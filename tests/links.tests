@@ -119,3 +119,18 @@ test "an empty value can't turn the next part of a path into a host" {
   expect outcome.output.utf8() == `<script src="/`
   expect outcome.refusal == Refusal { problem: :unsafe_link, offset: 26 }
 }
+
+test "a path is kept from becoming a host, however its two slashes are written" {
+  template = each("/", " \\", "/\t", `{{x}}/`)
+    + each(`{{x}}`, `{{x}}{{x}}`)
+    + each("/", "\\", "\n/", "&#47;", "&bsol;")
+  expect link(template, "") fails Refusal { problem: :unsafe_link, .. }
+  expect link(template, "en") == template.replace(`{{x}}`, "en")
+}
+
+test "a value may be empty anywhere else, and a link may begin with a host" {
+  template =
+    each(`/{{x}}`, `{{x}}/a`, `/{{x}}a/`, `/a/{{x}}/b`, `/{{x}}?a=/`, `{{x}}//a`, `//{{x}}`)
+  expect link(template, "") == template.replace(`{{x}}`, "")
+  expect link(`{{x}}`, "//a.example/b") == "//a.example/b"
+}

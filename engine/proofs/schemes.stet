@@ -67,7 +67,7 @@ pub proof fn a_value_keeps_a_path_on_its_site(before: [u8], rest: [u8]) {
     == (url_of(before).after_all(rest) is not :at_root | :relative)
 
   agree_after_all(start, :unfinished([]), false, before)
-  agree_after_all(start.after_all(before).at_placeholder(), url_of(before), true, rest)
+  only_a_host_is_forbidden(rest)
 }
 
 // A script link that the template writes is known for one, however it's spelled.
@@ -79,6 +79,17 @@ pub proof fn a_script_link_is_noticed(written: [u8]) {
   }
 
   agree_after_all(start, :unfinished([]), false, written)
+}
+
+proof fn only_a_host_is_forbidden(rest: [u8]) {
+  require not rest.has('&')
+
+  claim Link.settled.after_all(rest) is :settled and Link.forbidden.after_all(rest) is :forbidden
+  claim Url.relative.after_all(rest) is :relative and Url.with_host.after_all(rest) is :with_host
+  claim (Link.after_slash(has_value: true).after_all(rest) is :forbidden)
+    == (Url.at_root.after_all(rest) is not :at_root | :relative)
+
+  if rest.size > 0 { only_a_host_is_forbidden(rest[1..]) }
 }
 
 spec fn may_become_known(scheme: [u8]) -> Bool {
@@ -98,7 +109,8 @@ spec fn agree(link: Link, url: Url, has_value: Bool) -> Bool {
     } else {
       link is :settled
     }
-    :at_root | :with_host | :relative => link is :settled
+    :at_root => link == :after_slash(has_value: false)
+    :with_host | :relative => link is :settled
   }
 }
 
