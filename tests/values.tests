@@ -1,4 +1,5 @@
 import filler { Filler, Refusal, Step }
+import html
 import ./caller { Site, filled, run, with_x }
 
 test "text is copied, and placeholders are asked for in order" {
@@ -49,4 +50,10 @@ test "the end may be announced by an empty piece" {
   expect filler.feed("", edit buffer, is_last: true)
     == Step { consumed: 0, written: 1, pause: :ended }
   expect buffer[0] == '{'
+}
+
+test "a value doesn't join an & before it to make a character reference" {
+  expect html.unescape(with_x(`Menus &{{x}}`, "notices")) == "Menus &notices"
+  expect html.unescape_attribute(with_x(`<a href="?a=1&{{x}}=1`, "not_spicy")).percent_decode()
+    == `<a href="?a=1&not_spicy=1`
 }
