@@ -2,7 +2,7 @@
 
 import html
 import random
-import ./caller { Outcome, Pace, Site, run_at, with_x }
+import ./caller { Outcome, Pace, Site, filled, run_at, with_x }
 
 const scraps: List<Text> = [
   "<p",
@@ -82,6 +82,37 @@ test "a value reads back as it was supplied" (text: Text) {
     html.tokens(with_x(`<a id='{{x}}' href="/{{x}}">{{x}}`, value)) else panic("the shape changed")
   expect content == value and tag.get("id") == value
   expect (try tag.get("href")).percent_decode() == "/{value}"
+}
+
+const reference_scraps: List<Text> = [
+  "&", "&", "&#", "#", "x", "3", "8", ";", "=", "_", " ", "n", "ot", "not", "in;", "amp", "LT", "é",
+]
+
+fn draw_reference_scraps(edit rng: random.Rng, least: Size) -> Text {
+  List
+    .filled_by(least + rng.below(3), _ => reference_scraps[rng.below(reference_scraps.size)])
+    .join("")
+}
+
+test "a value and the template's text around it don't change how each other is read" (seed: u32) {
+  var rng = random.new(seed)
+  for opening in ["", "<title>", `<p id="`, "<script id='", `<a href="?`, "<img srcset='a,"] {
+    before = "&" + draw_reference_scraps(edit rng, 0)
+    value = draw_reference_scraps(edit rng, 1)
+    after = draw_reference_scraps(edit rng, 0)
+    site = Site { values: [("empty", ""), ("x", value)] }
+    page = filled(opening + before + `{{empty}}{{x}}` + after, site)
+
+    is_attribute = opening.contains("=")
+    expect decoded(page[opening.size..], is_attribute)
+      == decoded(before, is_attribute) + value + decoded(after, is_attribute)
+  }
+}
+
+// No scrap has a %, so only a value in a link is percent-encoded.
+fn decoded(source: Str, is_attribute: Bool) -> Text {
+  text = if is_attribute { html.unescape_attribute(source) } else { html.unescape(source) }
+  text.percent_decode() else panic("a % is out of place")
 }
 
 test "no mix of values and template text makes a script link" {
