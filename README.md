@@ -87,6 +87,8 @@ The filler follows the HTML that it writes, so it knows where each value lands.
 
 The link attributes are `href`, `src`, `action`, `formaction`, `poster`, `cite`, `data`, `background`, `xlink:href`, `codebase`, `longdesc` and `manifest`. `ping`, `srcset` and `imagesrcset` hold several links, and each of those is treated in the same way. A value is never more than one of them, so write `srcset="{{small}} 1x, {{large}} 2x"`. In a srcset, its commas are percent-encoded too.
 
+A value can't join an `&` before it to make a character reference. In `&{{filter}}`, its first byte is escaped even if that's a letter, so `not_spicy` is written as `&#x6E;ot_spicy`, or in a link as `%6Eot_spicy`.
+
 Browsers read a few elements as markup or as text, by what's around them. If the two readings could end one in different places, as in `<textarea><a title="</textarea>`, every later placeholder is refused as `misplaced_value`. NOTES.md lists the cases.
 
 Values needn't be trusted, but templates and fragments are. The filler doesn't judge where a link leads or what an element does with an attribute, so don't give a stranger's value to `<script src>`, `<base href>` or a `<meta>` refresh.

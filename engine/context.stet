@@ -5,7 +5,7 @@ import ./markup { Landmark, Place, State }
 
 // If the rules outgrow these, the build fails. A power of two for the states would make the columns
 // compete for the same cache sets.
-const max_states = 1856
+const max_states = 1888
 const max_classes = 50
 
 // A state's number in the table.
@@ -22,6 +22,7 @@ type Table {
   columns: [Column; max_classes] = [[0; max_states]; max_classes],
   places: [Place?; max_states] = [none; max_states],
   is_undecided: [Bool; max_states] = [false; max_states],
+  is_in_reference: [Bool; max_states] = [false; max_states],
   at_placeholder: Column = [0; max_states],
   landmarks: [Landmark?; max_states] = [none; max_states],
   first_marked: Size = 0,
@@ -59,14 +60,16 @@ pub fn place(context: Context) -> Place? { compiled.places[context] }
 
 pub fn is_undecided(context: Context) -> Bool { compiled.is_undecided[context] }
 
+pub fn is_in_reference(context: Context) -> Bool { compiled.is_in_reference[context] }
+
 pub fn at_placeholder(context: Context) -> Context { compiled.at_placeholder[context] }
 
 pub fn has_landmark(context: Context) -> Bool { context >= first_marked }
 
 pub fn landmark(context: Context) -> Landmark? { compiled.landmarks[context] }
 
-pub proof fn only_an_angle_ends_text(byte: u8) {
-  require byte != '<'
+pub proof fn only_markup_ends_text(byte: u8) {
+  require byte is not '<' | '&'
 
   claim after(text, byte) == text and after(raw_text, byte) == raw_text
   claim landmark(text) is none and landmark(raw_text) is none
@@ -78,7 +81,7 @@ pub proof fn only_an_angle_ends_text(byte: u8) {
 const is_text_steady: Bool = compiled.has_steady_text()
 
 fn Table.has_steady_text(self) -> Bool {
-  every byte in 0..256 { byte == '<' or @keeps_text(u8(byte)) }
+  every byte in 0..256 { byte == '<' or byte == '&' or @keeps_text(u8(byte)) }
 }
 
 fn Table.keeps_text(self, byte: u8) -> Bool {
@@ -133,6 +136,7 @@ fn compile(states: [State]) -> Table {
     table.landmarks[context] = state.landmark()
     table.places[context] = state.place()
     table.is_undecided[context] = state.is_undecided()
+    table.is_in_reference[context] = state is :in_reference(_)
     table.at_placeholder[context] = context_of(state.at_placeholder(), contexts)
   }
 

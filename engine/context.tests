@@ -12,6 +12,7 @@ test "the table agrees with the rules for every state and byte" {
     expect landmark(context) == state.landmark()
     expect has_landmark(context) == (state.landmark() is not none)
     expect place(context) == state.place() and is_undecided(context) == state.is_undecided()
+    expect is_in_reference(context) == (state is :in_reference(_))
     expect states[at_placeholder(context)] == state.at_placeholder()
     for byte in 0..256 {
       expect states[after(context, u8(byte))] == state.after(u8(byte))
@@ -35,11 +36,31 @@ test "no byte that a value may write takes any state out of its place" {
     for byte in 0..256 {
       if breaks_out(found, u8(byte)) { continue }
       next = inside.after(u8(byte))
-      if inside.is_undecided() {
-        expect next is :in_tag(_, :quoted(_, :link(_))) | :unsafe_link
+      if inside.inner().is_undecided() {
+        expect next.inner() is :in_tag(_, :quoted(_, :link(_))) | :unsafe_link
+      } else if inside.is_undecided() or byte == '&' {
+        expect next.inner() == inside.inner()
       } else {
         expect next == inside
       }
+    }
+  }
+}
+
+// It relies on this too, for the `&` that begins an escape.
+test "no escape leaves a character reference unfinished" {
+  for position, state in reachable_states() {
+    found = state.place() else continue
+    for byte in 0..256 {
+      escape = if state is :in_reference(_) {
+        escapes.ending_reference(found, u8(byte))
+      } else {
+        escapes.for_place(found)[byte]
+      }
+
+      var context = at_placeholder(u16(position))
+      for written in escape.word.le_bytes()[..escape.size] { context = after(context, written) }
+      expect not is_in_reference(context)
     }
   }
 }

@@ -3,6 +3,7 @@
 import ./markup { Place }
 
 const max_size = 7
+const hex_digits = "0123456789ABCDEF"
 
 // The few bytes that stand for one byte of a value. They're packed in a word, lowest first, so
 // that a single store writes them all. The rest of the word is zero.
@@ -23,6 +24,20 @@ pub fn for_place(place: Place) -> read Escapes {
   }
 
   tables[Int(place)]
+}
+
+// Returns an escape that can't join an unfinished character reference before it. An `=` counts,
+// since in an attribute it stops `&copy` from being one.
+pub fn ending_reference(place: Place, byte: u8) -> Escape {
+  claim result.stays_in(place)
+
+  may_join = byte.is_letter() or byte.is_digit() or byte is '#' | ';' | '='
+  if not may_join { return for_place(place)[byte] }
+  if place is :text | :attribute {
+    pack(numeric_reference(byte))
+  } else {
+    pack(percent_encoded(byte))
+  }
 }
 
 // The bytes that a value must never put in a place. This is for claims, and doesn't look at
@@ -58,12 +73,12 @@ proof fn each_stays_in_place(all: [Escapes; place_count], place: Place, byte: In
 table escaped(place: Place, byte: u8) -> List<u8> {
   _                            | 'a'..='z' or 'A'..='Z' or '0'..='9' => [byte]
   _                            | '-' or '.' or '_' or '~'            => [byte]
-  :link_part                   | _                                   => percent_encoded(byte)
+  :link_part                   | _                                   => percent_encoded(byte).list()
   _                            | '&'                                 => "&amp;".bytes
   :whole_link                  | ','                                 => [byte]
   :whole_link or :listed_image | ':' or '/' or '?' or '#' or '[' or ']' or '@' or '%' => [byte]
   :whole_link or :listed_image | '!' or '$' or '(' or ')' or '*' or '+' or ';' or '=' => [byte]
-  :whole_link or :listed_image | _                                   => percent_encoded(byte)
+  :whole_link or :listed_image | _                                   => percent_encoded(byte).list()
   _                            | '<'                                 => "&lt;".bytes
   _                            | '>'                                 => "&gt;".bytes
   :attribute                   | '"'                                 => "&quot;".bytes
@@ -71,9 +86,10 @@ table escaped(place: Place, byte: u8) -> List<u8> {
   _                            | _                                   => [byte]
 }
 
-fn percent_encoded(byte: u8) -> List<u8> {
-  digits = "0123456789ABCDEF"
-  ['%', digits[byte / 16], digits[byte % 16]]
+fn percent_encoded(byte: u8) -> [u8; 3] { ['%', hex_digits[byte / 16], hex_digits[byte % 16]] }
+
+fn numeric_reference(byte: u8) -> [u8; 6] {
+  ['&', '#', 'x', hex_digits[byte / 16], hex_digits[byte % 16], ';']
 }
 
 fn make_tables() -> [Escapes; place_count] {
@@ -86,6 +102,7 @@ fn make_tables() -> [Escapes; place_count] {
 }
 
 fn pack(bytes: [u8]) -> Escape {
-  if bytes.size > max_size { panic("an escape doesn't fit in a word") }
+  require bytes.size <= max_size
+
   Escape { word: bytes.load_le64_padded(), size: u8(bytes.size) }
 }

@@ -29,6 +29,7 @@ pub type State =
   | unsafe_link              // The byte that leads here mustn't be written.
   | lost                     // Browsers could disagree about where this is, so no value may follow.
   | raw_text(recent: Text)   // A second reading, which only looks for a container's end tag.
+  | in_reference(State)      // It's the inner state, after what may begin a character reference.
   | marked(Landmark, State)  // It's the inner state, and a landmark has just been passed.
 
 // What reader.stet has to be told, since it depends on more than a table can remember.
@@ -89,10 +90,17 @@ pub fn State.landmark(self) -> Landmark? {
   if self is :marked(landmark, _) { landmark } else { none }
 }
 
+pub fn State.inner(self) -> read State {
+  match self {
+    :in_reference(inner) | :marked(_, inner) => inner
+    else => self
+  }
+}
+
 // Returns none where no escape would make a value safe.
 pub fn State.place(self) -> Place? {
-  match self {
-    :text | :marked(_, :text) => :text
+  match @inner() {
+    :text => :text
     :in_tag(_, :quoted(_, :plain)) => :attribute
     :in_tag(_, :quoted(_, :link(links))) => place_in(links)
     else => none
@@ -109,7 +117,8 @@ fn place_in(links: LinkList) -> Place? {
 
 // Only here can the bytes of an escaped value change the state.
 pub fn State.is_undecided(self) -> Bool {
-  self is :in_tag(_, :quoted(_, :link(links))) and links.is_undecided()
+  self is :in_reference(_)
+    or (self is :in_tag(_, :quoted(_, :link(links))) and links.is_undecided())
 }
 
 pub fn State.at_placeholder(self) -> State {
@@ -119,6 +128,17 @@ pub fn State.at_placeholder(self) -> State {
 }
 
 pub fn State.after(self, byte: u8) -> State {
+  next = @inner().step(byte)
+  is_in_reference = byte == '&'
+    or (self is :in_reference(_) and (byte.is_letter() or byte.is_digit() or byte == '#'))
+  if is_in_reference and next is :text | :in_tag(_, :quoted(_, :plain | :link(_))) {
+    :in_reference(next)
+  } else {
+    next
+  }
+}
+
+fn State.step(self, byte: u8) -> State {
   match self {
     :text => if byte == '<' { :tag_open } else { :text }
     :tag_open => match byte {
@@ -171,7 +191,7 @@ pub fn State.after(self, byte: u8) -> State {
       after_end_tag_name(recent.trim_prefix("</"), byte)
     }
     :raw_text(recent) => :raw_text(recent: words.slide(recent, byte, container_ends))
-    :marked(_, inner) => inner.after(byte)
+    :in_reference(_) | :marked(_, _) => panic("no state is wrapped twice")
   }
 }
 

@@ -21,13 +21,16 @@ pub fn Reader.new() -> Reader { Reader {} }
 // Whether the last byte would make a link unsafe, and so mustn't be written.
 pub fn Reader.met_unsafe_link(self) -> Bool { @as_markup == context.unsafe_link }
 
-// Here no byte but `<` changes anything.
+// Here no byte but `<` or `&` changes anything.
 pub fn Reader.is_in_prose(self) -> Bool {
   @as_markup == context.text and @as_text == context.raw_text
 }
 
 // Only here can the bytes of an escaped value change anything.
 pub fn Reader.is_undecided(self) -> Bool { context.is_undecided(@as_markup) }
+
+// Whether the next byte could join an `&` before it in a character reference.
+pub fn Reader.is_in_reference(self) -> Bool { context.is_in_reference(@as_markup) }
 
 // Returns none where no escape would make a value safe, as where it could finish an end tag.
 pub fn Reader.place(self) -> Place? {
@@ -76,11 +79,11 @@ pub spec fn Reader.after_all(self, bytes: [u8]) -> Reader {
 }
 
 pub proof fn prose_changes_nothing(reader: Reader, byte: u8) {
-  require reader.is_in_prose() and byte != '<'
+  require reader.is_in_prose() and byte is not '<' | '&'
 
   claim reader.after(byte) == reader
 
-  context.only_an_angle_ends_text(byte)
+  context.only_markup_ends_text(byte)
 }
 
 fn Reader.after_with_care(self, byte: u8) -> Reader {

@@ -6,7 +6,7 @@ import ./reader { Reader }
 
 // Between HTML's tags, no other byte needs a look, so a vector search can pass over them. It's only
 // tried after each block, since the short runs in dense markup go faster without it.
-const ends_prose = ascii_set(`{<`)
+const ends_prose = ascii_set(`{<&`)
 const block_size = 32
 
 // `pending` is the part of an escape that didn't fit in the last buffer.
@@ -51,7 +51,7 @@ proof fn copy_may_be_cut(reader: Reader, input: [u8], cut: Int) {
 
 proof fn prose_may_be_skipped(start: Reader, input: [u8], size: Int) {
   require start.is_in_prose() and 0 <= size <= input.size
-  require every at in 0..size { input[at] is not '{' | '<' }
+  require every at in 0..size { input[at] is not '{' | '<' | '&' }
 
   claim plain_copy(start, input) == plain_copy(start, input[size..]).preceded_by(size)
 
@@ -143,12 +143,20 @@ pub spec fn Escaped.preceded_by(self, size: Int, output: [u8]) -> Escaped {
   Escaped { ..self, size: size + @size, output: output + @output }
 }
 
+spec fn escaped_at(reader: Reader, place: Place, byte: u8) -> [u8] {
+  if reader.is_undecided() and reader.is_in_reference() {
+    escapes.ending_reference(place, byte).bytes()
+  } else {
+    escapes.for_place(place)[byte].bytes()
+  }
+}
+
 pub spec fn plain_escape(reader: Reader, place: Place, input: [u8]) -> Escaped {
   claim 0 <= result.size <= input.size
   claim result.size == input.size or result.reader.met_unsafe_link()
 
   if input.size == 0 or reader.met_unsafe_link() { return Escaped { reader, size: 0, output: [] } }
-  bytes = escapes.for_place(place)[input[0]].bytes()
+  bytes = escaped_at(reader, place, input[0])
   next = if reader.is_undecided() { reader.after_all(bytes) } else { reader }
   if next.met_unsafe_link() { return Escaped { reader: next, size: 0, output: [] } }
   plain_escape(next, place, input[1..]).preceded_by(1, bytes)
@@ -160,7 +168,7 @@ pub proof fn escape_may_be_cut(reader: Reader, place: Place, first: [u8], second
     == plain_escape(begun.reader, place, second).preceded_by(begun.size, begun.output)
 
   if first.size > 0 {
-    bytes = escapes.for_place(place)[first[0]].bytes()
+    bytes = escaped_at(reader, place, first[0])
     next = if reader.is_undecided() { reader.after_all(bytes) } else { reader }
     escape_may_be_cut(next, place, first[1..], second)
   }
@@ -198,8 +206,9 @@ pub fn Writer.write_value(edit self, place: Place, input: [u8], edit output: [u8
     invariant whole == @owed(place, input[consumed..]).preceded_by(consumed, output[..written])
     invariant every at in 0..written { not breaks_out(place, output[at]) }
 
-    escape = table[input[consumed]]
+    var escape = table[input[consumed]]
     if is_undecided {
+      if @reader.is_in_reference() { escape = escapes.ending_reference(place, input[consumed]) }
       @reader.follow_all(escape.word.le_bytes()[..escape.size])
       if @met_unsafe_link() { break }
       is_undecided = @reader.is_undecided()
