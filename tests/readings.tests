@@ -146,3 +146,7 @@ test "an icon's empty title casts no doubt on later scripts, but may still be te
   )
   expect with_x(`<iframe/src="/{{x}}">`, " ") == `<iframe/src="/%20">`
 }
+
+test "nor does an icon inside a noscript cast doubt on them" {
+  expect_text("<noscript><svg><path/></svg>Turn scripts on</noscript><script>i<n</script>")
+}
