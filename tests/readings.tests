@@ -1,6 +1,7 @@
 // Tests the HTML that a browser reads in one way or another, by the tree that it's building.
 
 import filler { Refusal }
+import random
 import ./caller { Site, filled, run, with_x }
 
 const containers: List<Text> = [
@@ -149,4 +150,24 @@ test "an icon's empty title casts no doubt on later scripts, but may still be te
 
 test "nor does an icon inside a noscript cast doubt on them" {
   expect_text("<noscript><svg><path/></svg>Turn scripts on</noscript><script>i<n</script>")
+}
+
+fn draw_elements(edit rng: random.Rng, is_svg: Bool, depth: Int) -> Text {
+  if depth == 0 { return "a" }
+  parents: List<Text> = if is_svg {
+    ["g", "a", "svg"]
+  } else {
+    ["div", "noscript", "iframe", "template", "svg"]
+  }
+
+  leaves: List<Text> = ["title", "script", "style", if is_svg { "desc" } else { "textarea" }]
+  parent = parents[rng.below(parents.size)]
+  leaf = leaves[rng.below(leaves.size)]
+  children = draw_elements(edit rng, is_svg or parent == "svg", depth - 1)
+  "<{parent}>{children}</{parent}><{leaf}>a</{leaf}>{draw_elements(edit rng, is_svg, depth - 1)}"
+}
+
+test "a value may follow any well-nested page that has none of the cases in NOTES.md" (seed: u32) {
+  var rng = random.new(seed)
+  expect_text(draw_elements(edit rng, is_svg: false, depth: 3) + "<script>i<n</script>")
 }
