@@ -50,7 +50,8 @@ pub fn Nesting.style_may_be_markup(self) -> Bool { @script_may_be_markup() or @h
 
 // Notes any start tag. One that's HTML inside SVG can make a browser ignore the `</svg>`.
 pub fn Nesting.begin_tag(edit self) {
-  if @svg_depth > 0 and (@text_containers & ~@self_closed) != 0 { @is_unsure = true }
+  holds_html = bit_of(:title) | bit_of(:desc)
+  if @svg_depth > 0 and (@text_containers & ~@self_closed & holds_html) != 0 { @is_unsure = true }
 }
 
 pub fn Nesting.open(edit self, container: Container) {
