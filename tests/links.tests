@@ -134,3 +134,10 @@ test "a value may be empty anywhere else, and a link may begin with a host" {
   expect link(template, "") == template.replace(`{{x}}`, "")
   expect link(`{{x}}`, "//a.example/b") == "//a.example/b"
 }
+
+test "several values can't make an unsafe scheme between them" {
+  site = Site { values: [("empty", ""), ("a", "java"), ("b", "script"), ("url", "javascript:a")] }
+  template = each(`{{a}}{{b}}:`, `{{empty}}{{a}}{{b}}:`, `{{empty}}{{empty}}javascript:`)
+  expect filled(`<a href="` + template, site) fails Refusal { problem: :unsafe_link, .. }
+  expect filled(`<a href="{{empty}}{{empty}}{{url}}`, site) == `<a href="javascript%3Aa`
+}

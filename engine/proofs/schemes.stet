@@ -44,29 +44,40 @@ pub spec fn runs_script(scheme: [u8]) -> Bool {
   scheme == "javascript".bytes or scheme == "vbscript".bytes or scheme == "data".bytes
 }
 
+// A placeholder follows each of the pieces. A piece is whatever was written since the last one.
+pub spec fn link_after(pieces: [List<u8>]) -> Link {
+  last = pieces.last() else return start
+  link_after(pieces[..pieces.size - 1]).after_all(last).at_placeholder()
+}
+
+pub spec fn url_after(pieces: [List<u8>]) -> Url {
+  last = pieces.last() else return :unfinished([])
+  url_after(pieces[..pieces.size - 1]).after_all(last)
+}
+
 // If a placeholder comes before the end of a scheme, then whoever writes the rest, the link is
 // forbidden just if it gets a scheme other than http, https, mailto or tel.
-pub proof fn a_value_only_makes_a_harmless_scheme(before: [u8], rest: [u8]) {
-  require not before.has('&') and not rest.has('&')
-  require url_of(before) is :unfinished(_)
+pub proof fn a_value_only_makes_a_harmless_scheme(before: [List<u8>], rest: [u8]) {
+  require before.size > 0 and not before.any(piece => piece.has('&')) and not rest.has('&')
+  require url_after(before) is :unfinished(_)
 
-  claim (start.after_all(before).at_placeholder().after_all(rest) is :forbidden)
-    == (url_of(before).after_all(rest) is :with_scheme(scheme) and not is_harmless(scheme))
+  claim (link_after(before).after_all(rest) is :forbidden)
+    == (url_after(before).after_all(rest) is :with_scheme(scheme) and not is_harmless(scheme))
 
-  agree_after_all(start, :unfinished([]), false, before)
-  agree_after_all(start.after_all(before).at_placeholder(), url_of(before), true, rest)
+  agree_at_placeholder(before)
+  agree_after_all(link_after(before), url_after(before), true, rest)
 }
 
 // If a placeholder is in a path on the page's own site, the link is forbidden just if it then names
 // a host.
-pub proof fn a_value_keeps_a_path_on_its_site(before: [u8], rest: [u8]) {
-  require not before.has('&') and not rest.has('&')
-  require url_of(before) is :at_root | :relative
+pub proof fn a_value_keeps_a_path_on_its_site(before: [List<u8>], rest: [u8]) {
+  require before.size > 0 and not before.any(piece => piece.has('&')) and not rest.has('&')
+  require url_after(before) is :at_root | :relative
 
-  claim (start.after_all(before).at_placeholder().after_all(rest) is :forbidden)
-    == (url_of(before).after_all(rest) is not :at_root | :relative)
+  claim (link_after(before).after_all(rest) is :forbidden)
+    == (url_after(before).after_all(rest) is not :at_root | :relative)
 
-  agree_after_all(start, :unfinished([]), false, before)
+  agree_at_placeholder(before)
   only_a_host_is_forbidden(rest)
 }
 
@@ -81,13 +92,45 @@ pub proof fn a_script_link_is_noticed(written: [u8]) {
   agree_after_all(start, :unfinished([]), false, written)
 }
 
+proof fn agree_at_placeholder(pieces: [List<u8>]) {
+  require pieces.size > 0 and not pieces.any(piece => piece.has('&'))
+
+  claim match url_after(pieces) {
+    :unfinished(_) => agree(link_after(pieces), url_after(pieces), true)
+    :at_root => link_after(pieces) == :after_slash(has_value: true)
+    :relative => link_after(pieces) is :settled
+    else => true
+  }
+
+  earlier = pieces[..pieces.size - 1]
+  last = pieces[pieces.size - 1]
+  if earlier.size > 0 { agree_at_placeholder(earlier) }
+  if url_after(earlier) is :unfinished(_) {
+    agree_after_all(link_after(earlier), url_after(earlier), earlier.size > 0, last)
+  } else {
+    only_a_host_is_forbidden(last)
+    an_outcome_is_final(url_after(earlier), last)
+  }
+}
+
+proof fn an_outcome_is_final(url: Url, rest: [u8]) {
+  claim url is :unfinished(_) | :at_root or url.after_all(rest) == url
+
+  if rest.size > 0 { an_outcome_is_final(url, rest[1..]) }
+}
+
 proof fn only_a_host_is_forbidden(rest: [u8]) {
   require not rest.has('&')
 
   claim Link.settled.after_all(rest) is :settled and Link.forbidden.after_all(rest) is :forbidden
   claim Url.relative.after_all(rest) is :relative and Url.with_host.after_all(rest) is :with_host
-  claim (Link.after_slash(has_value: true).after_all(rest) is :forbidden)
-    == (Url.at_root.after_all(rest) is not :at_root | :relative)
+  claim Link.after_slash(has_value: true).after_all(rest) == match Url.at_root.after_all(rest) {
+    :at_root => Link.after_slash(has_value: true)
+    :relative => :settled
+    else => :forbidden
+  }
+
+  claim Url.at_root.after_all(rest) is not :unfinished(_)
 
   if rest.size > 0 { only_a_host_is_forbidden(rest[1..]) }
 }
