@@ -75,6 +75,25 @@ fn attack_jumble(choices: [Text], seed: u32) {
   }
 }
 
+test "neither a value nor a fragment's edge makes the filler lose its place" (seed: u32) {
+  var rng = random.new(seed), flat = "", spliced = "", site = Site { values: [("x", hostile)] }
+  choices = scraps + [`<script id="`, `">`, "<svg>", "<textarea>", "</textarea>"]
+  for number in 0..20 {
+    scrap = choices[rng.below(choices.size)]
+    site.fragments.push(("{number}", scrap))
+    flat.add(scrap)
+    spliced.add(`{{>` + "{number}" + `}}`)
+    expected = fill(flat + `{{x}}`, hostile)
+    outcome = run_at(Pace { pieces: [256], buffers: [256] }, spliced + `{{x}}`, site)
+    expect outcome.output == expected.output
+      and outcome.refusal?.problem == expected.refusal?.problem
+    if expected.refusal is none {
+      flat.add("_")
+      spliced.add(`{{_}}`)
+    }
+  }
+}
+
 test "a value reads back as it was supplied" (text: Text) {
   // HTML itself rewrites these two as it reads.
   value = text.replace("\r", "").replace("\u{0}", "") + hostile

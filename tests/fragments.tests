@@ -64,6 +64,11 @@ test "an offset doesn't count the fragments before it" {
   }
 }
 
+test "nor does an offset in a fragment" {
+  site = site_with([("a", `{{>b}}{{}}`), ("b", "some text")])
+  expect filled(`menu {{>a}}`, site) fails Refusal { problem: :malformed_tag, offset: 8 }
+}
+
 test "the filler says which fragment it's reading, even after a refusal" {
   var filler = Filler(), buffer = [u8(0); 8]
   expect filler.fragment_depth() == 0 and filler.fragment_name() is none

@@ -31,6 +31,16 @@ test "no value follows an end tag that only one reading sees" {
   expect filled(page) == page
 }
 
+test "what's open is remembered past a value" {
+  template = each(
+    `<textarea>{{x}}<a id="</textarea>`,
+    `<svg>{{x}}<script><a id="</script>`,
+    `<script src="/{{x}}">`,
+  )
+  outcome = run(template + `{{y}}`)
+  expect outcome.refusal?.problem == :misplaced_value and outcome.asked == ["x"]
+}
+
 test "any of the open elements may be the one that's text" {
   name = each("noscript", "textarea")
   expect_misplaced(`<noscript><textarea><a id="</` + name + `>">{{x}}`)
