@@ -337,6 +337,8 @@ fn Filler.obey(edit self, tag: Tag) fails Problem {
 fn Filler.enter_fragment(edit self) fails Problem {
   proved require @phase is :scanning and not @sections.is_hidden()
 
+  claim if succeeds { @fragments.outer_sections() == @sections.depth }
+
   @fragments.enter(Inclusion {
     name: @scanner.name,
     outer_sections: @sections.depth,

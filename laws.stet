@@ -88,8 +88,9 @@ internal proof fn a_section_asks_its_condition(
 internal proof fn the_other_section_tags_ask_nothing(filler: Filler, spelling: Spelling) {
   require filler.meets(spelling, spelling.text())
   require match spelling.tag {
-    :otherwise => filler.has_own_section() and not filler.sections.is_in_else()
-    :end => filler.has_own_section()
+    :otherwise =>
+      filler.sections.depth > filler.fragments.outer_sections() and not filler.sections.is_in_else()
+    :end => filler.sections.depth > filler.fragments.outer_sections()
     :when | :unless => filler.sections.branches().has(false) and filler.sections.depth < 64
     else => false
   }

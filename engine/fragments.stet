@@ -27,6 +27,11 @@ pub fn Fragments.innermost(self) -> read Inclusion? { @stack[..@depth].last() }
 // The names of those that are open, from the outermost in.
 pub spec fn Fragments.names(self) -> [Name] { @stack[..@depth].map(open => open.name) }
 
+// How many sections were open when the innermost fragment began.
+pub spec fn Fragments.outer_sections(self) -> Int {
+  if @depth == 0 { 0 } else { @stack[@depth - 1].outer_sections }
+}
+
 pub fn Fragments.is_open(self, name: Str) -> Bool {
   claim result == any level in 0..@depth { @stack[level].name.text() == name }
   claim result == any open in @names() { open.text() == name }
