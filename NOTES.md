@@ -3,7 +3,10 @@
 ## Open questions
 - SPEC.md doesn't say who decides where a value lands. The filler works it out by following the HTML that it writes, so a template's author can't pick the wrong escape.
 - SPEC.md names three places for a value. Anywhere else, such as in a script or an unquoted attribute, the placeholder is refused, since none of the three escapes is safe there.
-- Should the filler also judge where a link leads? Rule 5 doesn't ask it to. So a value can still pick the https host in `<script src>`, `<base href>` or a `<meta>` refresh, or be `..` in a path.
+- Should the filler also judge where a link leads? A value can pick the host in `<script src>`, `<base href>` or a `<meta>` refresh, or add to one in `https://shop.example{{path}}`. Refusing those would also stop `<script src="{{cdn}}/app.js">` and `https://cdn{{n}}.example`.
+- Should a value of `..` be refused in a path? It turns `/orders/{{id}}/cancel` into `/cancel` on the same site, and no escape prevents that.
+- Is it worth building more of a browser's tree, to refuse fewer harmless pages? Today a script that holds `i<n` stops every later placeholder if the page has had a `<math>`, or one of the other cases below.
+- Should a value's control bytes be refused? They're written as they are in text and attributes, so a page has to declare its encoding.
 - SPEC.md asks for fixed stacks and gives no sizes. They hold 64 sections and 32 fragments, and a name has up to 64 bytes.
 
 ## Rules that must always hold
@@ -22,10 +25,13 @@
 - Fragments are the same if their names match byte for byte. The outermost template has no name, so if it includes itself, the refusal comes inside that copy.
 - A template's comment ends at its first `}}`.
 - Bytes aren't checked for being UTF-8, and a piece may end inside a character.
-- If a placeholder comes before the end of a link's scheme, the scheme has to be a safe one even where the template writes the colon. A character reference there that could hide a colon is refused too.
 - A value that isn't empty ends an unfinished character reference before it. So `&copy{{year}}` shows ©, even in a link, and `&{{name}};` isn't a reference.
+- If a placeholder comes before the end of a link's scheme, the scheme has to be a safe one even where the template writes the colon. A character reference there that could hide a colon is refused too.
+- A placeholder is also refused after such a reference, as in `href="caf&eacute;/{{dish}}"`. With `./` before it, that link is fine.
+- In `href="{{base}}{{path}}"`, only `base` keeps its punctuation, even if it's empty. A value that begins a link can name a host, as `/` does in `{{base}}/menu`.
 - A scheme that the template writes in full, such as `courier:`, is trusted.
 - Every placeholder is refused after the end tag of an open title, textarea, noscript, iframe, xmp, noembed, noframes or desc, if that end tag is inside a tag, a comment, a script or a style. So is one whose value could finish such an end tag.
 - Every placeholder is refused after a script or a style that may be read as markup, if it holds what would then be a tag or a comment, such as `a<b`. `a < b` is fine.
 - A script or a style may be read as markup inside an `<svg>`. It may anywhere after a `<math>`, a `<foreignObject>`, a `<frameset>`, a tag inside an SVG's title or desc, or a `<col>` that follows a template's tag with no `<table>` between. A style also may after a `<select>`.
+- In SVG, only `<title/>` and `<desc/>`, spelled just so, are known to be empty. `<title />`, `<svg/>`, `<script/>` and `<style/>` count as open.
 - A placeholder is refused inside a CDATA section, and anywhere after one that holds `</`, `<!`, or a `<` after a `>`.

@@ -91,10 +91,12 @@ A value can't join an `&` before it to make a character reference. In `&{{filter
 
 Browsers read a few elements as markup or as text, by what's around them. If the two readings could end one in different places, as in `<textarea><a title="</textarea>`, every later placeholder is refused as `misplaced_value`. NOTES.md lists the cases.
 
-Values needn't be trusted, but templates and fragments are. The filler doesn't judge where a link leads or what an element does with an attribute, so don't give a stranger's value to `<script src>`, `<base href>` or a `<meta>` refresh.
+Values needn't be trusted, but templates and fragments are. The filler doesn't judge where a link leads or what an element does with an attribute, so don't give a stranger's value to `<script src>`, `<base href>` or a `<meta>` refresh. A value can also be `..` in a path, or add to a host that it follows with no `/` between, as in `https://shop.example{{path}}`.
+
+Declare the page as UTF-8. A browser that has to guess could be led by a value to choose ISO-2022-JP, in which no escaping holds.
 
 ## Speed
-bench/main.stet times 64 MB templates. On one core of a server, with a 16 KB buffer, it fills about 7 GB/s of prose, 750 MB/s of dense markup, 500 MB/s of menu rows with seven tags each, and 1.5 GB/s of one long value. With a one-byte buffer, the menu rows run at 160 MB/s. The constant tables take about 165 KB.
+bench/main.stet times 64 MB templates. On one core of a server, with a 16 KB buffer, it fills about 7 GB/s of prose, 750 MB/s of dense markup, 500 MB/s of menu rows with seven tags each, and 1.5 GB/s of one long value. With a one-byte buffer, the menu rows run at 160 MB/s. The constant tables take about 225 KB.
 
 ## What's proved, and what's tested
 These are proved for every input:
@@ -106,16 +108,17 @@ These are proved for every input:
 - `{{?name}}` and `{{!name}}` ask about that name, and the first branch is true just if you answer true or false respectively. `{{:}}` turns the innermost branch over, `{{/}}` ends it, and no other tag changes a branch. A section inside a false branch opens without a question.
 - The output, the questions and the refusal are the same wherever a template, a fragment or a value is cut, and with any size of buffer. Each call is proved to match a version that takes a byte at a time and has no buffer. That version shares the filler's rules for a single byte or tag, so this doesn't say that those are right.
 - A fragment is open from when it's asked for until it has ended. Outside a false branch, `feed` refuses `{{>name}}` as `includes_itself` if that fragment is open, and otherwise asks for it unless 32 are open.
-- A value never writes `<` or `>`. Where the filler has found it to be in an attribute or a link, it writes no quote. In a link it writes no space, lower control byte or backslash, and after a link's start none of `:/?#&=@;`.
-- If a placeholder comes before the end of a link's scheme, the rules in engine/link.stet forbid the link just if it gets a scheme other than http, https, mailto or tel, as the URL standard reads it. They also notice any `javascript:`, `vbscript:` or `data:` link that a template writes. Both proofs leave out links that have an `&` before the colon.
+- A value never writes `<` or `>`. Where the filler has found it to be in an attribute or a link, it writes no quote. In a link it writes no space, lower control byte or backslash, after a link's start none of `:/?#&=@;,`, and where it's found to begin one of a srcset's links no comma.
+- If a placeholder comes before the end of a link's scheme, the rules in engine/link.stet forbid the link just if it gets a scheme other than http, https, mailto or tel, as the URL standard reads it. If one comes after the start of a path on the page's own site, they forbid the link just if it then names a host. Both hold for any number of placeholders. The rules also notice any `javascript:`, `vbscript:` or `data:` link that a template writes. These proofs only follow a link up to its first `&`.
 
 These are only tested:
 - Finding where a value lands. Each ASCII byte is tried at about 50 points in tags, comments and scripts, against an independent HTML tokenizer, which also checks that a hostile value leaves the shape of random markup alone.
 - Refusing a placeholder where browsers could disagree. That tokenizer covers titles, textareas, CDATA, and scripts and styles in SVG. The other cases have examples written by hand, and none has been tried in a real browser.
-- That the filler acts on the rules for links, and what it does with a character reference in a scheme. The table that it runs is compared with the rules for every state and byte.
-- Reading placeholders, comments and `{{{}}`, refusing malformed templates, and that an escaped value reads back as it was supplied. Generated pages are also compared with a plain expander that shares none of the filler's code.
+- That the filler acts on the rules for links, and what it does with a character reference at a link's start. The table that it runs is compared with the rules for every state and byte.
+- Which attributes hold links, and where each link in a list begins. Drawn lists are split up again by the HTML standard's rules.
+- Reading placeholders, comments and `{{{}}`, refusing malformed templates, and that an escaped value reads back as it was supplied, even after an `&`. Generated pages are also compared with a plain expander that shares none of the filler's code.
 
 ## Where things are
 filler.stet is the interface and the main loop. plain.stet is the version that it's proved to match, and laws.stet states the rules for cutting input and for each tag. The proofs/ folders have the lemmas.
 
-In engine/, scanner.stet has the state table for tags, sections.stet and fragments.stet are the stacks, and writer.stet fills the output. markup.stet, cdata.stet and link.stet are the rules for where a value lands, which context.stet makes into a table at build time. reader.stet runs that table, and nesting.stet remembers what it can't.
+In engine/, scanner.stet has the state table for tags, sections.stet and fragments.stet are the stacks, and writer.stet fills the output. markup.stet, cdata.stet, link.stet and link_list.stet are the rules for where a value lands, which context.stet makes into a table at build time. reader.stet runs that table, and nesting.stet remembers what it can't.
