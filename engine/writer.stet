@@ -196,24 +196,39 @@ pub fn Writer.write_value(edit self, place: Place, input: [u8], edit output: [u8
   claim @pending.stays_in(place)
   claim every at in 0..result.1 { not breaks_out(place, output[at]) }
 
-  table = escapes.for_place(place)
   var consumed: Size = 0, written = @drain(edit output)
-  var is_undecided = @reader.is_undecided()
-  while consumed < input.size and written < output.size {
+
+  // The reader only has to follow a value's first few bytes, if any.
+  while @reader.is_undecided() and consumed < input.size and written < output.size {
     invariant @pending.stays_in(place) and written <= output.size
     invariant consumed <= input.size and (written == output.size or not @has_pending())
-    invariant is_undecided == @reader.is_undecided() and not @met_unsafe_link()
+    invariant not @met_unsafe_link()
     invariant whole == @owed(place, input[consumed..]).preceded_by(consumed, output[..written])
     invariant every at in 0..written { not breaks_out(place, output[at]) }
 
-    var escape = table[input[consumed]]
-    if is_undecided {
-      if @reader.is_in_reference() { escape = escapes.ending_reference(place, input[consumed]) }
-      @reader.follow_all(escape.word.le_bytes()[..escape.size])
-      if @met_unsafe_link() { break }
-      is_undecided = @reader.is_undecided()
+    escape = if @reader.is_in_reference() {
+      escapes.ending_reference(place, input[consumed])
+    } else {
+      escapes.for_place(place)[input[consumed]]
     }
 
+    prove escape.stays_in(place)  // This makes the proof quick.
+    @reader.follow_all(escape.word.le_bytes()[..escape.size])
+    if @met_unsafe_link() { return (consumed, written) }
+    consumed += 1
+    @pending = escape
+    written += @drain(edit output[written..])
+  }
+
+  table = escapes.for_place(place)
+  while consumed < input.size and written < output.size {
+    invariant @pending.stays_in(place) and written <= output.size
+    invariant consumed <= input.size and (written == output.size or not @has_pending())
+    invariant consumed == input.size or written == output.size or not @reader.is_undecided()
+    invariant whole == @owed(place, input[consumed..]).preceded_by(consumed, output[..written])
+    invariant every at in 0..written { not breaks_out(place, output[at]) }
+
+    escape = table[input[consumed]]
     consumed += 1
     if written + 8 <= output.size {
       output.store_le64(written, escape.word)
