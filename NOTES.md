@@ -3,10 +3,6 @@
 ## Open questions
 - SPEC.md doesn't say who decides where a value lands. The filler works it out by following the HTML that it writes, so a template's author can't pick the wrong escape.
 - SPEC.md names three places for a value. Anywhere else, such as in a script or an unquoted attribute, the placeholder is refused, since none of the three escapes is safe there.
-- Should the filler also judge where a link leads? A value can pick the host in `<script src>`, `<base href>` or a `<meta>` refresh, or add to one in `https://shop.example{{path}}`. Refusing those would also stop `<script src="{{cdn}}/app.js">` and `https://cdn{{n}}.example`.
-- Should a value of `..` be refused in a path? It turns `/orders/{{id}}/cancel` into `/cancel` on the same site, and no escape prevents that.
-- Is it worth building more of a browser's tree, to refuse fewer harmless pages? Today a script that holds `i<n` stops every later placeholder if the page has had a `<math>`, or one of the other cases below.
-- Should a value's control bytes be refused? They're written as they are in text and attributes, so a page has to declare its encoding.
 - SPEC.md asks for fixed stacks and gives no sizes. They hold 64 sections and 32 fragments, and a name has up to 64 bytes.
 
 ## Rules that must always hold
@@ -18,6 +14,10 @@
 6. Filling never allocates, and no template or value can crash it or make a call hang.
 
 ## Other rules
+- Decided: a template that puts a placeholder in `<script src>`, `<base href>` or a `<meta>` refresh has chosen to trust that value. These get no rule of their own.
+- Decided: a value of `..` is written. It stays on the same site, and refusing it would let one odd dish's name stop a whole menu.
+- Decided: a value's control bytes are written in text and attributes, and a page has to declare UTF-8.
+- Decided: the cautious refusals below remain, though they stop some harmless pages.
 - A false branch still has to be well formed, and its sections count toward the limit.
 - A tag or a section has to end in the template or fragment where it began. HTML needn't: a fragment may open a tag that its includer closes.
 - A `{` that ends a fragment is text, and doesn't join with a `{` after the fragment.
