@@ -1,6 +1,7 @@
 // What a value may do to a link's host.
 
 import filler { Problem }
+import html
 import ./caller { Site, run }
 
 const opening = `<a href="`
@@ -25,4 +26,45 @@ test "a value's slash can't join the template's to make a host" {
   expect link(template, [("base", "/"), ("city", "evil.example")]) == ("/", :unsafe_link)
   base = each("", "//cdn.example")
   expect link(template, [("base", base), ("city", "lyon")]) == ("{base}/lyon", none)
+}
+
+const slashes = ascii_set("/\\")
+const ends_host = ascii_set("/\\?#")
+
+// The host that the URL standard finds. `http:` needs no slashes on an https page, and vice versa.
+fn host_of(written: Str) -> Text {
+  url = html.unescape_attribute(written).replace("\t", "").trim_start().lower_ascii()
+  rest = url.trim_prefix("http:").trim_prefix("https:")
+  if rest == url and rest.skip(0, slashes) < 2 { return "" }
+  host = rest[rest.skip(0, slashes)..]
+  host[..host.find_in(ends_host) else host.size]
+}
+
+// Each run of up to `size` of the scraps.
+fn runs_of(scraps: [Text], size: Size) -> List<Text> {
+  var runs: List<Text> = [""]
+  for _ in 0..size {
+    runs = [""] + runs.flat_map(start => scraps.map(scrap => start + scrap))
+  }
+
+  runs
+}
+
+test "a path after a value is refused just if it would become the host" {
+  path = each(`/{{city}}`, "\t\\lyon", `/{{empty}}lyon`, `/{lyon`)
+  for before in ["", " ", "/", "\\\t/", "///", "HTTP:", "https:/", "https://", "//a."] {
+    for value in runs_of(["https:", "/", "a", "?"], 3) {
+      if value.contains("ahttps:") { continue }  // That's an unsafe scheme.
+      start = before + if before.is_blank() { value } else { value.percent_encode() }
+      plain = start + path.replace(`{{city}}`, "lyon").replace(`{{empty}}`, "")
+      (written, problem) =
+        link(before + `{{x}}` + path, [("x", value), ("city", "lyon"), ("empty", "")])
+      expect host_of(written) == host_of(start)
+      if host_of(plain) == host_of(start) {
+        expect (written, problem) == (plain, none)
+      } else {
+        expect (plain, problem) == (plain, :unsafe_link)
+      }
+    }
+  }
 }

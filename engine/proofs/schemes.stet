@@ -4,12 +4,29 @@
 part of link
 
 // How far the URL standard has got with a link on a web page. It keeps a scheme in lower case.
-pub spec type Url = unfinished(List<u8>) | with_scheme(List<u8>) | at_root | with_host | relative
+pub spec type Url =
+  | unfinished(List<u8>)
+  | with_scheme(List<u8>)  // Other than http and https
+  | at_root
+  | relative
+  | after_http  // After `http:` or `https:`. On a page with the other, a host needs no slashes.
+  | after_http_slash
+  | before_host  // After two slashes or more
+  | with_host
+  | without_host
 
 pub spec fn Url.after(self, byte: u8) -> Url {
   if byte is 0x09 | 0x0A | 0x0D { return self }
   if self is :at_root {
-    return if byte is '/' | '\\' { :with_host } else { :relative }
+    return if byte is '/' | '\\' { :before_host } else { :relative }
+  }
+
+  if self is :after_http | :after_http_slash | :before_host {
+    return match byte {
+      '/' | '\\' => if self is :after_http { :after_http_slash } else { :before_host }
+      '?' | '#' => :without_host
+      else => :with_host
+    }
   }
 
   :unfinished(scheme) = self else return self
@@ -20,7 +37,8 @@ pub spec fn Url.after(self, byte: u8) -> Url {
   }
 
   if byte.is_digit() or byte is '+' | '-' | '.' { return :unfinished(scheme + [byte]) }
-  if byte == ':' { :with_scheme(scheme) } else { :relative }
+  if byte != ':' { return :relative }
+  if scheme == "http".bytes or scheme == "https".bytes { :after_http } else { :with_scheme(scheme) }
 }
 
 pub spec fn Url.after_all(self, bytes: [u8]) -> Url {
@@ -44,10 +62,11 @@ pub spec fn runs_script(scheme: [u8]) -> Bool {
   scheme == "javascript".bytes or scheme == "vbscript".bytes or scheme == "data".bytes
 }
 
-// A placeholder follows each of the pieces. A piece is whatever was written since the last one.
+// The pieces are the template's text and a value's, in turn. So a value begins or ends after each.
 pub spec fn link_after(pieces: [List<u8>]) -> Link {
   last = pieces.last() else return start
-  link_after(pieces[..pieces.size - 1]).after_all(last).at_placeholder()
+  link = link_after(pieces[..pieces.size - 1]).after_all(last)
+  if pieces.size % 2 == 1 { link.at_placeholder() } else { link }
 }
 
 pub spec fn url_after(pieces: [List<u8>]) -> Url {
@@ -68,8 +87,8 @@ pub proof fn a_value_only_makes_a_harmless_scheme(before: [List<u8>], rest: [u8]
   agree_after_all(link_after(before), url_after(before), true, rest)
 }
 
-// If a placeholder is in a path on the page's own site, the link is forbidden just if it then names
-// a host.
+// If a value begins or ends in a path on the page's own site, the link is forbidden just if it then
+// names a host.
 pub proof fn a_value_keeps_a_path_on_its_site(before: [List<u8>], rest: [u8]) {
   require before.size > 0 and not before.any(piece => piece.has('&')) and not rest.has('&')
   require url_after(before) is :at_root | :relative
@@ -114,7 +133,7 @@ proof fn agree_at_placeholder(pieces: [List<u8>]) {
 }
 
 proof fn an_outcome_is_final(url: Url, rest: [u8]) {
-  claim url is :unfinished(_) | :at_root or url.after_all(rest) == url
+  claim url is :unfinished(_) | :at_root | :after_http | :after_http_slash | :before_host or url.after_all(rest) == url
 
   if rest.size > 0 { an_outcome_is_final(url, rest[1..]) }
 }
@@ -153,7 +172,7 @@ spec fn agree(link: Link, url: Url, has_value: Bool) -> Bool {
       link is :settled
     }
     :at_root => link == :after_slash(has_value: false)
-    :with_host | :relative => link is :settled
+    else => link is :settled
   }
 }
 
