@@ -28,7 +28,9 @@
 - A value that isn't empty ends an unfinished character reference before it. So `&copy{{year}}` shows ©, even in a link, and `&{{name}};` isn't a reference.
 - If a placeholder comes before the end of a link's scheme, the scheme has to be a safe one even where the template writes the colon. A character reference there that could hide a colon is refused too.
 - A placeholder is also refused after such a reference, as in `href="caf&eacute;/{{dish}}"`. With `./` before it, that link is fine.
-- In `href="{{base}}{{path}}"`, only `base` keeps its punctuation, even if it's empty. A value that begins a link can name a host, as `/` does in `{{base}}/menu`.
+- In `href="{{base}}{{path}}"`, only `base` keeps its punctuation, even if it's empty.
+- A value that begins a link may name a host by itself. If it stops short of one, as `/`, `//` and `https://` do, a slash after it is refused as `unsafe_link`. So is a character reference that could hide one.
+- After a value that leaves the link at `http:` or `https:`, the template may write `//` and a host. With only one slash, that's written and the path is refused, since an https page reads `http:/menu` as the host `menu`.
 - A scheme that the template writes in full, such as `courier:`, is trusted.
 - Every placeholder is refused after the end tag of an open title, textarea, noscript, iframe, xmp, noembed, noframes or desc, if that end tag is inside a tag, a comment, a script or a style. So is one whose value could finish such an end tag.
 - Every placeholder is refused after a script or a style that may be read as markup, if it holds what would then be a tag or a comment, such as `a<b`. `a < b` is fine.

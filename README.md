@@ -81,8 +81,8 @@ The filler follows the HTML that it writes, so it knows where each value lands.
 |-|-|
 | Text | `&`, `<` and `>` become character references |
 | A quoted attribute | So do `"` and `'` |
-| Inside a link, as in `href="/menu/{{dish}}"` | All but letters, digits and `-._~` is percent-encoded. If an empty value would turn a path into a host, as in `/{{language}}/{{city}}`, the link is refused as `unsafe_link` |
-| The start of a link, as in `href="{{url}}"` | The URL keeps its punctuation. A scheme other than http, https, mailto or tel is refused as `unsafe_link` |
+| Inside a link, as in `href="/menu/{{dish}}"` | All but letters, digits and `-._~` is percent-encoded. If an empty value would turn a path into a host, as in `/{{language}}/{{city}}` or `https://{{cdn}}/{{city}}`, the link is refused as `unsafe_link` |
+| The start of a link, as in `href="{{url}}"` | The URL keeps its punctuation. A scheme other than http, https, mailto or tel is refused as `unsafe_link`. So is a path that it would turn into a host, as `/` would in `{{base}}/{{city}}` |
 | Anywhere else: in a tag, an unquoted attribute, a comment, a script or a style, an `on…`, `style` or `srcdoc` attribute, an SVG animation's `to`, `from`, `by` or `values`, or a `javascript:`, `vbscript:` or `data:` link | The placeholder is refused as `misplaced_value` |
 
 The link attributes are `href`, `src`, `action`, `formaction`, `poster`, `cite`, `data`, `background`, `xlink:href`, `codebase`, `longdesc` and `manifest`. `ping`, `srcset` and `imagesrcset` hold several links, and each of those is treated in the same way. A value is never more than one of them, so write `srcset="{{small}} 1x, {{large}} 2x"`. In a srcset, its commas are percent-encoded too.

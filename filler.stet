@@ -236,6 +236,7 @@ pub fn Filler.feed_value(edit self, input: [u8], edit output: [u8], is_last: Boo
   }
 
   if not is_last { return Step { consumed, written, pause: :needs_input } }
+  @writer.end_value()
   @phase = :scanning
   Step { consumed, written, pause: :ended }
 }
@@ -328,6 +329,7 @@ fn Filler.obey(edit self, tag: Tag) fails Problem {
 
     :when => @phase = :awaiting_condition(wanted: true)
     :unless => @phase = :awaiting_condition(wanted: false)
+    :brace if @writer.reader.forbids('{') => fail :unsafe_link
     :brace => @phase = :writing_brace
     :value => @phase = :awaiting_value(@writer.begin_value() else fail :misplaced_value)
     :fragment => @enter_fragment()

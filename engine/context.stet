@@ -5,7 +5,7 @@ import ./markup { Landmark, Place, State }
 
 // If the rules outgrow these, the build fails. A power of two for the states would make the columns
 // compete for the same cache sets.
-const max_states = 1888
+const max_states = 1952
 const max_classes = 50
 
 // A state's number in the table.

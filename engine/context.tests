@@ -20,10 +20,10 @@ test "the table agrees with the rules for every state and byte" {
   }
 }
 
-test "a brace is never what makes a link unsafe" {
+test "a brace only makes a link unsafe where any other ordinary byte would" {
   for position in 0..reachable_states().size {
     context: Context = u16(position)
-    expect context == unsafe_link or after(context, '{') != unsafe_link
+    expect (after(context, '{') == unsafe_link) == (after(context, '_') == unsafe_link)
   }
 }
 

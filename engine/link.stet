@@ -8,6 +8,9 @@ part proofs/schemes, proofs/hosts
 
 import ./words
 
+// A browser looks for a host after these.
+const web_schemes: List<Text> = ["http", "https"]
+
 // A value may only choose one of these.
 const safe_schemes: List<Text> = ["http", "https", "mailto", "tel"]
 
@@ -17,10 +20,15 @@ const script_schemes: List<Text> = ["javascript", "vbscript", "data"]
 
 const known_schemes: List<Text> = safe_schemes + script_schemes
 
-// `has_value` says that a placeholder came before the scheme was settled, or just after the slash.
+// `has_value` says that a placeholder came before the scheme was settled. Past the scheme, it says
+// that a value has just begun or ended.
 pub type Link =
   | in_scheme(Text, has_value: Bool)
+  | after_colon(has_value: Bool)  // Of a web scheme
   | after_slash(has_value: Bool)  // A second slash would turn the path into a host.
+  // The template's slash follows a value's `http:`. Without a second, its path would be the host.
+  | needs_slash(has_value: Bool)
+  | before_host(has_value: Bool)  // A browser skips any more slashes, even the one of a path.
   | after_ampersand(has_value: Bool)
   | settled  // It has a harmless scheme, or is relative.
   | script
@@ -28,19 +36,23 @@ pub type Link =
 
 pub const start: Link = :in_scheme("", has_value: false)
 
+// A value begins or ends here.
 pub fn Link.at_placeholder(self) -> Link {
   match self {
     :in_scheme(scheme, _) => :in_scheme(scheme, has_value: true)
+    :after_colon(_) => :after_colon(has_value: true)
     :after_slash(_) => :after_slash(has_value: true)
+    :needs_slash(_) => :needs_slash(has_value: true)
+    :before_host(_) => :before_host(has_value: true)
     else => self
   }
 }
 
 pub fn Link.after(self, byte: u8) -> Link {
+  // A browser drops tabs and line breaks anywhere, and other blanks at the start.
+  if byte is '\t' | '\n' | '\r' and self is not :after_ampersand(_) { return self }
   match self {
     :in_scheme(scheme, has_value) => match byte {
-      // A browser drops tabs and line breaks anywhere, and other blanks at the start.
-      '\t' | '\n' | '\r' => self
       0..=' ' if scheme.is_empty() => self
       'a'..='z' | 'A'..='Z' => :in_scheme(words.spell(scheme, byte, known_schemes), has_value)
       '0'..='9' | '+' | '-' | '.' if not scheme.is_empty() => :in_scheme(words.other, has_value)
@@ -49,9 +61,19 @@ pub fn Link.after(self, byte: u8) -> Link {
       '&' => :after_ampersand(has_value)
       else => :settled
     }
-    :after_slash(has_value) => match byte {
-      '\t' | '\n' | '\r' => self
-      '/' | '\\' if has_value => :forbidden
+    :after_colon(has_value) => match byte {
+      '/' | '\\' if has_value => :needs_slash(has_value: false)
+      '/' | '\\' => :after_slash(has_value: false)
+      '&' if has_value => :after_ampersand(has_value)
+      else => :settled
+    }
+    :needs_slash(has_value) => match byte {
+      '/' | '\\' if not has_value => :before_host(has_value: false)
+      '?' | '#' => :settled
+      else => :forbidden
+    }
+    :after_slash(has_value) | :before_host(has_value) => match byte {
+      '/' | '\\' => if has_value { :forbidden } else { :before_host(has_value: false) }
       '&' if has_value => :after_ampersand(has_value)
       else => :settled
     }
@@ -65,8 +87,14 @@ pub fn Link.after(self, byte: u8) -> Link {
   }
 }
 
+// Whether a value here could help to decide what kind of link this is.
+pub fn Link.is_undecided(self) -> Bool {
+  self is :in_scheme(_, _) | :after_colon(_) | :after_slash(_) | :needs_slash(_) | :before_host(_)
+}
+
 fn judge(scheme: Str, has_value: Bool) -> Link {
   if has_value and not words.is_any(scheme, safe_schemes) { return :forbidden }
+  if words.is_any(scheme, web_schemes) { return :after_colon(has_value: false) }
   if words.is_any(scheme, script_schemes) { :script } else { :settled }
 }
 

@@ -50,6 +50,4 @@ pub fn LinkList.at_placeholder(self) -> LinkList {
 }
 
 // Only here can the bytes of an escaped value change anything.
-pub fn LinkList.is_undecided(self) -> Bool {
-  @current is :in_scheme(_, _) | :after_slash(_) or @position is :after_comma
-}
+pub fn LinkList.is_undecided(self) -> Bool { @current.is_undecided() or @position is :after_comma }

@@ -21,6 +21,11 @@ pub fn Reader.new() -> Reader { Reader {} }
 // Whether the last byte would make a link unsafe, and so mustn't be written.
 pub fn Reader.met_unsafe_link(self) -> Bool { @as_markup == context.unsafe_link }
 
+// Whether this byte would, if it came next.
+pub fn Reader.forbids(self, byte: u8) -> Bool {
+  context.after(@as_markup, byte) == context.unsafe_link
+}
+
 // Here no byte but `<` or `&` changes anything.
 pub fn Reader.is_in_prose(self) -> Bool {
   @as_markup == context.text and @as_text == context.raw_text

@@ -135,6 +135,8 @@ pub fn Writer.begin_value(edit self) -> Place? {
   place
 }
 
+pub fn Writer.end_value(edit self) { @reader = @reader.at_placeholder() }
+
 // What escaping does to the reader, how many bytes it consumes and what it writes, given endless
 // room.
 pub spec data Escaped { reader: Reader, size: Int, output: List<u8> }

@@ -28,6 +28,18 @@ test "a value's slash can't join the template's to make a host" {
   expect link(template, [("base", base), ("city", "lyon")]) == ("{base}/lyon", none)
 }
 
+test "a value may end in a scheme's colon if the template writes both slashes" {
+  expect link(`{{x}}//shop.example/`, [("x", "https:")]) == ("https://shop.example/", none)
+  path = each("/menu", `/{{x}}`, `/{`, `/{{{}}`)
+  expect link(`{{x}}` + path, [("x", "https:")]) == ("https:/", :unsafe_link)
+}
+
+test "a character reference after a value can't hide the slash of the path" {
+  (before, value) = each(("//", ""), ("", "/"), ("", "http:"), ("", "https://"))
+  expect link(before + `{{x}}` + each("&#47;", "&sol;"), [("x", value)])
+    == ("{before}{value}&", :unsafe_link)
+}
+
 const slashes = ascii_set("/\\")
 const ends_host = ascii_set("/\\?#")
 

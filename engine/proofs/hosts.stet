@@ -19,4 +19,87 @@ pub proof fn a_path_never_becomes_a_host(pieces: [List<u8>], path_at: Int) {
   require not url_after(pieces[..path_at]).has_host()
 
   claim link_after(pieces) is :forbidden or not url_after(pieces).has_host()
+
+  a_path_shuts_hosts_out(pieces, path_at)
+}
+
+// The rules and the standard are at the same point, unless the link is already forbidden.
+spec fn in_step(link: Link, url: Url) -> Bool {
+  link is :forbidden or match url {
+    :unfinished(_) => agree(link, url, false) or agree(link, url, true)
+    :at_root => link is :after_slash(_)
+    :after_http => link is :after_colon(_)
+    :after_http_slash => link is :after_slash(_) | :needs_slash(_)
+    :before_host => link is :before_host(_)
+    :with_scheme(_) => link is :settled | :script
+    :with_host | :without_host | :relative => link is :settled
+  }
+}
+
+proof fn in_step_after_all(link: Link, url: Url, bytes: [u8]) {
+  require in_step(link, url) and not bytes.has('&')
+
+  claim in_step(link.after_all(bytes), url.after_all(bytes))
+
+  if bytes.size > 0 {
+    in_step_after_all(link.after(bytes[0]), url.after(bytes[0]), bytes[1..])
+  }
+}
+
+proof fn always_in_step(pieces: [List<u8>]) {
+  require not pieces.any(piece => piece.has('&'))
+
+  claim in_step(link_after(pieces), url_after(pieces))
+
+  if pieces.last() is some(last) {
+    earlier = pieces[..pieces.size - 1]
+    always_in_step(earlier)
+    in_step_after_all(link_after(earlier), url_after(earlier), last)
+  }
+}
+
+// From here, whatever would give the link a host is forbidden.
+spec fn shuts_hosts_out(link: Link, url: Url) -> Bool {
+  link is :forbidden or match url {
+    :with_scheme(_) | :without_host | :relative => true
+    :at_root => link == :after_slash(has_value: true)
+    :after_http_slash => link == :needs_slash(has_value: true)
+    else => false
+  }
+}
+
+proof fn hosts_stay_shut_out(link: Link, url: Url, bytes: [u8]) {
+  require shuts_hosts_out(link, url) and not bytes.has('&')
+
+  claim shuts_hosts_out(link.after_all(bytes), url.after_all(bytes))
+
+  if bytes.size > 0 {
+    hosts_stay_shut_out(link.after(bytes[0]), url.after(bytes[0]), bytes[1..])
+  }
+}
+
+proof fn a_path_shuts_hosts_out(pieces: [List<u8>], path_at: Int) {
+  require not pieces.any(piece => piece.has('&'))
+  require 0 < path_at < pieces.size and path_at % 2 == 0 and begins_path(pieces[path_at])
+  require not url_after(pieces[..path_at]).has_host()
+
+  claim shuts_hosts_out(link_after(pieces), url_after(pieces))
+
+  earlier = pieces[..pieces.size - 1]
+  last = pieces[pieces.size - 1]
+  link = link_after(earlier)
+  url = url_after(earlier)
+  if path_at < earlier.size {
+    a_path_shuts_hosts_out(earlier, path_at)
+    hosts_stay_shut_out(link, url, last)
+  } else {
+    always_in_step(earlier)
+    if last.size > 1 {
+      hosts_stay_shut_out(
+        link.after(last[0]).after(last[1]),
+        url.after(last[0]).after(last[1]),
+        last[2..],
+      )
+    }
+  }
 }

@@ -65,8 +65,7 @@ pub spec fn runs_script(scheme: [u8]) -> Bool {
 // The pieces are the template's text and a value's, in turn. So a value begins or ends after each.
 pub spec fn link_after(pieces: [List<u8>]) -> Link {
   last = pieces.last() else return start
-  link = link_after(pieces[..pieces.size - 1]).after_all(last)
-  if pieces.size % 2 == 1 { link.at_placeholder() } else { link }
+  link_after(pieces[..pieces.size - 1]).after_all(last).at_placeholder()
 }
 
 pub spec fn url_after(pieces: [List<u8>]) -> Url {
@@ -128,21 +127,22 @@ proof fn agree_at_placeholder(pieces: [List<u8>]) {
     agree_after_all(link_after(earlier), url_after(earlier), earlier.size > 0, last)
   } else {
     only_a_host_is_forbidden(last)
-    an_outcome_is_final(url_after(earlier), last)
+    a_url_never_goes_back(url_after(earlier), last)
   }
 }
 
-proof fn an_outcome_is_final(url: Url, rest: [u8]) {
-  claim url is :unfinished(_) | :at_root | :after_http | :after_http_slash | :before_host or url.after_all(rest) == url
+proof fn a_url_never_goes_back(url: Url, rest: [u8]) {
+  claim url is :unfinished(_) | :at_root | :relative
+    or url.after_all(rest) is not :unfinished(_) | :at_root | :relative
 
-  if rest.size > 0 { an_outcome_is_final(url, rest[1..]) }
+  if rest.size > 0 { a_url_never_goes_back(url.after(rest[0]), rest[1..]) }
 }
 
 proof fn only_a_host_is_forbidden(rest: [u8]) {
   require not rest.has('&')
 
   claim Link.settled.after_all(rest) is :settled and Link.forbidden.after_all(rest) is :forbidden
-  claim Url.relative.after_all(rest) is :relative and Url.with_host.after_all(rest) is :with_host
+  claim Url.relative.after_all(rest) is :relative
   claim Link.after_slash(has_value: true).after_all(rest) == match Url.at_root.after_all(rest) {
     :at_root => Link.after_slash(has_value: true)
     :relative => :settled
@@ -151,7 +151,10 @@ proof fn only_a_host_is_forbidden(rest: [u8]) {
 
   claim Url.at_root.after_all(rest) is not :unfinished(_)
 
-  if rest.size > 0 { only_a_host_is_forbidden(rest[1..]) }
+  if rest.size > 0 {
+    only_a_host_is_forbidden(rest[1..])
+    a_url_never_goes_back(:before_host, rest[1..])
+  }
 }
 
 spec fn may_become_known(scheme: [u8]) -> Bool {
@@ -172,7 +175,10 @@ spec fn agree(link: Link, url: Url, has_value: Bool) -> Bool {
       link is :settled
     }
     :at_root => link == :after_slash(has_value: false)
-    else => link is :settled
+    :after_http => link == :after_colon(has_value: false)
+    :after_http_slash => link == :after_slash(has_value: false)
+    :before_host => link == :before_host(has_value: false)
+    :with_host | :without_host | :relative => link is :settled
   }
 }
 
