@@ -12,6 +12,55 @@ fn link(template: Str, values: [(Text, Text)]) -> (Text, Problem?) {
   (outcome.output.utf8_lossy().trim_prefix(opening), outcome.refusal?.problem)
 }
 
+test "a value after a whole host is a path, and keeps its punctuation" {
+  (path, written) = each(
+    ("/menu/fish pie?a=1&b=2", "/menu/fish%20pie?a=1&amp;b=2"),
+    ("", ""),
+    ("//evil.example", "//evil.example"),
+  )
+  template = each(`https://shop.example{{p}}`, `{{base}}{{p}}`)
+  expect link(template, [("base", "https://shop.example"), ("p", path)])
+    == ("https://shop.example{written}", none)
+}
+
+test "any other value there is refused before it's written" {
+  path = each(".evil.example", "@evil.example", ":8080", "menu")
+  template = each(`https://shop.example{{p}}`, `{{base}}{{p}}`)
+  expect link(template, [("base", "https://shop.example"), ("p", path)])
+    == ("https://shop.example", :unsafe_link)
+}
+
+test "a host is still whole after an empty value, and has ended after a path" {
+  template = `{{base}}{{a}}{{b}}`
+  base = "HTTP://localhost:8080"
+  expect link(template, [("base", base), ("a", ""), ("b", "/menu")]) == ("{base}/menu", none)
+  expect link(template, [("base", base), ("a", ""), ("b", "1")]) == (base, :unsafe_link)
+  expect link(template, [("base", base), ("a", "/menu/"), ("b", "x/y")])
+    == ("{base}/menu/x%2Fy", none)
+}
+
+test "a value is part of a host that isn't whole yet" {
+  expect link(`https://{{city}}.shop.example{{p}}`, [("city", "lyon"), ("p", "#fees")])
+    == ("https://lyon.shop.example#fees", none)
+  expect link(`https://cdn-{{n}}.example/`, [("n", "2")]) == ("https://cdn-2.example/", none)
+  expect link(`courier://order{{n}}`, [("n", "2")]) == ("courier://order2", none)
+  expect link(`https://cdn{{n}}.example/`, [("n", "2")]) == ("https://cdn", :unsafe_link)
+}
+
+test "a placeholder straight after a value in a host is refused without being asked for" {
+  host = each("shop.example", "", "shop.")
+  outcome = run(`<a href="https://{{host}}{{p}}">`, Site { values: [("host", host)] })
+  expect outcome.refusal?.problem == :misplaced_value and outcome.asked == ["host"]
+  expect outcome.output.utf8() == "{opening}https://{host}"
+}
+
+test "each image in a srcset has its own host" {
+  site = Site { values: [("a", "/w_400,h_300/a.jpg"), ("b", ".evil.example/b.jpg")] }
+  outcome = run(`<img srcset="//img.example{{a}} 1x, //img.example{{b}} 2x">`, site)
+  expect outcome.refusal?.problem == :unsafe_link
+  expect outcome.output.utf8() == `<img srcset="//img.example/w_400%2Ch_300/a.jpg 1x, //img.example`
+}
+
 test "an empty host is refused before the slash of the path" {
   start = each("https://", "//")
   template = start + `{{cdn}}/{{city}}/menu.js`
