@@ -87,6 +87,8 @@ pub fn Link.after(self, byte: u8) -> Link {
   }
 }
 
+pub fn Link.takes_value(self) -> Bool { self is not :after_ampersand(_) | :script | :forbidden }
+
 // Whether a value here could help to decide what kind of link this is.
 pub fn Link.is_undecided(self) -> Bool {
   self is :in_scheme(_, _) | :after_colon(_) | :after_slash(_) | :needs_slash(_) | :before_host(_)

@@ -112,7 +112,7 @@ fn place_in(links: LinkList) -> Place? {
     return if links.position is :before_image | :in_image { :listed_image } else { :whole_link }
   }
 
-  if links.current.is_undecided() or links.current is :settled { :link_part } else { none }
+  if links.current.takes_value() { :link_part } else { none }
 }
 
 // Only here can the bytes of an escaped value change the state.

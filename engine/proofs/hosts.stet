@@ -3,7 +3,7 @@
 
 part of link
 
-spec fn Url.has_host(self) -> Bool { self is :with_host }
+spec fn Url.has_host(self) -> Bool { self is :in_host(_) | :with_host(_) | :may_have_host }
 
 // A path begins with just one slash. With two, the template itself is naming a host.
 spec fn begins_path(text: [u8]) -> Bool {
@@ -23,6 +23,23 @@ pub proof fn a_path_never_becomes_a_host(pieces: [List<u8>], path_at: Int) {
   a_path_shuts_hosts_out(pieces, path_at)
 }
 
+spec fn is_whole(host: [u8]) -> Bool { host.size > 0 and host[host.size - 1] is not '.' | '-' | ':' }
+
+// If a value is asked for after a whole host, it leaves that host as it was, or is forbidden. It's
+// forbidden just if it begins with anything but `/`, `?` or `#`, and then at its first byte.
+pub proof fn a_value_never_changes_a_whole_host(before: [List<u8>], host: List<u8>, value: [u8]) {
+  require before.size % 2 == 1 and not before.any(piece => piece.has('&'))
+  require url_after(before) == :in_host(host) and is_whole(host)
+  require link_after(before).takes_value()
+  require every byte in value { byte > ' ' }  // It has been escaped.
+
+  spec link = link_after(before).after_all(value)
+  spec url = url_after(before).after_all(value)
+
+  claim link is :forbidden or url == :in_host(host) or url == :with_host(host)
+  claim (link is :forbidden) == (value.size > 0 and value[0] is not '/' | '?' | '#')
+}
+
 // The rules and the standard are at the same point, unless the link is already forbidden.
 spec fn in_step(link: Link, url: Url) -> Bool {
   link is :forbidden or match url {
@@ -32,7 +49,7 @@ spec fn in_step(link: Link, url: Url) -> Bool {
     :after_http_slash => link is :after_slash(_) | :needs_slash(_)
     :before_host => link is :before_host(_)
     :with_scheme(_) => link is :settled | :script
-    :with_host | :without_host | :relative => link is :settled
+    :in_host(_) | :with_host(_) | :may_have_host | :without_host | :relative => link is :settled
   }
 }
 

@@ -3,7 +3,8 @@
 
 part of link
 
-// How far the URL standard has got with a link on a web page. It keeps a scheme in lower case.
+// How far the URL standard has got with a link on a web page. It keeps a scheme in lower case. A
+// host here includes any user and port.
 pub spec type Url =
   | unfinished(List<u8>)
   | with_scheme(List<u8>)  // Other than http and https
@@ -12,7 +13,9 @@ pub spec type Url =
   | after_http  // After `http:` or `https:`. On a page with the other, a host needs no slashes.
   | after_http_slash
   | before_host  // After two slashes or more
-  | with_host
+  | in_host(List<u8>)
+  | with_host(List<u8>)
+  | may_have_host  // As `http:a` has
   | without_host
 
 pub spec fn Url.after(self, byte: u8) -> Url {
@@ -25,8 +28,12 @@ pub spec fn Url.after(self, byte: u8) -> Url {
     return match byte {
       '/' | '\\' => if self is :after_http { :after_http_slash } else { :before_host }
       '?' | '#' => :without_host
-      else => :with_host
+      else => if self is :before_host { :in_host([byte]) } else { :may_have_host }
     }
+  }
+
+  if self is :in_host(host) {
+    return if byte is '/' | '\\' | '?' | '#' { :with_host(host) } else { :in_host(host + [byte]) }
   }
 
   :unfinished(scheme) = self else return self
@@ -178,7 +185,7 @@ spec fn agree(link: Link, url: Url, has_value: Bool) -> Bool {
     :after_http => link == :after_colon(has_value: false)
     :after_http_slash => link == :after_slash(has_value: false)
     :before_host => link == :before_host(has_value: false)
-    :with_host | :without_host | :relative => link is :settled
+    :in_host(_) | :with_host(_) | :may_have_host | :without_host | :relative => link is :settled
   }
 }
 
