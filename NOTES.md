@@ -3,14 +3,15 @@
 ## Open questions
 - SPEC.md doesn't say who decides where a value lands. The filler works it out by following the HTML that it writes, so a template's author can't pick the wrong escape.
 - SPEC.md names three places for a value. Anywhere else, such as in a script or an unquoted attribute, the placeholder is refused, since none of the three escapes is safe there.
+- Should the rules for a host cover `http:shop.example{{path}}` and `http:/shop.example{{path}}`? A browser only finds a host there on a page with the other scheme. They don't begin `http://`, so a value can still add to that name.
 - SPEC.md asks for fixed stacks and gives no sizes. They hold 64 sections and 32 fragments, and a name has up to 64 bytes.
 
 ## Rules that must always hold
 1. A value that I supply is never read as template syntax.
 2. Nothing in a false branch is asked of me, or written.
-3. I get the same result however I cut up the input, and with a one-byte output buffer as with a large one.
+3. I get the same output, or the same refusal, however I cut up the input, and with a one-byte output buffer as with a large one.
 4. A fragment that includes itself, directly or through others, is refused.
-5. A value can't break out of the text, attribute or link that it lands in, give a link a scheme that runs a script, or turn my template's path into a host.
+5. A value can't break out of the text, attribute or link that it lands in, give a link a scheme that runs a script, change a host that was whole before it, or turn my template's path into a host.
 6. Filling never allocates, and no template or value can crash it or make a call hang.
 
 ## Other rules
@@ -28,7 +29,9 @@
 - A value that isn't empty ends an unfinished character reference before it. So `&copy{{year}}` shows ©, even in a link, and `&{{name}};` isn't a reference.
 - If a placeholder comes before the end of a link's scheme, the scheme has to be a safe one even where the template writes the colon. A character reference there that could hide a colon is refused too.
 - A placeholder is also refused after such a reference, as in `href="caf&eacute;/{{dish}}"`. With `./` before it, that link is fine.
-- In `href="{{base}}{{path}}"`, only `base` keeps its punctuation, even if it's empty.
+- In `href="{{base}}{{path}}"`, `path` only keeps its punctuation if `base` ends in a whole host. It doesn't if `base` is empty.
+- The rules for a host read a link's start as a browser does. They ignore leading blanks, tabs and line breaks, take `\` for `/`, and skip a third slash.
+- A character reference in a host counts as letters of its name, whatever it stands for. A placeholder straight after an `&` there is refused as `misplaced_value`.
 - A value that begins a link may name a host by itself. If it stops short of one, as `/`, `//` and `https://` do, a slash after it is refused as `unsafe_link`. So is a character reference that could hide one.
 - After a value that leaves the link at `http:` or `https:`, the template may write `//` and a host. With only one slash, that's written and the path is refused, since an https page reads `http:/menu` as the host `menu`.
 - A scheme that the template writes in full, such as `courier:`, is trusted.

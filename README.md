@@ -83,6 +83,7 @@ The filler follows the HTML that it writes, so it knows where each value lands.
 | A quoted attribute | So do `"` and `'` |
 | Inside a link, as in `href="/menu/{{dish}}"` | All but letters, digits and `-._~` is percent-encoded. If an empty value would turn a path into a host, as in `/{{language}}/{{city}}` or `https://{{cdn}}/{{city}}`, the link is refused as `unsafe_link` |
 | The start of a link, as in `href="{{url}}"` | The URL keeps its punctuation. A scheme other than http, https, mailto or tel is refused as `unsafe_link`. So is a path that it would turn into a host, as `/` would in `{{base}}/{{city}}` |
+| Straight after a host, as in `href="https://shop.example{{path}}"` | The path keeps its punctuation. Unless it's empty or begins with `/`, `?` or `#`, it's refused as `unsafe_link`. See Hosts, below |
 | Anywhere else: in a tag, an unquoted attribute, a comment, a script or a style, an `on…`, `style` or `srcdoc` attribute, an SVG animation's `to`, `from`, `by` or `values`, or a `javascript:`, `vbscript:` or `data:` link | The placeholder is refused as `misplaced_value` |
 
 The link attributes are `href`, `src`, `action`, `formaction`, `poster`, `cite`, `data`, `background`, `xlink:href`, `codebase`, `longdesc` and `manifest`. `ping`, `srcset` and `imagesrcset` hold several links, and each of those is treated in the same way. A value is never more than one of them, so write `srcset="{{small}} 1x, {{large}} 2x"`. In a srcset, its commas are percent-encoded too.
@@ -91,9 +92,23 @@ A value can't join an `&` before it to make a character reference. In `&{{filter
 
 Browsers read a few elements as markup or as text, by what's around them. If the two readings could end one in different places, as in `<textarea><a title="</textarea>`, every later placeholder is refused as `misplaced_value`. NOTES.md lists the cases.
 
-Values needn't be trusted, but templates and fragments are. The filler doesn't judge where a link leads or what an element does with an attribute, so don't give a stranger's value to `<script src>`, `<base href>` or a `<meta>` refresh. A value can also be `..` in a path, or add to a host that it follows with no `/` between, as in `https://shop.example{{path}}`.
+Values needn't be trusted, but templates and fragments are. The filler doesn't judge where a link leads or what an element does with an attribute, so don't give a stranger's value to `<script src>`, `<base href>` or a `<meta>` refresh. A value can also be `..` in a path, which turns `/orders/{{id}}/cancel` into `/cancel`.
 
 Declare the page as UTF-8. A browser that has to guess could be led by a value to choose ISO-2022-JP, in which no escaping holds.
+
+## Hosts
+A template doesn't say where its host ends, so the filler uses a simple rule. It's for links that begin `http://`, `https://` or `//`, in either case, including each link in a list. The host, with any port, runs to the next `/`, `\`, `?` or `#`. It's *whole* if it isn't empty and doesn't end in `.`, `-` or `:`. The template may have written it, or the value that began the link, as in `{{base}}{{path}}`.
+
+- A value straight after a whole host has to be empty, or begin with `/`, `?` or `#`. Any other is refused as `unsafe_link` before any of it is written. After an empty one, the host is still whole.
+- At a host's start, or after its `.`, `-` or `:`, a value is part of the host, and all but letters, digits and `-._~` is percent-encoded. A placeholder straight after that value, even an empty one, is refused as `misplaced_value`.
+- If a value leaves the host empty, the slash after it is refused as `unsafe_link`, since a browser would take the path for the host.
+
+| Instead of | Write |
+|-|-|
+| `https://cdn{{n}}.example` | `https://cdn-{{n}}.example`, or `https://{{cdn}}.example` with a value such as `cdn2` |
+| `https://{{host}}{{path}}` | `{{base}}{{path}}` with a `base` such as `https://shop.example`, or `https://{{host}}/{{page}}` for one part of a path |
+
+A value that begins a link or is part of a host still chooses where the link leads. A value can also add to the host in any other kind of link, such as `courier://order{{n}}` or `http:shop.example{{path}}`.
 
 ## Speed
 bench/main.stet times 64 MB templates. On one core of a server, with a 16 KB buffer, it fills about 7 GB/s of prose, 750 MB/s of dense markup, 500 MB/s of menu rows with seven tags each, and 1.5 GB/s of one long value. With a one-byte buffer, the menu rows run at 160 MB/s. The constant tables take about 225 KB.

@@ -77,7 +77,7 @@ spec fn Filler.plain_feed_value(self, input: [u8], is_last: Bool) -> Run {
   run = if escaped.reader.met_unsafe_link() {
     Filler { ..self, writer: done, phase: :scanning }.stopped_at_link(input[escaped.size..])
   } else if is_last {
-    ended = done.with_reader(escaped.reader.at_placeholder())
+    ended = done.with_reader(escaped.reader.at_placeholder(:value_end))
     Filler { ..self, writer: ended, phase: :scanning }.paused(:ended, [])
   } else {
     Filler { ..self, writer: done }.paused(:needs_input, [])

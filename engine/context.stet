@@ -1,12 +1,13 @@
 // Follows the HTML that's written, at one table lookup for each byte. The table is made from the
 // rules in markup.stet at build time.
 
+import ./link { Edge }
 import ./markup { Landmark, Place, State }
 
 // If the rules outgrow these, the build fails. A power of two for the states would make the columns
 // compete for the same cache sets.
-const max_states = 1952
-const max_classes = 50
+const max_states = 2144
+const max_classes = 51
 
 // A state's number in the table.
 pub type Context = u16 where it < max_states
@@ -23,7 +24,7 @@ type Table {
   places: [Place?; max_states] = [none; max_states],
   is_undecided: [Bool; max_states] = [false; max_states],
   is_in_reference: [Bool; max_states] = [false; max_states],
-  at_placeholder: Column = [0; max_states],
+  at_placeholder: [Column; 2] = [[0; max_states]; 2],  // One for each edge
   landmarks: [Landmark?; max_states] = [none; max_states],
   first_marked: Size = 0,
 }
@@ -62,7 +63,9 @@ pub fn is_undecided(context: Context) -> Bool { compiled.is_undecided[context] }
 
 pub fn is_in_reference(context: Context) -> Bool { compiled.is_in_reference[context] }
 
-pub fn at_placeholder(context: Context) -> Context { compiled.at_placeholder[context] }
+pub fn at_placeholder(context: Context, edge: Edge) -> Context {
+  compiled.at_placeholder[Int(edge)][context]
+}
 
 pub fn has_landmark(context: Context) -> Bool { context >= first_marked }
 
@@ -93,7 +96,7 @@ fn Table.keeps_text(self, byte: u8) -> Bool {
 }
 
 pub proof fn a_placeholder_is_safe(context: Context) {
-  claim if place(context) is not none { at_placeholder(context) != unsafe_link }
+  claim if place(context) is not none { at_placeholder(context, :value_start) != unsafe_link }
 
   prove are_placeholders_safe
 }
@@ -102,7 +105,7 @@ const are_placeholders_safe: Bool = compiled.has_safe_placeholders()
 
 fn Table.has_safe_placeholders(self) -> Bool {
   every context in 0..max_states {
-    @places[context] is none or @at_placeholder[context] != unsafe_link
+    @places[context] is none or @at_placeholder[Int(Edge.value_start)][context] != unsafe_link
   }
 }
 
@@ -112,7 +115,8 @@ fn reachable_states() -> List<State> {
   var seen = Set.of(found)
   while explored < found.size {
     state = found[explored]
-    for next in List.filled_by(256, byte => state.after(u8(byte))) + [state.at_placeholder()] {
+    at_edges = Edge.all.map(edge => state.at_placeholder(edge))
+    for next in List.filled_by(256, byte => state.after(u8(byte))) + at_edges {
       if not seen.has(next) {
         seen.add(next)
         found.push(next)
@@ -137,7 +141,9 @@ fn compile(states: [State]) -> Table {
     table.places[context] = state.place()
     table.is_undecided[context] = state.is_undecided()
     table.is_in_reference[context] = state is :in_reference(_)
-    table.at_placeholder[context] = context_of(state.at_placeholder(), contexts)
+    for edge in Edge.all {
+      table.at_placeholder[Int(edge)][context] = context_of(state.at_placeholder(edge), contexts)
+    }
   }
 
   for byte in 0..256 {

@@ -1,5 +1,5 @@
-// The rules for a link's start, which decides whether following it runs a script or leaves the
-// site.
+// The rules for a link's start, which decides whether following it runs a script, and which host it
+// leads to.
 //
 // Output can't be taken back, but a scheme means nothing until its colon. So its letters are
 // written as they come, and the colon is where it's judged.
@@ -29,21 +29,43 @@ pub type Link =
   // The template's slash follows a value's `http:`. Without a second, its path would be the host.
   | needs_slash(has_value: Bool)
   | before_host(has_value: Bool)  // A browser skips any more slashes, even the one of a path.
+  | in_host(Host)
   | after_ampersand(has_value: Bool)
-  | settled  // It has a harmless scheme, or is relative.
+  | settled  // It has a harmless scheme or is relative, and is past any host.
   | script
   | forbidden  // The byte that leads here mustn't be written.
 
+// How a host ends so far. `is_empty` says that a value has left all of the host empty.
+pub type Host =
+  | unfinished  // It ends in `.`, `-` or `:`, so a value may add to it.
+  | whole
+  | needs_path  // It's whole, and the value after it has written nothing yet.
+  | in_value(is_empty: Bool)
+  | after_value(is_empty: Bool)  // Another value could be meant as more of it, or as a path.
+  | after_ampersand(is_empty: Bool)
+
+pub type Edge = value_start | value_end
+
 pub const start: Link = :in_scheme("", has_value: false)
 
-// A value begins or ends here.
-pub fn Link.at_placeholder(self) -> Link {
+pub fn Link.at_placeholder(self, edge: Edge) -> Link {
   match self {
     :in_scheme(scheme, _) => :in_scheme(scheme, has_value: true)
     :after_colon(_) => :after_colon(has_value: true)
     :after_slash(_) => :after_slash(has_value: true)
     :needs_slash(_) => :needs_slash(has_value: true)
+    :before_host(_) if edge is :value_start => :in_host(:in_value(is_empty: true))
     :before_host(_) => :before_host(has_value: true)
+    :in_host(host) => :in_host(host.at_placeholder(edge))
+    else => self
+  }
+}
+
+fn Host.at_placeholder(self, edge: Edge) -> Host {
+  match self {
+    :unfinished if edge is :value_start => :in_value(is_empty: false)
+    :whole | :needs_path => if edge is :value_start { :needs_path } else { :whole }
+    :in_value(is_empty) if edge is :value_end => :after_value(is_empty)
     else => self
   }
 }
@@ -72,11 +94,17 @@ pub fn Link.after(self, byte: u8) -> Link {
       '?' | '#' => :settled
       else => :forbidden
     }
-    :after_slash(has_value) | :before_host(has_value) => match byte {
+    :after_slash(has_value) => match byte {
       '/' | '\\' => if has_value { :forbidden } else { :before_host(has_value: false) }
       '&' if has_value => :after_ampersand(has_value)
       else => :settled
     }
+    :before_host(has_value) => match byte {
+      '/' | '\\' => if has_value { :forbidden } else { self }
+      '&' => :in_host(:after_ampersand(is_empty: has_value))
+      else => Host.unfinished.after(byte)
+    }
+    :in_host(host) => host.after(byte)
     :after_ampersand(has_value) if may_hide_syntax(byte) => if has_value {
       :forbidden
     } else {
@@ -87,11 +115,36 @@ pub fn Link.after(self, byte: u8) -> Link {
   }
 }
 
-pub fn Link.takes_value(self) -> Bool { self is not :after_ampersand(_) | :script | :forbidden }
+fn Host.after(self, byte: u8) -> Link {
+  if self is :needs_path {
+    return if byte is '/' | '?' | '#' { :settled } else { :forbidden }
+  }
 
-// Whether a value here could help to decide what kind of link this is.
+  if self is :after_ampersand(true) and may_hide_syntax(byte) { return :forbidden }
+
+  is_empty = self is :in_value(true) | :after_value(true)
+  match byte {
+    '/' | '\\' if is_empty => :forbidden
+    '#' if self is :after_ampersand(_) => :in_host(:whole)  // It's in a character reference.
+    '/' | '\\' | '?' | '#' => :settled
+    _ if self is :in_value(_) => :in_host(:in_value(is_empty: false))
+    '&' => :in_host(:after_ampersand(is_empty))
+    '.' | '-' | ':' => :in_host(:unfinished)
+    else => :in_host(:whole)
+  }
+}
+
+pub fn Link.takes_value(self) -> Bool {
+  self is not :after_ampersand(_) | :script | :forbidden
+    and self is not :in_host(:after_value(_) | :after_ampersand(_))
+}
+
+// A value here is all of a link, or all that follows its host.
+pub fn Link.keeps_punctuation(self) -> Bool { self == start or self is :in_host(:whole) }
+
+// Whether a value here could help to decide the link's scheme or its host.
 pub fn Link.is_undecided(self) -> Bool {
-  self is :in_scheme(_, _) | :after_colon(_) | :after_slash(_) | :needs_slash(_) | :before_host(_)
+  @takes_value() and self is not :settled | :in_host(:in_value(false))
 }
 
 fn judge(scheme: Str, has_value: Bool) -> Link {

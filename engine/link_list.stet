@@ -1,7 +1,7 @@
 // Finds where each link begins in an attribute that holds several. A ping has blanks between them.
 // A srcset reads `a.jpg 1x, b.jpg 2x`, where a comma in the middle of a link is only part of it.
 
-import ./link { Link }
+import ./link { Edge, Link }
 
 pub type Position =
   | only_link
@@ -45,8 +45,8 @@ pub fn LinkList.after(self, byte: u8) -> LinkList {
   LinkList { position, current }
 }
 
-pub fn LinkList.at_placeholder(self) -> LinkList {
-  LinkList { ..self, current: @current.at_placeholder() }
+pub fn LinkList.at_placeholder(self, edge: Edge) -> LinkList {
+  LinkList { ..self, current: @current.at_placeholder(edge) }
 }
 
 // Only here can the bytes of an escaped value change anything.

@@ -3,7 +3,7 @@
 // They're written to be read, and only run at build time, when context.stet makes them a table.
 
 import ./cdata { Cdata }
-import ./link
+import ./link { Edge }
 import ./link_list { LinkList, Position }
 import ./nesting { Container }
 import ./words
@@ -108,8 +108,9 @@ pub fn State.place(self) -> Place? {
 }
 
 fn place_in(links: LinkList) -> Place? {
-  if links.current == link.start {
-    return if links.position is :before_image | :in_image { :listed_image } else { :whole_link }
+  if links.current.keeps_punctuation() {
+    is_image = links.position is :before_image | :in_image | :after_comma
+    return if is_image { :listed_image } else { :whole_link }
   }
 
   if links.current.takes_value() { :link_part } else { none }
@@ -121,10 +122,11 @@ pub fn State.is_undecided(self) -> Bool {
     or (self is :in_tag(_, :quoted(_, :link(links))) and links.is_undecided())
 }
 
-pub fn State.at_placeholder(self) -> State {
+pub fn State.at_placeholder(self, edge: Edge) -> State {
   if self is :marked(_, inner) { return inner }
-  :in_tag(element, :quoted(quote, :link(so_far))) = self else return self
-  :in_tag(element, :quoted(quote, :link(so_far.at_placeholder())))
+  :in_tag(element, :quoted(quote, :link(so_far))) = @inner() else return self
+  next: State = :in_tag(element, :quoted(quote, :link(so_far.at_placeholder(edge))))
+  if self is :in_reference(_) { :in_reference(next) } else { next }
 }
 
 pub fn State.after(self, byte: u8) -> State {

@@ -30,7 +30,7 @@ pub Problem is Shown {
       :includes_itself => "a fragment includes itself"
       :fragments_too_deep => "fragments are nested more than {fragments.max_depth} deep"
       :misplaced_value => "a placeholder is where no escape would make its value safe"
-      :unsafe_link => "a value could give a link an unsafe scheme, or turn its path into a host"
+      :unsafe_link => "a value could give a link an unsafe scheme, or change its host"
     }
   }
 }

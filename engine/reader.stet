@@ -5,6 +5,7 @@
 // different places, the reader is lost, and no value may follow.
 
 import ./context { Context }
+import ./link { Edge }
 import ./markup { Landmark, Place }
 import ./nesting { Nesting }
 
@@ -42,12 +43,12 @@ pub fn Reader.place(self) -> Place? {
   if @as_text == context.raw_text { context.place(@as_markup) } else { none }
 }
 
-pub fn Reader.at_placeholder(self) -> Reader {
-  claim if @place() is not none { not result.met_unsafe_link() } by {
+pub fn Reader.at_placeholder(self, edge: Edge) -> Reader {
+  claim if edge is :value_start and @place() is not none { not result.met_unsafe_link() } by {
     context.a_placeholder_is_safe(@as_markup)
   }
 
-  Reader { ..self, as_markup: context.at_placeholder(@as_markup) }
+  Reader { ..self, as_markup: context.at_placeholder(@as_markup, edge) }
 }
 
 pub inline fn Reader.follow(edit self, byte: u8) {

@@ -131,11 +131,11 @@ pub fn Writer.begin_value(edit self) -> Place? {
   claim if result is not none { not @met_unsafe_link() }
 
   place = @reader.place()
-  @reader = @reader.at_placeholder()
+  @reader = @reader.at_placeholder(:value_start)
   place
 }
 
-pub fn Writer.end_value(edit self) { @reader = @reader.at_placeholder() }
+pub fn Writer.end_value(edit self) { @reader = @reader.at_placeholder(:value_end) }
 
 // What escaping does to the reader, how many bytes it consumes and what it writes, given endless
 // room.
@@ -200,7 +200,7 @@ pub fn Writer.write_value(edit self, place: Place, input: [u8], edit output: [u8
 
   var consumed: Size = 0, written = @drain(edit output)
 
-  // The reader only has to follow a value's first few bytes, if any.
+  // The reader only has to follow a value's start, at most to the end of a host.
   while @reader.is_undecided() and consumed < input.size and written < output.size {
     invariant @pending.stays_in(place) and written <= output.size
     invariant consumed <= input.size and (written == output.size or not @has_pending())

@@ -61,6 +61,28 @@ test "each image in a srcset has its own host" {
   expect outcome.output.utf8() == `<img srcset="//img.example/w_400%2Ch_300/a.jpg 1x, //img.example`
 }
 
+test "a whole host is kept, however it's spelled" {
+  host = each(" hTTps://", "\\\\", "http:/\\", "ht\ntps:\t/\r/", "https:///")
+    + each("a", "a\n", "[::1]", "a:80", "shop&#46;example", "caf&eacute;", "&#233;cole", "a&b")
+  expect link(host + `{{x}}`, [("x", ".evil.example")]) == (host, :unsafe_link)
+  expect link(host + `{{x}}`, [("x", "/a/b")]) == ("{host}/a/b", none)
+}
+
+test "a host carries on across sections and fragments" {
+  site = Site {
+    values: [("scheme", "https"), ("x", "evil")],
+    fragments: [("origin", `{{scheme}}://shop.example`), ("domain", `//shop.{{x}}`)],
+  }
+
+  rest = `{{?is_local}}:{{/}}{{# a note }}{{x}}`
+  expect run(opening + `{{>origin}}` + rest, site).refusal?.problem == :unsafe_link
+  expect run(opening + `{{>domain}}` + rest, site).refusal?.problem == :misplaced_value
+}
+
+test "a placeholder is refused straight after an & in a host" {
+  expect link(`//{{x}}&{{x}}#47;menu`, [("x", "")]) == ("//&", :misplaced_value)
+}
+
 test "an empty host is refused before the slash of the path" {
   start = each("https://", "//")
   template = start + `{{cdn}}/{{city}}/menu.js`

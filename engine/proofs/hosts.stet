@@ -23,7 +23,9 @@ pub proof fn a_path_never_becomes_a_host(pieces: [List<u8>], path_at: Int) {
   a_path_shuts_hosts_out(pieces, path_at)
 }
 
-spec fn is_whole(host: [u8]) -> Bool { host.size > 0 and host[host.size - 1] is not '.' | '-' | ':' }
+spec fn is_whole(host: [u8]) -> Bool {
+  host.size > 0 and host[host.size - 1] is not '.' | '-' | ':'
+}
 
 // If a value is asked for after a whole host, it leaves that host as it was, or is forbidden. It's
 // forbidden just if it begins with anything but `/`, `?` or `#`, and then at its first byte.
@@ -38,6 +40,19 @@ pub proof fn a_value_never_changes_a_whole_host(before: [List<u8>], host: List<u
 
   claim link is :forbidden or url == :in_host(host) or url == :with_host(host)
   claim (link is :forbidden) == (value.size > 0 and value[0] is not '/' | '?' | '#')
+
+  earlier = before[..before.size - 1]
+  text = before[before.size - 1]
+  always_in_step(earlier)
+  in_step_after_all(link_after(earlier), url_after(earlier), text)
+  if value.size > 0 { nothing_changes_past_a_host(host, value[1..]) }
+}
+
+proof fn nothing_changes_past_a_host(host: List<u8>, rest: [u8]) {
+  claim Link.settled.after_all(rest) is :settled and Link.forbidden.after_all(rest) is :forbidden
+  claim Url.with_host(host).after_all(rest) == :with_host(host)
+
+  if rest.size > 0 { nothing_changes_past_a_host(host, rest[1..]) }
 }
 
 // The rules and the standard are at the same point, unless the link is already forbidden.
@@ -47,9 +62,15 @@ spec fn in_step(link: Link, url: Url) -> Bool {
     :at_root => link is :after_slash(_)
     :after_http => link is :after_colon(_)
     :after_http_slash => link is :after_slash(_) | :needs_slash(_)
-    :before_host => link is :before_host(_)
+    :before_host => link is :before_host(_) | :in_host(:in_value(true) | :after_value(true))
+    :in_host(host) => link is :in_host(:in_value(false) | :after_value(false))
+      or if is_whole(host) {
+        link is :in_host(:whole | :needs_path)
+      } else {
+        link is :in_host(:unfinished)
+      }
     :with_scheme(_) => link is :settled | :script
-    :in_host(_) | :with_host(_) | :may_have_host | :without_host | :relative => link is :settled
+    :with_host(_) | :may_have_host | :without_host | :relative => link is :settled
   }
 }
 
@@ -57,6 +78,7 @@ proof fn in_step_after_all(link: Link, url: Url, bytes: [u8]) {
   require in_step(link, url) and not bytes.has('&')
 
   claim in_step(link.after_all(bytes), url.after_all(bytes))
+  claim if link.after_all(bytes) is :in_host(:in_value(_)) { link is :in_host(:in_value(_)) }
 
   if bytes.size > 0 {
     in_step_after_all(link.after(bytes[0]), url.after(bytes[0]), bytes[1..])

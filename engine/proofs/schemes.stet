@@ -72,7 +72,8 @@ pub spec fn runs_script(scheme: [u8]) -> Bool {
 // The pieces are the template's text and a value's, in turn. So a value begins or ends after each.
 pub spec fn link_after(pieces: [List<u8>]) -> Link {
   last = pieces.last() else return start
-  link_after(pieces[..pieces.size - 1]).after_all(last).at_placeholder()
+  edge: Edge = if pieces.size % 2 == 1 { :value_start } else { :value_end }
+  link_after(pieces[..pieces.size - 1]).after_all(last).at_placeholder(edge)
 }
 
 pub spec fn url_after(pieces: [List<u8>]) -> Url {
@@ -185,7 +186,8 @@ spec fn agree(link: Link, url: Url, has_value: Bool) -> Bool {
     :after_http => link == :after_colon(has_value: false)
     :after_http_slash => link == :after_slash(has_value: false)
     :before_host => link == :before_host(has_value: false)
-    :in_host(_) | :with_host(_) | :may_have_host | :without_host | :relative => link is :settled
+    :in_host(_) => link is :in_host(:unfinished | :whole)
+    :with_host(_) | :may_have_host | :without_host | :relative => link is :settled
   }
 }
 
