@@ -111,6 +111,12 @@ test "a character reference after a value can't hide the slash of the path" {
     == ("{before}{value}&", :unsafe_link)
 }
 
+test "an empty host is refused when its slashes are character references" {
+  start = "https:&#x2F;&#x2F;"
+  expect link(start + `{{cdn}}/{{city}}`, [("cdn", ""), ("city", "evil.example")])
+    == (start, :unsafe_link)
+}
+
 const slashes = ascii_set("/\\")
 const ends_host = ascii_set("/\\?#")
 
