@@ -157,3 +157,17 @@ test "a path after a value is refused just if it would become the host" {
     }
   }
 }
+
+test "no character reference before an empty value lets the path become the host" {
+  scheme = each("", "https:")
+  for scraps in runs_of(["/", "&#47;", "&#92", "&sol;", "&Tab;", "&eacute;", "_"], 3) {
+    start = scheme + scraps
+    (written, problem) = link(start + `{{x}}/lyon`, [("x", "")])
+    expect (start, host_of(written)) == (start, host_of(start))
+
+    // Once there's a plain byte, the path is safe. Only a scheme may be in doubt.
+    if start.contains("_") and (scheme != "" or start.starts_with("/")) {
+      expect (start, problem) == (start, none)
+    }
+  }
+}
