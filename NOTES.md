@@ -3,7 +3,8 @@
 ## Open questions
 - SPEC.md doesn't say who decides where a value lands. The filler works it out by following the HTML that it writes, so a template's author can't pick the wrong escape.
 - SPEC.md names three places for a value. Anywhere else, such as in a script or an unquoted attribute, the placeholder is refused, since none of the three escapes is safe there.
-- Should the rules for a host cover `http:shop.example{{path}}` and `http:/shop.example{{path}}`? A browser only finds a host there on a page with the other scheme. They don't begin `http://`, so a value can still add to that name.
+- Should the rules for a host cover `http:shop.example{{path}}` and `http:/shop.example{{path}}`? A browser only finds a host there on a page with the other scheme. They don't begin `http://`, so a value can still add to that name. So it can if the two slashes are character references.
+- Should the template be able to carry on a whole host after an empty value? In `https://shop.example{{path}}.{{format}}`, an empty `path` makes the `.` and `format` part of the host, since a host runs to the next `/`, `\`, `?` or `#`. It can't be told from `https://shop{{empty}}.{{domain}}`, so it's written, and README.md warns of it.
 - SPEC.md asks for fixed stacks and gives no sizes. They hold 64 sections and 32 fragments, and a name has up to 64 bytes.
 
 ## Rules that must always hold
@@ -31,7 +32,8 @@
 - A placeholder is also refused after such a reference, as in `href="caf&eacute;/{{dish}}"`. With `./` before it, that link is fine.
 - In `href="{{base}}{{path}}"`, `path` only keeps its punctuation if `base` ends in a whole host. It doesn't if `base` is empty.
 - The rules for a host read a link's start as a browser does. They ignore leading blanks, tabs and line breaks, take `\` for `/`, and skip a third slash.
-- A character reference in a host counts as letters of its name, whatever it stands for. A placeholder straight after an `&` there is refused as `misplaced_value`.
+- A character reference in a host counts as letters of its name, whatever it stands for. A placeholder is refused as `misplaced_value` straight after an `&` there, or if the host so far is only references.
+- Until a link has more than slashes and references, any reference may be a slash. So `/&#26085;/{{x}}/menu` is refused as `unsafe_link` if `x` is empty.
 - A value that begins a link may name a host by itself. If it stops short of one, as `/`, `//` and `https://` do, a slash after it is refused as `unsafe_link`. So is a character reference that could hide one.
 - After a value that leaves the link at `http:` or `https:`, the template may write `//` and a host. With only one slash, that's written and the path is refused, since an https page reads `http:/menu` as the host `menu`.
 - A scheme that the template writes in full, such as `courier:`, is trusted.

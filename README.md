@@ -108,7 +108,7 @@ A template doesn't say where its host ends, so the filler uses a simple rule. It
 | `https://cdn{{n}}.example` | `https://cdn-{{n}}.example`, or `https://{{cdn}}.example` with a value such as `cdn2` |
 | `https://{{host}}{{path}}` | `{{base}}{{path}}` with a `base` such as `https://shop.example`, or `https://{{host}}/{{page}}` for one part of a path |
 
-A value that begins a link or is part of a host still chooses where the link leads. A value can also add to the host in any other kind of link, such as `courier://order{{n}}` or `http:shop.example{{path}}`.
+A value that begins a link or is part of a host still chooses where the link leads. A value can also add to the host in any other kind of link, such as `courier://order{{n}}`, `http:shop.example{{path}}` or one whose two slashes are character references. And the template's own text carries a host on after an empty value: in `https://shop.example{{path}}.{{format}}`, an empty `path` makes `format` part of the host, so give it at least `/`.
 
 ## Speed
 bench/main.stet times 64 MB templates. On one core of a server, with a 16 KB buffer, it fills about 7 GB/s of prose, 750 MB/s of dense markup, 500 MB/s of menu rows with seven tags each, and 1.5 GB/s of one long value. With a one-byte buffer, the menu rows run at 160 MB/s. The constant tables take about 225 KB.

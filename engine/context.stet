@@ -6,8 +6,8 @@ import ./markup { Landmark, Place, State }
 
 // If the rules outgrow these, the build fails. A power of two for the states would make the columns
 // compete for the same cache sets.
-const max_states = 2144
-const max_classes = 51
+const max_states = 2208
+const max_classes = 52
 
 // A state's number in the table.
 pub type Context = u16 where it < max_states

@@ -29,6 +29,8 @@ pub type Link =
   // The template's slash follows a value's `http:`. Without a second, its path would be the host.
   | needs_slash(has_value: Bool)
   | before_host(has_value: Bool)  // A browser skips any more slashes, even the one of a path.
+  // Only slashes and character references have come, so a host may not have begun yet.
+  | obscured(is_in_reference: Bool, is_in_host: Bool)
   | in_host(Host)
   | after_ampersand(has_value: Bool)
   | settled  // It has a harmless scheme or is relative, and is past any host.
@@ -56,6 +58,9 @@ pub fn Link.at_placeholder(self, edge: Edge) -> Link {
     :needs_slash(_) => :needs_slash(has_value: true)
     :before_host(_) if edge is :value_start => :in_host(:in_value(is_empty: true))
     :before_host(_) => :before_host(has_value: true)
+    :obscured(_, _) if edge is :value_start => :after_slash(has_value: true)
+    // A value's only reference is `&amp;`, which hides nothing.
+    :obscured(_, is_in_host) => if is_in_host { :in_host(:whole) } else { :settled }
     :in_host(host) => :in_host(host.at_placeholder(edge))
     else => self
   }
@@ -87,6 +92,7 @@ pub fn Link.after(self, byte: u8) -> Link {
       '/' | '\\' if has_value => :needs_slash(has_value: false)
       '/' | '\\' => :after_slash(has_value: false)
       '&' if has_value => :after_ampersand(has_value)
+      '&' => :obscured(is_in_reference: true, is_in_host: false)
       else => :settled
     }
     :needs_slash(has_value) => match byte {
@@ -97,12 +103,21 @@ pub fn Link.after(self, byte: u8) -> Link {
     :after_slash(has_value) => match byte {
       '/' | '\\' => if has_value { :forbidden } else { :before_host(has_value: false) }
       '&' if has_value => :after_ampersand(has_value)
+      '&' => :obscured(is_in_reference: true, is_in_host: false)
       else => :settled
     }
     :before_host(has_value) => match byte {
       '/' | '\\' => if has_value { :forbidden } else { self }
-      '&' => :in_host(:after_ampersand(is_empty: has_value))
+      '&' if has_value => :in_host(:after_ampersand(is_empty: true))
+      '&' => :obscured(is_in_reference: true, is_in_host: true)
       else => Host.unfinished.after(byte)
+    }
+    :obscured(is_in_reference, is_in_host) => match byte {
+      'a'..='z' | 'A'..='Z' | '0'..='9' | '#' if is_in_reference => self
+      ';' if is_in_reference => :obscured(is_in_reference: false, is_in_host)
+      '&' => :obscured(is_in_reference: true, is_in_host)
+      '/' | '\\' => :obscured(is_in_reference: false, is_in_host: false)
+      else => if is_in_host { Host.unfinished.after(byte) } else { :settled }
     }
     :in_host(host) => host.after(byte)
     :after_ampersand(has_value) if may_hide_syntax(byte) => if has_value {
@@ -135,7 +150,7 @@ fn Host.after(self, byte: u8) -> Link {
 }
 
 pub fn Link.takes_value(self) -> Bool {
-  self is not :after_ampersand(_) | :script | :forbidden
+  self is not :after_ampersand(_) | :obscured(_, true) | :script | :forbidden
     and self is not :in_host(:after_value(_) | :after_ampersand(_))
 }
 

@@ -79,8 +79,9 @@ test "a host carries on across sections and fragments" {
   expect run(opening + `{{>domain}}` + rest, site).refusal?.problem == :misplaced_value
 }
 
-test "a placeholder is refused straight after an & in a host" {
+test "a placeholder is refused where a character reference leaves a host in doubt" {
   expect link(`//{{x}}&{{x}}#47;menu`, [("x", "")]) == ("//&", :misplaced_value)
+  expect link(`//&eacute;{{x}}`, [("x", ".evil.example")]) == ("//&eacute;", :misplaced_value)
 }
 
 test "an empty host is refused before the slash of the path" {
@@ -115,6 +116,13 @@ test "an empty host is refused when its slashes are character references" {
   start = "https:&#x2F;&#x2F;"
   expect link(start + `{{cdn}}/{{city}}`, [("cdn", ""), ("city", "evil.example")])
     == (start, :unsafe_link)
+}
+
+test "a path or a host that begins with a character reference still takes values" {
+  start = each("/&eacute;t&eacute;/", "/&#26085;/item", "/&#26085;/", "//&eacute;cole.example/")
+  expect link(start + `{{x}}/`, [("x", "a/b")]) == ("{start}a%2Fb/", none)
+  expect link(`{{a}}{{b}}`, [("a", "//&"), ("b", "/menu")]) == ("//&amp;/menu", none)
+  expect link(`{{a}}/menu`, [("a", "/&")]) == ("/&amp;/menu", none)
 }
 
 const slashes = ascii_set("/\\")
