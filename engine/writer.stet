@@ -215,11 +215,17 @@ pub fn Writer.write_value(edit self, place: Place, input: [u8], edit output: [u8
     }
 
     prove escape.stays_in(place)  // This makes the proof quick.
-    @reader.follow_all(escape.word.le_bytes()[..escape.size])
+
+    // Nearly every byte of a host stands for itself, and is faster to follow without a loop.
+    if escape.size == 1 {
+      @reader.follow(u8.wrap(escape.word))
+    } else {
+      @reader.follow_all(escape.word.le_bytes()[..escape.size])
+    }
+
     if @met_unsafe_link() { return (consumed, written) }
     consumed += 1
-    @pending = escape
-    written += @drain(edit output[written..])
+    written = @put(escape, edit output, written)
   }
 
   table = escapes.for_place(place)
@@ -232,16 +238,21 @@ pub fn Writer.write_value(edit self, place: Place, input: [u8], edit output: [u8
 
     escape = table[input[consumed]]
     consumed += 1
-    if written + 8 <= output.size {
-      output.store_le64(written, escape.word)
-      written += escape.size
-    } else {
-      @pending = escape
-      written += @drain(edit output[written..])
-    }
+    written = @put(escape, edit output, written)
   }
 
   (consumed, written)
+}
+
+// Writes as much of an escape as fits, and returns where that ends.
+inline fn Writer.put(edit self, escape: Escape, edit output: [u8], at: Size) -> Size {
+  if at + 8 <= output.size {
+    output.store_le64(at, escape.word)
+    at + escape.size
+  } else {
+    @pending = escape
+    at + @drain(edit output[at..])
+  }
 }
 
 fn Writer.drain(edit self, edit output: [u8]) -> Size {
