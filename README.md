@@ -111,7 +111,7 @@ A template doesn't say where its host ends, so the filler uses a simple rule. It
 A value that begins a link or is part of a host still chooses where the link leads. A value can also add to the host in any other kind of link, such as `courier://order{{n}}`, `http:shop.example{{path}}` or one whose two slashes are character references. And the template's own text carries a host on after an empty value: in `https://shop.example{{path}}.{{format}}`, an empty `path` makes `format` part of the host, so give it at least `/`.
 
 ## Speed
-bench/main.stet times 64 MB templates. On one core of a server, with a 16 KB buffer, it fills about 7 GB/s of prose, 750 MB/s of dense markup, 500 MB/s of menu rows with seven tags each, and 1.5 GB/s of one long value. With a one-byte buffer, the menu rows run at 160 MB/s. The constant tables take about 225 KB.
+bench/main.stet times 64 MB templates. On one core of a server, with a 16 KB buffer, it fills about 7 GB/s of prose, 750 MB/s of dense markup, 500 MB/s of menu rows with seven tags each, and 1.5 GB/s of one long value. With a one-byte buffer, the menu rows run at 160 MB/s. The constant tables take about 275 KB.
 
 ## What's proved, and what's tested
 These are proved for every input:
@@ -123,13 +123,18 @@ These are proved for every input:
 - `{{?name}}` and `{{!name}}` ask about that name, and the first branch is true just if you answer true or false respectively. `{{:}}` turns the innermost branch over, `{{/}}` ends it, and no other tag changes a branch. A section inside a false branch opens without a question.
 - The output, the questions and the refusal are the same wherever a template, a fragment or a value is cut, and with any size of buffer. Each call is proved to match a version that takes a byte at a time and has no buffer. That version shares the filler's rules for a single byte or tag, so this doesn't say that those are right.
 - A fragment is open from when it's asked for until it has ended. Outside a false branch, `feed` refuses `{{>name}}` as `includes_itself` if that fragment is open, and otherwise asks for it unless 32 are open.
-- A value never writes `<` or `>`. Where the filler has found it to be in an attribute or a link, it writes no quote. In a link it writes no space, lower control byte or backslash, after a link's start none of `:/?#&=@;,`, and where it's found to begin one of a srcset's links no comma.
-- If a placeholder comes before the end of a link's scheme, the rules in engine/link.stet forbid the link just if it gets a scheme other than http, https, mailto or tel, as the URL standard reads it. If one comes after the start of a path on the page's own site, they forbid the link just if it then names a host. Both hold for any number of placeholders. The rules also notice any `javascript:`, `vbscript:` or `data:` link that a template writes. These proofs only follow a link up to its first `&`.
+- A value never writes `<` or `>`. Where the filler has found it to be in an attribute or a link, it writes no quote. In a link it writes no space, lower control byte or backslash, and in one that's found to be a srcset's no comma. Unless it's found to begin the link or follow a whole host, it writes none of `:/?#&=@;,`.
+- If a placeholder comes before the end of a link's scheme, the rules in engine/link.stet forbid the link just if it gets a scheme other than http, https, mailto or tel, as the URL standard reads it. If one comes after the start of a path on the page's own site, they forbid the link just if it then names a host. Both hold after any number of placeholders, up to where a value next begins or ends. The rules also notice any `javascript:`, `vbscript:` or `data:` link that a template writes.
+- If the template follows a value with a path that begins with one slash, and the link has no host yet, those rules forbid it before it gets one, whatever values come later.
+- If a value is asked for straight after a whole host, those rules forbid its first byte just if that isn't `/`, `?` or `#`. Otherwise the value leaves the host as it was.
+
+The proofs about engine/link.stet only follow a link up to its first `&`.
 
 These are only tested:
 - Finding where a value lands. Each ASCII byte is tried at about 50 points in tags, comments and scripts, against an independent HTML tokenizer, which also checks that a hostile value leaves the shape of random markup alone.
 - Refusing a placeholder where browsers could disagree. That tokenizer covers titles, textareas, CDATA, and scripts and styles in SVG. The other cases have examples written by hand, and none has been tried in a real browser.
-- That the filler acts on the rules for links, and what it does with a character reference at a link's start. The table that it runs is compared with the rules for every state and byte.
+- That the filler acts on the rules for links, and what it does with a character reference at a link's start or in its host. The table that it runs is compared with the rules for every state and byte.
+- Which placeholders in or after a host are asked for, which values keep their punctuation, and that a harmless path isn't refused. Drawn links, alone and in lists, are compared with a plain version of the rules under Hosts.
 - Which attributes hold links, and where each link in a list begins. Drawn lists are split up again by the HTML standard's rules.
 - Reading placeholders, comments and `{{{}}`, refusing malformed templates, and that an escaped value reads back as it was supplied, even after an `&`. Generated pages are also compared with a plain expander that shares none of the filler's code.
 
