@@ -125,7 +125,7 @@ These are proved for every input:
 - A fragment is open from when it's asked for until it has ended. Outside a false branch, `feed` refuses `{{>name}}` as `includes_itself` if that fragment is open, and otherwise asks for it unless 32 are open.
 - A value never writes `<` or `>`. Where the filler has found it to be in an attribute or a link, it writes no quote. In a link it writes no space, lower control byte or backslash, and in one that's found to be a srcset's no comma. Unless it's found to begin the link or follow a whole host, it writes none of `:/?#&=@;,`.
 - If a placeholder comes before the end of a link's scheme, the rules in engine/link.stet forbid the link just if it gets a scheme other than http, https, mailto or tel, as the URL standard reads it. If one comes after the start of a path on the page's own site, they forbid the link just if it then names a host. Both hold after any number of placeholders, up to where a value next begins or ends. The rules also notice any `javascript:`, `vbscript:` or `data:` link that a template writes.
-- If the template follows a value with a path that begins with one slash, and the link has no host yet, those rules forbid it before it gets one, whatever values come later.
+- If the template follows a value with a single slash, and the link has no host yet, those rules forbid it before it gets one, whatever values come later. This leaves out a slash with a tab or a line break straight after it.
 - If a value is asked for straight after a whole host, those rules forbid its first byte just if that isn't `/`, `?` or `#`. Otherwise the value leaves the host as it was.
 
 The proofs about engine/link.stet only follow a link up to its first `&`.
