@@ -3,8 +3,6 @@
 ## Open questions
 - SPEC.md doesn't say who decides where a value lands. The filler works it out by following the HTML that it writes, so a template's author can't pick the wrong escape.
 - SPEC.md names three places for a value. Anywhere else, such as in a script or an unquoted attribute, the placeholder is refused, since none of the three escapes is safe there.
-- Should the rules for a host cover `http:shop.example{{path}}` and `http:/shop.example{{path}}`? A browser only finds a host there on a page with the other scheme. They don't begin `http://`, so a value can still add to that name. So it can if the two slashes are character references.
-- Should the template be able to carry on a whole host after an empty value? In `https://shop.example{{path}}.{{format}}`, an empty `path` makes the `.` and `format` part of the host, since a host runs to the next `/`, `\`, `?` or `#`. It can't be told from `https://shop{{empty}}.{{domain}}`, so it's written, and README.md warns of it.
 - SPEC.md asks for fixed stacks and gives no sizes. They hold 64 sections and 32 fragments, and a name has up to 64 bytes.
 
 ## Rules that must always hold
@@ -19,6 +17,8 @@
 - Decided: a template that puts a placeholder in `<script src>`, `<base href>` or a `<meta>` refresh has chosen to trust that value. These get no rule of their own.
 - Decided: a value of `..` is written. It stays on the same site, and refusing it would let one odd dish's name stop a whole menu.
 - Decided: a value's control bytes are written in text and attributes, and a page has to declare UTF-8.
+- Decided: the rules for a host don't cover `http:shop.example{{path}}`, `http:/shop.example{{path}}` or a link whose two slashes are character references, so a value can still add to that name. README.md warns of it.
+- Decided: the template's own text carries on a whole host after an empty value. In `https://shop.example{{path}}.{{format}}`, an empty `path` makes the `.` and `format` part of the host. README.md warns of it.
 - Decided: the cautious refusals below remain, though they stop some harmless pages.
 - A false branch still has to be well formed, and its sections count toward the limit.
 - A tag or a section has to end in the template or fragment where it began. HTML needn't: a fragment may open a tag that its includer closes.
