@@ -8,10 +8,11 @@
 ## Rules that must always hold
 1. A value that I supply is never read as template syntax.
 2. Nothing in a false branch is asked of me, or written.
-3. I get the same output, or the same refusal, however I cut up the input, and with a one-byte output buffer as with a large one.
-4. A fragment that includes itself, directly or through others, is refused.
+3. I get the same output, questions and refusal however I cut up the input, and with any size of buffer.
+4. A fragment that includes itself, directly, through others or through a list, is refused.
 5. A value can't break out of the text, attribute or link that it lands in, give a link a scheme that runs a script, change a host that was whole before it, or turn my template's path into a host.
-6. Filling never allocates, and no template or value can crash it or make a call hang.
+6. Filling never allocates, and no template or value can crash it or make a call hang, even an endless list with an empty row.
+7. A list gives the same page as its row written out once for each item, with the separator between. Nothing is asked for or written for an item that I didn't say was there.
 
 ## Other rules
 - Decided: a template that puts a placeholder in `<script src>`, `<base href>` or a `<meta>` refresh has chosen to trust that value. These get no rule of their own.
@@ -22,6 +23,12 @@
 - Decided: the cautious refusals below remain, though they stop some harmless pages.
 - A false branch still has to be well formed, and its sections count toward the limit.
 - A tag or a section has to end in the template or fragment where it began. HTML needn't: a fragment may open a tag that its includer closes.
+- A list is a section. I'm asked for another item at its opening tag and at the tag that ends each row, until I say no.
+- A separator belongs to the later item, and is a false branch after a no. The empty branch is true just if my first answer was no.
+- I'm only sent back after a yes to an item other than the first, once any separator is written. That's to the end of the list's opening tag.
+- At any pause or refusal, I can read each list whose item is being asked about or written. A list stops being one of them as soon as I say no.
+- `{{,}}` is refused as `misplaced_separator`, even in a false branch, unless it ends the row of a list that began in the same template or fragment.
+- A list's empty branch is first read after my no. So a fault in it, or a missing `{{/}}` after it, is refused once all the rows are written.
 - A `{` that ends a fragment is text, and doesn't join with a `{` after the fragment.
 - Nothing is remembered, so a name that's used twice is asked for twice.
 - Fragments are the same if their names match byte for byte. The outermost template has no name, so if it includes itself, the refusal comes inside that copy.
