@@ -20,6 +20,8 @@ fn print_filled(edit filler: Filler, template: [u8], edit buffer: [u8]) {
       :needs_input | :needs_room => {}
       :needs_value => print_value(edit filler, "Fish & Chips", edit buffer)
       :needs_condition => filler.answer(true)
+      :needs_item => filler.answer_item(false)
+      :needs_rewind(offset) => rest = template[offset..]
       // allow(may-not-terminate): the filler limits how deep fragments nest.
       :needs_fragment => print_filled(edit filler, `<a href="/{{dish}}">{{dish}}</a>`, edit buffer)
       :ended => return

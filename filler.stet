@@ -24,6 +24,8 @@ pub const max_section_depth = sections.max_depth
 pub const max_fragment_depth = fragments.max_depth
 
 pub type Problem = problem.Problem
+pub type OpenList = sections.OpenList
+pub type OpenLists = sections.OpenLists
 
 // `offset` is how many bytes of the template or the fragment had been read. That's the position of
 // a byte that's wrong, or the end of a tag that's out of place.
@@ -39,6 +41,9 @@ pub type Pause =
   | needs_room       // The output is full. Repeat the call with what wasn't consumed.
   | needs_value      // Pass the value of `name()` to `feed_value`.
   | needs_condition  // Tell `answer` whether `name()` is true.
+  | needs_item       // Tell `answer_item` whether the list `name()` has another item.
+  // Feed this template or fragment again from `offset`, even if its last piece has been offered.
+  | needs_rewind(offset: Int)
   // Pass the fragment `name()` to `feed`, and resume this source when it has ended.
   | needs_fragment
   | ended             // The template, fragment or value that was being fed is completely written.
@@ -61,6 +66,8 @@ type Phase =
   | writing_brace
   | awaiting_value(Place)
   | awaiting_condition(wanted: Bool)
+  | awaiting_item(at: Tag)  // That's the tag that opened the list, or ended its row.
+  | rewinding
   | entering_fragment
   | leaving_fragment
   | ended
@@ -75,6 +82,7 @@ pub type Filler {
   offset: Int = 0,
 }
   claim if @phase is :awaiting_condition(_) { not @sections.is_full() }
+  claim if @phase is :awaiting_item(_) | :rewinding { @sections.is_in_row() }
   claim if @phase is :ended { @fragments.depth == 0 }
 
   // Only the value that's being written has any of an escape left over.
@@ -101,19 +109,32 @@ pub fn Filler.fragment_name(self) -> Str? { (try @fragments.innermost()).name.te
 
 pub fn Filler.fragment_depth(self) -> Size { @fragments.depth }
 
+// The lists whose item is being asked about or written, from the outermost in.
+pub fn Filler.lists(self) -> OpenLists {
+  claim never allocates
+
+  @sections.open_lists(is_asking: @needs_item())
+}
+
 pub fn Filler.needs_value(self) -> Bool { @phase is :awaiting_value(_) }
 
 pub fn Filler.needs_condition(self) -> Bool { @phase is :awaiting_condition(_) }
 
+pub fn Filler.needs_item(self) -> Bool { @phase is :awaiting_item(_) }
+
 // Reads a piece of the template, or of the innermost fragment. `is_last` says that no piece of it
-// follows this one. While a value or a condition is needed, this only asks for it again.
+// follows this one. While a value or an answer is needed, this only asks for it again.
 pub fn Filler.feed(edit self, input: [u8], edit output: [u8], is_last: Bool) -> Step {
   claim never allocates
   claim terminates
   claim result.is_honest(input.size, output.size, is_last)
 
   // Nothing in a false branch is requested.
-  claim if result.pause is :needs_value | :needs_condition | :needs_fragment {
+  claim if result.pause is :needs_value
+      | :needs_condition
+      | :needs_item
+      | :needs_rewind(_)
+      | :needs_fragment {
     not @sections.is_hidden()
   }
 
@@ -149,6 +170,11 @@ pub fn Filler.feed(edit self, input: [u8], edit output: [u8], is_last: Bool) -> 
       }
       :awaiting_value(_) => return Step { consumed, written, pause: :needs_value }
       :awaiting_condition(_) => return Step { consumed, written, pause: :needs_condition }
+      :awaiting_item(_) => return Step { consumed, written, pause: :needs_item }
+      :rewinding => {
+        @phase = :scanning
+        return Step { consumed, written, pause: :needs_rewind(offset: @offset) }
+      }
       :entering_fragment => {
         @phase = :scanning
         return Step { consumed, written, pause: :needs_fragment }
@@ -258,6 +284,27 @@ pub fn Filler.answer(edit self, is_true: Bool) {
   @phase = :scanning
 }
 
+// Says whether the list that was asked about has another item.
+pub fn Filler.answer_item(edit self, has_item: Bool) {
+  require @needs_item()
+
+  claim never allocates
+
+  :awaiting_item(tag) = @phase else never
+  @phase = :scanning
+  if has_item {
+    @sections.count_item()
+    if tag is not :list { @rewind() }
+  } else {
+    @sections.end_items()
+    if tag is :otherwise {
+      @sections.switch_branch() catch _ { never }
+    }
+
+    if tag is :end { @sections.close() }
+  }
+}
+
 // This and `write_brace` are all that `feed` writes with, and neither is called in a false branch.
 fn Filler.copy_text(edit self, input: [u8], edit output: [u8]) -> Size {
   proved require @phase is :scanning and not @sections.is_hidden()
@@ -318,22 +365,43 @@ fn Filler.obey(edit self, tag: Tag) fails Problem {
   is_hidden = @sections.is_hidden()
   match tag {
     :comment => {}
-    :when | :unless if @sections.is_full() => fail :sections_too_deep
+    :when | :unless | :list if @sections.is_full() => fail :sections_too_deep
     :otherwise | :end if not @has_own_section() => fail :no_open_section
+    :otherwise | :end if @sections.is_in_item() => @ask_for_item(tag)
     :otherwise => @sections.switch_branch()
     :end => @sections.close()
 
     // A false branch is only read to find its end, so nobody is asked about what's in it.
     :when | :unless if is_hidden => @sections.open(false)
+    :list if is_hidden => @sections.open_list(@scanner.name, @offset)
     :value | :fragment | :brace if is_hidden => {}
 
     :when => @phase = :awaiting_condition(wanted: true)
     :unless => @phase = :awaiting_condition(wanted: false)
+    :list => {
+      @sections.open_list(@scanner.name, @offset)
+      @ask_for_item(tag)
+    }
     :brace if @writer.reader.forbids('{') => fail :unsafe_link
     :brace => @phase = :writing_brace
     :value => @phase = :awaiting_value(@writer.begin_value() else fail :misplaced_value)
     :fragment => @enter_fragment()
   }
+}
+
+fn Filler.ask_for_item(edit self, tag: Tag) {
+  proved require @phase is :scanning and @sections.is_in_item()
+
+  @scanner.recall(@sections.innermost_list().name)
+  @phase = :awaiting_item(at: tag)
+}
+
+// The writer carries on from where it is, so each row is escaped by what's really before it.
+fn Filler.rewind(edit self) {
+  proved require @phase is :scanning and @sections.is_in_item()
+
+  @offset = @sections.innermost_list().row_offset
+  @phase = :rewinding
 }
 
 fn Filler.enter_fragment(edit self) fails Problem {

@@ -41,6 +41,9 @@ spec fn Filler.plain_feed(self, input: [u8], is_last: Bool) -> Run {
     :writing_brace => return @after_brace().plain_feed(input, is_last).preceded_by(['{'])
     :awaiting_value(_) => return @paused(:needs_value, input)
     :awaiting_condition(_) => return @paused(:needs_condition, input)
+    :awaiting_item(_) => return @paused(:needs_item, input)
+    :rewinding =>
+      return Filler { ..self, phase: :scanning }.paused(:needs_rewind(offset: @offset), input)
     :entering_fragment => return Filler { ..self, phase: :scanning }.paused(:needs_fragment, input)
     :leaving_fragment => return Filler { ..self, phase: :scanning }.paused(:ended, input)
     :ended => return @paused(:ended, input)

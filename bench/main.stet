@@ -28,6 +28,8 @@ fn fill(edit filler: Filler, template: [u8], value: [u8], edit buffer: [u8]) -> 
       :needs_input | :needs_room => {}
       :needs_value => total += fill_value(edit filler, value, edit buffer)
       :needs_condition => filler.answer(true)
+      :needs_item => filler.answer_item(false)
+      :needs_rewind(offset) => rest = template[offset..]
       // allow(may-not-terminate): the filler limits how deep fragments nest.
       :needs_fragment => total += fill(edit filler, "<hr>", value, edit buffer)
       :ended => return total

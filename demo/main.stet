@@ -26,6 +26,8 @@ fn Printer.print_template(edit self, template: [u8], city: City) {
       :needs_input | :needs_room => {}
       :needs_value => @print_value(city.value(@filler.name()))
       :needs_condition => @filler.answer(city.truths.has(@filler.name()))
+      :needs_item => @filler.answer_item(false)
+      :needs_rewind(offset) => rest = template[offset..]
       // allow(may-not-terminate): the filler limits how deep fragments nest.
       :needs_fragment => @print_template(find_template(templates, @filler.name()), city)
       :ended => return

@@ -9,6 +9,7 @@ pub type Tag =
   | value      // {{name}}
   | when       // {{?name}}
   | unless     // {{!name}}
+  | list       // {{*name}}
   | otherwise  // {{:}}
   | end        // {{/}}
   | fragment   // {{>name}}
@@ -38,6 +39,7 @@ type Class =
   | joiner
   | question
   | bang
+  | star
   | colon
   | slash
   | angle
@@ -52,6 +54,7 @@ table class_of(byte: u8) -> Class {
   '.' or '-'                                 => :joiner
   '?'                                        => :question
   '!'                                        => :bang
+  '*'                                        => :star
   ':'                                        => :colon
   '/'                                        => :slash
   '>'                                        => :angle
@@ -67,6 +70,7 @@ table transition(state: State, class: Class) -> (State, Action) {
   :opened                         | :word            => (:in_name, :begin_value)
   :opened                         | :question        => (:before_name, :begin(:when))
   :opened                         | :bang            => (:before_name, :begin(:unless))
+  :opened                         | :star            => (:before_name, :begin(:list))
   :opened                         | :angle           => (:before_name, :begin(:fragment))
   :opened                         | :colon           => (:before_close, :begin(:otherwise))
   :opened                         | :slash           => (:before_close, :begin(:end))
@@ -86,7 +90,7 @@ table transition(state: State, class: Class) -> (State, Action) {
 pub type Scanner {
   state: State = :text,
   tag: Tag = :value,
-  pub readonly name: Name = Name(),  // It's the name in the latest tag.
+  pub readonly name: Name = Name(),  // It's the name in the latest tag, or the one recalled since.
 }
 
 pub fn Scanner.new() -> Scanner { Scanner {} }
@@ -139,6 +143,9 @@ pub fn Scanner.finish(edit self) -> Token {
     else => :invalid(:unclosed_tag)
   }
 }
+
+// The tag that ends a list's row has no name of its own, so it's given the list's.
+pub fn Scanner.recall(edit self, name: Name) { @name = name }
 
 fn Scanner.begin(edit self, tag: Tag) {
   @tag = tag

@@ -9,6 +9,7 @@ test "each tag is read, wherever the input is cut" {
     (`{{ fee.base-2_b }}`, :value, "fee.base-2_b"),
     (`{{?open}}`, :when, "open"),
     (`{{ ! open }}`, :unless, "open"),
+    (`{{ * dishes }}`, :list, "dishes"),
     (`{{:}}`, :otherwise, ""),
     (`{{ / }}`, :end, ""),
     (`{{>menu.html}}`, :fragment, "menu.html"),
@@ -33,6 +34,8 @@ test "a malformed tag stops at the byte that's wrong" {
   for (input, at) in [
     (`{{}}`, 2),
     (`{{?}}`, 3),
+    (`{{*}}`, 3),
+    (`{{a*}}`, 3),
     (`{{a b}}`, 4),
     (`{{a} }`, 4),
     (`{{/a}}`, 3),

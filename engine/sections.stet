@@ -1,15 +1,26 @@
-// The fixed stack of conditional sections that are open.
+// The fixed stack of sections that are open, which are conditions and lists.
 
+import ./name { Name }
 import ./problem { Problem }
 
 pub const max_depth = 64
 
-type Section { is_true: Bool = false, has_else: Bool = false }
+// The part of a section that's being read. A list's empty branch is its `else_branch`.
+type Part = first_branch | row | else_branch
+
+type Section { is_true: Bool = false, part: Part = :first_branch }
+
+// There's always room to number one more item.
+type Count = Int where 0 <= it < Int.max_value()
+
+// `count` is how many items the caller has said that the list has.
+pub data Progress { name: Name = Name(), row_offset: Int = 0, count: Count = 0 }
 
 // `true_depth` counts the sections outside the first false branch, so that a tag needn't search the
 // stack to learn whether it's hidden.
 pub type Sections {
   stack: [Section; max_depth] = [Section {}; max_depth],
+  lists: [Progress; max_depth] = [Progress {}; max_depth],  // For each level that's a list
   pub readonly depth: Size = 0,
   true_depth: Size = 0,
 } where true_depth <= depth <= max_depth
@@ -22,7 +33,20 @@ pub fn Sections.new() -> Sections { Sections {} }
 // in.
 pub spec fn Sections.branches(self) -> [Bool] { @stack[..@depth].map(section => section.is_true) }
 
-pub spec fn Sections.is_in_else(self) -> Bool { @depth > 0 and @stack[@depth - 1].has_else }
+pub spec fn Sections.is_in_else(self) -> Bool {
+  @depth > 0 and @stack[@depth - 1].part is :else_branch
+}
+
+pub fn Sections.is_in_row(self) -> Bool { @depth > 0 and @stack[@depth - 1].part is :row }
+
+// Whether the innermost section is a list whose item is being asked about or written.
+pub fn Sections.is_in_item(self) -> Bool { @is_in_row() and not @is_hidden() }
+
+pub fn Sections.innermost_list(self) -> read Progress {
+  require @depth > 0
+
+  @lists[@depth - 1]
+}
 
 pub fn Sections.is_hidden(self) -> Bool {
   claim result == any level in 0..@depth { not @stack[level].is_true }
@@ -44,6 +68,30 @@ pub fn Sections.open(edit self, is_true: Bool) {
   if is_true and not was_hidden { @true_depth = @depth }
 }
 
+// The row is true until `end_items`, unless the list is in a false branch.
+pub fn Sections.open_list(edit self, name: Name, row_offset: Int) {
+  require not @is_full()
+
+  @open(not @is_hidden())
+  @stack[@depth - 1].part = :row
+  @lists[@depth - 1] = Progress { name, row_offset }
+}
+
+pub fn Sections.count_item(edit self) {
+  require @is_in_item()
+
+  edit list = @lists[@depth - 1]
+  list.count = Count.of(list.count + 1) else panic("no list has 2^63 items")
+}
+
+// Makes the innermost list's row a false branch.
+pub fn Sections.end_items(edit self) {
+  require @is_in_item()
+
+  @stack[@depth - 1].is_true = false
+  @true_depth = @depth - 1
+}
+
 // Moves to the second branch of the innermost section.
 pub fn Sections.switch_branch(edit self) fails Problem {
   require @depth > 0
@@ -57,10 +105,13 @@ pub fn Sections.switch_branch(edit self) fails Problem {
   }
 
   top = @depth - 1
-  if @stack[top].has_else { fail :second_else }
+  is_true = match @stack[top].part {
+    :first_branch => not @stack[top].is_true
+    :row => @lists[top].count == 0
+    :else_branch => fail :second_else
+  }
 
-  is_true = not @stack[top].is_true
-  @stack[top] = Section { is_true, has_else: true }
+  @stack[top] = Section { is_true, part: :else_branch }
   if @true_depth >= top {
     @true_depth = if is_true { @depth } else { top }
   }
@@ -73,4 +124,33 @@ pub fn Sections.close(edit self) {
 
   @true_depth = min(@true_depth, @depth - 1)
   @depth -= 1
+}
+
+// `item` is the number, from 1, of the item that's being asked about or written. `row_offset` is
+// the end of the list's opening tag, in the template or the fragment where it began.
+pub data OpenList { name: Str, item: Int, row_offset: Int }
+
+// Goes through the lists that have such an item, from the outermost in.
+pub type OpenLists { sections: read Sections, is_asking: Bool, level: Size = 0 }
+
+// `is_asking` says that the innermost section is a list that's waiting to hear of another item.
+pub fn Sections.open_lists(self, is_asking: Bool) -> OpenLists {
+  OpenLists { sections: self, is_asking }
+}
+
+pub OpenLists is Iterator {
+  fn next(edit self) -> OpenList? {
+    claim never allocates
+    claim terminates
+
+    for level in @level..@sections.true_depth {
+      if @sections.stack[level].part is not :row { continue }
+      @level = level + 1
+      list = @sections.lists[level]
+      item = list.count + Int(@is_asking and @level == @sections.depth)
+      return OpenList { name: list.name.text(), item, row_offset: list.row_offset }
+    }
+
+    none
+  }
 }

@@ -3,23 +3,33 @@
 
 import filler { Filler, Refusal }
 
-// The conditions in `truths` are true, and all others are false.
+// The conditions in `truths` are true, and all others are false. `lists` says how many items each
+// has. A name may be followed by item numbers, as in "name 1 2", to mean it only in those items.
 pub data Site {
   values: List<(Text, Text)> = [],
   truths: List<Text> = [],
   fragments: List<(Text, Text)> = [],
+  lists: List<(Text, Int)> = [],
 }
 
 // The sizes of the input's pieces and of the output buffers. Each list is used in a cycle.
 pub data Pace { pieces: List<Size>, buffers: List<Size> }
 
-pub data Outcome { output: List<u8> = [], asked: List<Text> = [], refusal: Refusal? = none }
+// Each of `asked` ends with where it was asked, if that's in a list. `stopped_in` is the fragment
+// and the lists at the end, as in "rows: courses 1, dishes 2".
+pub data Outcome {
+  output: List<u8> = [],
+  asked: List<Text> = [],
+  refusal: Refusal? = none,
+  stopped_in: Text = "",
+}
 
 type Caller { filler: Filler = Filler(), outcome: Outcome = Outcome {}, calls: Size = 0 }
 
 pub fn run_at(pace: Pace, template: [u8], site: Site) -> Outcome {
   var caller = Caller {}
   caller.send(template, site, pace, is_value: false)
+  caller.outcome.stopped_in = caller.located(caller.filler.fragment_name() else "")
   caller.outcome
 }
 
@@ -73,15 +83,29 @@ fn Caller.send(edit self, source: [u8], site: Site, pace: Pace, is_value: Bool) 
       :needs_input => expect step.consumed == piece.size and not is_last
       :needs_room => expect step.written == buffer.size
       :needs_value => {
-        @outcome.asked.push(@filler.name())
-        @send(look_up(site.values, @filler.name()), site, pace, is_value: true)
+        @record(@filler.name())
+        keys = @keys(@item_numbers())
+        key = keys.first_where(key => site.values.any(pair => pair.0 == key)) else @filler.name()
+        @send(look_up(site.values, key), site, pace, is_value: true)
       }
       :needs_condition => {
-        @outcome.asked.push("?{@filler.name()}")
-        @filler.answer(site.truths.any(name => name == @filler.name()))
+        @record("?{@filler.name()}")
+        @filler.answer(@keys(@item_numbers()).any(key => site.truths.has(key)))
+      }
+      :needs_item => {
+        @record("*{@filler.name()}")
+        var numbers = @item_numbers()
+        item = numbers.pop() else panic("the list that's asked about isn't open")
+        keys = @keys(numbers)
+        @filler.answer_item(item <= (site.lists.first_where(list => keys.has(list.0))?.1 else 0))
+      }
+      :needs_rewind(offset) => {
+        @record("back to {offset}")
+        expect @filler.lists().last()?.row_offset == offset
+        rest = source[offset..]
       }
       :needs_fragment => {
-        @outcome.asked.push(">{@filler.name()}")
+        @record(">{@filler.name()}")
         @send(look_up(site.fragments, @filler.name()), site, pace, is_value: false)
       }
       :ended => {
@@ -91,4 +115,18 @@ fn Caller.send(edit self, source: [u8], site: Site, pace: Pace, is_value: Bool) 
       :refused(refusal) => @outcome.refusal = refusal
     }
   }
+}
+
+fn Caller.record(edit self, question: Text) { @outcome.asked.push(@located(question)) }
+
+fn Caller.located(self, text: Str) -> Text {
+  lists = @filler.lists().map(list => "{list.name} {list.item}")
+  if lists.is_empty() { text } else { "{text}: {lists.join(", ")}" }
+}
+
+fn Caller.item_numbers(self) -> List<Int> { @filler.lists().map(list => list.item) }
+
+// What the site may call the name that's being asked for, with the more exact key first.
+fn Caller.keys(self, numbers: [Int]) -> List<Text> {
+  [@filler.name() + numbers.map(number => " {number}").join(""), @filler.name()]
 }
