@@ -292,16 +292,15 @@ pub fn Filler.answer_item(edit self, has_item: Bool) {
 
   :awaiting_item(tag) = @phase else never
   @phase = :scanning
-  if has_item {
-    @sections.count_item()
-    if tag is not :list { @rewind() }
-  } else {
-    @sections.end_items()
-    if tag is :otherwise {
-      @sections.switch_branch() catch _ { never }
-    }
+  if has_item { @sections.count_item() } else { @sections.end_items() }
 
-    if tag is :end { @sections.close() }
+  // The tag that asked now takes effect.
+  match tag {
+    :separator => @sections.begin_separator()
+    :otherwise | :end if has_item => @rewind()
+    :otherwise => @sections.switch_branch() catch _ { never }
+    :end => @sections.close()
+    else => {}
   }
 }
 
@@ -367,7 +366,15 @@ fn Filler.obey(edit self, tag: Tag) fails Problem {
     :comment => {}
     :when | :unless | :list if @sections.is_full() => fail :sections_too_deep
     :otherwise | :end if not @has_own_section() => fail :no_open_section
-    :otherwise | :end if @sections.is_in_item() => @ask_for_item(tag)
+    :separator if not (@has_own_section() and @sections.is_in_row()) => fail :misplaced_separator
+
+    // A row's end asks for the next item, and a separator's end goes back to write it.
+    :separator | :otherwise | :end if @sections.is_in_item() => if @sections.is_in_row() {
+      @ask_for_item(tag)
+    } else {
+      @rewind()
+    }
+    :separator => @sections.begin_separator()
     :otherwise => @sections.switch_branch()
     :end => @sections.close()
 
@@ -400,6 +407,7 @@ fn Filler.ask_for_item(edit self, tag: Tag) {
 fn Filler.rewind(edit self) {
   proved require @phase is :scanning and @sections.is_in_item()
 
+  @sections.begin_row()
   @offset = @sections.innermost_list().row_offset
   @phase = :rewinding
 }

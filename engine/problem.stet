@@ -16,6 +16,7 @@ pub type Problem =
   | fragments_too_deep
   | misplaced_value
   | unsafe_link
+  | misplaced_separator
 
 pub Problem is Shown {
   fn text(self) -> Text {
@@ -31,6 +32,7 @@ pub Problem is Shown {
       :fragments_too_deep => "fragments are nested more than {fragments.max_depth} deep"
       :misplaced_value => "a placeholder is where no escape would make its value safe"
       :unsafe_link => "a value could give a link an unsafe scheme, or change its host"
+      :misplaced_separator => "a separator doesn't end a list's row"
     }
   }
 }

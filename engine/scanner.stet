@@ -10,6 +10,7 @@ pub type Tag =
   | when       // {{?name}}
   | unless     // {{!name}}
   | list       // {{*name}}
+  | separator  // {{,}}
   | otherwise  // {{:}}
   | end        // {{/}}
   | fragment   // {{>name}}
@@ -40,6 +41,7 @@ type Class =
   | question
   | bang
   | star
+  | comma
   | colon
   | slash
   | angle
@@ -55,6 +57,7 @@ table class_of(byte: u8) -> Class {
   '?'                                        => :question
   '!'                                        => :bang
   '*'                                        => :star
+  ','                                        => :comma
   ':'                                        => :colon
   '/'                                        => :slash
   '>'                                        => :angle
@@ -72,6 +75,7 @@ table transition(state: State, class: Class) -> (State, Action) {
   :opened                         | :bang            => (:before_name, :begin(:unless))
   :opened                         | :star            => (:before_name, :begin(:list))
   :opened                         | :angle           => (:before_name, :begin(:fragment))
+  :opened                         | :comma           => (:before_close, :begin(:separator))
   :opened                         | :colon           => (:before_close, :begin(:otherwise))
   :opened                         | :slash           => (:before_close, :begin(:end))
   :opened                         | :open            => (:before_close, :begin(:brace))

@@ -10,6 +10,7 @@ test "each tag is read, wherever the input is cut" {
     (`{{?open}}`, :when, "open"),
     (`{{ ! open }}`, :unless, "open"),
     (`{{ * dishes }}`, :list, "dishes"),
+    (`{{ , }}`, :separator, ""),
     (`{{:}}`, :otherwise, ""),
     (`{{ / }}`, :end, ""),
     (`{{>menu.html}}`, :fragment, "menu.html"),
@@ -36,6 +37,7 @@ test "a malformed tag stops at the byte that's wrong" {
     (`{{?}}`, 3),
     (`{{*}}`, 3),
     (`{{a*}}`, 3),
+    (`{{,a}}`, 3),
     (`{{a b}}`, 4),
     (`{{a} }`, 4),
     (`{{/a}}`, 3),

@@ -6,7 +6,9 @@ import ./problem { Problem }
 pub const max_depth = 64
 
 // The part of a section that's being read. A list's empty branch is its `else_branch`.
-type Part = first_branch | row | else_branch
+type Part = first_branch | row | separator | else_branch
+
+fn Part.repeats(self) -> Bool { self is :row | :separator }
 
 type Section { is_true: Bool = false, part: Part = :first_branch }
 
@@ -40,7 +42,9 @@ pub spec fn Sections.is_in_else(self) -> Bool {
 pub fn Sections.is_in_row(self) -> Bool { @depth > 0 and @stack[@depth - 1].part is :row }
 
 // Whether the innermost section is a list whose item is being asked about or written.
-pub fn Sections.is_in_item(self) -> Bool { @is_in_row() and not @is_hidden() }
+pub fn Sections.is_in_item(self) -> Bool {
+  @depth > 0 and @stack[@depth - 1].part.repeats() and not @is_hidden()
+}
 
 pub fn Sections.innermost_list(self) -> read Progress {
   require @depth > 0
@@ -92,6 +96,20 @@ pub fn Sections.end_items(edit self) {
   @true_depth = @depth - 1
 }
 
+// The separator is true just if the row still is.
+pub fn Sections.begin_separator(edit self) {
+  require @is_in_row()
+
+  @stack[@depth - 1].part = :separator
+}
+
+// Returns to the row, for the next item.
+pub fn Sections.begin_row(edit self) {
+  require @is_in_item()
+
+  @stack[@depth - 1].part = :row
+}
+
 // Moves to the second branch of the innermost section.
 pub fn Sections.switch_branch(edit self) fails Problem {
   require @depth > 0
@@ -107,7 +125,7 @@ pub fn Sections.switch_branch(edit self) fails Problem {
   top = @depth - 1
   is_true = match @stack[top].part {
     :first_branch => not @stack[top].is_true
-    :row => @lists[top].count == 0
+    :row | :separator => @lists[top].count == 0
     :else_branch => fail :second_else
   }
 
@@ -144,7 +162,7 @@ pub OpenLists is Iterator {
     claim terminates
 
     for level in @level..@sections.true_depth {
-      if @sections.stack[level].part is not :row { continue }
+      if not @sections.stack[level].part.repeats() { continue }
       @level = level + 1
       list = @sections.lists[level]
       item = list.count + Int(@is_asking and @level == @sections.depth)

@@ -12,7 +12,7 @@ pub spec fn Spelling.text(self) -> [u8] {
 pub spec fn Spelling.is_valid(self) -> Bool {
   are_blanks(@lead) and are_blanks(@gap) and are_blanks(@trail) and match @tag {
     :when | :unless | :list | :fragment => is_name(@name)
-    :otherwise | :end => @name.size == 0
+    :separator | :otherwise | :end => @name.size == 0
     :value | :comment | :brace => false
   }
 }
@@ -22,6 +22,7 @@ spec fn sign_of(tag: Tag) -> u8 {
     :when => '?'
     :unless => '!'
     :list => '*'
+    :separator => ','
     :otherwise => ':'
     :end => '/'
     else => '>'
