@@ -84,9 +84,8 @@ fn Caller.send(edit self, source: [u8], site: Site, pace: Pace, is_value: Bool) 
       :needs_room => expect step.written == buffer.size
       :needs_value => {
         @record(@filler.name())
-        keys = @keys(@item_numbers())
-        key = keys.first_where(key => site.values.any(pair => pair.0 == key)) else @filler.name()
-        @send(look_up(site.values, key), site, pace, is_value: true)
+        value = first_match(site.values, @keys(@item_numbers())) else copy @filler.name()
+        @send(value, site, pace, is_value: true)
       }
       :needs_condition => {
         @record("?{@filler.name()}")
@@ -96,8 +95,7 @@ fn Caller.send(edit self, source: [u8], site: Site, pace: Pace, is_value: Bool) 
         @record("*{@filler.name()}")
         var numbers = @item_numbers()
         item = numbers.pop() else panic("the list that's asked about isn't open")
-        keys = @keys(numbers)
-        @filler.answer_item(item <= (site.lists.first_where(list => keys.has(list.0))?.1 else 0))
+        @filler.answer_item(item <= (first_match(site.lists, @keys(numbers)) else 0))
       }
       :needs_rewind(offset) => {
         @record("back to {offset}")
@@ -129,4 +127,12 @@ fn Caller.item_numbers(self) -> List<Int> { @filler.lists().map(list => list.ite
 // What the site may call the name that's being asked for, with the more exact key first.
 fn Caller.keys(self, numbers: [Int]) -> List<Text> {
   [@filler.name() + numbers.map(number => " {number}").join(""), @filler.name()]
+}
+
+fn first_match<T: Copy>(pairs: [(Text, T)], keys: [Text]) -> T? {
+  for key in keys {
+    if pairs.first_where(pair => pair.0 == key) is some(found) { return found.1 }
+  }
+
+  none
 }

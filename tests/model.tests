@@ -11,12 +11,13 @@ type Node =
   | literal(Text)
   | value(Text)
   | section(name: Text, wanted: Bool, first: List<Node>, second: List<Node>)
+  | list(name: Text, row: List<Node>, separator: List<Node>?, empty: List<Node>?)
   | fragment(Int)
   | element(Where, quote: Text, List<Node>)          // The nodes are inside its attribute.
   | link(quote: Text, name: Text, path: List<Node>)  // The value of `name` begins it.
 
 type Page { body: List<Node>, fragments: List<List<Node>>, site: Site }
-type Expansion { output: Text = "", asked: List<Text> = [] }
+type Expansion { output: Text = "", asked: List<Text> = [], items: List<(Text, Int)> = [] }
 
 const names: List<Text> = ["a", "ab", "c.d"]
 const url_names: List<Text> = ["url", "home"]
@@ -25,38 +26,86 @@ const url_names: List<Text> = ["url", "home"]
 const fragment_count = 5
 const inline_fragment_count = 3
 
-fn Expansion.add(edit self, nodes: [Node], place: Where, open: [Int], page: Page) fails Problem {
+// `start` is the offset of the nodes in their template or fragment.
+fn Expansion.add(edit self, nodes: [Node], start: Int, place: Where, open: [Int], page: Page)
+    fails Problem {
+  var end = start
   for node in nodes {
+    inside = end + opening_of(node).size
+    end += source_of([node]).size
     match node {
       :literal(text) => @output.add(text)
       :value(name) => {
-        @asked.push(name)
-        @output.add(escape(look_up(page.site.values, name), place))
+        @ask(name)
+        @output.add(escape(@value_of(name, page.site), place))
       }
       :section(name, wanted, first, second) => {
-        @asked.push("?{name}")
-        @add(if page.site.truths.has(name) == wanted { first } else { second }, place, open, page)
+        @ask("?{name}")
+        is_true = page.site.truths.has(name) or page.site.truths.has(@key(name))
+        if is_true == wanted {
+          @add(first, inside, place, open, page)
+        } else {
+          @add(second, start_of_last(second, end), place, open, page)
+        }
+      }
+      :list(name, row, separator, empty) => {
+        count = @count_of(name, page.site)
+        for item in 1..=count + 1 {
+          @items.push((name, item))
+          @ask("*{name}")
+          if 1 < item <= count {
+            @add(separator else [], inside + source_of(row).size + tag(",").size, place, open, page)
+            @ask("back to {inside}")
+          }
+
+          if item <= count { @add(row, inside, place, open, page) }
+          _ = @items.pop()
+        }
+
+        if count == 0 and empty is some(branch) {
+          @add(branch, start_of_last(branch, end), place, open, page)
+        }
       }
       :fragment(number) => {
         if open.has(number) { fail :includes_itself }
-        @asked.push(">{number}")
-        @add(page.fragments[number], place, open.list() + [number], page)
+        @ask(">{number}")
+        @add(page.fragments[number], 0, place, open.list() + [number], page)
       }
       :element(inner, quote, children) => {
         @output.add(opening(inner, quote))
-        @add(children, inner, open, page)
+        @add(children, inside, inner, open, page)
         @output.add("{quote}>")
       }
       :link(quote, name, path) => {
         @output.add("<a href={quote}")
-        @asked.push(name)
-        @add_url(look_up(page.site.values, name))
+        @ask(name)
+        @add_url(@value_of(name, page.site))
         @output.add("/")
-        @add(path, :link_part, open, page)
+        @add(path, inside, :link_part, open, page)
         @output.add("{quote}>")
       }
     }
   }
+}
+
+// Where the last branch begins, in a section that ends at `end`.
+fn start_of_last(branch: [Node], end: Int) -> Int { end - tag("/").size - source_of(branch).size }
+
+fn Expansion.ask(edit self, question: Str) {
+  lists = @items.map(((name, item)) => "{name} {item}").join(", ")
+  @asked.push(if lists.is_empty() { question } else { "{question}: {lists}" })
+}
+
+fn Expansion.key(self, name: Str) -> Text { name + @items.map(((_, item)) => " {item}").join("") }
+
+fn Expansion.count_of(self, name: Str, site: Site) -> Int {
+  site.lists.first_where(list => list.0 == @key(name))?.1
+    else site.lists.first_where(list => list.0 == name)?.1
+    else 0
+}
+
+fn Expansion.value_of(self, name: Str, site: Site) -> Text {
+  site.values.first_where(pair => pair.0 == @key(name))?.1 else look_up(site.values, name)
 }
 
 fn Expansion.add_url(edit self, url: Str) fails Problem {
@@ -89,20 +138,38 @@ fn opening(place: Where, quote: Str) -> Text {
   if place is :link_part { "<a href={quote}/" } else { "<p title={quote}" }
 }
 
-fn source_of(nodes: [Node]) -> Text {
-  sources = nodes.map(node => match node {
+// A node's source, up to its first child.
+fn opening_of(node: Node) -> Text {
+  match node {
     :literal(text) => text
     :value(name) => tag(name)
-    :section(name, wanted, first, second) => {
-      otherwise = if second.is_empty() { tag("# no else") } else { tag(":") + source_of(second) }
-      tag("{if wanted { "?" } else { "!" }}{name}") + source_of(first) + otherwise + tag("/")
-    }
+    :section(name, wanted, _, _) => tag("{if wanted { "?" } else { "!" }}{name}")
+    :list(name, _, _, _) => tag("*{name}")
     :fragment(number) => tag("> {number} ")
-    :element(inner, quote, children) => "{opening(inner, quote)}{source_of(children)}{quote}>"
-    :link(quote, name, path) => "<a href={quote}{tag(name)}/{source_of(path)}{quote}>"
-  })
+    :element(inner, quote, _) => opening(inner, quote)
+    :link(quote, name, _) => "<a href={quote}{tag(name)}/"
+  }
+}
+
+fn source_of(nodes: [Node]) -> Text {
+  sources = nodes.map(
+    node => opening_of(node) + match node {
+      :literal(_) | :value(_) | :fragment(_) => ""
+      :section(_, _, first, second) => {
+        otherwise = if second.is_empty() { tag("# no else") } else { tag(":") + source_of(second) }
+        source_of(first) + otherwise + tag("/")
+      }
+      :list(_, row, separator, empty) =>
+        source_of(row) + part_of(",", separator) + part_of(":", empty) + tag("/")
+      :element(_, quote, children) | :link(quote, _, children) => "{source_of(children)}{quote}>"
+    }
+  )
 
   sources.join("")
+}
+
+fn part_of(sign: Str, part: List<Node>?) -> Text {
+  if part is some(nodes) { tag(sign) + source_of(nodes) } else { "" }
 }
 
 fn tag(inside: Str) -> Text { `{{` + inside + `}}` }
@@ -121,7 +188,7 @@ fn draw_nodes(edit rng: random.Rng, quotes: Str, depth: Int) -> List<Node> {
   scraps: List<Text> = [`{ `, `}}`, "é", "&amp;", "<br>", "'", `"`, "\n"]
   literals = scraps.filter(scrap => not quotes.contains(scrap))
   quote = pick(edit rng, [`"`, "'"])
-  List.filled_by(rng.below(6), _ => match rng.below(if quotes.is_empty() { 7 } else { 4 }) {
+  List.filled_by(rng.below(6), _ => match rng.below(if quotes.is_empty() { 8 } else { 5 }) {
     0 => Node.literal(draw_text(edit rng, literals))
     1 => :value(pick(edit rng, names))
     2 => :section(
@@ -133,8 +200,14 @@ fn draw_nodes(edit rng: random.Rng, quotes: Str, depth: Int) -> List<Node> {
     3 => :fragment(
       rng.below(if quotes.is_empty() { fragment_count } else { inline_fragment_count })
     )
-    4 => :element(:attribute, quote, draw_nodes(edit rng, quote, depth - 1))
-    5 => :element(:link_part, quote, draw_nodes(edit rng, quote, depth - 1))
+    4 => :list(
+      name: pick(edit rng, names),
+      row: draw_nodes(edit rng, quotes, depth - 1),
+      separator: if rng.below(2) == 0 { none } else { draw_nodes(edit rng, quotes, depth - 1) },
+      empty: if rng.below(2) == 0 { none } else { draw_nodes(edit rng, quotes, depth - 1) },
+    )
+    5 => :element(:attribute, quote, draw_nodes(edit rng, quote, depth - 1))
+    6 => :element(:link_part, quote, draw_nodes(edit rng, quote, depth - 1))
     else =>
       :link(quote, name: pick(edit rng, url_names), path: draw_nodes(edit rng, quote, depth - 1))
   })
@@ -143,6 +216,8 @@ fn draw_nodes(edit rng: random.Rng, quotes: Str, depth: Int) -> List<Node> {
 const url_starts: List<Text> = [
   "", "/a:b", "HTTPS://a/?b=1&c=%20#", "mailto:a@", "tel:+", "a&b:", "java script:", "web+app:",
 ]
+
+const item_paths: List<Text> = ["", " 1", " 2", " 3", " 1 2", " 2 1", " 2 2", " 3 1", " 2 1 2"]
 
 fn draw_page(edit rng: random.Rng) -> Page {
   awkward: List<Text> = [
@@ -163,10 +238,14 @@ fn draw_page(edit rng: random.Rng) -> Page {
     fragment_count,
     number => draw_nodes(edit rng, if number < inline_fragment_count { `"'` } else { "" }, 2),
   )
+
+  // Answers differ from one item to the next.
+  keys = names.flat_map(name => item_paths.map(path => name + path))
   site = Site {
-    values: names.map(name => (name, draw_text(edit rng, awkward)))
+    values: keys.map(key => (key, draw_text(edit rng, awkward)))
       + url_names.map(name => (name, pick(edit rng, url_starts) + draw_text(edit rng, awkward))),
-    truths: names.filter(_ => rng.below(2) == 0),
+    truths: keys.filter(_ => rng.below(2) == 0),
+    lists: keys.map(key => (key, rng.below(4))),
     fragments: List.filled_by(fragment_count, number => ("{number}", source_of(fragments[number]))),
   }
 
@@ -186,7 +265,7 @@ fn draw_pace(edit rng: random.Rng) -> Pace {
 test "at any pace, the filler asks and writes what the plain version does" (seed: u32) {
   var rng = random.new(seed), expected = Expansion {}, problem: Problem? = none
   page = draw_page(edit rng)
-  expected.add(page.body, :text, [], page) catch found { problem = found }
+  expected.add(page.body, 0, :text, [], page) catch found { problem = found }
 
   outcome = run_at(draw_pace(edit rng), source_of(page.body), page.site)
   expect outcome.output.utf8_lossy() == expected.output
@@ -209,6 +288,8 @@ test "a damaged template has the same outcome at any pace" (seed: u32) {
       `{{/}}`,
       `{{:}}`,
       `{{?a}}`,
+      `{{*a}}`,
+      `{{,}}`,
       `<a href='{{a}}:`,
     ])
     source = concat([source[..at], damage, source[at..]])
