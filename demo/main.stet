@@ -7,10 +7,12 @@ import system { Stdout }
 const templates = embed "templates/"
 const piece_size = 16
 
-// The conditions in `truths` hold in this city.
-data City { values: Map<Text, Text>, truths: Set<Text> }
+data Course { title: Text, dishes: List<Text> }
 
-type Missing = template(Text) | value(Text)
+// The conditions in `truths` hold in this city.
+data City { values: Map<Text, Text>, truths: Set<Text>, courses: List<Course> = [] }
+
+type Missing = template(Text) | value(Text) | list(Text)
 
 type Printer { filler: Filler = Filler(), buffer: [u8; 64] = [0; 64] }
 
@@ -24,9 +26,9 @@ fn Printer.print_template(edit self, template: [u8], city: City) {
     rest = rest[step.consumed..]
     match step.pause {
       :needs_input | :needs_room => {}
-      :needs_value => @print_value(city.value(@filler.name()))
+      :needs_value => @print_value(city.value(@filler))
       :needs_condition => @filler.answer(city.truths.has(@filler.name()))
-      :needs_item => @filler.answer_item(false)
+      :needs_item => @filler.answer_item(city.has_item(@filler))
       :needs_rewind(offset) => rest = template[offset..]
       // allow(may-not-terminate): the filler limits how deep fragments nest.
       :needs_fragment => @print_template(find_template(templates, @filler.name()), city)
@@ -48,10 +50,33 @@ fn Printer.print_value(edit self, value: [u8]) {
 
 fn Printer.send(self, step: Step) { Stdout.write(@buffer[..step.written]) }
 
-fn City.value(self, name: Str) -> Str {
+fn City.value(self, filler: Filler) -> Str {
   from self
 
-  @values.get(name) else fail Missing.value(name)
+  match filler.name() {
+    "course" => @course(filler).title
+    "name" => @course(filler).dishes[item_of("dishes", filler) - 1]
+    name => @values.get(name) else fail Missing.value(name)
+  }
+}
+
+fn City.has_item(self, filler: Filler) -> Bool {
+  match filler.name() {
+    "courses" => item_of("courses", filler) <= @courses.size
+    "dishes" => item_of("dishes", filler) <= @course(filler).dishes.size
+    name => fail Missing.list(name)
+  }
+}
+
+fn City.course(self, filler: Filler) -> read Course {
+  from self
+
+  @courses[item_of("courses", filler) - 1]
+}
+
+// The number of the item that a list has got to, from 1.
+fn item_of(name: Str, filler: Filler) -> Int {
+  filler.lists().first_where(list => list.name == name)?.item else fail Missing.list(name)
 }
 
 fn find_template(files: [(Str, [u8])], name: Str) -> [u8] {
@@ -73,6 +98,11 @@ fn main() {
       ("help_link", "https://help.example/br?lang=pt&from=launch"),
     ]),
     truths: Set.of(["is_open", "has_fee"]),
+    courses: [
+      Course { title: "Mains", dishes: [`Rice & "Feijão"`, "Moqueca", "Pastel"] },
+      Course { title: "Soups", dishes: [] },
+      Course { title: "Desserts", dishes: ["Brigadeiro"] },
+    ],
   }
 
   // It has no fee, and is never asked for one.

@@ -10,6 +10,12 @@ test "each city gets its own page" {
     <title>Now delivering in São Paulo</title>
     <h1>Hello, São Paulo!</h1>
     <a href="/menu?city=S%C3%A3o%20Paulo" title="Rice &amp; &quot;Feijão&quot;">Menu</a>
+    <h2>Mains</h2>
+    <p>Rice &amp; "Feijão", Moqueca, Pastel</p>
+    <h2>Soups</h2>
+    <p>Coming soon</p>
+    <h2>Desserts</h2>
+    <p>Brigadeiro</p>
     <p>Delivery is R$ 4,90.</p>
     <a href="https://help.example/br?lang=pt&amp;from=launch">Get help</a>
     <!doctype html>

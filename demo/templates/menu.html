@@ -1,2 +1,4 @@
 <a href="/menu?city={{city}}" title="{{dish}}">Menu</a>
-{{>fee.html}}
+{{*courses}}<h2>{{course}}</h2>
+<p>{{*dishes}}{{name}}{{,}}, {{:}}Coming soon{{/}}</p>
+{{/}}{{>fee.html}}
