@@ -76,7 +76,7 @@ type Phase =
 pub type Filler {
   phase: Phase = :scanning,
   scanner: Scanner = Scanner(),
-  sections: Sections = Sections(),
+  sections: Sections,
   fragments: Fragments = Fragments(),
   writer: Writer = Writer(),
   offset: Int = 0,
@@ -98,7 +98,8 @@ pub type Filler {
 pub fn Filler.new() -> Filler {
   claim never allocates
 
-  Filler {}
+  // As a field's default, the sections would be copied whole, with their unused room for lists.
+  Filler { sections: Sections() }
 }
 
 // The name that's being asked for. It stays the same until the filler next reads a tag.
@@ -364,36 +365,47 @@ fn Filler.obey(edit self, tag: Tag) fails Problem {
   is_hidden = @sections.is_hidden()
   match tag {
     :comment => {}
-    :when | :unless | :list if @sections.is_full() => fail :sections_too_deep
+    :when | :unless if @sections.is_full() => fail :sections_too_deep
     :otherwise | :end if not @has_own_section() => fail :no_open_section
-    :separator if not (@has_own_section() and @sections.is_in_row()) => fail :misplaced_separator
-
-    // A row's end asks for the next item, and a separator's end goes back to write it.
-    :separator | :otherwise | :end if @sections.is_in_item() => if @sections.is_in_row() {
-      @ask_for_item(tag)
-    } else {
-      @rewind()
-    }
-    :separator => @sections.begin_separator()
+    :otherwise | :end if @sections.is_in_item() => @end_item_part(tag)
     :otherwise => @sections.switch_branch()
     :end => @sections.close()
 
     // A false branch is only read to find its end, so nobody is asked about what's in it.
     :when | :unless if is_hidden => @sections.open(false)
-    :list if is_hidden => @sections.open_list(@scanner.name, @offset)
     :value | :fragment | :brace if is_hidden => {}
 
     :when => @phase = :awaiting_condition(wanted: true)
     :unless => @phase = :awaiting_condition(wanted: false)
-    :list => {
-      @sections.open_list(@scanner.name, @offset)
-      @ask_for_item(tag)
-    }
     :brace if @writer.reader.forbids('{') => fail :unsafe_link
     :brace => @phase = :writing_brace
     :value => @phase = :awaiting_value(@writer.begin_value() else fail :misplaced_value)
     :fragment => @enter_fragment()
+    :list => @open_list()
+    :separator => @separate()
   }
+}
+
+fn Filler.open_list(edit self) fails Problem {
+  proved require @phase is :scanning
+
+  if @sections.is_full() { fail :sections_too_deep }
+  @sections.open_list(@scanner.name, @offset)
+  if @sections.is_in_item() { @ask_for_item(:list) }
+}
+
+fn Filler.separate(edit self) fails Problem {
+  proved require @phase is :scanning
+
+  if not (@has_own_section() and @sections.is_in_row()) { fail :misplaced_separator }
+  if @sections.is_in_item() { @ask_for_item(:separator) } else { @sections.begin_separator() }
+}
+
+// A row's end asks for the next item, and a separator's end goes back to write it.
+fn Filler.end_item_part(edit self, tag: Tag) {
+  proved require @phase is :scanning and @sections.is_in_item()
+
+  if @sections.is_in_row() { @ask_for_item(tag) } else { @rewind() }
 }
 
 fn Filler.ask_for_item(edit self, tag: Tag) {

@@ -22,12 +22,16 @@ pub data Progress { name: Name = Name(), row_offset: Int = 0, count: Count = 0 }
 // stack to learn whether it's hidden.
 pub type Sections {
   stack: [Section; max_depth] = [Section {}; max_depth],
-  lists: [Progress; max_depth] = [Progress {}; max_depth],  // For each level that's a list
+  // This has a place for each level. It's large, so it's only set up when the first list opens.
+  lists: [Progress; max_depth]? = none,
   pub readonly depth: Size = 0,
   true_depth: Size = 0,
 } where true_depth <= depth <= max_depth
   claim every level in 0..@true_depth { @stack[level].is_true }
   claim @true_depth == @depth or not @stack[@true_depth].is_true
+  claim if @lists is none {
+    every level in 0..@depth { not @stack[level].part.repeats() }
+  }
 
 pub fn Sections.new() -> Sections { Sections {} }
 
@@ -47,9 +51,15 @@ pub fn Sections.is_in_item(self) -> Bool {
 }
 
 pub fn Sections.innermost_list(self) -> read Progress {
-  require @depth > 0
+  require @is_in_item()
 
-  @lists[@depth - 1]
+  @list_at(@depth - 1)
+}
+
+fn Sections.list_at(self, level: Size) -> read Progress {
+  require level < @depth and @stack[level].part.repeats()
+
+  (@lists else never)[level]
 }
 
 pub fn Sections.is_hidden(self) -> Bool {
@@ -77,14 +87,17 @@ pub fn Sections.open_list(edit self, name: Name, row_offset: Int) {
   require not @is_full()
 
   @open(not @is_hidden())
+  if @lists is none { @lists = [Progress {}; max_depth] }
+  edit lists = @lists else never
+  lists[@depth - 1] = Progress { name, row_offset }
   @stack[@depth - 1].part = :row
-  @lists[@depth - 1] = Progress { name, row_offset }
 }
 
 pub fn Sections.count_item(edit self) {
   require @is_in_item()
 
-  edit list = @lists[@depth - 1]
+  edit lists = @lists else never
+  edit list = lists[@depth - 1]
   list.count = Count.of(list.count + 1) else panic("no list has 2^63 items")
 }
 
@@ -125,7 +138,7 @@ pub fn Sections.switch_branch(edit self) fails Problem {
   top = @depth - 1
   is_true = match @stack[top].part {
     :first_branch => not @stack[top].is_true
-    :row | :separator => @lists[top].count == 0
+    :row | :separator => @list_at(top).count == 0
     :else_branch => fail :second_else
   }
 
@@ -164,7 +177,7 @@ pub OpenLists is Iterator {
     for level in @level..@sections.true_depth {
       if not @sections.stack[level].part.repeats() { continue }
       @level = level + 1
-      list = @sections.lists[level]
+      list = @sections.list_at(level)
       item = list.count + Int(@is_asking and @level == @sections.depth)
       return OpenList { name: list.name.text(), item, row_offset: list.row_offset }
     }
