@@ -16,6 +16,7 @@ const menu = `<li class="dish"><a href="/menu/{{dish}}" title="{{dish}}">{{dish}
   + `{{?has_fee}} <b>{{delivery_fee}}</b>{{:}} is delivered free{{/}}</li>`
 
 const dish = "Fish & Chips"
+const item_count = template_size / menu.size
 
 // Returns how many bytes were written.
 fn fill(edit filler: Filler, template: [u8], value: [u8], edit buffer: [u8]) -> Int {
@@ -28,7 +29,7 @@ fn fill(edit filler: Filler, template: [u8], value: [u8], edit buffer: [u8]) -> 
       :needs_input | :needs_room => {}
       :needs_value => total += fill_value(edit filler, value, edit buffer)
       :needs_condition => filler.answer(true)
-      :needs_item => filler.answer_item(false)
+      :needs_item => filler.answer_item(filler.lists().all(list => list.item <= item_count))
       :needs_rewind(offset) => rest = template[offset..]
       // allow(may-not-terminate): the filler limits how deep fragments nest.
       :needs_fragment => total += fill(edit filler, "<hr>", value, edit buffer)
@@ -72,6 +73,7 @@ fn main() {
   report("style sheet", "<style>" + repeated(`.dish { margin: 0 auto; color: #333 } `))
   report("menu rows", repeated(menu))
   report("menu rows, 1-byte buffer", repeated(menu), buffer_size: 1)
+  report("menu rows from a list", `{{*dishes}}` + menu + `{{/}}`)
   report("fragments", repeated(`{{>divider.html}}`))
   report("false branch", `{{!open}}` + repeated(menu) + `{{/}}`)
   report("one long value", `{{text}}`, value: repeated(prose))
