@@ -348,12 +348,14 @@ fn Filler.obey(edit self, tag: Tag) fails Problem {
 
   spec was = (old @sections).branches()
 
-  // Only these tags change which branches are true. A condition that's asked about waits for
-  // `answer`.
+  // Only these tags change which branches are true. A question waits for `answer` or
+  // `answer_item`.
   claim @sections.branches() == match tag {
     _ if fails => was
     :when | :unless if was.has(false) => was + [false]
-    :otherwise => was[..was.size - 1] + [not was[was.size - 1]]
+    :list => was + [not was.has(false)]
+    :otherwise | :end if (old @sections).is_in_item() => was
+    :otherwise => was[..was.size - 1] + [(old @sections).else_is_true()]
     :end => was[..was.size - 1]
     else => was
   }
@@ -409,7 +411,7 @@ fn Filler.end_item_part(edit self, tag: Tag) {
 }
 
 fn Filler.ask_for_item(edit self, tag: Tag) {
-  proved require @phase is :scanning and @sections.is_in_item()
+  proved require @phase is :scanning and @sections.is_in_row() and not @sections.is_hidden()
 
   @scanner.recall(@sections.innermost_list().name)
   @phase = :awaiting_item(at: tag)

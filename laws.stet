@@ -87,6 +87,7 @@ internal proof fn a_section_asks_its_condition(
 // false too. None of them asks or writes anything.
 internal proof fn the_other_section_tags_ask_nothing(filler: Filler, spelling: Spelling) {
   require filler.meets(spelling, spelling.text())
+  require if spelling.tag is :otherwise | :end { not filler.sections.is_in_item() }
   require match spelling.tag {
     :otherwise =>
       filler.sections.depth > filler.fragments.outer_sections() and not filler.sections.is_in_else()
@@ -100,7 +101,7 @@ internal proof fn the_other_section_tags_ask_nothing(filler: Filler, spelling: S
 
   claim run.pause is :needs_input and run.output == []
   claim run.filler.sections.branches() == match spelling.tag {
-    :otherwise => was[..was.size - 1] + [not was[was.size - 1]]
+    :otherwise => was[..was.size - 1] + [filler.sections.else_is_true()]
     :end => was[..was.size - 1]
     else => was + [false]
   }

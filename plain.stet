@@ -122,7 +122,8 @@ fn Filler.after_token(self, token: Token) -> Filler {
   proved require @phase is :scanning
 
   claim never panics
-  claim result.scanner == @scanner
+  claim result.scanner.is_between_tags() == @scanner.is_between_tags()
+  claim result.scanner == @scanner or result.needs_item()
   claim if token is :nothing { result == self }
   claim if token is :invalid(_) { result.phase is :refused(_) }
 

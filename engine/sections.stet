@@ -43,15 +43,16 @@ pub spec fn Sections.is_in_else(self) -> Bool {
   @depth > 0 and @stack[@depth - 1].part is :else_branch
 }
 
+// Whether the innermost section is a list that hasn't reached its empty branch.
+pub fn Sections.is_in_list(self) -> Bool { @depth > 0 and @stack[@depth - 1].part.repeats() }
+
 pub fn Sections.is_in_row(self) -> Bool { @depth > 0 and @stack[@depth - 1].part is :row }
 
 // Whether the innermost section is a list whose item is being asked about or written.
-pub fn Sections.is_in_item(self) -> Bool {
-  @depth > 0 and @stack[@depth - 1].part.repeats() and not @is_hidden()
-}
+pub fn Sections.is_in_item(self) -> Bool { @is_in_list() and not @is_hidden() }
 
 pub fn Sections.innermost_list(self) -> read Progress {
-  require @is_in_item()
+  require @is_in_list()
 
   @list_at(@depth - 1)
 }
@@ -60,6 +61,15 @@ fn Sections.list_at(self, level: Size) -> read Progress {
   require level < @depth and @stack[level].part.repeats()
 
   (@lists else never)[level]
+}
+
+// A condition's else branch is the opposite of its first. A list's is true if it had no items.
+pub spec fn Sections.else_is_true(self) -> Bool {
+  if @is_in_list() {
+    @innermost_list().count == 0
+  } else {
+    @depth > 0 and not @stack[@depth - 1].is_true
+  }
 }
 
 pub fn Sections.is_hidden(self) -> Bool {
@@ -132,7 +142,7 @@ pub fn Sections.switch_branch(edit self) fails Problem {
   claim if fails {
     self == old self
   } else {
-    @is_in_else() and @branches() == was[..@depth - 1] + [not was[@depth - 1]]
+    @is_in_else() and @branches() == was[..@depth - 1] + [(old self).else_is_true()]
   }
 
   top = @depth - 1

@@ -2,8 +2,6 @@
 
 import filler { Filler }
 
-type WrongPage { title: Text, size: Size }
-
 // `size` is that of each piece, and of the buffer.
 fn filled(template: [u8], item_count: Int, size: Size) -> List<u8> {
   var filler = Filler(), buffer = List.filled(size, u8(0)), page = List<u8>(), rest = template
@@ -29,7 +27,7 @@ fn filled(template: [u8], item_count: Int, size: Size) -> List<u8> {
 fn check(title: Str, row: Str, item_count: Int) {
   for size in [1, 1 << 24] {
     page = filled(`{{*a}}` + row + `{{/}}`, item_count, size)
-    if page != row.repeat(item_count).bytes { fail WrongPage { title, size } }
+    if page != row.repeat(item_count).bytes { panic("{title} is wrong, in pieces of {size}") }
   }
 }
 
