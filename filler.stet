@@ -16,7 +16,7 @@ import ./engine/name
 import ./engine/problem
 import ./engine/reader { Reader }
 import ./engine/scanner { Scanner, Spelling, Tag, Token }
-import ./engine/sections { Sections }
+import ./engine/sections { Progress, Sections }
 import ./engine/writer { Writer }
 
 pub const max_name_size = name.max_size
@@ -82,7 +82,6 @@ pub type Filler {
   offset: Int = 0,
 }
   claim if @phase is :awaiting_condition(_) { not @sections.is_full() }
-  claim if @phase is :awaiting_item(_) | :rewinding { @sections.is_in_row() }
   claim if @phase is :ended { @fragments.depth == 0 }
 
   // Only the value that's being written has any of an escape left over.
@@ -90,6 +89,23 @@ pub type Filler {
     :awaiting_value(place) => @writer.pending.stays_in(place) and not @writer.met_unsafe_link()
     :refused(_) => true
     else => not @writer.has_pending()
+  }
+
+  // No row is true before the caller's first yes, and no separator before the second, except for
+  // the row of a list that has just opened and is waiting for its answer.
+  claim if @phase is :awaiting_item(:list) {
+    @sections.have_items(@sections.depth - 1)
+  } else {
+    @sections.have_items(@sections.depth)
+  }
+
+  claim match @phase {
+    :awaiting_item(tag) =>
+      @sections.is_in_row() and (tag is :list) == (@sections.innermost_list().count == 0)
+    :rewinding => @sections.is_in_row()
+      and @sections.innermost_list().count >= 2
+      and @offset == @sections.innermost_list().row_offset
+    else => true
   }
 
   // In a false branch, the filler only scans or refuses.
@@ -137,6 +153,14 @@ pub fn Filler.feed(edit self, input: [u8], edit output: [u8], is_last: Bool) -> 
       | :needs_rewind(_)
       | :needs_fragment {
     not @sections.is_hidden()
+  }
+
+  // The caller is only sent back for an item after the first, to where that list's row begins.
+  claim if result.pause is :needs_rewind(offset) {
+    @sections.is_in_row()
+      and @sections.innermost_list().count >= 2
+      and offset == @sections.innermost_list().row_offset
+      and @offset == offset
   }
 
   // The buffer's size makes no difference. A call does all that the plain version does, or else it
@@ -291,6 +315,34 @@ pub fn Filler.answer_item(edit self, has_item: Bool) {
 
   claim never allocates
 
+  spec list = (old @sections).innermost_list()
+  spec outer_lists = (old @sections).progress()[..(old @sections).depth - 1]
+  spec outer = (old @sections).branches()[..(old @sections).depth - 1]
+
+  // A yes counts one item, and leads to its separator if there is one, or else to its row. After a
+  // no, only the empty branch can be true, and only if there was no yes.
+  claim if old @phase is :awaiting_item(at) {
+    if has_item {
+      @sections.branches() == outer + [true]
+        and @sections.progress() == outer_lists + [some(Progress { ..list, count: list.count + 1 })]
+        and @sections.is_in_row() == (at is not :separator)
+        and @phase == if at is :otherwise | :end { :rewinding } else { :scanning }
+    } else {
+      @sections.branches() == outer + if at is :end { [] } else { [false] }
+        and @sections.progress()
+          == outer_lists + match at {
+            :end => []
+            :otherwise => [none]
+            else => [some(list)]
+          }
+        and @phase is :scanning
+    }
+  }
+
+  // The filler still knows what has been written, and which fragments are open.
+  claim identical(self, Filler { ..old self, sections: @sections, phase: @phase, offset: @offset })
+  claim @offset == old @offset or @phase is :rewinding
+
   :awaiting_item(tag) = @phase else never
   @phase = :scanning
   if has_item { @sections.count_item() } else { @sections.end_items() }
@@ -330,6 +382,8 @@ fn Filler.write_brace(edit self, edit output: [u8]) {
 }
 
 fn Filler.advance(edit self, size: Size) {
+  proved require @phase is :scanning
+
   @offset = @offset.checked_add(size) else panic("no template is 2^63 bytes long")
 }
 
@@ -364,6 +418,18 @@ fn Filler.obey(edit self, tag: Tag) fails Problem {
     @phase == :awaiting_condition(wanted: tag is :when)
   }
 
+  // No tag counts an item, or moves the start of a row.
+  spec lists = (old @sections).progress()
+  claim @sections.progress() == match tag {
+    _ if fails => lists
+    :when | :unless if was.has(false) => lists + [none]
+    :list => lists + [some(Progress { name: (old @scanner).name, row_offset: old @offset })]
+    :otherwise | :end if (old @sections).is_in_item() => lists
+    :otherwise => lists[..lists.size - 1] + [none]
+    :end => lists[..lists.size - 1]
+    else => lists
+  }
+
   is_hidden = @sections.is_hidden()
   match tag {
     :comment => {}
@@ -393,25 +459,26 @@ fn Filler.open_list(edit self) fails Problem {
 
   if @sections.is_full() { fail :sections_too_deep }
   @sections.open_list(@scanner.name, @offset)
-  if @sections.is_in_item() { @ask_for_item(:list) }
+  if @sections.is_in_item() { @phase = :awaiting_item(at: :list) }
 }
 
 fn Filler.separate(edit self) fails Problem {
   proved require @phase is :scanning
 
   if not (@has_own_section() and @sections.is_in_row()) { fail :misplaced_separator }
-  if @sections.is_in_item() { @ask_for_item(:separator) } else { @sections.begin_separator() }
+  if @sections.is_in_item() { @ask_for_next_item(:separator) } else { @sections.begin_separator() }
 }
 
 // A row's end asks for the next item, and a separator's end goes back to write it.
 fn Filler.end_item_part(edit self, tag: Tag) {
-  proved require @phase is :scanning and @sections.is_in_item()
+  proved require @phase is :scanning and @sections.is_in_item() and tag is :otherwise | :end
 
-  if @sections.is_in_row() { @ask_for_item(tag) } else { @rewind() }
+  if @sections.is_in_row() { @ask_for_next_item(tag) } else { @rewind() }
 }
 
-fn Filler.ask_for_item(edit self, tag: Tag) {
+fn Filler.ask_for_next_item(edit self, tag: Tag) {
   proved require @phase is :scanning and @sections.is_in_row() and not @sections.is_hidden()
+  proved require tag is not :list
 
   @scanner.recall(@sections.innermost_list().name)
   @phase = :awaiting_item(at: tag)
@@ -420,6 +487,7 @@ fn Filler.ask_for_item(edit self, tag: Tag) {
 // The writer carries on from where it is, so each row is escaped by what's really before it.
 fn Filler.rewind(edit self) {
   proved require @phase is :scanning and @sections.is_in_item()
+  proved require @sections.innermost_list().count >= 2
 
   @sections.begin_row()
   @offset = @sections.innermost_list().row_offset
@@ -461,5 +529,7 @@ fn Filler.has_own_section(self) -> Bool {
 }
 
 fn Filler.refuse(edit self, problem: Problem) {
+  proved require @phase is :scanning
+
   @phase = :refused(Refusal { problem, offset: @offset })
 }

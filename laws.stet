@@ -83,8 +83,9 @@ internal proof fn a_section_asks_its_condition(
   a_tag_is_obeyed(filler, spelling, input, is_last)
 }
 
-// `{{:}}` turns the innermost branch over, `{{/}}` drops it, and a section inside a false branch is
-// false too. None of them asks or writes anything.
+// Except at the end of a list's item, `{{:}}` moves to the innermost section's else branch, and
+// `{{/}}` drops it. A section inside a false branch is false too. None of them asks or writes
+// anything.
 internal proof fn the_other_section_tags_ask_nothing(filler: Filler, spelling: Spelling) {
   require filler.meets(spelling, spelling.text())
   require if spelling.tag is :otherwise | :end { not filler.sections.is_in_item() }
@@ -92,7 +93,7 @@ internal proof fn the_other_section_tags_ask_nothing(filler: Filler, spelling: S
     :otherwise =>
       filler.sections.depth > filler.fragments.outer_sections() and not filler.sections.is_in_else()
     :end => filler.sections.depth > filler.fragments.outer_sections()
-    :when | :unless => filler.sections.branches().has(false) and filler.sections.depth < 64
+    :when | :unless | :list => filler.sections.branches().has(false) and filler.sections.depth < 64
     else => false
   }
 
@@ -104,6 +105,86 @@ internal proof fn the_other_section_tags_ask_nothing(filler: Filler, spelling: S
     :otherwise => was[..was.size - 1] + [filler.sections.else_is_true()]
     :end => was[..was.size - 1]
     else => was + [false]
+  }
+
+  a_tag_is_obeyed(filler, spelling, spelling.text(), false)
+}
+
+// Outside a false branch, `{{*name}}` asks about that list's first item. Its row begins at the end
+// of the tag.
+internal proof fn a_list_asks_for_its_first_item(
+  filler: Filler,
+  spelling: Spelling,
+  input: [u8],
+  is_last: Bool,
+) {
+  require filler.meets(spelling, input) and spelling.tag is :list
+  require not filler.sections.branches().has(false) and filler.sections.depth < 64
+  require filler.offset + spelling.text().size <= Int.max_value()
+
+  spec run = filler.plain_feed(input, is_last)
+  spec list = run.filler.sections.innermost_list()
+
+  claim run.pause is :needs_item and run.filler.name().bytes == spelling.name
+  claim run.output == [] and run.rest == input[spelling.text().size..]
+  claim run.filler.phase == :awaiting_item(at: :list) and list.name.text().bytes == spelling.name
+  claim list.count == 0 and list.row_offset == filler.offset + spelling.text().size
+
+  past = filler.past(spelling, input)
+  a_tag_is_obeyed(filler, spelling, input, is_last)
+  a_list_is_opened(past)
+  a_list_pauses(past.after_token(:tag(:list)), input[spelling.text().size..], is_last)
+}
+
+// The tag ends a true row or a true separator, of a list that began in this template or fragment.
+spec fn Filler.ends_item_part(self, tag: Tag) -> Bool {
+  @sections.is_in_item()
+    and @sections.depth > @fragments.outer_sections()
+    and (tag is :otherwise | :end or (tag is :separator and @sections.is_in_row()))
+}
+
+// The tag that ends a true row asks for the list's next item, and the one that ends a true
+// separator sends the caller back to the row. Neither writes, or forgets what has been written.
+internal proof fn a_row_asks_and_a_separator_goes_back(
+  filler: Filler,
+  spelling: Spelling,
+  input: [u8],
+  is_last: Bool,
+) {
+  require filler.meets(spelling, input) and filler.ends_item_part(spelling.tag)
+
+  spec run = filler.plain_feed(input, is_last)
+  spec list = filler.sections.innermost_list()
+
+  claim run.output == [] and run.rest == input[spelling.text().size..]
+  claim run.filler.writer == filler.writer and run.filler.fragments == filler.fragments
+  claim if filler.sections.is_in_row() {
+    run.pause is :needs_item
+      and run.filler.name() == list.name.text()
+      and run.filler.phase == :awaiting_item(at: spelling.tag)
+  } else {
+    run.pause == :needs_rewind(offset: list.row_offset)
+  }
+
+  past = filler.past(spelling, input)
+  a_tag_is_obeyed(filler, spelling, input, is_last)
+  an_item_part_is_ended(past, spelling.tag)
+  a_list_pauses(past.after_token(:tag(spelling.tag)), input[spelling.text().size..], is_last)
+}
+
+// In a true branch or a false one, `{{,}}` is refused just if it doesn't end a row that began in
+// the same template or fragment.
+internal proof fn a_separator_has_to_end_a_row(filler: Filler, spelling: Spelling) {
+  require filler.meets(spelling, spelling.text()) and spelling.tag is :separator
+
+  spec run = filler.plain_feed(spelling.text(), false)
+
+  claim if filler.sections.is_in_row()
+      and filler.sections.depth > filler.fragments.outer_sections() {
+    run.pause is :needs_item | :needs_input
+      and (run.pause is :needs_item or not run.filler.sections.is_in_row())
+  } else {
+    run.pause is :refused(Refusal { problem: :misplaced_separator, .. })
   }
 
   a_tag_is_obeyed(filler, spelling, spelling.text(), false)

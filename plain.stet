@@ -91,6 +91,8 @@ spec fn Filler.plain_feed_value(self, input: [u8], is_last: Bool) -> Run {
 
 // The filler panics where this stops counting.
 spec fn Filler.advanced(self, size: Int) -> Filler {
+  require @phase is :scanning
+
   Filler { ..self, offset: min(@offset + max(size, 0), Int.max_value()) }
 }
 
@@ -101,6 +103,8 @@ spec fn Filler.with_reader(self, reader: Reader) -> Filler {
 }
 
 spec fn Filler.stopped_at_link(self, rest: [u8]) -> Run {
+  require @phase is :scanning
+
   refusal = Refusal { problem: :unsafe_link, offset: @offset }
   Filler { ..self, phase: :refused(refusal) }.paused(:refused(refusal), rest)
 }

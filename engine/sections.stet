@@ -39,6 +39,23 @@ pub fn Sections.new() -> Sections { Sections {} }
 // in.
 pub spec fn Sections.branches(self) -> [Bool] { @stack[..@depth].map(section => section.is_true) }
 
+// How far each open section has got, if it's a list that hasn't reached its empty branch.
+pub spec fn Sections.progress(self) -> [Progress?] {
+  range_list(0, @depth)
+    .map(level => if @stack[level].part.repeats() { some(@list_at(level)) } else { none })
+}
+
+// Whether each of the first `depth` sections that's a list has been told of an item to write.
+pub spec fn Sections.have_items(self, depth: Int) -> Bool {
+  every level in 0..min(depth, @true_depth) {
+    match @stack[level].part {
+      :row => @list_at(level).count >= 1
+      :separator => @list_at(level).count >= 2
+      :first_branch | :else_branch => true
+    }
+  }
+}
+
 pub spec fn Sections.is_in_else(self) -> Bool {
   @depth > 0 and @stack[@depth - 1].part is :else_branch
 }

@@ -91,8 +91,7 @@ proof fn a_fragment_tag_is_obeyed(filler: Filler, spelling: Spelling, input: [u8
   }
 
   a_tag_is_obeyed(filler, spelling, input, is_last)
-  finished = filler.scanner.scan_by_byte(input).scanner
-  a_fragment_is_entered(Filler { ..filler, scanner: finished }.advanced(spelling.text().size))
+  a_fragment_is_entered(filler.past(spelling, input))
 }
 
 proof fn a_fragment_is_entered(filler: Filler) {
@@ -107,4 +106,48 @@ proof fn a_fragment_is_entered(filler: Filler) {
   } else {
     phase is :entering_fragment
   }
+}
+
+proof fn a_list_is_opened(filler: Filler) {
+  require filler.phase is :scanning
+    and not filler.sections.is_hidden()
+    and filler.sections.depth < 64
+
+  spec next = filler.after_token(:tag(:list))
+
+  claim next.phase == :awaiting_item(at: :list) and next.scanner == filler.scanner
+  claim next.sections.innermost_list()
+    == Progress { name: filler.scanner.name, row_offset: filler.offset }
+}
+
+proof fn an_item_part_is_ended(filler: Filler, tag: Tag) {
+  require filler.phase is :scanning and filler.ends_item_part(tag)
+
+  spec next = filler.after_token(:tag(tag))
+  spec list = filler.sections.innermost_list()
+
+  claim next.writer == filler.writer and next.fragments == filler.fragments
+  claim if filler.sections.is_in_row() {
+    next.phase == :awaiting_item(at: tag) and next.scanner.name == list.name
+  } else {
+    next.phase is :rewinding and next.offset == list.row_offset
+  }
+}
+
+proof fn a_list_pauses(filler: Filler, rest: [u8], is_last: Bool) {
+  claim if filler.needs_item() {
+    filler.plain_feed(rest, is_last) == filler.paused(:needs_item, rest)
+  }
+
+  claim if filler.phase is :rewinding {
+    filler.plain_feed(rest, is_last)
+      == Filler { ..filler, phase: :scanning }.paused(:needs_rewind(offset: filler.offset), rest)
+  }
+}
+
+// The filler at the end of the tag that `input` begins with, before that's obeyed.
+spec fn Filler.past(self, spelling: Spelling, input: [u8]) -> Filler {
+  require @phase is :scanning
+
+  Filler { ..self, scanner: @scanner.scan_by_byte(input).scanner }.advanced(spelling.text().size)
 }
