@@ -303,6 +303,7 @@ pub fn Filler.answer(edit self, is_true: Bool) {
     @sections.branches() == (old @sections).branches() + [is_true == wanted]
   }
 
+  claim @sections.progress() == (old @sections).progress() + [none]
   claim identical(self, Filler { ..old self, sections: @sections, phase: :scanning })
 
   @sections.open(@phase == :awaiting_condition(wanted: is_true))
