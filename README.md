@@ -1,5 +1,5 @@
 # filler
-A Stet package that fills HTML templates while both the input and the output move in pieces of any size, down to one byte. It pauses to ask you for each value, condition and fragment, escapes each value for the place where it lands, and never allocates.
+A Stet package that fills HTML templates while both the input and the output move in pieces of any size, down to one byte. It pauses to ask you for each value, condition, list item and fragment, escapes each value for the place where it lands, and never allocates.
 
 ## Start here
 Add it with `stet add DIR local/filler`, where DIR is this folder.
@@ -46,7 +46,7 @@ fn main() {
 ```
 That prints `Try <a href="/Fish%20%26%20Chips">Fish &amp; Chips</a>`.
 
-demo/main.stet fills a launch page for two cities, with its templates in pieces too. Build and run it with `stet build demo/main.stet -o tmp/demo && tmp/demo`.
+demo/main.stet fills a launch page for two cities, with its templates in pieces too, and lists for its menu's courses and dishes. Build and run it with `stet build demo/main.stet -o tmp/demo && tmp/demo`.
 
 ## Templates
 | Tag | What it does |
@@ -54,12 +54,14 @@ demo/main.stet fills a launch page for two cities, with its templates in pieces 
 | `{{city}}` | Writes a value |
 | `{{?open}}` … `{{/}}` | Keeps a section if the condition is true |
 | `{{!open}}` … `{{/}}` | Keeps it if the condition is false |
-| `{{:}}` | Begins a section's else branch |
+| `{{*dishes}}` … `{{/}}` | Repeats a section for each item of a list. See Lists, below |
+| `{{,}}` | Begins a list's separator |
+| `{{:}}` | Begins a section's else branch, or a list's empty branch |
 | `{{>menu.html}}` | Splices in a fragment, which is another template |
 | `{{# a note }}` | Writes nothing |
 | `{{{}}` | Writes `{`. You only need it before another `{` |
 
-A name has ASCII letters, digits and `_`, and after its first byte also `.` and `-`. Blanks around it are ignored. A name has up to 64 bytes, sections nest 64 deep, and fragments 32 deep (`max_name_size`, `max_section_depth` and `max_fragment_depth`).
+A name has ASCII letters, digits and `_`, and after its first byte also `.` and `-`. Blanks around it are ignored. A name has up to 64 bytes, sections (which include lists) nest 64 deep, and fragments 32 deep (`max_name_size`, `max_section_depth` and `max_fragment_depth`).
 
 ## Calls
 Make a `Filler()` for each document. `feed` takes a piece of a template or a fragment, and `feed_value` a piece of a value. Pass `is_last: true` with the piece that ends one, which may be empty. Both return a `Step`: send `output[..written]` on, keep `input[consumed..]` to offer again, and act on `pause`. The rest of `output` is scratch space.
@@ -70,11 +72,68 @@ Make a `Filler()` for each document. `feed` takes a piece of a template or a fra
 | `needs_room` | Send the output on, and call again |
 | `needs_value` | Pass the value of `name()` to `feed_value`, until it has ended |
 | `needs_condition` | Tell `answer` whether `name()` is true |
+| `needs_item` | Tell `answer_item` whether the list `name()` has another item |
+| `needs_rewind(offset)` | Feed the current template or fragment again from that byte, even if you've offered its last piece |
 | `needs_fragment` | Pass the fragment `name()` to `feed`, until it has ended |
 | `ended` | Go back to the source that you were feeding before. If there's none, you're done |
 | `refused(refusal)` | Stop. It has a `problem`, and a byte `offset` in `fragment_name()`, or in the template if that's none. Every later `feed` repeats it |
 
-Calling `feed_value` or `answer` when it wasn't asked for panics. What was written before a refusal stays written, so hold the output back if a reader mustn't see half a page.
+Calling `feed_value`, `answer` or `answer_item` when it wasn't asked for panics. What was written before a refusal stays written, so hold the output back if a reader mustn't see half a page.
+
+## Lists
+A list is `{{*dishes}}` row `{{,}}` separator `{{:}}` empty branch `{{/}}`. The separator and the empty branch are optional.
+
+```stet
+import local/filler { Filler }
+import system { Stdout }
+
+const template = `<p>{{*dishes}}<b>{{name}}</b>{{,}}, {{:}}Coming soon{{/}}</p>`
+
+fn print_menu(dishes: [Str]) {
+  var filler = Filler(), buffer = [u8(0); 8], rest = template.bytes
+  loop {
+    step = filler.feed(rest, edit buffer, is_last: true)
+    Stdout.write(buffer[..step.written])
+    rest = rest[step.consumed..]
+
+    match step.pause {
+      :needs_input | :needs_room => {}
+      :needs_item => filler.answer_item(innermost_item(filler) <= dishes.size)
+      :needs_rewind(offset) => rest = template.bytes[offset..]
+      :needs_value => print_value(edit filler, dishes[innermost_item(filler) - 1], edit buffer)
+      :needs_condition | :needs_fragment => panic("the template has neither")
+      :ended => return
+      :refused(refusal) => fail refusal
+    }
+  }
+}
+
+fn innermost_item(filler: Filler) -> Int {
+  filler.lists().last()?.item else panic("the template only asks inside its list")
+}
+
+fn print_value(edit filler: Filler, value: [u8], edit buffer: [u8]) {
+  var rest = value
+  while filler.needs_value() {
+    step = filler.feed_value(rest, edit buffer, is_last: true)
+    Stdout.write(buffer[..step.written])
+    rest = rest[step.consumed..]
+  }
+}
+
+fn main() {
+  print_menu(["Fish & Chips", "Pie"])
+  print_menu([])
+}
+```
+That prints `<p><b>Fish &amp; Chips</b>, <b>Pie</b></p><p>Coming soon</p>`.
+
+- **Items.** You needn't know how many there are. You're asked for another at the opening tag, and at the tag that ends each row, until you say no. Each value, condition, fragment and inner list is asked for afresh in each row.
+- **The separator** is only written between two items, and belongs to the later one. A `{{,}}` is refused as `misplaced_separator` unless it ends the row of a list that began in the same template or fragment.
+- **The empty branch** is written just if your first answer was no.
+- **Which item is meant.** At any pause, even in a fragment or after a refusal, `lists()` goes through each list whose item is being asked about or written, outermost first. Each has a `name`, an `item` number from 1, and a `row_offset`. A list is left out once you've said no, so it isn't there in its empty branch.
+- **Going back.** The filler keeps none of your bytes. After a yes to any item but the first, it writes the separator, and then pauses with `needs_rewind`. The offset is the list's `row_offset`, which is the end of its opening tag. If you're reading from a socket, read that when you're asked about item 1, and keep the bytes from there until you've said no. A refusal's offset is a position in the source, however often you've gone back.
+- **Escaping.** A list may stand anywhere, even inside a link. Each value is escaped or refused by what has really been written before it, just as if the rows were written out.
 
 ## Escaping
 The filler follows the HTML that it writes, so it knows where each value lands.
@@ -117,12 +176,15 @@ bench/main.stet times 64 MB templates. On one core of a server, with a 16 KB buf
 
 ## What's proved, and what's tested
 These are proved for every input:
-- Making a filler, `feed`, `feed_value` and `answer` never allocate.
+- Making a filler, `feed`, `feed_value`, `answer`, `answer_item` and going through `lists()` never allocate.
 - `feed` and `feed_value` always end, and stay inside their buffers. They only ask for room when the output is full, and for input when they've consumed it all.
-- Nothing panics, apart from a call out of turn or a template of 2^63 bytes.
+- Nothing panics, apart from a call out of turn, a template of 2^63 bytes or a list of 2^63 items.
 - What you pass to `feed_value` can't begin, add to or end a tag, a section or a fragment.
 - While any open section is in a false branch, the filler asks for nothing, and never calls the code that writes.
-- `{{?name}}` and `{{!name}}` ask about that name, and the first branch is true just if you answer true or false respectively. `{{:}}` turns the innermost branch over, `{{/}}` ends it, and no other tag changes a branch. A section inside a false branch opens without a question.
+- `{{?name}}` and `{{!name}}` ask about that name, and the first branch is true just if you answer true or false respectively. `{{:}}` turns a condition's branch over, `{{/}}` ends it, and no tag but a section's own changes a branch. A section inside a false branch opens without a question.
+- `{{*name}}` asks about that list, and so does the tag that ends each true row. Only a yes counts an item. No row is written before the first yes, and no separator before the second. After a no, the row and the separator are false, and the empty branch is true just if there was no yes.
+- A yes to a later item leads to its separator, if there is one, and then sends you back. You're only sent back for an item after the first, and to the end of its list's opening tag. Going back doesn't change what the filler knows of the HTML that it has written.
+- `{{,}}` is refused as `misplaced_separator` just if it doesn't end a row that began in the same template or fragment.
 - The output, the questions and the refusal are the same wherever a template, a fragment or a value is cut, and with any size of buffer. Each call is proved to match a version that takes a byte at a time and has no buffer. That version shares the filler's rules for a single byte or tag, so this doesn't say that those are right.
 - A fragment is open from when it's asked for until it has ended. Outside a false branch, `feed` refuses `{{>name}}` as `includes_itself` if that fragment is open, and otherwise asks for it unless 32 are open.
 - A value never writes `<` or `>`. Where the filler has found it to be in an attribute or a link, it writes no quote. In a link it writes no space, lower control byte or backslash, and in one that's found to be a srcset's no comma. Unless it's found to begin the link or follow a whole host, it writes none of `:/?#&=@;,`.
@@ -138,9 +200,10 @@ These are only tested:
 - That the filler acts on the rules for links, and what it does with a character reference at a link's start or in its host. The table that it runs is compared with the rules for every state and byte.
 - Which placeholders in or after a host are asked for, which values keep their punctuation, and that a harmless path isn't refused. Drawn links, alone and in lists, are compared with a plain version of the rules under Hosts.
 - Which attributes hold links, and where each link in a list begins. Drawn lists are split up again by the HTML standard's rules.
+- That a whole list gives the same page as its rows written out, and what `lists()` reports. Drawn lists are compared with their rows written out, in and around links and scripts. test/large_lists.stet fills a million items, and a row of 10 MB.
 - Reading placeholders, comments and `{{{}}`, refusing malformed templates, and that an escaped value reads back as it was supplied, even after an `&`. Generated pages are also compared with a plain expander that shares none of the filler's code.
 
 ## Where things are
 filler.stet is the interface and the main loop. plain.stet is the version that it's proved to match, and laws.stet states the rules for cutting input and for each tag. The proofs/ folders have the lemmas.
 
-In engine/, scanner.stet has the state table for tags, sections.stet and fragments.stet are the stacks, and writer.stet fills the output. markup.stet, cdata.stet, link.stet and link_list.stet are the rules for where a value lands, which context.stet makes into a table at build time. reader.stet runs that table, and nesting.stet remembers what it can't.
+In engine/, scanner.stet has the state table for tags, sections.stet (for conditions and lists) and fragments.stet are the stacks, and writer.stet fills the output. markup.stet, cdata.stet, link.stet and link_list.stet are the rules for where a value lands, which context.stet makes into a table at build time. reader.stet runs that table, and nesting.stet remembers what it can't.
