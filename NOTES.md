@@ -4,6 +4,7 @@
 - SPEC.md doesn't say who decides where a value lands. The filler works it out by following the HTML that it writes, so a template's author can't pick the wrong escape.
 - SPEC.md names three places for a value. Anywhere else, such as in a script or an unquoted attribute, the placeholder is refused, since none of the three escapes is safe there.
 - SPEC.md asks for fixed stacks and gives no sizes. They hold 64 sections and 32 fragments, and a name has up to 64 bytes.
+- The ticket for `{{+name}}` only gives examples of where a `<br>` wouldn't serve. README.md has the whole list. It takes in `<select>`, `<svg>` and `<math>`, but not `<noscript>`, whose content is markup whenever it's shown.
 
 ## Rules that must always hold
 1. A value that I supply is never read as template syntax.
@@ -13,6 +14,7 @@
 5. A value can't break out of the text, attribute or link that it lands in, give a link a scheme that runs a script, change a host that was whole before it, or turn my template's path into a host.
 6. Filling never allocates, and no template or value can crash it or make a call hang, even an endless list with an empty row.
 7. A list gives the same page as its row written out once for each item, with the separator between. Nothing is asked for or written for an item that I didn't say was there.
+8. Apart from its line breaks, a value reads on the page just as I supplied it. The only markup that `{{+name}}` writes is `<br>`.
 
 ## Other rules
 - Decided: a template that puts a placeholder in `<script src>`, `<base href>` or a `<meta>` refresh has chosen to trust that value. These get no rule of their own.
@@ -26,15 +28,19 @@
 - A list is a section. I'm asked for another item at its opening tag and at the tag that ends each row, until I say no.
 - A separator belongs to the later item, and is a false branch after a no. The empty branch is true just if my first answer was no.
 - I'm only sent back after a yes to an item other than the first, once any separator is written. That's to the end of the list's opening tag.
-- At any pause or refusal, I can read each list whose item is being asked about or written. A list stops being one of them as soon as I say no.
+- Decided: at any pause or refusal, I can read each list whose item is being asked about or written. A list stops being one of them as soon as I say no.
 - `{{,}}` is refused as `misplaced_separator`, even in a false branch, unless it ends the row of a list that began in the same template or fragment.
-- A list's empty branch is first read after my no. So a fault in it, or a missing `{{/}}` after it, is refused once all the rows are written.
+- Decided: a list's empty branch is first read after my no. So a fault in it, or a missing `{{/}}` after it, is refused once all the rows are written.
 - A `{` that ends a fragment is text, and doesn't join with a `{` after the fragment.
 - Nothing is remembered, so a name that's used twice is asked for twice.
 - Fragments are the same if their names match byte for byte. The outermost template has no name, so if it includes itself, the refusal comes inside that copy.
 - A template's comment ends at its first `}}`.
 - Bytes aren't checked for being UTF-8, and a piece may end inside a character.
 - A value that isn't empty ends an unfinished character reference before it. So `&copy{{year}}` shows ©, even in a link, and `&{{name}};` isn't a reference.
+- Where `{{+name}}` writes `<br>`, the line breaks that it drops don't end such a reference, and the first byte after them does. So `&{{+name}}` can't make one either.
+- Where it writes no `<br>`, `{{+name}}` keeps the line breaks at a value's start and end too.
+- An element that takes no `<br>` lasts until its own end tag, even where a browser would end it sooner. Tags inside one that only holds text, such as a textarea, don't count.
+- For `{{+name}}`, an `<svg … />`, a `<math … />` or a `<foreignObject … />` is empty. If such a tag has a quoted link attribute, the filler can't tell, and takes the reading that writes no `<br>`.
 - If a placeholder comes before the end of a link's scheme, the scheme has to be a safe one even where the template writes the colon. A character reference there that could hide a colon is refused too.
 - A placeholder is also refused after such a reference, as in `href="caf&eacute;/{{dish}}"`. With `./` before it, that link is fine.
 - In `href="{{base}}{{path}}"`, `path` only keeps its punctuation if `base` ends in a whole host. It doesn't if `base` is empty.
@@ -47,5 +53,5 @@
 - Every placeholder is refused after the end tag of an open title, textarea, noscript, iframe, xmp, noembed, noframes or desc, if that end tag is inside a tag, a comment, a script or a style. So is one whose value could finish such an end tag.
 - Every placeholder is refused after a script or a style that may be read as markup, if it holds what would then be a tag or a comment, such as `a<b`. `a < b` is fine.
 - A script or a style may be read as markup inside an `<svg>`. It may anywhere after a `<math>`, a `<foreignObject>`, a `<frameset>`, a tag inside an SVG's title or desc, or a `<col>` that follows a template's tag with no `<table>` between. A style also may after a `<select>`.
-- In SVG, only `<title/>` and `<desc/>`, spelled just so, are known to be empty. `<title />`, `<svg/>`, `<script/>` and `<style/>` count as open.
+- In SVG, only `<title/>` and `<desc/>`, spelled just so, are known to be empty. `<title />`, `<svg/>`, `<script/>` and `<style/>` count as open in these refusals.
 - A placeholder is refused inside a CDATA section, and anywhere after one that holds `</`, `<!`, or a `<` after a `>`.
