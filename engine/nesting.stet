@@ -4,7 +4,8 @@
 
 // The content of those that may be text is followed as markup, which it is in SVG or with scripts
 // turned off. Elsewhere a browser takes it for text, up to the first end tag of that name. A desc
-// is never text, but it holds HTML as an SVG title does, and so is watched in the same way.
+// is never text, but it holds HTML as an SVG title does, and so is watched in the same way. A
+// plaintext has no end tag to watch for.
 pub table Container | may_be_text: Bool {
   title             | true
   textarea          | true
@@ -22,6 +23,8 @@ pub table Container | may_be_text: Bool {
   template          | false
   table             | false
   col               | false
+  datalist          | false
+  plaintext         | false
 }
 
 pub type Nesting {
@@ -55,7 +58,7 @@ pub fn Nesting.begin_tag(edit self) {
 }
 
 pub fn Nesting.open(edit self, container: Container) {
-  if container.may_be_text { @text_containers |= bit_of(container) }
+  @text_containers |= bit_of(container)
   @self_closed &= ~bit_of(container)
   match container {
     :svg if @svg_depth < 255 => @svg_depth += 1
@@ -80,4 +83,6 @@ pub fn Nesting.close(edit self, container: Container) {
   }
 }
 
-fn bit_of(container: Container) -> u16 { u16(1) << Int(container) }
+fn bit_of(container: Container) -> u16 {
+  if container.may_be_text { u16(1) << Int(container) } else { 0 }
+}

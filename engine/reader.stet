@@ -5,6 +5,7 @@
 // different places, the reader is lost, and no value may follow.
 
 import ./context { Context }
+import ./flow { Flow }
 import ./link { Edge }
 import ./markup { Landmark, Place }
 import ./nesting { Nesting }
@@ -13,6 +14,7 @@ pub type Reader {
   as_markup: Context = context.text,
   as_text: Context = context.raw_text,  // It only moves where the markup may be text.
   nesting: Nesting = Nesting(),
+  flow: Flow = Flow(),
 }
 
 const lost = Reader { as_markup: context.lost }
@@ -42,6 +44,9 @@ pub fn Reader.is_in_reference(self) -> Bool { context.is_in_reference(@as_markup
 pub fn Reader.place(self) -> Place? {
   if @as_text == context.raw_text { context.place(@as_markup) } else { none }
 }
+
+// Whether a `<br>` would serve as a line break here.
+pub fn Reader.takes_br(self) -> Bool { @place() == :text and @flow.takes_br() }
 
 pub fn Reader.at_placeholder(self, edge: Edge) -> Reader {
   claim if edge is :value_start and @place() is not none { not result.met_unsafe_link() } by {
@@ -109,9 +114,15 @@ fn Reader.read_as_text(edit self, byte: u8) {
 
 fn Reader.pass(edit self, landmark: Landmark) {
   match landmark {
-    :opens(container) => @nesting.open(container)
+    :opens(container) => {
+      @nesting.open(container)
+      @flow.open(container)
+    }
     :self_closes(container) => @nesting.self_close(container)
-    :closes(container) => @nesting.close(container)
+    :closes(container) => {
+      @nesting.close(container)
+      @flow.close(container)
+    }
     :script_begins => if @nesting.script_may_be_markup() { @as_markup = context.doubtful_script }
     :style_begins => if @nesting.style_may_be_markup() { @as_markup = context.doubtful_style }
   }

@@ -1,0 +1,50 @@
+// Remembers whether the page's text is where a `<br>` would serve as a line break.
+//
+// nesting.stet can't say. Its doubts last to the end of the page, so that no escape is ever wrong,
+// but lines have to break again after an icon or a select.
+
+import ./nesting { Container }
+
+// A count that gets this far stays there, so that it never ends too soon.
+const max_depth = 255
+
+pub type Flow {
+  text_of: Container? = none,     // It shows any tag as text, up to its own end tag.
+  dropped_by: Container? = none,  // It shows no `<br>`, and so would join the words around one.
+
+  // A `<br>` would end these, and spill the rest of their content into the page.
+  svg_depth: u8 = 0,
+  math_depth: u8 = 0,
+}
+
+pub fn Flow.new() -> Flow { Flow {} }
+
+pub fn Flow.takes_br(self) -> Bool { @text_of is none and @dropped_by is none and @is_html() }
+
+pub fn Flow.open(edit self, container: Container) {
+  if @text_of is not none { return }
+  match container {
+    :title if not @is_html() => {}  // An icon's title ends with the icon, if not before.
+    :title | :textarea | :iframe | :xmp | :noembed | :noframes | :plaintext => @text_of = container
+    :select | :datalist | :frameset => if @dropped_by is none { @dropped_by = container }
+    :svg => if @svg_depth < max_depth { @svg_depth += 1 }
+    :math => if @math_depth < max_depth { @math_depth += 1 }
+
+    // A noscript's content is markup whenever it's shown.
+    :noscript | :desc | :foreignobject | :template | :table | :col => {}
+  }
+}
+
+pub fn Flow.close(edit self, container: Container) {
+  match container {
+    :plaintext => {}  // Nothing ends it.
+    _ if @text_of == container => @text_of = none
+    _ if @text_of is not none => {}
+    _ if @dropped_by == container => @dropped_by = none
+    :svg if 0 < @svg_depth < max_depth => @svg_depth -= 1
+    :math if 0 < @math_depth < max_depth => @math_depth -= 1
+    else => {}
+  }
+}
+
+fn Flow.is_html(self) -> Bool { @svg_depth == 0 and @math_depth == 0 }
