@@ -65,6 +65,7 @@ type Phase =
   | scanning
   | writing_brace
   | awaiting_value(Place)
+  | awaiting_lines  // That's a value in text, whose line breaks are to be shown.
   | awaiting_condition(wanted: Bool)
   | awaiting_item(at: Tag)  // That's the tag that opened the list, or ended its row.
   | rewinding
@@ -87,6 +88,7 @@ pub type Filler {
   // Only the value that's being written has any of an escape left over.
   claim match @phase {
     :awaiting_value(place) => @writer.pending.stays_in(place) and not @writer.met_unsafe_link()
+    :awaiting_lines => not @writer.met_unsafe_link()
     :refused(_) => true
     else => not @writer.has_pending()
   }
@@ -133,7 +135,7 @@ pub fn Filler.lists(self) -> OpenLists {
   @sections.open_lists(is_asking: @needs_item())
 }
 
-pub fn Filler.needs_value(self) -> Bool { @phase is :awaiting_value(_) }
+pub fn Filler.needs_value(self) -> Bool { @phase is :awaiting_value(_) | :awaiting_lines }
 
 pub fn Filler.needs_condition(self) -> Bool { @phase is :awaiting_condition(_) }
 
@@ -193,7 +195,7 @@ pub fn Filler.feed(edit self, input: [u8], edit output: [u8], is_last: Bool) -> 
         @write_brace(edit output[written..])
         written += 1
       }
-      :awaiting_value(_) => return Step { consumed, written, pause: :needs_value }
+      :awaiting_value(_) | :awaiting_lines => return Step { consumed, written, pause: :needs_value }
       :awaiting_condition(_) => return Step { consumed, written, pause: :needs_condition }
       :awaiting_item(_) => return Step { consumed, written, pause: :needs_item }
       :rewinding => {
@@ -274,8 +276,12 @@ pub fn Filler.feed_value(edit self, input: [u8], edit output: [u8], is_last: Boo
     every at in 0..result.written { not escapes.breaks_out(found, output[at]) }
   }
 
-  :awaiting_value(place) = @phase else never
-  (consumed, written) = @writer.write_value(place, input, edit output)
+  (consumed, written) = if @phase is :awaiting_value(place) {
+    @writer.write_value(place, input, edit output)
+  } else {
+    @writer.write_lines(input, edit output)
+  }
+
   if @writer.met_unsafe_link() {
     refusal = Refusal { problem: :unsafe_link, offset: @offset }
     @phase = :refused(refusal)
@@ -442,13 +448,17 @@ fn Filler.obey(edit self, tag: Tag) fails Problem {
 
     // A false branch is only read to find its end, so nobody is asked about what's in it.
     :when | :unless if is_hidden => @sections.open(false)
-    :value | :fragment | :brace if is_hidden => {}
+    :value | :lines | :fragment | :brace if is_hidden => {}
 
     :when => @phase = :awaiting_condition(wanted: true)
     :unless => @phase = :awaiting_condition(wanted: false)
     :brace if @writer.reader.forbids('{') => fail :unsafe_link
     :brace => @phase = :writing_brace
-    :value => @phase = :awaiting_value(@writer.begin_value() else fail :misplaced_value)
+    :lines if @writer.reader.takes_br() => {
+      @writer.begin_lines()
+      @phase = :awaiting_lines
+    }
+    :value | :lines => @phase = :awaiting_value(@writer.begin_value() else fail :misplaced_value)
     :fragment => @enter_fragment()
     :list => @open_list()
     :separator => @separate()

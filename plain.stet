@@ -39,7 +39,7 @@ spec fn Filler.plain_feed(self, input: [u8], is_last: Bool) -> Run {
   match @phase {
     :scanning => {}
     :writing_brace => return @after_brace().plain_feed(input, is_last).preceded_by(['{'])
-    :awaiting_value(_) => return @paused(:needs_value, input)
+    :awaiting_value(_) | :awaiting_lines => return @paused(:needs_value, input)
     :awaiting_condition(_) => return @paused(:needs_condition, input)
     :awaiting_item(_) => return @paused(:needs_item, input)
     :rewinding =>

@@ -14,6 +14,8 @@ pub spec fn Escape.bytes(self) -> [u8] { @word.le_bytes()[..@size] }
 
 pub type Escapes = [Escape; 256]
 
+pub const line_break: Escape = pack("<br>")
+
 const place_count = 5
 const tables: [Escapes; place_count] = make_tables()
 

@@ -7,6 +7,7 @@ import ./problem { Problem }
 
 pub type Tag =
   | value      // {{name}}
+  | lines      // {{+name}}
   | when       // {{?name}}
   | unless     // {{!name}}
   | list       // {{*name}}
@@ -38,6 +39,7 @@ type Class =
   | blank
   | word
   | joiner
+  | plus
   | question
   | bang
   | star
@@ -54,6 +56,7 @@ table class_of(byte: u8) -> Class {
   ' ' or '\t' or '\r' or '\n'                => :blank
   'a'..='z' or 'A'..='Z' or '0'..='9' or '_' => :word
   '.' or '-'                                 => :joiner
+  '+'                                        => :plus
   '?'                                        => :question
   '!'                                        => :bang
   '*'                                        => :star
@@ -71,6 +74,7 @@ table transition(state: State, class: Class) -> (State, Action) {
   :one_brace                      | _                => (:text, :release_brace)
   :opened                         | :blank           => (:opened, :skip)
   :opened                         | :word            => (:in_name, :begin_value)
+  :opened                         | :plus            => (:before_name, :begin(:lines))
   :opened                         | :question        => (:before_name, :begin(:when))
   :opened                         | :bang            => (:before_name, :begin(:unless))
   :opened                         | :star            => (:before_name, :begin(:list))

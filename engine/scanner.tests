@@ -7,6 +7,7 @@ test "each tag is read, wherever the input is cut" {
   cases: List<(Str, Tag, Str)> = [
     (`{{city}}`, :value, "city"),
     (`{{ fee.base-2_b }}`, :value, "fee.base-2_b"),
+    (`{{ + hours }}`, :lines, "hours"),
     (`{{?open}}`, :when, "open"),
     (`{{ ! open }}`, :unless, "open"),
     (`{{ * dishes }}`, :list, "dishes"),

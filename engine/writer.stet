@@ -1,5 +1,6 @@
 // Writes the template's own text, and escaped values, into whatever room there is.
 
+import ./breaks { Breaks }
 import ./escapes { Escape, breaks_out }
 import ./markup { Place }
 import ./reader { Reader }
@@ -10,7 +11,11 @@ const ends_prose = ascii_set(`{<&`)
 const block_size = 32
 
 // `pending` is the part of an escape that didn't fit in the last buffer.
-pub type Writer { pub readonly reader: Reader = Reader(), pub readonly pending: Escape = Escape {} }
+pub type Writer {
+  pub readonly reader: Reader = Reader(),
+  pub readonly pending: Escape = Escape {},
+  pub readonly breaks: Breaks = Breaks(),  // They're those of the latest value that shows them.
+}
 
 pub fn Writer.new() -> Writer { Writer {} }
 
@@ -135,6 +140,11 @@ pub fn Writer.begin_value(edit self) -> Place? {
   place
 }
 
+pub fn Writer.begin_lines(edit self) {
+  @reader = @reader.at_placeholder(:value_start)
+  @breaks = Breaks()
+}
+
 pub fn Writer.end_value(edit self) { @reader = @reader.at_placeholder(:value_end) }
 
 // What escaping does to the reader, how many bytes it consumes and what it writes, given endless
@@ -208,21 +218,7 @@ pub fn Writer.write_value(edit self, place: Place, input: [u8], edit output: [u8
     invariant whole == @owed(place, input[consumed..]).preceded_by(consumed, output[..written])
     invariant every at in 0..written { not breaks_out(place, output[at]) }
 
-    escape = if @reader.is_in_reference() {
-      escapes.ending_reference(place, input[consumed])
-    } else {
-      escapes.for_place(place)[input[consumed]]
-    }
-
-    prove escape.stays_in(place)  // This makes the proof quick.
-
-    // Nearly every byte of a host stands for itself, and is faster to follow without a loop.
-    if escape.size == 1 {
-      @reader.follow(u8.wrap(escape.word))
-    } else {
-      @reader.follow_all(escape.word.le_bytes()[..escape.size])
-    }
-
+    escape = @follow_escape(place, input[consumed])
     if @met_unsafe_link() { return (consumed, written) }
     consumed += 1
     written = @put(escape, edit output, written)
@@ -242,6 +238,54 @@ pub fn Writer.write_value(edit self, place: Place, input: [u8], edit output: [u8
   }
 
   (consumed, written)
+}
+
+// Does as `write_value` does in text, but writes `<br>` for each line break inside the value. The
+// reader needn't follow that tag, since text resumes after it.
+pub fn Writer.write_lines(edit self, input: [u8], edit output: [u8]) -> (Size, Size) {
+  var consumed: Size = 0, written = @drain(edit output)
+  while consumed < input.size and written < output.size {
+    byte = input[consumed]
+    if byte is '\r' | '\n' {
+      @breaks = @breaks.after(byte)
+      consumed += 1
+    } else if @breaks.held > 0 {
+      @breaks = @breaks.less_one()
+      written = @put(escapes.line_break, edit output, written)
+    } else {
+      escape = if @reader.is_undecided() {
+        @follow_escape(:text, byte)
+      } else {
+        escapes.for_place(:text)[byte]
+      }
+
+      @breaks = breaks.after_text
+      consumed += 1
+      written = @put(escape, edit output, written)
+    }
+  }
+
+  (consumed, written)
+}
+
+// Returns the escape for a byte that may decide something, once the reader has followed it.
+inline fn Writer.follow_escape(edit self, place: Place, byte: u8) -> Escape {
+  escape = if @reader.is_in_reference() {
+    escapes.ending_reference(place, byte)
+  } else {
+    escapes.for_place(place)[byte]
+  }
+
+  prove escape.stays_in(place)  // This makes the proof quick.
+
+  // Nearly every byte of a host stands for itself, and is faster to follow without a loop.
+  if escape.size == 1 {
+    @reader.follow(u8.wrap(escape.word))
+  } else {
+    @reader.follow_all(escape.word.le_bytes()[..escape.size])
+  }
+
+  escape
 }
 
 // Writes as much of an escape as fits, and returns where that ends.

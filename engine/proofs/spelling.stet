@@ -1,4 +1,5 @@
-// Proves that the state table reads the tags of sections and fragments as README.md spells them.
+// Proves that the state table reads `{{+name}}`, and the tags of sections and fragments, as
+// README.md spells them.
 
 part of scanner
 
@@ -11,7 +12,7 @@ pub spec fn Spelling.text(self) -> [u8] {
 
 pub spec fn Spelling.is_valid(self) -> Bool {
   are_blanks(@lead) and are_blanks(@gap) and are_blanks(@trail) and match @tag {
-    :when | :unless | :list | :fragment => is_name(@name)
+    :lines | :when | :unless | :list | :fragment => is_name(@name)
     :separator | :otherwise | :end => @name.size == 0
     :value | :comment | :brace => false
   }
@@ -19,6 +20,7 @@ pub spec fn Spelling.is_valid(self) -> Bool {
 
 spec fn sign_of(tag: Tag) -> u8 {
   match tag {
+    :lines => '+'
     :when => '?'
     :unless => '!'
     :list => '*'

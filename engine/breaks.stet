@@ -1,0 +1,24 @@
+// Counts a value's line breaks, and holds them back until some text follows. Those at its end
+// mustn't be written, and the filler keeps none of the caller's bytes.
+
+pub type Breaks { pub readonly held: Int = 0, has_text: Bool = false, is_after_cr: Bool = false }
+  where held >= 0
+
+pub fn Breaks.new() -> Breaks { Breaks {} }
+
+pub const after_text = Breaks { has_text: true }
+
+pub fn Breaks.after(self, byte: u8) -> Breaks {
+  require byte is '\r' | '\n'
+
+  if not @has_text { return self }
+  if byte == '\n' and @is_after_cr { return Breaks { ..self, is_after_cr: false } }
+  held = @held.checked_add(1) else panic("no value has 2^63 line breaks in a row")
+  Breaks { ..self, held, is_after_cr: byte == '\r' }
+}
+
+pub fn Breaks.less_one(self) -> Breaks {
+  require @held > 0
+
+  Breaks { ..self, held: @held - 1 }
+}
