@@ -40,7 +40,8 @@
 - Where `{{+name}}` writes `<br>`, the line breaks that it drops don't end such a reference, and the first byte after them does. So `&{{+name}}` can't make one either.
 - Where it writes no `<br>`, `{{+name}}` keeps the line breaks at a value's start and end too.
 - An element that takes no `<br>` lasts until its own end tag, even where a browser would end it sooner. Tags inside one that only holds text, such as a textarea, don't count.
-- For `{{+name}}`, an `<svg … />`, a `<math … />` or a `<foreignObject … />` is empty. If such a tag has a quoted link attribute, the filler can't tell, and takes the reading that writes no `<br>`.
+- For `{{+name}}`, an `<svg … />`, a `<math … />` or a `<foreignObject … />` is empty. If such a tag has a link attribute, the filler can't tell, and takes the reading that writes no `<br>`.
+- No `<br>` is written in the rest of a foreignObject that has had another inside it, or anywhere after `<svg>` or `<math>` has nested 255 deep.
 - If a placeholder comes before the end of a link's scheme, the scheme has to be a safe one even where the template writes the colon. A character reference there that could hide a colon is refused too.
 - A placeholder is also refused after such a reference, as in `href="caf&eacute;/{{dish}}"`. With `./` before it, that link is fine.
 - In `href="{{base}}{{path}}"`, `path` only keeps its punctuation if `base` ends in a whole host. It doesn't if `base` is empty.

@@ -6,7 +6,7 @@ import ./markup { Landmark, Place, State }
 
 // If the rules outgrow these, the build fails. A power of two for the states would make the columns
 // compete for the same cache sets.
-const max_states = 2272
+const max_states = 2656
 const max_classes = 52
 
 // A state's number in the table.

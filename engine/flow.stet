@@ -15,6 +15,7 @@ pub type Flow {
   // A `<br>` would end these, and spill the rest of their content into the page.
   svg_depth: u8 = 0,
   math_depth: u8 = 0,
+  outer_svgs: u8 = 0,  // So many of them are outside an open foreignObject, which holds HTML again.
 }
 
 pub fn Flow.new() -> Flow { Flow {} }
@@ -29,10 +30,16 @@ pub fn Flow.open(edit self, container: Container) {
     :select | :datalist | :frameset => if @dropped_by is none { @dropped_by = container }
     :svg => if @svg_depth < max_depth { @svg_depth += 1 }
     :math => if @math_depth < max_depth { @math_depth += 1 }
+    :foreignobject => if @svg_depth < max_depth { @outer_svgs = @svg_depth }
 
     // A noscript's content is markup whenever it's shown.
-    :noscript | :desc | :foreignobject | :template | :table | :col => {}
+    :noscript | :desc | :template | :table | :col => {}
   }
+}
+
+// HTML ignores the slash in its own elements' tags.
+pub fn Flow.self_close(edit self, container: Container) {
+  if container is :svg | :math | :foreignobject { @close(container) }
 }
 
 pub fn Flow.close(edit self, container: Container) {
@@ -41,10 +48,11 @@ pub fn Flow.close(edit self, container: Container) {
     _ if @text_of == container => @text_of = none
     _ if @text_of is not none => {}
     _ if @dropped_by == container => @dropped_by = none
-    :svg if 0 < @svg_depth < max_depth => @svg_depth -= 1
+    :foreignobject => @outer_svgs = 0
+    :svg if @outer_svgs < @svg_depth < max_depth => @svg_depth -= 1
     :math if 0 < @math_depth < max_depth => @math_depth -= 1
     else => {}
   }
 }
 
-fn Flow.is_html(self) -> Bool { @svg_depth == 0 and @math_depth == 0 }
+fn Flow.is_html(self) -> Bool { @svg_depth == @outer_svgs and @math_depth == 0 }

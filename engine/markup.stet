@@ -16,7 +16,7 @@ pub type State =
   | end_tag_open  // After </
   | tag_name(Text)
   | end_tag_name(Text)
-  | after_slash(Container)  // After <title/
+  | after_slash(Container)  // After <title/ or <svg id="map"/
   | in_tag(Element, TagPart)
   | bang         // After <!
   | bang_dash    // After <!-
@@ -40,7 +40,8 @@ pub type Landmark =
   | script_begins
   | style_begins
 
-pub type Element = ordinary | script | style | animation
+// The last three are ordinary, except that it matters whether their start tags end in `/>`.
+pub type Element = ordinary | script | style | animation | svg | math | foreignobject
 
 pub type TagPart =
   | before_name
@@ -158,14 +159,11 @@ fn State.step(self, byte: u8) -> State {
     :tag_name(name) if ends_name.has(byte) => after_start_tag_name(name, byte)
     :tag_name(name) => :tag_name(words.spell(name, byte, known_elements))
     :after_slash(container) if byte == '>' => :marked(:self_closes(container), :text)
-    :after_slash(_) => :in_tag(:ordinary, TagPart.before_name.after(byte, :ordinary))
+    :after_slash(container) => in_tag(element_named(container.name), :before_name, byte)
     :end_tag_name(name) if ends_name.has(byte) => after_end_tag_name(name, byte)
     :end_tag_name(name) => :end_tag_name(words.spell(name, byte, known_elements))
     :in_tag(element, part) if byte == '>' and part is not :quoted(_, _) => content_of(element)
-    :in_tag(element, part) => match part.after(byte, element) {
-      :quoted(_, :link(links)) if links.current is :forbidden => :unsafe_link
-      next => :in_tag(element, next)
-    }
+    :in_tag(element, part) => in_tag(element, part, byte)
     :bang if byte == '-' => :bang_dash
     :bang if byte == '[' => :cdata_open(:ordinary, matched: 3)
     :bang_dash if byte == '-' => :comment(:start)
@@ -216,20 +214,46 @@ fn after_end_tag_name(name: Str, byte: u8) -> State {
 }
 
 fn after_tag_name(element: Element, byte: u8) -> State {
-  if byte == '>' { content_of(element) } else { :in_tag(element, :before_name) }
+  if byte == '>' { content_of(element) } else { in_tag(element, :before_name, byte) }
+}
+
+fn in_tag(element: Element, part: TagPart, byte: u8) -> State {
+  next = part.after(byte, element)
+  if next is :quoted(_, :link(links)) and links.current is :forbidden { return :unsafe_link }
+  container = container_of(element) else return :in_tag(element, next)
+  match next {
+    :before_name if byte == '/' => :after_slash(container)
+
+    // A link means nothing on these, so they share the many states that the table has for one.
+    // That hides the tag's end, so a foreignObject is taken to be empty, and the others to be open.
+    :before_value(:link(_)) if element is :foreignobject =>
+      :marked(:self_closes(container), :in_tag(:ordinary, next))
+    :before_value(:link(_)) => :in_tag(:ordinary, next)
+    else => :in_tag(element, next)
+  }
 }
 
 table element_named(name: Str) -> Element {
   "script"           => :script
   "style"            => :style
   "set" or "animate" => :animation
+  "svg"              => :svg
+  "math"             => :math
+  "foreignobject"    => :foreignobject
   else               => :ordinary
 }
 
+table container_of(element: Element) -> Container? {
+  :svg           => :svg
+  :math          => :math
+  :foreignobject => :foreignobject
+  else           => none
+}
+
 table content_of(element: Element) -> State {
-  :ordinary or :animation => :text
-  :script                 => :marked(:script_begins, :code(:script, recent: ""))
-  :style                  => :marked(:style_begins, :code(:style, recent: ""))
+  :script => :marked(:script_begins, :code(:script, recent: ""))
+  :style  => :marked(:style_begins, :code(:style, recent: ""))
+  else    => :text
 }
 
 fn TagPart.after(self, byte: u8, element: Element) -> TagPart {
@@ -259,7 +283,7 @@ fn TagPart.after(self, byte: u8, element: Element) -> TagPart {
 // Every name that begins with "on" is taken for an event handler.
 fn spell_attribute(name: Str, byte: u8, element: Element) -> TagPart {
   known = match element {
-    :ordinary => known_in_ordinary
+    :ordinary | :svg | :math | :foreignobject => known_in_ordinary
     :animation => known_in_animation
     :script | :style => known_attributes
   }

@@ -118,7 +118,10 @@ fn Reader.pass(edit self, landmark: Landmark) {
       @nesting.open(container)
       @flow.open(container)
     }
-    :self_closes(container) => @nesting.self_close(container)
+    :self_closes(container) => {
+      @nesting.self_close(container)
+      @flow.self_close(container)
+    }
     :closes(container) => {
       @nesting.close(container)
       @flow.close(container)

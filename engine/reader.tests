@@ -72,3 +72,38 @@ test "no <br> is written in elements that nest too deep to count" {
   expect takes_br_after("<{name}>".repeat(254) + "</{name}>".repeat(254))
   expect not takes_br_after("<{name}>".repeat(256) + "</{name}>".repeat(255))
 }
+
+const empty_tag_ends: List<Text> = ["/>", " />", "//>", " a/>", " a=b />", ` a="b" c='>'/>`]
+const open_tag_ends: List<Text> = [">", "/ >", "/a>", " a=b/>", " a=/>", ` a="/>">`]
+
+test "an svg or a math that closes itself is empty" {
+  name = each("svg", "math")
+  for end in empty_tag_ends {
+    expect takes_br_after("<{name}{end}") and not takes_br_after("<{name}><{name}{end}")
+    expect not takes_br_after("<{name}{end}<title></{name}>")
+  }
+
+  for end in open_tag_ends { expect not takes_br_after("<{name}{end}") }
+}
+
+test "a <br> serves inside a foreignObject, unless that closes itself" {
+  for end in open_tag_ends { expect takes_br_after("<svg><foreignObject{end}") }
+  for end in empty_tag_ends { expect not takes_br_after("<svg><foreignObject{end}") }
+}
+
+test "a foreignObject's HTML is like any other, and SVG resumes after it" {
+  inside = "<svg><foreignObject><p>"
+  expect takes_br_after(inside + "<svg></svg>")
+  expect takes_br_after(inside + "</p></foreignObject></svg>")
+  for rest in ["<title>", "<svg>", "</p></foreignObject>", "</svg></p></foreignObject>"] {
+    expect not takes_br_after(inside + rest)
+  }
+
+  expect not takes_br_after("<math><foreignObject>")
+  expect not takes_br_after("<svg><desc><xmp><foreignObject></xmp></desc>")
+}
+
+test "a tag with a link is taken in the way that writes no <br>" {
+  start = each("<svg", "<math", "<svg><foreignObject")
+  expect not takes_br_after(start + ` href="/"` + each(">", "/>"))
+}

@@ -71,6 +71,10 @@ test "whatever byte stands at the *, a value lands where the tokenizer says" {
     "<p id *",
     "<p id=*",
     "<p id=a*",
+    `<svg/*href="`,
+    `<svg id=a*href="`,
+    `<math href*="`,
+    "<foreignObject id /*",
     "<script*>",
     "<style*>",
     "<script></script*>",
