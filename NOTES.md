@@ -5,6 +5,7 @@
 - SPEC.md names three places for a value. Anywhere else, such as in a script or an unquoted attribute, the placeholder is refused, since none of the three escapes is safe there.
 - SPEC.md asks for fixed stacks and gives no sizes. They hold 64 sections and 32 fragments, and a name has up to 64 bytes.
 - The ticket for `{{+name}}` only gives examples of where a `<br>` wouldn't serve. README.md has the whole list. It takes in `<select>`, `<svg>` and `<math>`, but not `<noscript>`, whose content is markup whenever it's shown.
+- An icon's `<title/>` is taken to be empty, so that lines still break after the icon. In the broken `<svg><p><title/></svg>`, a browser takes the rest of the page for its title, with any `<br>`. The filler doesn't see that, though it goes against rule 8.
 
 ## Rules that must always hold
 1. A value that I supply is never read as template syntax.
@@ -39,8 +40,8 @@
 - A value that isn't empty ends an unfinished character reference before it. So `&copy{{year}}` shows ©, even in a link, and `&{{name}};` isn't a reference.
 - Where `{{+name}}` writes `<br>`, the line breaks that it drops don't end such a reference, and the first byte after them does. So `&{{+name}}` can't make one either.
 - Where it writes no `<br>`, `{{+name}}` keeps the line breaks at a value's start and end too.
-- An element that takes no `<br>` lasts until its own end tag, even where a browser would end it sooner. Tags inside one that only holds text, such as a textarea, don't count.
-- For `{{+name}}`, an `<svg … />`, a `<math … />` or a `<foreignObject … />` is empty. If such a tag has a link attribute, the filler can't tell, and takes the reading that writes no `<br>`.
+- An element that takes no `<br>` lasts until its own end tag, even where a browser would end it sooner. Tags inside one that only holds text, such as a textarea, don't count. If that one is in an SVG or a math, they may count, and can stop every later `<br>`.
+- For `{{+name}}`, an `<svg … />`, a `<math … />`, a `<foreignObject … />` or an SVG's `<title … />` is empty. If such a tag has a link attribute, the filler can't tell, and takes the reading that writes no `<br>`.
 - No `<br>` is written in the rest of a foreignObject that has had another inside it, or anywhere after `<svg>` or `<math>` has nested 255 deep.
 - If a placeholder comes before the end of a link's scheme, the scheme has to be a safe one even where the template writes the colon. A character reference there that could hide a colon is refused too.
 - A placeholder is also refused after such a reference, as in `href="caf&eacute;/{{dish}}"`. With `./` before it, that link is fine.

@@ -6,7 +6,7 @@ import ./markup { Landmark, Place, State }
 
 // If the rules outgrow these, the build fails. A power of two for the states would make the columns
 // compete for the same cache sets.
-const max_states = 2656
+const max_states = 2784
 const max_classes = 52
 
 // A state's number in the table.
@@ -29,7 +29,9 @@ type Table {
   first_marked: Size = 0,
 }
 
-const compiled: Table = compile(reachable_states())
+// As one constant, these two would take more steps than a build allows.
+const all_states: List<State> = reachable_states()
+const compiled: Table = compile(all_states)
 
 // These states come first in the table, so that they can be named.
 const named_states: List<State> = [

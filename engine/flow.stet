@@ -16,16 +16,26 @@ pub type Flow {
   svg_depth: u8 = 0,
   math_depth: u8 = 0,
   outer_svgs: u8 = 0,  // So many of them are outside an open foreignObject, which holds HTML again.
+
+  // It may be HTML's title, since a tag such as `<p>` ends an SVG. So `</svg>` may not end it.
+  has_svg_title: Bool = false,
 }
 
 pub fn Flow.new() -> Flow { Flow {} }
 
-pub fn Flow.takes_br(self) -> Bool { @text_of is none and @dropped_by is none and @is_html() }
+pub fn Flow.takes_br(self) -> Bool {
+  @text_of is none and @dropped_by is none and @is_html() and not @has_svg_title
+}
 
 pub fn Flow.open(edit self, container: Container) {
-  if @text_of is not none { return }
+  if @text_of is not none {
+    // In SVG this may be a tag after all, and then there's no telling where the text ends.
+    if not @is_html() { @text_of = :plaintext }
+    return
+  }
+
   match container {
-    :title if not @is_html() => {}  // An icon's title ends with the icon, if not before.
+    :title if not @is_html() and not @has_svg_title => @has_svg_title = true
     :title | :textarea | :iframe | :xmp | :noembed | :noframes | :plaintext => @text_of = container
     :select | :datalist | :frameset => if @dropped_by is none { @dropped_by = container }
     :svg => if @svg_depth < max_depth { @svg_depth += 1 }
@@ -39,7 +49,7 @@ pub fn Flow.open(edit self, container: Container) {
 
 // HTML ignores the slash in its own elements' tags.
 pub fn Flow.self_close(edit self, container: Container) {
-  if container is :svg | :math | :foreignobject { @close(container) }
+  if @text_of is none and container is :svg | :math | :foreignobject | :title { @close(container) }
 }
 
 pub fn Flow.close(edit self, container: Container) {
@@ -48,6 +58,7 @@ pub fn Flow.close(edit self, container: Container) {
     _ if @text_of == container => @text_of = none
     _ if @text_of is not none => {}
     _ if @dropped_by == container => @dropped_by = none
+    :title => @has_svg_title = false
     :foreignobject => @outer_svgs = 0
     :svg if @outer_svgs < @svg_depth < max_depth => @svg_depth -= 1
     :math if 0 < @math_depth < max_depth => @math_depth -= 1

@@ -16,7 +16,8 @@ pub type State =
   | end_tag_open  // After </
   | tag_name(Text)
   | end_tag_name(Text)
-  | after_slash(Container)  // After <title/ or <svg id="map"/
+  | after_slash(Container)        // After <title/
+  | after_other_slash(Container)  // After <svg/ or <title id="map"/
   | in_tag(Element, TagPart)
   | bang         // After <!
   | bang_dash    // After <!-
@@ -36,12 +37,13 @@ pub type State =
 pub type Landmark =
   | opens(Container)
   | self_closes(Container)
+  | ends_in_slash(Container)  // It's any other `/>`, which only decides where a `<br>` serves.
   | closes(Container)
   | script_begins
   | style_begins
 
-// The last three are ordinary, except that it matters whether their start tags end in `/>`.
-pub type Element = ordinary | script | style | animation | svg | math | foreignobject
+// The last four are ordinary, except that it matters whether their start tags end in `/>`.
+pub type Element = ordinary | script | style | animation | svg | math | foreignobject | title
 
 pub type TagPart =
   | before_name
@@ -159,7 +161,9 @@ fn State.step(self, byte: u8) -> State {
     :tag_name(name) if ends_name.has(byte) => after_start_tag_name(name, byte)
     :tag_name(name) => :tag_name(words.spell(name, byte, known_elements))
     :after_slash(container) if byte == '>' => :marked(:self_closes(container), :text)
-    :after_slash(container) => in_tag(element_named(container.name), :before_name, byte)
+    :after_other_slash(container) if byte == '>' => :marked(:ends_in_slash(container), :text)
+    :after_slash(container) | :after_other_slash(container) =>
+      in_tag(element_named(container.name), :before_name, byte)
     :end_tag_name(name) if ends_name.has(byte) => after_end_tag_name(name, byte)
     :end_tag_name(name) => :end_tag_name(words.spell(name, byte, known_elements))
     :in_tag(element, part) if byte == '>' and part is not :quoted(_, _) => content_of(element)
@@ -222,12 +226,12 @@ fn in_tag(element: Element, part: TagPart, byte: u8) -> State {
   if next is :quoted(_, :link(links)) and links.current is :forbidden { return :unsafe_link }
   container = container_of(element) else return :in_tag(element, next)
   match next {
-    :before_name if byte == '/' => :after_slash(container)
+    :before_name if byte == '/' => :after_other_slash(container)
 
     // A link means nothing on these, so they share the many states that the table has for one.
     // That hides the tag's end, so a foreignObject is taken to be empty, and the others to be open.
     :before_value(:link(_)) if element is :foreignobject =>
-      :marked(:self_closes(container), :in_tag(:ordinary, next))
+      :marked(:ends_in_slash(container), :in_tag(:ordinary, next))
     :before_value(:link(_)) => :in_tag(:ordinary, next)
     else => :in_tag(element, next)
   }
@@ -240,6 +244,7 @@ table element_named(name: Str) -> Element {
   "svg"              => :svg
   "math"             => :math
   "foreignobject"    => :foreignobject
+  "title"            => :title
   else               => :ordinary
 }
 
@@ -247,6 +252,7 @@ table container_of(element: Element) -> Container? {
   :svg           => :svg
   :math          => :math
   :foreignobject => :foreignobject
+  :title         => :title
   else           => none
 }
 
@@ -283,7 +289,7 @@ fn TagPart.after(self, byte: u8, element: Element) -> TagPart {
 // Every name that begins with "on" is taken for an event handler.
 fn spell_attribute(name: Str, byte: u8, element: Element) -> TagPart {
   known = match element {
-    :ordinary | :svg | :math | :foreignobject => known_in_ordinary
+    :ordinary | :svg | :math | :foreignobject | :title => known_in_ordinary
     :animation => known_in_animation
     :script | :style => known_attributes
   }

@@ -122,6 +122,7 @@ fn Reader.pass(edit self, landmark: Landmark) {
       @nesting.self_close(container)
       @flow.self_close(container)
     }
+    :ends_in_slash(container) => @flow.self_close(container)
     :closes(container) => {
       @nesting.close(container)
       @flow.close(container)

@@ -67,6 +67,19 @@ test "an icon's empty title ends, but HTML's doesn't" {
   expect not takes_br_after(title) and not takes_br_after("<svg>{title}</svg>{title}")
 }
 
+test "a title that's left open outlasts its SVG, which an HTML tag may have ended" {
+  expect not takes_br_after(
+    each(
+      "<svg><img <![CDATA[<img <svg><a id='<![CDATA['><title></svg>",
+      "<svg><p><title></svg>",
+      "<svg><title><title/></svg>",
+      "<svg><title><textarea></title></svg>",
+      "<svg><textarea><p><title></textarea></svg>",
+    )
+  )
+  expect takes_br_after("<svg><p><title></svg></title>")
+}
+
 test "no <br> is written in elements that nest too deep to count" {
   name = each("svg", "math")
   expect takes_br_after("<{name}>".repeat(254) + "</{name}>".repeat(254))

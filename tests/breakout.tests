@@ -63,6 +63,11 @@ test "so it does around an element that a browser may read in two ways" (seed: u
   )
 }
 
+test "so it does among several of those, however they nest" (seed: u32) {
+  tags = ["svg", "title", "textarea"].flat_map(name => ["<{name}>", "</{name}>"].list())
+  attack_jumble(tags + ["<p>", "<svg/>"], seed)
+}
+
 fn attack_jumble(choices: [Text], seed: u32) {
   var rng = random.new(seed), before = ""
   for _ in 0..20 {
@@ -72,6 +77,15 @@ fn attack_jumble(choices: [Text], seed: u32) {
     attacked = fill(template, hostile)
     expect attacked.refusal == harmless.refusal
     expect shape(attacked.output) == shape(harmless.output)
+
+    // `{{+x}}` does just as a plain tag of its size does, or else adds a `<br>` that's read as a
+    // tag.
+    plain = fill(template.replace(`{{x}}`, `{{ x}}`), "{hostile}\n{hostile}")
+    lined = fill(template.replace(`{{x}}`, `{{+x}}`), "{hostile}\n{hostile}")
+    if lined == plain { continue }
+    expect lined == Outcome { ..plain, output: plain.output.replace("\n", "<br>") }
+    expect shape(lined.output).count(part => part == "br []") == 1
+    expect shape(lined.output).filter(part => part != "br []") == shape(plain.output)
   }
 }
 
@@ -101,6 +115,18 @@ test "a value reads back as it was supplied" (text: Text) {
     html.tokens(with_x(`<a id='{{x}}' href="/{{x}}">{{x}}`, value)) else panic("the shape changed")
   expect content == value and tag.get("id") == value
   expect (try tag.get("href")).percent_decode() == "/{value}"
+}
+
+test "so does each line of one whose line breaks are shown" (texts: List<Text>) {
+  lines = texts.map(text => "lt;" + text.replace("\r", "").replace("\n", "").replace("\u{0}", ""))
+  page = with_x(`&{{+x}}`, "\n" + lines.join(each("\n", "\r", "\r\n")))
+  parts = html.tokens(page).map(token => match token {
+    :text(text) => "{text}"
+    :start(tag) if tag.name == "br" => "\n"
+    else => panic("the shape changed")
+  })
+
+  expect parts.join("") == "&" + lines.join("\n")
 }
 
 const reference_scraps: List<Text> = [

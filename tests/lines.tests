@@ -44,6 +44,25 @@ test "so do an option and an SVG's text" {
   expect with_x(start + `{{+x}}` + end + `{{+x}}`, "\nx\ny") == "{start}\nx\ny{end}x<br>y"
 }
 
+test "where it writes no <br>, the tag is written or refused just as a plain one is" {
+  before = each(
+    `<p id="&`,
+    `<a href="`,
+    `<a href="https://shop.example`,
+    `<img srcset="`,
+    `<p onclick="`,
+    "<!--",
+    "<textarea></text",
+    "<xmp>&",
+    "<plaintext>",
+    "<math><mtext>",
+  )
+  site = Site { values: [("x", each("\n", "\r\na\n\nb\n", "javascript:a", "java\nscript:a"))] }
+
+  // The blank makes the two tags end at the same offset.
+  expect run(before + `{{+x}}/a`, site) == run(before + `{{ x}}/a`, site)
+}
+
 test "one fragment serves in a paragraph and in a tooltip" {
   site = Site { values: [("x", "a\nb")], fragments: [("address", `{{+x}}`)] }
   expect filled(`<p title='{{>address}}'>{{>address}}`, site) == "<p title='a\nb'>a<br>b"

@@ -10,6 +10,7 @@ type Where = text | attribute | link_part
 type Node =
   | literal(Text)
   | value(Text)
+  | lines(Text)
   | section(name: Text, wanted: Bool, first: List<Node>, second: List<Node>)
   | list(name: Text, row: List<Node>, separator: List<Node>?, empty: List<Node>?)
   | fragment(Int)
@@ -38,6 +39,11 @@ fn Expansion.add(edit self, nodes: [Node], start: Int, place: Where, open: [Int]
       :value(name) => {
         @ask(name)
         @output.add(escape(@value_of(name, page.site), place))
+      }
+      :lines(name) => {
+        @ask(name)
+        escaped = escape(@value_of(name, page.site), place)
+        @output.add(if place is :text { with_br(escaped) } else { escaped })
       }
       :section(name, wanted, first, second) => {
         @ask("?{name}")
@@ -134,6 +140,10 @@ fn escape(value: Str, place: Where) -> Text {
   }
 }
 
+fn with_br(text: Str) -> Text {
+  text.replace("\r\n", "\n").replace("\r", "\n").trim_chars("\n").replace("\n", "<br>")
+}
+
 fn opening(place: Where, quote: Str) -> Text {
   if place is :link_part { "<a href={quote}/" } else { "<p title={quote}" }
 }
@@ -143,6 +153,7 @@ fn opening_of(node: Node) -> Text {
   match node {
     :literal(text) => text
     :value(name) => tag(name)
+    :lines(name) => tag("+{name}")
     :section(name, wanted, _, _) => tag("{if wanted { "?" } else { "!" }}{name}")
     :list(name, _, _, _) => tag("*{name}")
     :fragment(number) => tag("> {number} ")
@@ -154,7 +165,7 @@ fn opening_of(node: Node) -> Text {
 fn source_of(nodes: [Node]) -> Text {
   sources = nodes.map(
     node => opening_of(node) + match node {
-      :literal(_) | :value(_) | :fragment(_) => ""
+      :literal(_) | :value(_) | :lines(_) | :fragment(_) => ""
       :section(_, _, first, second) => {
         otherwise = if second.is_empty() { tag("# no else") } else { tag(":") + source_of(second) }
         source_of(first) + otherwise + tag("/")
@@ -190,6 +201,7 @@ fn draw_nodes(edit rng: random.Rng, quotes: Str, depth: Int) -> List<Node> {
   quote = pick(edit rng, [`"`, "'"])
   List.filled_by(rng.below(6), _ => match rng.below(if quotes.is_empty() { 8 } else { 5 }) {
     0 => Node.literal(draw_text(edit rng, literals))
+    1 if rng.below(2) == 0 => :lines(pick(edit rng, names))
     1 => :value(pick(edit rng, names))
     2 => :section(
       name: pick(edit rng, names),
@@ -233,6 +245,10 @@ fn draw_page(edit rng: random.Rng) -> Page {
     " /",
     "ó",
     "\u{0}",
+    "\n",
+    "\r",
+    "\r\n",
+    "\n\r\r\n",
   ]
   fragments = List.filled_by(
     fragment_count,
@@ -290,6 +306,7 @@ test "a damaged template has the same outcome at any pace" (seed: u32) {
       `{{?a}}`,
       `{{*a}}`,
       `{{,}}`,
+      `{{+a}}`,
       `<a href='{{a}}:`,
     ])
     source = concat([source[..at], damage, source[at..]])

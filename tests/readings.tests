@@ -181,3 +181,9 @@ test "a value may follow any well-nested page that has none of the cases in NOTE
   var rng = random.new(seed)
   expect_text(draw_elements(edit rng, is_svg: false, depth: 3) + "<script>i<n</script>")
 }
+
+test "line breaks are shown again after any such page" (seed: u32) {
+  var rng = random.new(seed)
+  page = draw_elements(edit rng, is_svg: false, depth: 3)
+  expect with_x(page + `{{+x}}`, "a\nb") == page + "a<br>b"
+}
