@@ -68,13 +68,24 @@ test "so it does among several of those, however they nest" (seed: u32) {
   attack_jumble(tags + ["<p>", "<svg/>"], seed)
 }
 
+test "so it does in a jumble that happens to end in a host, as src='//<p does" {
+  attack_jumble(scraps, 7_929_867)
+}
+
 fn attack_jumble(choices: [Text], seed: u32) {
   var rng = random.new(seed), before = ""
   for _ in 0..20 {
     before.add(choices[rng.below(choices.size)])
     template = before + `{{x}}"'><hr>`
     harmless = fill(template, "/a")
-    attacked = fill(template, hostile)
+    var attacked = fill(template, hostile)
+
+    // Straight after a whole host, only a path gets in.
+    if before.contains("//") and attacked.refusal?.problem == :unsafe_link {
+      expect attacked.output == before.bytes
+      attacked = fill(template, "/" + hostile)
+    }
+
     expect attacked.refusal == harmless.refusal
     expect shape(attacked.output) == shape(harmless.output)
 
