@@ -60,7 +60,7 @@ pub inline fn Reader.follow(edit self, byte: u8) {
   next = context.after(@as_markup, byte)
   may_be_in_tag_name = @nesting.may_be_text() and (byte == '<' or @as_text != context.raw_text)
   if may_be_in_tag_name or context.has_landmark(next) {
-    self = @after_with_care(byte)
+    @follow_with_care(byte)
   } else {
     @as_markup = next
   }
@@ -97,12 +97,11 @@ pub proof fn prose_changes_nothing(reader: Reader, byte: u8) {
   context.only_markup_ends_text(byte)
 }
 
-fn Reader.after_with_care(self, byte: u8) -> Reader {
-  var next = Reader { ..self, as_markup: context.after(@as_markup, byte) }
-  if @as_markup == context.tag_open and byte.is_letter() { next.nesting.begin_tag() }
-  if @nesting.may_be_text() { next.read_as_text(byte) }
-  if context.landmark(next.as_markup) is some(landmark) { next.pass(landmark) }
-  next
+fn Reader.follow_with_care(edit self, byte: u8) {
+  if @as_markup == context.tag_open and byte.is_letter() { @nesting.begin_tag() }
+  @as_markup = context.after(@as_markup, byte)
+  if @nesting.may_be_text() { @read_as_text(byte) }
+  if context.landmark(@as_markup) is some(landmark) { @pass(landmark) }
 }
 
 fn Reader.read_as_text(edit self, byte: u8) {

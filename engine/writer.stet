@@ -1,5 +1,6 @@
 // Writes the template's own text, and escaped values, into whatever room there is.
 
+import hint
 import ./breaks { Breaks }
 import ./escapes { Escape, breaks_out }
 import ./markup { Place }
@@ -243,6 +244,7 @@ pub fn Writer.write_value(edit self, place: Place, input: [u8], edit output: [u8
 // Does as `write_value` does in text, but writes `<br>` for each line break inside the value. The
 // reader needn't follow that tag, since text resumes after it.
 pub fn Writer.write_lines(edit self, input: [u8], edit output: [u8]) -> (Size, Size) {
+  hint.no_inline()  // Inside `feed_value`, it would slow every other value.
   var consumed: Size = 0, written = @drain(edit output)
   while consumed < input.size and written < output.size {
     byte = input[consumed]
