@@ -95,6 +95,7 @@ fn main() {
       ("city", "São Paulo"),
       ("dish", `Rice & "Feijão"`),
       ("fee", "R$ 4,90"),
+      ("hours", "Mon-Fri 9-22\nSat & Sun 11-23"),
       ("help_link", "https://help.example/br?lang=pt&from=launch"),
     ]),
     truths: Set.of(["is_open", "has_fee"]),

@@ -10,6 +10,8 @@ test "each city gets its own page" {
     <title>Now delivering in São Paulo</title>
     <h1>Hello, São Paulo!</h1>
     <a href="/menu?city=S%C3%A3o%20Paulo" title="Rice &amp; &quot;Feijão&quot;">Menu</a>
+    <p title="Mon-Fri 9-22
+    Sat &amp; Sun 11-23">Mon-Fri 9-22<br>Sat &amp; Sun 11-23</p>
     <h2>Mains</h2>
     <p>Rice &amp; "Feijão", Moqueca, Pastel</p>
     <h2>Soups</h2>
