@@ -77,4 +77,5 @@ fn main() {
   report("fragments", repeated(`{{>divider.html}}`))
   report("false branch", `{{!open}}` + repeated(menu) + `{{/}}`)
   report("one long value", `{{text}}`, value: repeated(prose))
+  report("one value of many lines", `{{+hours}}`, value: repeated("Mon-Fri 9-22\r\n"))
 }
