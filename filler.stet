@@ -88,7 +88,7 @@ pub type Filler {
   // Only the value that's being written has any of an escape left over.
   claim match @phase {
     :awaiting_value(place) => @writer.pending.stays_in(place) and not @writer.met_unsafe_link()
-    :awaiting_lines => not @writer.met_unsafe_link()
+    :awaiting_lines => @writer.reader.is_in_text()
     :refused(_) => true
     else => not @writer.has_pending()
   }

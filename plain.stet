@@ -74,9 +74,9 @@ spec fn Filler.plain_feed(self, input: [u8], is_last: Bool) -> Run {
 spec fn Filler.plain_feed_value(self, input: [u8], is_last: Bool) -> Run {
   require @needs_value()
 
-  :awaiting_value(place) = @phase else never
+  :awaiting_value(place) = @phase else return @plain_feed_lines(input, is_last)
   escaped = @writer.owed(place, input)
-  done = Writer().with_reader(escaped.reader)
+  done = Writer().with_reader(escaped.reader).with_breaks(@writer.breaks)
   run = if escaped.reader.met_unsafe_link() {
     Filler { ..self, writer: done, phase: :scanning }.stopped_at_link(input[escaped.size..])
   } else if is_last {
@@ -87,6 +87,21 @@ spec fn Filler.plain_feed_value(self, input: [u8], is_last: Bool) -> Run {
   }
 
   run.preceded_by(escaped.output)
+}
+
+spec fn Filler.plain_feed_lines(self, input: [u8], is_last: Bool) -> Run {
+  require @phase is :awaiting_lines
+
+  lined = @writer.owed_lines(input)
+  done = Writer().with_reader(lined.reader).with_breaks(lined.breaks)
+  run = if is_last {
+    ended = done.with_reader(lined.reader.at_placeholder(:value_end))
+    Filler { ..self, writer: ended, phase: :scanning }.paused(:ended, [])
+  } else {
+    Filler { ..self, writer: done }.paused(:needs_input, [])
+  }
+
+  run.preceded_by(lined.output)
 }
 
 // The filler panics where this stops counting.

@@ -111,6 +111,38 @@ fn Table.has_safe_placeholders(self) -> Bool {
   }
 }
 
+pub proof fn only_an_angle_leaves_text(context: Context, byte: u8) {
+  require place(context) == :text and byte != '<'
+
+  claim place(after(context, byte)) == :text and not has_landmark(after(context, byte))
+  claim place(at_placeholder(context, :value_start)) == :text and context != unsafe_link
+
+  prove does_text_last
+
+  each_text_lasts(compiled, context, byte)
+}
+
+proof fn each_text_lasts(table: Table, context: Context, byte: u8) {
+  require table.has_lasting_text() and table.places[context] == :text
+
+  claim table.text_lasts(context, byte)
+}
+
+const does_text_last: Bool = compiled.has_lasting_text()
+
+fn Table.has_lasting_text(self) -> Bool {
+  every context in 0..max_states {
+    @places[context] != :text or every byte in 0..256 { @text_lasts(u16(context), u8(byte)) }
+  }
+}
+
+fn Table.text_lasts(self, context: Context, byte: u8) -> Bool {
+  next = @columns[@classes[byte]][context]
+  context != unsafe_link
+    and @places[@at_placeholder[Int(Edge.value_start)][context]] == :text
+    and (byte == '<' or (@places[next] == :text and next < @first_marked))
+}
+
 // Those with a landmark come last, so that telling them from the others takes no lookup.
 fn reachable_states() -> List<State> {
   var found = copy named_states, explored = 0

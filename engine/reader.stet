@@ -97,6 +97,30 @@ pub proof fn prose_changes_nothing(reader: Reader, byte: u8) {
   context.only_markup_ends_text(byte)
 }
 
+pub spec fn Reader.is_in_text(self) -> Bool { @place() == :text and not @met_unsafe_link() }
+
+pub proof fn a_value_begins_in_text(reader: Reader) {
+  require reader.place() == :text
+
+  claim reader.at_placeholder(:value_start).is_in_text()
+
+  context.only_an_angle_leaves_text(reader.as_markup, ' ')
+  context.only_an_angle_leaves_text(reader.at_placeholder(:value_start).as_markup, ' ')
+}
+
+pub proof fn a_value_stays_in_text(reader: Reader, bytes: [u8]) {
+  require reader.is_in_text() and every at in 0..bytes.size { bytes[at] != '<' }
+
+  claim reader.after_all(bytes).is_in_text()
+
+  if bytes.last() is some(byte) {
+    before = reader.after_all(bytes[..bytes.size - 1])
+    a_value_stays_in_text(reader, bytes[..bytes.size - 1])
+    context.only_an_angle_leaves_text(before.as_markup, byte)
+    context.only_an_angle_leaves_text(context.after(before.as_markup, byte), byte)
+  }
+}
+
 fn Reader.follow_with_care(edit self, byte: u8) {
   if @as_markup == context.tag_open and byte.is_letter() { @nesting.begin_tag() }
   @as_markup = context.after(@as_markup, byte)

@@ -22,6 +22,8 @@ pub fn Writer.new() -> Writer { Writer {} }
 
 pub spec fn Writer.with_reader(self, reader: Reader) -> Writer { Writer { ..self, reader } }
 
+pub spec fn Writer.with_breaks(self, so_far: Breaks) -> Writer { Writer { ..self, breaks: so_far } }
+
 pub fn Writer.has_pending(self) -> Bool { @pending.size > 0 }
 
 // Whether writing stopped at a byte that would have made a link unsafe.
@@ -142,6 +144,11 @@ pub fn Writer.begin_value(edit self) -> Place? {
 }
 
 pub fn Writer.begin_lines(edit self) {
+  proved require @reader.takes_br()
+
+  claim @reader.is_in_text()
+
+  proof reader.a_value_begins_in_text(@reader)
   @reader = @reader.at_placeholder(:value_start)
   @breaks = Breaks()
 }
@@ -241,12 +248,79 @@ pub fn Writer.write_value(edit self, place: Place, input: [u8], edit output: [u8
   (consumed, written)
 }
 
+// What showing a value's line breaks does, given endless room.
+pub spec data Lined { reader: Reader, breaks: Breaks, output: List<u8> }
+
+pub spec fn Lined.preceded_by(self, output: [u8]) -> Lined {
+  Lined { ..self, output: output + @output }
+}
+
+spec fn after_escape(start: Reader, byte: u8) -> Reader {
+  claim if start.is_in_text() { result.is_in_text() } by {
+    reader.a_value_stays_in_text(start, escaped_at(start, :text, byte))
+  }
+
+  if start.is_undecided() { start.after_all(escaped_at(start, :text, byte)) } else { start }
+}
+
+pub spec fn plain_lines(reader: Reader, so_far: Breaks, input: [u8]) -> Lined {
+  decreases (input.size, so_far.held)
+
+  claim if reader.is_in_text() { result.reader.is_in_text() }
+
+  byte = input.first() else return Lined { reader, breaks: so_far, output: [] }
+  if byte is '\r' | '\n' {
+    return plain_lines(reader, so_far.plain_after(byte), input[1..])
+  }
+
+  if so_far.held > 0 {
+    return plain_lines(reader, so_far.less_one(), input).preceded_by("<br>")
+  }
+
+  plain_lines(after_escape(reader, byte), breaks.after_text, input[1..])
+    .preceded_by(escaped_at(reader, :text, byte))
+}
+
+pub proof fn lines_may_be_cut(reader: Reader, so_far: Breaks, first: [u8], second: [u8]) {
+  decreases (first.size, so_far.held)
+
+  spec begun = plain_lines(reader, so_far, first)
+  claim plain_lines(reader, so_far, first + second)
+    == plain_lines(begun.reader, begun.breaks, second).preceded_by(begun.output)
+
+  if first.first() is some(byte) {
+    if byte is '\r' | '\n' {
+      lines_may_be_cut(reader, so_far.plain_after(byte), first[1..], second)
+    } else if so_far.held > 0 {
+      lines_may_be_cut(reader, so_far.less_one(), first, second)
+    } else {
+      lines_may_be_cut(after_escape(reader, byte), breaks.after_text, first[1..], second)
+    }
+  }
+}
+
+pub spec fn Writer.owed_lines(self, input: [u8]) -> Lined {
+  plain_lines(@reader, @breaks, input).preceded_by(@pending.bytes())
+}
+
 // Does as `write_value` does in text, but writes `<br>` for each line break inside the value. The
 // reader needn't follow that tag, since text resumes after it.
 pub fn Writer.write_lines(edit self, input: [u8], edit output: [u8]) -> (Size, Size) {
+  proved require @reader.is_in_text()
+
+  spec whole = (old self).owed_lines(input)
+
+  claim result.0 <= input.size and result.1 <= output.size and @reader.is_in_text()
+  claim whole == @owed_lines(input[result.0..]).preceded_by(output[..result.1])
+  claim result.1 == output.size or (result.0 == input.size and not @has_pending())
+
   hint.no_inline()  // Inside `feed_value`, it would slow every other value.
   var consumed: Size = 0, written = @drain(edit output)
   while consumed < input.size and written < output.size {
+    invariant @reader.is_in_text() and written <= output.size
+    invariant consumed <= input.size and (written == output.size or not @has_pending())
+    invariant whole == @owed_lines(input[consumed..]).preceded_by(output[..written])
+
     byte = input[consumed]
     if byte is '\r' | '\n' {
       @breaks = @breaks.after(byte)
@@ -255,6 +329,7 @@ pub fn Writer.write_lines(edit self, input: [u8], edit output: [u8]) -> (Size, S
       @breaks = @breaks.less_one()
       written = @put(escapes.line_break, edit output, written)
     } else {
+      proof reader.a_value_stays_in_text(@reader, escaped_at(@reader, :text, byte))
       escape = if @reader.is_undecided() {
         @follow_escape(:text, byte)
       } else {
