@@ -9,6 +9,7 @@ must only panic explicitly
 
 part plain, laws, proofs/runs
 
+import ./engine/breaks { Breaks }
 import ./engine/escapes
 import ./engine/fragments { Fragments, Inclusion }
 import ./engine/markup { Place }
@@ -271,7 +272,8 @@ pub fn Filler.feed_value(edit self, input: [u8], edit output: [u8], is_last: Boo
       @paused(result.pause, input[result.consumed..]).preceded_by(output[..result.written])
     }
 
-  // No byte is written that could end the place where the filler found the placeholder.
+  // No byte is written that could end the place where the filler found the placeholder. laws.stet
+  // says what's written where line breaks are shown.
   claim if old @phase is :awaiting_value(found) {
     every at in 0..result.written { not escapes.breaks_out(found, output[at]) }
   }
@@ -424,6 +426,9 @@ fn Filler.obey(edit self, tag: Tag) fails Problem {
   claim if succeeds and tag is :when | :unless and not was.has(false) {
     @phase == :awaiting_condition(wanted: tag is :when)
   }
+
+  // No other tag has a value's line breaks shown.
+  claim if @phase is :awaiting_lines { tag is :lines }
 
   // No tag counts an item, or moves the start of a row.
   spec lists = (old @sections).progress()

@@ -64,6 +64,57 @@ spec fn Filler.meets(self, spelling: Spelling, input: [u8]) -> Bool {
     and spelling.text().is_prefix_of(input)
 }
 
+// Outside a false branch, `{{+name}}` is refused just as `{{name}}` would be, or else asks for that
+// name. Where a `<br>` wouldn't serve, it leaves the very same filler.
+internal proof fn lines_are_asked_for_as_a_value_is(
+  filler: Filler,
+  spelling: Spelling,
+  input: [u8],
+  is_last: Bool,
+) {
+  require filler.meets(spelling, input) and spelling.tag is :lines
+  require not filler.sections.branches().has(false)
+
+  spec run = filler.plain_feed(input, is_last)
+  spec plain = filler.past(spelling, input).after_token(:tag(:value))
+
+  claim run.output == [] and run.rest == input[spelling.text().size..]
+  claim if plain.phase is :refused(refusal) {
+    run.pause == :refused(refusal)
+  } else {
+    run.pause is :needs_value and run.filler.name().bytes == spelling.name
+  }
+
+  claim if filler.writer.reader.takes_br() {
+    run.filler.is_before_lines() and run.filler.writer.reader == plain.writer.reader
+  } else {
+    run.filler == plain
+  }
+
+  a_tag_is_obeyed(filler, spelling, input, is_last)
+  lines_are_begun(filler.past(spelling, input), input[spelling.text().size..], is_last)
+}
+
+spec fn Filler.is_before_lines(self) -> Bool {
+  @phase is :awaiting_lines and @writer.breaks == Breaks() and not @writer.has_pending()
+}
+
+// Each line break inside a value becomes a `<br>`, and those around it write nothing.
+internal proof fn a_value_shows_its_line_breaks(filler: Filler, value: [u8]) {
+  require filler.is_before_lines() and value.size <= Int.max_value()
+
+  spec run = filler.plain_feed_value(value, true)
+  spec plain = writer.plain_escape(filler.writer.reader, :text, writer.without_breaks(value))
+
+  claim run.pause is :ended and run.output == writer.shown(filler.writer.reader, value)
+
+  // No other byte is lost, moved or left unescaped, and no other markup is written.
+  claim writer.without_br(run.output) == plain.output
+
+  writer.lines_are_shown(filler.writer.reader, value)
+  writer.only_br_is_added(filler.writer.reader, Breaks(), value)
+}
+
 // Outside a false branch, `{{?name}}` and `{{!name}}` ask about that name. `answer` claims that the
 // first branch is then true just if the answer is the one that's `wanted`.
 internal proof fn a_section_asks_its_condition(

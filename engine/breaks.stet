@@ -1,8 +1,11 @@
 // Counts a value's line breaks, and holds them back until some text follows. Those at its end
 // mustn't be written, and the filler keeps none of the caller's bytes.
 
-pub type Breaks { pub readonly held: Int = 0, has_text: Bool = false, is_after_cr: Bool = false }
-  where held >= 0
+pub type Breaks {
+  pub readonly held: Int = 0,
+  pub readonly has_text: Bool = false,
+  pub readonly is_after_cr: Bool = false,
+} where held >= 0
 
 pub fn Breaks.new() -> Breaks { Breaks {} }
 

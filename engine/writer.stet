@@ -1,5 +1,7 @@
 // Writes the template's own text, and escaped values, into whatever room there is.
 
+part proofs/lines
+
 import hint
 import ./breaks { Breaks }
 import ./escapes { Escape, breaks_out }
@@ -227,6 +229,7 @@ pub fn Writer.write_value(edit self, place: Place, input: [u8], edit output: [u8
     invariant every at in 0..written { not breaks_out(place, output[at]) }
 
     escape = @follow_escape(place, input[consumed])
+    prove escape.stays_in(place)  // This makes the proof quick.
     if @met_unsafe_link() { return (consumed, written) }
     consumed += 1
     written = @put(escape, edit output, written)
@@ -352,8 +355,6 @@ inline fn Writer.follow_escape(edit self, place: Place, byte: u8) -> Escape {
   } else {
     escapes.for_place(place)[byte]
   }
-
-  prove escape.stays_in(place)  // This makes the proof quick.
 
   // Nearly every byte of a host stands for itself, and is faster to follow without a loop.
   if escape.size == 1 {

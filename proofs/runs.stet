@@ -108,6 +108,22 @@ proof fn a_fragment_is_entered(filler: Filler) {
   }
 }
 
+proof fn lines_are_begun(filler: Filler, rest: [u8], is_last: Bool) {
+  require filler.phase is :scanning and not filler.sections.is_hidden()
+
+  spec next = filler.after_token(:tag(:lines))
+  spec plain = filler.after_token(:tag(:value))
+  spec pause = if plain.phase is :refused(refusal) { Pause.refused(refusal) } else { :needs_value }
+
+  claim next.plain_feed(rest, is_last) == next.paused(pause, rest)
+    and next.scanner == filler.scanner
+  claim if filler.writer.reader.takes_br() {
+    next.is_before_lines() and next.writer.reader == plain.writer.reader
+  } else {
+    next == plain
+  }
+}
+
 proof fn a_list_is_opened(filler: Filler) {
   require filler.phase is :scanning
     and not filler.sections.is_hidden()
