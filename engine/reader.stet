@@ -105,7 +105,6 @@ pub proof fn a_value_begins_in_text(reader: Reader) {
   claim reader.at_placeholder(:value_start).is_in_text()
 
   context.only_an_angle_leaves_text(reader.as_markup, ' ')
-  context.only_an_angle_leaves_text(reader.at_placeholder(:value_start).as_markup, ' ')
 }
 
 pub proof fn a_value_stays_in_text(reader: Reader, bytes: [u8]) {
@@ -117,7 +116,6 @@ pub proof fn a_value_stays_in_text(reader: Reader, bytes: [u8]) {
     before = reader.after_all(bytes[..bytes.size - 1])
     a_value_stays_in_text(reader, bytes[..bytes.size - 1])
     context.only_an_angle_leaves_text(before.as_markup, byte)
-    context.only_an_angle_leaves_text(context.after(before.as_markup, byte), byte)
   }
 }
 
