@@ -5,7 +5,7 @@
 - SPEC.md names three places for a value. Anywhere else, such as in a script or an unquoted attribute, the placeholder is refused, since none of the three escapes is safe there.
 - SPEC.md asks for fixed stacks and gives no sizes. They hold 64 sections and 32 fragments, and a name has up to 64 bytes.
 - The ticket for `{{+name}}` only gives examples of where a `<br>` wouldn't serve. README.md has the whole list. It takes in `<select>`, `<svg>` and `<math>`, but not `<noscript>`, whose content is markup whenever it's shown.
-- An icon's `<title/>` is taken to be empty, so that lines still break after the icon. In the broken `<svg><p><title/></svg>`, a browser takes the rest of the page for its title, with any `<br>`. The filler doesn't see that, though it goes against rule 8.
+- An icon's `<title/>` is taken to be empty, so that lines still break after the icon. In the broken `<svg><p><title/></svg>`, a browser takes the rest of the page for its title, with any `<br>`. The filler doesn't see that, so rule 8 doesn't hold there.
 
 ## Rules that must always hold
 1. A value that I supply is never read as template syntax.

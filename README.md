@@ -46,12 +46,13 @@ fn main() {
 ```
 That prints `Try <a href="/Fish%20%26%20Chips">Fish &amp; Chips</a>`.
 
-demo/main.stet fills a launch page for two cities, with its templates in pieces too, and lists for its menu's courses and dishes. Build and run it with `stet build demo/main.stet -o tmp/demo && tmp/demo`.
+demo/main.stet fills a launch page for two cities, with its templates in pieces too, lists for its menu's courses and dishes, and opening hours on two lines. Build and run it with `stet build demo/main.stet -o tmp/demo && tmp/demo`.
 
 ## Templates
 | Tag | What it does |
 |-|-|
 | `{{city}}` | Writes a value |
+| `{{+hours}}` | Writes a value, with `<br>` for each line break. See Line breaks, below |
 | `{{?open}}` … `{{/}}` | Keeps a section if the condition is true |
 | `{{!open}}` … `{{/}}` | Keeps it if the condition is false |
 | `{{*dishes}}` … `{{/}}` | Repeats a section for each item of a list. See Lists, below |
@@ -135,6 +136,22 @@ That prints `<p><b>Fish &amp; Chips</b>, <b>Pie</b></p><p>Coming soon</p>`.
 - **Going back.** The filler keeps none of your bytes. After a yes to any item but the first, it writes the separator, and then pauses with `needs_rewind`. The offset is the list's `row_offset`, which is the end of its opening tag. If you're reading from a socket, read that when you're asked about item 1, and keep the bytes from there until you've said no. A refusal's offset is a position in the source, however often you've gone back.
 - **Escaping.** A list may stand anywhere, even inside a link. Each value is escaped or refused by what has really been written before it, just as if the rows were written out.
 
+## Line breaks
+`{{+hours}}` writes a value as `{{hours}}` does, except that each line break becomes `<br>`. With `Mon-Fri 9-22\nSat & Sun closed`, `<p>{{+hours}}</p>` gives `<p>Mon-Fri 9-22<br>Sat &amp; Sun closed</p>`. You're asked for `hours` in the usual way, and the tag is refused wherever `{{hours}}` would be.
+
+A line break is an LF, a CR, or a CR and then an LF. Blank lines stay, but the line breaks at a value's very start and end write nothing. Spaces and tabs are ordinary text.
+
+Where a `<br>` wouldn't serve as a line break, the tag writes none, and does just what `{{hours}}` does. So one fragment can serve in both a paragraph and a tooltip.
+
+| No `<br>` is written in | Because a browser would |
+|-|-|
+| An attribute, including a link's URL | Take it for part of the attribute |
+| `<title>`, `<textarea>`, `<iframe>`, `<xmp>`, `<noembed>` or `<noframes>`, or anything after `<plaintext>` | Take it for text |
+| `<select>` or `<datalist>`, with their options, or `<frameset>` | Leave it out |
+| `<svg>`, apart from the HTML in a `<foreignObject>`, or anywhere in `<math>` | End the drawing or the formula there, in most parts of one |
+
+Lines break again after such an element's end tag. They do break in a link's text, a `<pre>` and a `<noscript>`. The filler only knows the HTML that it has written, so use `{{hours}}` in an `<option>` whose `<select>` comes from elsewhere. NOTES.md has the rules for odd markup.
+
 ## Escaping
 The filler follows the HTML that it writes, so it knows where each value lands.
 
@@ -172,13 +189,13 @@ A template doesn't say where its host ends, so the filler uses a simple rule. It
 A value that begins a link or is part of a host still chooses where the link leads. A value can also add to the host in any other kind of link, such as `courier://order{{n}}`, `http:shop.example{{path}}` or one whose two slashes are character references. And the template's own text carries a host on after an empty value: in `https://shop.example{{path}}.{{format}}`, an empty `path` makes `format` part of the host, so give it at least `/`.
 
 ## Speed
-bench/main.stet times 64 MB templates. On one core of a server, with a 16 KB buffer, it fills about 7 GB/s of prose, 750 MB/s of dense markup, 500 MB/s of menu rows with seven tags each, and 1.5 GB/s of one long value. With a one-byte buffer, the menu rows run at 160 MB/s. The constant tables take about 275 KB.
+bench/main.stet times 64 MB templates. On one core of a server, with a 16 KB buffer, it fills about 7 GB/s of prose, 750 MB/s of dense markup, 500 MB/s of menu rows with seven tags each, 1.5 GB/s of one long value, and 900 MB/s of one whose short lines each get a `<br>`. With a one-byte buffer, the menu rows run at 160 MB/s. The constant tables take about 340 KB.
 
 ## What's proved, and what's tested
 These are proved for every input:
 - Making a filler, `feed`, `feed_value`, `answer`, `answer_item` and going through `lists()` never allocate.
 - `feed` and `feed_value` always end, and stay inside their buffers. They only ask for room when the output is full, and for input when they've consumed it all.
-- Nothing panics, apart from a call out of turn, a template of 2^63 bytes or a list of 2^63 items.
+- Nothing panics, apart from a call out of turn, a template of 2^63 bytes, a list of 2^63 items or a run of 2^63 line breaks.
 - What you pass to `feed_value` can't begin, add to or end a tag, a section or a fragment.
 - While any open section is in a false branch, the filler asks for nothing, and never calls the code that writes.
 - `{{?name}}` and `{{!name}}` ask about that name, and the first branch is true just if you answer true or false respectively. `{{:}}` turns a condition's branch over, `{{/}}` ends it, and no tag but a section's own changes a branch. A section inside a false branch opens without a question.
@@ -187,7 +204,9 @@ These are proved for every input:
 - `{{,}}` is refused as `misplaced_separator` just if it doesn't end a row that began in the same template or fragment.
 - The output, the questions and the refusal are the same wherever a template, a fragment or a value is cut, and with any size of buffer. Each call is proved to match a version that takes a byte at a time and has no buffer. That version shares the filler's rules for a single byte or tag, so this doesn't say that those are right.
 - A fragment is open from when it's asked for until it has ended. Outside a false branch, `feed` refuses `{{>name}}` as `includes_itself` if that fragment is open, and otherwise asks for it unless 32 are open.
-- A value never writes `<` or `>`. Where the filler has found it to be in an attribute or a link, it writes no quote. In a link it writes no space, lower control byte or backslash, and in one that's found to be a srcset's no comma. Unless it's found to begin the link or follow a whole host, it writes none of `:/?#&=@;,`.
+- `{{+name}}` is refused just where `{{name}}` would be, and otherwise asks for that name. Unless the filler has found that a `<br>` would serve, the two do just the same.
+- Where it has, each line break inside the value becomes one `<br>`, and those at its start and end write nothing. Without those tags, what's written is just what `{{name}}` writes for the value without its CRs and LFs.
+- Apart from that `<br>`, a value never writes `<` or `>`. Where the filler has found it to be in an attribute or a link, it writes no quote. In a link it writes no space, lower control byte or backslash, and in one that's found to be a srcset's no comma. Unless it's found to begin the link or follow a whole host, it writes none of `:/?#&=@;,`.
 - If a placeholder comes before the end of a link's scheme, the rules in engine/link.stet forbid the link just if it gets a scheme other than http, https, mailto or tel, as the URL standard reads it. If one comes after the start of a path on the page's own site, they forbid the link just if it then names a host. Both hold after any number of placeholders, up to where a value next begins or ends. The rules also notice any `javascript:`, `vbscript:` or `data:` link that a template writes.
 - If the template follows a value with a single slash, and the link has no host yet, those rules forbid it before it gets one, whatever values come later. This leaves out a slash with a tab or a line break straight after it.
 - If a value is asked for straight after a whole host, those rules forbid its first byte just if that isn't `/`, `?` or `#`. Otherwise the value leaves the host as it was.
@@ -197,6 +216,7 @@ The proofs about engine/link.stet only follow a link up to its first `&`.
 These are only tested:
 - Finding where a value lands. Each ASCII byte is tried at about 50 points in tags, comments and scripts, against an independent HTML tokenizer, which also checks that a hostile value leaves the shape of random markup alone.
 - Refusing a placeholder where browsers could disagree. That tokenizer covers titles, textareas, CDATA, and scripts and styles in SVG. The other cases have examples written by hand, and none has been tried in a real browser.
+- Finding where a `<br>` would serve. Each element under Line breaks has examples written by hand, and in random markup that tokenizer checks that each `<br>` is read as a tag. test/large_lines.stet fills values with millions of line breaks.
 - That the filler acts on the rules for links, and what it does with a character reference at a link's start or in its host. The table that it runs is compared with the rules for every state and byte.
 - Which placeholders in or after a host are asked for, which values keep their punctuation, and that a harmless path isn't refused. Drawn links, alone and in lists, are compared with a plain version of the rules under Hosts.
 - Which attributes hold links, and where each link in a list begins. Drawn lists are split up again by the HTML standard's rules.
@@ -206,4 +226,4 @@ These are only tested:
 ## Where things are
 filler.stet is the interface and the main loop. plain.stet is the version that it's proved to match, and laws.stet states the rules for cutting input and for each tag. The proofs/ folders have the lemmas.
 
-In engine/, scanner.stet has the state table for tags, sections.stet (for conditions and lists) and fragments.stet are the stacks, and writer.stet fills the output. markup.stet, cdata.stet, link.stet and link_list.stet are the rules for where a value lands, which context.stet makes into a table at build time. reader.stet runs that table, and nesting.stet remembers what it can't.
+In engine/, scanner.stet has the state table for tags, sections.stet (for conditions and lists) and fragments.stet are the stacks, and writer.stet fills the output, with breaks.stet counting a value's line breaks. markup.stet, cdata.stet, link.stet and link_list.stet are the rules for where a value lands, which context.stet makes into a table at build time. reader.stet runs that table, and nesting.stet remembers what it can't. flow.stet remembers where a `<br>` would serve.
