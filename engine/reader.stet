@@ -60,7 +60,7 @@ pub inline fn Reader.follow(edit self, byte: u8) {
   next = context.after(@as_markup, byte)
   may_be_in_tag_name = @nesting.may_be_text() and (byte == '<' or @as_text != context.raw_text)
   if may_be_in_tag_name or context.has_landmark(next) {
-    @follow_with_care(byte)
+    @follow_with_care(byte, next)
   } else {
     @as_markup = next
   }
@@ -119,9 +119,9 @@ pub proof fn a_value_stays_in_text(reader: Reader, bytes: [u8]) {
   }
 }
 
-fn Reader.follow_with_care(edit self, byte: u8) {
+fn Reader.follow_with_care(edit self, byte: u8, next: Context) {
   if @as_markup == context.tag_open and byte.is_letter() { @nesting.begin_tag() }
-  @as_markup = context.after(@as_markup, byte)
+  @as_markup = next
   if @nesting.may_be_text() { @read_as_text(byte) }
   if context.landmark(@as_markup) is some(landmark) { @pass(landmark) }
 }

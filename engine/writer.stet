@@ -2,7 +2,6 @@
 
 part proofs/lines
 
-import hint
 import ./breaks { Breaks }
 import ./escapes { Escape, breaks_out }
 import ./markup { Place }
@@ -308,7 +307,9 @@ pub spec fn Writer.owed_lines(self, input: [u8]) -> Lined {
 
 // Does as `write_value` does in text, but writes `<br>` for each line break inside the value. The
 // reader needn't follow that tag, since text resumes after it.
-pub fn Writer.write_lines(edit self, input: [u8], edit output: [u8]) -> (Size, Size) {
+//
+// It's only `simd` so that it isn't inlined into `feed_value`, which would slow every other value.
+pub simd fn Writer.write_lines(edit self, input: [u8], edit output: [u8]) -> (Size, Size) {
   proved require @reader.is_in_text()
 
   spec whole = (old self).owed_lines(input)
@@ -317,7 +318,6 @@ pub fn Writer.write_lines(edit self, input: [u8], edit output: [u8]) -> (Size, S
   claim whole == @owed_lines(input[result.0..]).preceded_by(output[..result.1])
   claim result.1 == output.size or (result.0 == input.size and not @has_pending())
 
-  hint.no_inline()  // Inside `feed_value`, it would slow every other value.
   var consumed: Size = 0, written = @drain(edit output)
   while consumed < input.size and written < output.size {
     invariant @reader.is_in_text() and written <= output.size
