@@ -192,38 +192,48 @@ A value that begins a link or is part of a host still chooses where the link lea
 bench/main.stet times 64 MB templates. On one core of a server, with a 16 KB buffer, it fills about 7 GB/s of prose, 750 MB/s of dense markup, 500 MB/s of menu rows with seven tags each, 1.5 GB/s of one long value, and 900 MB/s of one whose short lines each get a `<br>`. With a one-byte buffer, the menu rows run at 160 MB/s. The constant tables take about 340 KB.
 
 ## What's proved, and what's tested
-These are proved for every input:
+### Proved for every input
+Calls:
 - Making a filler, `feed`, `feed_value`, `answer`, `answer_item` and going through `lists()` never allocate.
 - `feed` and `feed_value` always end, and stay inside their buffers. They only ask for room when the output is full, and for input when they've consumed it all.
 - Nothing panics, apart from a call out of turn, a template of 2^63 bytes, a list of 2^63 items or a run of 2^63 line breaks.
-- What you pass to `feed_value` can't begin, add to or end a tag, a section or a fragment.
-- While any open section is in a false branch, the filler asks for nothing, and never calls the code that writes.
-- `{{?name}}` and `{{!name}}` ask about that name, and the first branch is true just if you answer true or false respectively. `{{:}}` turns a condition's branch over, `{{/}}` ends it, and no tag but a section's own changes a branch. A section inside a false branch opens without a question.
-- `{{*name}}` asks about that list, and so does the tag that ends each true row. Only a yes counts an item. No row is written before the first yes, and no separator before the second. After a no, the row and the separator are false, and the empty branch is true just if there was no yes.
-- A yes to a later item leads to its separator, if there is one, and then sends you back. You're only sent back for an item after the first, and to the end of its list's opening tag. Going back doesn't change what the filler knows of the HTML that it has written.
+- The output, the questions and the refusal are the same wherever a template, a fragment or a value is cut, and with any size of buffer.
+
+Conditions, lists and fragments:
+- Nothing in a false branch is asked for or written. So a tag there asks none of the questions below, and includes no fragment.
+- `{{?name}}` and `{{!name}}` ask about that name. The first keeps its section just if you answer true, and the second just if you answer false. `{{:}}` begins the opposite branch, and `{{/}}` ends the section. No tag but a section's own changes which branch is kept.
+- A list asks for an item at its opening tag, and at the end of each row that's written. Only a yes counts an item. No row is written before the first yes, no separator before the second, and neither after a no. The empty branch is kept just if there was no yes.
+- A yes to any item but the first leads to its separator, if there is one, and then sends you back to the end of the list's opening tag. Nothing else sends you back, and the filler still knows what HTML it has written.
 - `{{,}}` is refused as `misplaced_separator` just if it doesn't end a row that began in the same template or fragment.
-- The output, the questions and the refusal are the same wherever a template, a fragment or a value is cut, and with any size of buffer. Each call is proved to match a version that takes a byte at a time and has no buffer. That version shares the filler's rules for a single byte or tag, so this doesn't say that those are right.
-- A fragment is open from when it's asked for until it has ended. Outside a false branch, `feed` refuses `{{>name}}` as `includes_itself` if that fragment is open, and otherwise asks for it unless 32 are open.
-- `{{+name}}` is refused just where `{{name}}` would be, and otherwise asks for that name. Unless the filler has found that a `<br>` would serve, the two do just the same.
-- Where it has, each line break inside the value becomes one `<br>`, and those at its start and end write nothing. Without those tags, what's written is just what `{{name}}` writes for the value without its CRs and LFs.
-- Apart from that `<br>`, a value never writes `<` or `>`. Where the filler has found it to be in an attribute or a link, it writes no quote. In a link it writes no space, lower control byte or backslash, and in one that's found to be a srcset's no comma. Unless it's found to begin the link or follow a whole host, it writes none of `:/?#&=@;,`.
-- If a placeholder comes before the end of a link's scheme, the rules in engine/link.stet forbid the link just if it gets a scheme other than http, https, mailto or tel, as the URL standard reads it. If one comes after the start of a path on the page's own site, they forbid the link just if it then names a host. Both hold after any number of placeholders, up to where a value next begins or ends. The rules also notice any `javascript:`, `vbscript:` or `data:` link that a template writes.
-- If the template follows a value with a single slash, and the link has no host yet, those rules forbid it before it gets one, whatever values come later. This leaves out a slash with a tab or a line break straight after it.
-- If a value is asked for straight after a whole host, those rules forbid its first byte just if that isn't `/`, `?` or `#`. Otherwise the value leaves the host as it was.
+- `{{>name}}` is refused as `includes_itself` if that fragment has been asked for and hasn't ended. Otherwise it's asked for, unless fragments are already 32 deep.
 
-The proofs about engine/link.stet only follow a link up to its first `&`.
+Values. These take the filler's word for where a value lands, and for whether a `<br>` would serve there. Finding those out is only tested.
+- A value is never read as template syntax: it can't begin, add to or end a tag, a section or a fragment.
+- A value never writes `<` or `>`, apart from the `<br>` of `{{+name}}`. In an attribute or a link, it writes no quote.
+- In a link, it writes no space, byte below a space or backslash, and in a srcset no comma. It writes none of `:/?#&=@;,` there either, unless it begins the link or follows a whole host.
+- `{{+name}}` is refused just where `{{name}}` would be, and otherwise asks for that name. Where a `<br>` wouldn't serve, the two do just the same.
+- Where one would, each line break inside the value becomes one `<br>`, and those at its start and end write nothing. The rest of the value is written as `{{name}}` would write it.
 
-These are only tested:
-- Finding where a value lands. Each ASCII byte is tried at about 50 points in tags, comments and scripts, against an independent HTML tokenizer, which also checks that a hostile value leaves the shape of random markup alone.
+Links. These are proved of the rules in engine/link.stet, and only up to a link's first `&`. That the filler refuses what those rules forbid is only tested.
+- If a placeholder comes before the end of a link's scheme, the rules allow http, https, mailto and tel, and forbid every other scheme.
+- They recognize any `javascript:`, `vbscript:` or `data:` link that a template writes. Refusing a placeholder in one is only tested.
+- If a placeholder comes after the start of a path on the page's own site, as in `/{{language}}/{{city}}`, they forbid anything that would turn that path into a host.
+- If the template follows a value with a single slash, as in `{{base}}/{{city}}`, and the link has no host yet, they forbid anything that would give it one. This leaves out a slash with a tab or a line break straight after it.
+- A value straight after a whole host, as Hosts defines one, is forbidden at its first byte just if that isn't `/`, `?` or `#`. Otherwise it leaves the host as it was.
+
+Those rules go by what's written, so a placeholder in a false branch or an empty list doesn't count. If the condition is false, `/{{?has_language}}{{language}}{{/}}/{{city}}` is `//{{city}}`, and `city` chooses the host. Put the slash inside the section: `{{?has_language}}/{{language}}{{/}}/{{city}}`.
+
+### Only tested
+- Finding where a value lands, and so which placeholders are refused as `misplaced_value`. Each ASCII byte is tried at about 50 points in tags, comments and scripts, against an independent HTML tokenizer, which also checks that a hostile value leaves the shape of random markup alone.
 - Refusing a placeholder where browsers could disagree. That tokenizer covers titles, textareas, CDATA, and scripts and styles in SVG. The other cases have examples written by hand, and none has been tried in a real browser.
 - Finding where a `<br>` would serve. Each element under Line breaks has examples written by hand, and in random markup that tokenizer checks that each `<br>` is read as a tag. test/large_lines.stet fills values with millions of line breaks.
 - That the filler acts on the rules for links, and what it does with a character reference at a link's start or in its host. The table that it runs is compared with the rules for every state and byte.
 - Which placeholders in or after a host are asked for, which values keep their punctuation, and that a harmless path isn't refused. Drawn links, alone and in lists, are compared with a plain version of the rules under Hosts.
 - Which attributes hold links, and where each link in a list begins. Drawn lists are split up again by the HTML standard's rules.
 - That a whole list gives the same page as its rows written out, and what `lists()` reports. Drawn lists are compared with their rows written out, in and around links and scripts. test/large_lists.stet fills a million items, and a row of 10 MB.
-- Reading placeholders, comments and `{{{}}`, refusing malformed templates, and that an escaped value reads back as it was supplied, even after an `&`. Generated pages are also compared with a plain expander that shares none of the filler's code.
+- Reading placeholders, comments and `{{{}}`, refusing malformed templates, and that an escaped value reads back as it was supplied, even if it holds or follows an `&`. It doesn't in `<xmp>` or after `<plaintext>`, where a browser shows the escapes (see REVIEWS.md). Generated pages are also compared with a plain expander that shares none of the filler's code.
 
 ## Where things are
-filler.stet is the interface and the main loop. plain.stet is the version that it's proved to match, and laws.stet states the rules for cutting input and for each tag. The proofs/ folders have the lemmas.
+filler.stet is the interface and the main loop. plain.stet is a version that it's proved to match, which follows the same rules a byte at a time and has no buffer. laws.stet states the rules for cutting input and for each tag. The proofs/ folders have the lemmas.
 
 In engine/, scanner.stet has the state table for tags, sections.stet (for conditions and lists) and fragments.stet are the stacks, and writer.stet fills the output, with breaks.stet counting a value's line breaks. markup.stet, cdata.stet, link.stet and link_list.stet are the rules for where a value lands, which context.stet makes into a table at build time. reader.stet runs that table, and nesting.stet remembers what it can't. flow.stet remembers where a `<br>` would serve.
