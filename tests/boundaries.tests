@@ -1,0 +1,54 @@
+// What may follow a link's first slashes, where a section, a branch, a row or a fragment begins or
+// ends.
+
+import filler { Problem, Refusal }
+import ./caller { Site, run }
+
+const opening = `<a href="`
+const lyon = Site { values: [("city", "lyon"), ("language", "")] }
+
+// What's written inside an href, and why it's refused, if it is.
+fn link(template: Str, site: Site = lyon) -> (Text, Problem?) {
+  outcome = run(opening + template, site)
+  (outcome.output.utf8_lossy().trim_prefix(opening), outcome.refusal?.problem)
+}
+
+test "a skipped section can't turn the next part of a path into a host" {
+  template = `/{{?has_language}}{{language}}{{/}}/{{city}}/menu`
+  outcome = run(opening + template, lyon)
+  expect outcome.refusal == Refusal { problem: :unsafe_link, offset: 44 }
+  expect outcome.output.utf8() == `<a href="/` and outcome.asked == ["?has_language"]
+
+  french = Site { values: [("city", "lyon"), ("language", "fr")], truths: ["has_language"] }
+  expect link(template, french) == ("/fr/lyon/menu", none)
+  expect link(`https://{{?cdn}}cdn.example{{/}}/{{city}}`) == ("https://", :unsafe_link)
+}
+
+test "nor can an empty list" {
+  template = `/{{*areas}}{{area}}{{,}}/{{/}}/{{city}}`
+  expect link(template) == ("/", :unsafe_link)
+
+  values: List<(Text, Text)> = [("city", "lyon"), ("area 1", "a"), ("area 2", "b")]
+  expect link(template, Site { values, lists: [("areas", 2)] }) == ("/a/b/lyon", none)
+}
+
+test "nor can a fragment that's empty, or that begins with a slash" {
+  site = Site { ..lyon, fragments: [("language", ""), ("page", `/{{city}}`)] }
+  expect link(`/{{>language}}/{{city}}`, site) == ("/", :unsafe_link)
+
+  outcome = run(opening + `/{{>page}}`, site)
+  expect outcome.refusal == Refusal { problem: :unsafe_link, offset: 0 }
+  expect outcome.output.utf8() == `<a href="/` and outcome.stopped_in == "page"
+}
+
+test "a section may be skipped anywhere else in a link" {
+  for (template, written) in [
+    (`{{?a}}/fr{{/}}/{{city}}`, "/lyon"),
+    (`/{{?a}}fr/{{/}}{{city}}`, "/lyon"),
+    (`/menu/{{?a}}fr{{/}}/{{city}}`, "/menu//lyon"),
+    (`{{?a}}https:{{/}}//{{city}}.example`, "//lyon.example"),
+    (`https://{{?a}}test.{{/}}{{city}}.example`, "https://lyon.example"),
+  ] {
+    expect link(template) == (written, none)
+  }
+}
