@@ -1,6 +1,7 @@
 # Notes
 
 ## Open questions
+- The ticket on skipped sections only speaks of a link that has a slash so far. But `http:{{?cdn}}//cdn.example{{/}}/{{city}}` would let `city` choose the host on an https page, so rule 5 refuses that too: after a bare `http:` or `https:` and a section, one slash isn't enough.
 - SPEC.md doesn't say who decides where a value lands. The filler works it out by following the HTML that it writes, so a template's author can't pick the wrong escape.
 - SPEC.md names three places for a value. Anywhere else, such as in a script or an unquoted attribute, the placeholder is refused, since none of the three escapes is safe there.
 - SPEC.md asks for fixed stacks and gives no sizes. They hold 64 sections and 32 fragments, and a name has up to 64 bytes.
@@ -12,9 +13,9 @@
 2. Nothing in a false branch is asked of me, or written.
 3. I get the same output, questions and refusal however I cut up the input, and with any size of buffer.
 4. A fragment that includes itself, directly, through others or through a list, is refused.
-5. A value can't break out of the text, attribute or link that it lands in, give a link a scheme that runs a script, change a host that was whole before it, or turn my template's path into a host.
+5. A value can't break out of the text, attribute or link that it lands in, give a link a scheme that runs a script, change a host that was whole before it, or turn my template's path into a host. Nor can a condition, a list or a fragment turn that path into a host.
 6. Filling never allocates, and no template or value can crash it or make a call hang, even an endless list with an empty row.
-7. A list gives the same page as its row written out once for each item, with the separator between. Nothing is asked for or written for an item that I didn't say was there.
+7. A list gives the same page as its row written out once for each item, with the separator between, unless a slash would join a link's first ones across one of its tags. Nothing is asked for or written for an item that I didn't say was there.
 8. Apart from its line breaks, a value reads on the page just as I supplied it. The only markup that `{{+name}}` writes is `<br>`.
 
 ## Other rules
@@ -48,9 +49,10 @@
 - In `href="{{base}}{{path}}"`, `path` only keeps its punctuation if `base` ends in a whole host. It doesn't if `base` is empty.
 - The rules for a host read a link's start as a browser does. They ignore leading blanks, tabs and line breaks, take `\` for `/`, and skip a third slash.
 - A character reference in a host counts as letters of its name, whatever it stands for. A placeholder is refused as `misplaced_value` straight after an `&` there, or if the host so far is only references.
-- Until a link has more than slashes and references, any reference may be a slash. So `/&#26085;/{{x}}/menu` is refused as `unsafe_link` if `x` is empty.
+- Until a link has more than slashes and references, any reference may be a slash. So `/&#26085;/{{x}}/menu` is refused as `unsafe_link` if `x` is empty, and so is a section in place of `{{x}}`.
 - A value that begins a link may name a host by itself. If it stops short of one, as `/`, `//` and `https://` do, a slash after it is refused as `unsafe_link`. So is a character reference that could hide one.
-- After a value that leaves the link at `http:` or `https:`, the template may write `//` and a host. With only one slash, that's written and the path is refused, since an https page reads `http:/menu` as the host `menu`.
+- After a link's first slashes and a section, a row or a fragment, a character reference that may hide a slash is refused as `unsafe_link`, once its `&` is written. That's one that begins `&#`, `&s`, `&b`, `&T` or `&N`.
+- After a value, a section, a row or a fragment that leaves the link at `http:` or `https:`, the template may write `//` and a host. With only one slash, that's written and the path is refused, since an https page reads `http:/menu` as the host `menu`.
 - A scheme that the template writes in full, such as `courier:`, is trusted.
 - Every placeholder is refused after the end tag of an open title, textarea, noscript, iframe, xmp, noembed, noframes or desc, if that end tag is inside a tag, a comment, a script or a style. So is one whose value could finish such an end tag.
 - Every placeholder is refused after a script or a style that may be read as markup, if it holds what would then be a tag or a comment, such as `a<b`. `a < b` is fine.

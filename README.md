@@ -134,7 +134,7 @@ That prints `<p><b>Fish &amp; Chips</b>, <b>Pie</b></p><p>Coming soon</p>`.
 - **The empty branch** is written just if your first answer was no.
 - **Which item is meant.** At any pause, even in a fragment or after a refusal, `lists()` goes through each list whose item is being asked about or written, outermost first. Each has a `name`, an `item` number from 1, and a `row_offset`. A list is left out once you've said no, so it isn't there in its empty branch.
 - **Going back.** The filler keeps none of your bytes. After a yes to any item but the first, it writes the separator, and then pauses with `needs_rewind`. The offset is the list's `row_offset`, which is the end of its opening tag. If you're reading from a socket, read that when you're asked about item 1, and keep the bytes from there until you've said no. A refusal's offset is a position in the source, however often you've gone back.
-- **Escaping.** A list may stand anywhere, even inside a link. Each value is escaped or refused by what has really been written before it, just as if the rows were written out.
+- **Escaping.** A list may stand anywhere, even inside a link. Each value is escaped or refused by what has really been written before it, just as if the rows were written out. The one exception is a slash after a link's first slashes, under Hosts.
 
 ## Line breaks
 `{{+hours}}` writes a value as `{{hours}}` does, except that each line break becomes `<br>`. With `Mon-Fri 9-22\nSat & Sun closed`, `<p>{{+hours}}</p>` gives `<p>Mon-Fri 9-22<br>Sat &amp; Sun closed</p>`. You're asked for `hours` in the usual way, and the tag is refused wherever `{{hours}}` would be.
@@ -180,11 +180,13 @@ A template doesn't say where its host ends, so the filler uses a simple rule. It
 - A value straight after a whole host has to be empty, or begin with `/`, `?` or `#`. Any other is refused as `unsafe_link` before any of it is written. After an empty one, the host is still whole.
 - At a host's start, or after its `.`, `-` or `:`, a value is part of the host, and all but letters, digits and `-._~` is percent-encoded. A placeholder straight after that value, even an empty one, is refused as `misplaced_value`.
 - If a value leaves the host empty, the slash after it is refused as `unsafe_link`, since a browser would take the path for the host.
+- If a link is only slashes so far, with or without `http:` or `https:`, and a section, a branch, a row or a fragment then begins or ends, a slash next is refused as `unsafe_link`. Otherwise a false condition would make `/{{?has_language}}{{language}}{{/}}/{{city}}` into `//{{city}}`.
 
 | Instead of | Write |
 |-|-|
 | `https://cdn{{n}}.example` | `https://cdn-{{n}}.example`, or `https://{{cdn}}.example` with a value such as `cdn2` |
 | `https://{{host}}{{path}}` | `{{base}}{{path}}` with a `base` such as `https://shop.example`, or `https://{{host}}/{{page}}` for one part of a path |
+| `/{{?has_language}}{{language}}{{/}}/{{city}}` | `{{?has_language}}/{{language}}{{/}}/{{city}}` |
 
 A value that begins a link or is part of a host still chooses where the link leads. A value can also add to the host in any other kind of link, such as `courier://order{{n}}`, `http:shop.example{{path}}` or one whose two slashes are character references. And the template's own text carries a host on after an empty value: in `https://shop.example{{path}}.{{format}}`, an empty `path` makes `format` part of the host, so give it at least `/`.
 
@@ -220,8 +222,6 @@ Links. These are proved of the rules in engine/link.stet, and only up to a link'
 - If a placeholder comes after the start of a path on the page's own site, as in `/{{language}}/{{city}}`, they forbid anything that would turn that path into a host.
 - If the template follows a value with a single slash, as in `{{base}}/{{city}}`, and the link has no host yet, they forbid anything that would give it one. This leaves out a slash with a tab or a line break straight after it.
 - A value straight after a whole host, as Hosts defines one, is forbidden at its first byte just if that isn't `/`, `?` or `#`. Otherwise it leaves the host as it was.
-
-Those rules go by what's written, so a placeholder in a false branch or an empty list doesn't count. If the condition is false, `/{{?has_language}}{{language}}{{/}}/{{city}}` is `//{{city}}`, and `city` chooses the host. Put the slash inside the section: `{{?has_language}}/{{language}}{{/}}/{{city}}`.
 
 ### Only tested
 - Finding where a value lands, and so which placeholders are refused as `misplaced_value`. Each ASCII byte is tried at about 50 points in tags, comments and scripts, against an independent HTML tokenizer, which also checks that a hostile value leaves the shape of random markup alone.

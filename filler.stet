@@ -442,6 +442,8 @@ fn Filler.obey(edit self, tag: Tag) fails Problem {
     else => lists
   }
 
+  if tag is not :value | :lines | :brace | :comment { @writer.pass_boundary() }
+
   is_hidden = @sections.is_hidden()
   match tag {
     :comment => {}
@@ -532,6 +534,7 @@ fn Filler.end_source(edit self) {
   if @has_own_section() or @sections.is_hidden() {
     @refuse(:unclosed_section)
   } else if @fragments.depth > 0 {
+    @writer.pass_boundary()
     @offset = @fragments.leave()
     @phase = :leaving_fragment
   } else {

@@ -210,7 +210,8 @@ internal proof fn a_row_asks_and_a_separator_goes_back(
   spec list = filler.sections.innermost_list()
 
   claim run.output == [] and run.rest == input[spelling.text().size..]
-  claim run.filler.writer == filler.writer and run.filler.fragments == filler.fragments
+  claim run.filler.writer == filler.writer.at_boundary()
+    and run.filler.fragments == filler.fragments
   claim if filler.sections.is_in_row() {
     run.pause is :needs_item
       and run.filler.name() == list.name.text()

@@ -80,7 +80,7 @@ spec fn Filler.plain_feed_value(self, input: [u8], is_last: Bool) -> Run {
   run = if escaped.reader.met_unsafe_link() {
     Filler { ..self, writer: done, phase: :scanning }.stopped_at_link(input[escaped.size..])
   } else if is_last {
-    ended = done.with_reader(escaped.reader.at_placeholder(:value_end))
+    ended = done.with_reader(escaped.reader.at_edge(:value_end))
     Filler { ..self, writer: ended, phase: :scanning }.paused(:ended, [])
   } else {
     Filler { ..self, writer: done }.paused(:needs_input, [])
@@ -95,7 +95,7 @@ spec fn Filler.plain_feed_lines(self, input: [u8], is_last: Bool) -> Run {
   lined = @writer.owed_lines(input)
   done = Writer().with_reader(lined.reader).with_breaks(lined.breaks)
   run = if is_last {
-    ended = done.with_reader(lined.reader.at_placeholder(:value_end))
+    ended = done.with_reader(lined.reader.at_edge(:value_end))
     Filler { ..self, writer: ended, phase: :scanning }.paused(:ended, [])
   } else {
     Filler { ..self, writer: done }.paused(:needs_input, [])

@@ -6,8 +6,10 @@ import ./markup { Landmark, Place, State }
 
 // If the rules outgrow these, the build fails. A power of two for the states would make the columns
 // compete for the same cache sets.
-const max_states = 2784
-const max_classes = 52
+const max_states = 2912
+const max_classes = 55
+
+const edge_count = 3
 
 // A state's number in the table.
 pub type Context = u16 where it < max_states
@@ -24,7 +26,7 @@ type Table {
   places: [Place?; max_states] = [none; max_states],
   is_undecided: [Bool; max_states] = [false; max_states],
   is_in_reference: [Bool; max_states] = [false; max_states],
-  at_placeholder: [Column; 2] = [[0; max_states]; 2],  // One for each edge
+  at_edge: [Column; edge_count] = [[0; max_states]; edge_count],
   landmarks: [Landmark?; max_states] = [none; max_states],
   first_marked: Size = 0,
 }
@@ -65,9 +67,7 @@ pub fn is_undecided(context: Context) -> Bool { compiled.is_undecided[context] }
 
 pub fn is_in_reference(context: Context) -> Bool { compiled.is_in_reference[context] }
 
-pub fn at_placeholder(context: Context, edge: Edge) -> Context {
-  compiled.at_placeholder[Int(edge)][context]
-}
+pub fn at_edge(context: Context, edge: Edge) -> Context { compiled.at_edge[Int(edge)][context] }
 
 pub fn has_landmark(context: Context) -> Bool { context >= first_marked }
 
@@ -98,7 +98,7 @@ fn Table.keeps_text(self, byte: u8) -> Bool {
 }
 
 pub proof fn a_placeholder_is_safe(context: Context) {
-  claim if place(context) is not none { at_placeholder(context, :value_start) != unsafe_link }
+  claim if place(context) is not none { at_edge(context, :value_start) != unsafe_link }
 
   prove are_placeholders_safe
 }
@@ -107,7 +107,7 @@ const are_placeholders_safe: Bool = compiled.has_safe_placeholders()
 
 fn Table.has_safe_placeholders(self) -> Bool {
   every context in 0..max_states {
-    @places[context] is none or @at_placeholder[Int(Edge.value_start)][context] != unsafe_link
+    @places[context] is none or @at_edge[Int(Edge.value_start)][context] != unsafe_link
   }
 }
 
@@ -115,7 +115,7 @@ pub proof fn only_an_angle_leaves_text(context: Context, byte: u8) {
   require place(context) == :text and byte != '<'
 
   claim place(after(context, byte)) == :text and not has_landmark(after(context, byte))
-  claim place(at_placeholder(context, :value_start)) == :text and context != unsafe_link
+  claim place(at_edge(context, :value_start)) == :text and context != unsafe_link
 
   prove does_text_last
 
@@ -139,7 +139,7 @@ fn Table.has_lasting_text(self) -> Bool {
 fn Table.text_lasts(self, context: Context, byte: u8) -> Bool {
   next = @columns[@classes[byte]][context]
   context != unsafe_link
-    and @places[@at_placeholder[Int(Edge.value_start)][context]] == :text
+    and @places[@at_edge[Int(Edge.value_start)][context]] == :text
     and (byte == '<' or (@places[next] == :text and next < @first_marked))
 }
 
@@ -149,7 +149,7 @@ fn reachable_states() -> List<State> {
   var seen = Set.of(found)
   while explored < found.size {
     state = found[explored]
-    at_edges = Edge.all.map(edge => state.at_placeholder(edge))
+    at_edges = Edge.all.map(edge => state.at_edge(edge))
     for next in List.filled_by(256, byte => state.after(u8(byte))) + at_edges {
       if not seen.has(next) {
         seen.add(next)
@@ -176,7 +176,7 @@ fn compile(states: [State]) -> Table {
     table.is_undecided[context] = state.is_undecided()
     table.is_in_reference[context] = state is :in_reference(_)
     for edge in Edge.all {
-      table.at_placeholder[Int(edge)][context] = context_of(state.at_placeholder(edge), contexts)
+      table.at_edge[Int(edge)][context] = context_of(state.at_edge(edge), contexts)
     }
   }
 

@@ -13,9 +13,7 @@ test "the table agrees with the rules for every state and byte" {
     expect has_landmark(context) == (state.landmark() is not none)
     expect place(context) == state.place() and is_undecided(context) == state.is_undecided()
     expect is_in_reference(context) == (state is :in_reference(_))
-    for edge in Edge.all {
-      expect states[at_placeholder(context, edge)] == state.at_placeholder(edge)
-    }
+    for edge in Edge.all { expect states[at_edge(context, edge)] == state.at_edge(edge) }
 
     for byte in 0..256 {
       expect states[after(context, u8(byte))] == state.after(u8(byte))
@@ -35,7 +33,7 @@ test "no byte that a value may write takes any state out of its place" {
   states = reachable_states()
   for state in states {
     found = state.place() else continue
-    inside = state.at_placeholder(:value_start)
+    inside = state.at_edge(:value_start)
     for byte in 0..256 {
       if breaks_out(found, u8(byte)) { continue }
       next = inside.after(u8(byte))
@@ -61,7 +59,7 @@ test "no escape leaves a character reference unfinished" {
         escapes.for_place(found)[byte]
       }
 
-      var context = at_placeholder(u16(position), :value_start)
+      var context = at_edge(u16(position), :value_start)
       for written in escape.word.le_bytes()[..escape.size] { context = after(context, written) }
       expect not is_in_reference(context)
     }

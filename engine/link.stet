@@ -26,7 +26,7 @@ pub type Link =
   | in_scheme(Text, has_value: Bool)
   | after_colon(has_value: Bool)  // Of a web scheme
   | after_slash(has_value: Bool)  // A second slash would turn the path into a host.
-  // The template's slash follows a value's `http:`. Without a second, its path would be the host.
+  // A slash follows `http:` and an edge. Without a second, its path would be the host.
   | needs_slash(has_value: Bool)
   | before_host(has_value: Bool)  // A browser skips any more slashes, even the one of a path.
   // Only slashes and character references have come, so a host may not have begun yet.
@@ -36,6 +36,9 @@ pub type Link =
   | settled  // It has a harmless scheme or is relative, and is past any host.
   | script
   | forbidden  // The byte that leads here mustn't be written.
+  // These are the inner link, but watch for a slash that would join those before a boundary.
+  | after_boundary(Link)
+  | boundary_ampersand(Link)
 
 // How a host ends so far. `is_empty` says that a value has left all of the host empty.
 pub type Host =
@@ -46,11 +49,33 @@ pub type Host =
   | after_value(is_empty: Bool)  // Another value could be meant as more of it, or as a path.
   | after_ampersand(is_empty: Bool)
 
-pub type Edge = value_start | value_end
+// A boundary is where a section, a branch, a row or a fragment begins or ends.
+pub type Edge = value_start | value_end | boundary
 
 pub const start: Link = :in_scheme("", has_value: false)
 
-pub fn Link.at_placeholder(self, edge: Edge) -> Link {
+fn Link.inner(self) -> read Link {
+  match self {
+    :after_boundary(inner) | :boundary_ampersand(inner) => inner
+    else => self
+  }
+}
+
+pub fn Link.at_edge(self, edge: Edge) -> Link {
+  if edge is :boundary { @at_boundary() } else { @inner().at_placeholder(edge) }
+}
+
+// What was left out here may have kept two slashes apart, as an empty value may.
+fn Link.at_boundary(self) -> Link {
+  match self {
+    :after_colon(false) | :after_slash(false) | :before_host(false) | :obscured(_, _) =>
+      :after_boundary(self)
+    :needs_slash(_) => :needs_slash(has_value: true)
+    else => self
+  }
+}
+
+fn Link.at_placeholder(self, edge: Edge) -> Link {
   match self {
     :in_scheme(scheme, _) => :in_scheme(scheme, has_value: true)
     :after_colon(_) => :after_colon(has_value: true)
@@ -76,6 +101,23 @@ fn Host.at_placeholder(self, edge: Edge) -> Host {
 }
 
 pub fn Link.after(self, byte: u8) -> Link {
+  match self {
+    :after_boundary(inner) => match byte {
+      '\t' | '\n' | '\r' => self
+      '/' | '\\' => if inner is :after_colon(_) {
+        :needs_slash(has_value: false)
+      } else {
+        :forbidden
+      }
+      '&' => :boundary_ampersand(inner.step(byte))
+      else => inner.step(byte)
+    }
+    :boundary_ampersand(_) if may_hide_slash(byte) => :forbidden
+    else => @inner().step(byte)
+  }
+}
+
+fn Link.step(self, byte: u8) -> Link {
   // A browser drops tabs and line breaks anywhere, and other blanks at the start.
   if byte is '\t' | '\n' | '\r' and self is not :after_ampersand(_) { return self }
   match self {
@@ -127,6 +169,7 @@ pub fn Link.after(self, byte: u8) -> Link {
     }
     :after_ampersand(_) => :settled
     :settled | :script | :forbidden => self
+    :after_boundary(_) | :boundary_ampersand(_) => panic("no link is wrapped twice")
   }
 }
 
@@ -150,7 +193,7 @@ fn Host.after(self, byte: u8) -> Link {
 }
 
 pub fn Link.takes_value(self) -> Bool {
-  self is not :after_ampersand(_) | :obscured(_, true) | :script | :forbidden
+  @inner() is not :after_ampersand(_) | :obscured(_, true) | :script | :forbidden
     and self is not :in_host(:after_value(_) | :after_ampersand(_))
 }
 
@@ -171,3 +214,7 @@ fn judge(scheme: Str, has_value: Bool) -> Link {
 // Whether a character reference that begins with this byte could spell a slash or part of a scheme,
 // as `&#47;` and `&colon;` do. None that begins with "a" can, which lets `&amp;` through.
 fn may_hide_syntax(byte: u8) -> Bool { byte == '#' or (byte.is_letter() and byte != 'a') }
+
+// Whether one could spell a slash, or a blank that's dropped before one. Those with a name are
+// `&sol;`, `&bsol;`, `&Tab;` and `&NewLine;`.
+fn may_hide_slash(byte: u8) -> Bool { byte is '#' | 's' | 'b' | 'T' | 'N' }

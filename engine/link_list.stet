@@ -45,8 +45,8 @@ pub fn LinkList.after(self, byte: u8) -> LinkList {
   LinkList { position, current }
 }
 
-pub fn LinkList.at_placeholder(self, edge: Edge) -> LinkList {
-  LinkList { ..self, current: @current.at_placeholder(edge) }
+pub fn LinkList.at_edge(self, edge: Edge) -> LinkList {
+  LinkList { ..self, current: @current.at_edge(edge) }
 }
 
 // Only here can the bytes of an escaped value change anything.

@@ -125,10 +125,10 @@ pub fn State.is_undecided(self) -> Bool {
     or (self is :in_tag(_, :quoted(_, :link(links))) and links.is_undecided())
 }
 
-pub fn State.at_placeholder(self, edge: Edge) -> State {
+pub fn State.at_edge(self, edge: Edge) -> State {
   if self is :marked(_, inner) { return inner }
   :in_tag(element, :quoted(quote, :link(so_far))) = @inner() else return self
-  next: State = :in_tag(element, :quoted(quote, :link(so_far.at_placeholder(edge))))
+  next: State = :in_tag(element, :quoted(quote, :link(so_far.at_edge(edge))))
   if self is :in_reference(_) { :in_reference(next) } else { next }
 }
 

@@ -48,12 +48,12 @@ pub fn Reader.place(self) -> Place? {
 // Whether a `<br>` would serve as a line break here.
 pub fn Reader.takes_br(self) -> Bool { @place() == :text and @flow.takes_br() }
 
-pub fn Reader.at_placeholder(self, edge: Edge) -> Reader {
+pub fn Reader.at_edge(self, edge: Edge) -> Reader {
   claim if edge is :value_start and @place() is not none { not result.met_unsafe_link() } by {
     context.a_placeholder_is_safe(@as_markup)
   }
 
-  Reader { ..self, as_markup: context.at_placeholder(@as_markup, edge) }
+  Reader { ..self, as_markup: context.at_edge(@as_markup, edge) }
 }
 
 pub inline fn Reader.follow(edit self, byte: u8) {
@@ -102,7 +102,7 @@ pub spec fn Reader.is_in_text(self) -> Bool { @place() == :text and not @met_uns
 pub proof fn a_value_begins_in_text(reader: Reader) {
   require reader.place() == :text
 
-  claim reader.at_placeholder(:value_start).is_in_text()
+  claim reader.at_edge(:value_start).is_in_text()
 
   context.only_an_angle_leaves_text(reader.as_markup, ' ')
 }

@@ -25,6 +25,8 @@ pub spec fn Writer.with_reader(self, reader: Reader) -> Writer { Writer { ..self
 
 pub spec fn Writer.with_breaks(self, so_far: Breaks) -> Writer { Writer { ..self, breaks: so_far } }
 
+pub spec fn Writer.at_boundary(self) -> Writer { @with_reader(@reader.at_edge(:boundary)) }
+
 pub fn Writer.has_pending(self) -> Bool { @pending.size > 0 }
 
 // Whether writing stopped at a byte that would have made a link unsafe.
@@ -140,7 +142,7 @@ pub fn Writer.begin_value(edit self) -> Place? {
   claim if result is not none { not @met_unsafe_link() }
 
   place = @reader.place()
-  @reader = @reader.at_placeholder(:value_start)
+  @reader = @reader.at_edge(:value_start)
   place
 }
 
@@ -150,11 +152,14 @@ pub fn Writer.begin_lines(edit self) {
   claim @reader.is_in_text()
 
   proof reader.a_value_begins_in_text(@reader)
-  @reader = @reader.at_placeholder(:value_start)
+  @reader = @reader.at_edge(:value_start)
   @breaks = Breaks()
 }
 
-pub fn Writer.end_value(edit self) { @reader = @reader.at_placeholder(:value_end) }
+pub fn Writer.end_value(edit self) { @reader = @reader.at_edge(:value_end) }
+
+// Notes that a section, a branch, a row or a fragment begins or ends.
+pub fn Writer.pass_boundary(edit self) { @reader = @reader.at_edge(:boundary) }
 
 // What escaping does to the reader, how many bytes it consumes and what it writes, given endless
 // room.

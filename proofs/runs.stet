@@ -142,7 +142,7 @@ proof fn an_item_part_is_ended(filler: Filler, tag: Tag) {
   spec next = filler.after_token(:tag(tag))
   spec list = filler.sections.innermost_list()
 
-  claim next.writer == filler.writer and next.fragments == filler.fragments
+  claim next.writer == filler.writer.at_boundary() and next.fragments == filler.fragments
   claim if filler.sections.is_in_row() {
     next.phase == :awaiting_item(at: tag) and next.scanner.name == list.name
   } else {

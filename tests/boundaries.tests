@@ -52,3 +52,23 @@ test "a section may be skipped anywhere else in a link" {
     expect link(template) == (written, none)
   }
 }
+
+test "both slashes of a host may follow a section that ends in a scheme, but one alone may not" {
+  expect link(`{{!a}}https:{{/}}//{{city}}.example`) == ("https://lyon.example", none)
+  expect link(`http:{{?a}}//cdn.example{{/}}/{{city}}`) == ("http:/", :unsafe_link)
+}
+
+test "each row may write a slash, unless the link has nothing else yet" {
+  site = Site { lists: [("a", 2)] }
+  expect link(`{{*a}}/{{/}}menu`, site) == ("/", :unsafe_link)
+  expect link(`{{*a}}/menu{{/}}`, site) == ("/menu/menu", none)
+}
+
+test "a comment is no boundary" { expect link(`/{{# a note }}/{{city}}`) == ("//lyon", none) }
+
+test "each link in a list has its own first slashes" {
+  start = each(`<a ping="/a `, `<img srcset="/a.jpg 1x,`)
+  outcome = run(start + `/{{?a}}fr{{/}}/{{city}}`, lyon)
+  expect outcome.output.utf8() == "{start}/" and outcome.refusal?.problem == :unsafe_link
+  expect run(start + `/{{?a}}fr{{/}} ,/{{city}}`, lyon).refusal is none
+}

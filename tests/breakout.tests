@@ -2,7 +2,7 @@
 
 import html
 import random
-import ./caller { Outcome, Pace, Site, filled, run_at, with_x }
+import ./caller { Outcome, Pace, Site, ends_in_first_slashes, filled, run_at, with_x }
 
 const scraps: List<Text> = [
   "<p",
@@ -106,6 +106,9 @@ test "neither a value nor a fragment's edge makes the filler lose its place" (se
   for number in 0..20 {
     scrap = choices[rng.below(choices.size)]
     site.fragments.push(("{number}", scrap))
+
+    // A slash can't join a link's first ones across a fragment's edge, or across a section's.
+    if scrap == "/" and ends_in_first_slashes(flat) { flat.add(`{{!no}}{{/}}`) }
     flat.add(scrap)
     spliced.add(`{{>` + "{number}" + `}}`)
     expected = fill(flat + `{{x}}`, hostile)

@@ -63,6 +63,14 @@ pub fn look_up(pairs: [(Text, Text)], name: Str) -> Text {
   pair.1
 }
 
+// Whether a page may end in a link that only has slashes and references so far, after any `https:`.
+pub fn ends_in_first_slashes(page: [u8]) -> Bool {
+  opener = page.find_last_where(byte => byte is '"' | '\'' | ' ' | ',') else return false
+  link = page[opener + 1..].utf8_lossy()
+  slashes = link.trim_prefix("https:")
+  not slashes.is_empty() and slashes.split('/').all(part => part.is_empty() or part[0] == '&')
+}
+
 fn Caller.send(edit self, source: [u8], site: Site, pace: Pace, is_value: Bool) {
   var rest = source
   while @outcome.refusal is none {

@@ -217,7 +217,9 @@ test "a path after a section, a row or a fragment is refused just if it would be
     for parting in partings {
       outcome = parted(parting, start, path)
       written = outcome.output.utf8_lossy().trim_prefix(opening)
-      expect (parting, start, host_of(written)) == (parting, start, host_of(start))
+
+      // A reference's `&` is written before the byte that shows what it may be.
+      expect (parting, start, host_of(written.trim_suffix("&"))) == (parting, start, host_of(start))
       if host_of(start + path) == host_of(start) {
         expect (written, outcome.refusal) == (start + path, none)
       } else {

@@ -1,7 +1,7 @@
 // Compares a list with the same template written out by hand, which has no list in it.
 
 import random
-import ./caller { Pace, Site, run_at }
+import ./caller { Pace, Site, ends_in_first_slashes, run_at }
 
 // These leave a row's start and end anywhere in a link, a tag or a script. Each X is a placeholder.
 const scraps: List<Text> = link_scraps + markup_scraps + ["X", "X", "X", "X", `{{{}}`]
@@ -19,7 +19,18 @@ fn draw_part(edit rng: random.Rng) -> Text {
 
 fn named(part: Str, name: Str) -> Text { part.replace("X", `{{` + name + `}}`) }
 
+// This stands where each of the list's tags did, and writes nothing.
+const gap = `{{!no}}{{/}}`
+
 test "a list gives the same page as its row written out for each item" (seed: u32) {
+  compare_list(seed)
+}
+
+test "so does one whose tag happens to part a link's first slashes, until it's refused" {
+  compare_list(3_616_038_681)
+}
+
+fn compare_list(seed: u32) {
   var rng = random.new(seed)
   count = rng.below(5)
   before = pick(edit rng, openings) + named(draw_part(edit rng), "x0")
@@ -33,14 +44,23 @@ test "a list gives the same page as its row written out for each item" (seed: u3
   for item in 1..=count {
     value = pick(edit rng, values)
     site.values.extend([("x {item}", value), ("x{item}", value)])
-    rows.add(named(if item == 1 { row } else { separator + row }, "x{item}"))
+    rows.add(named(if item == 1 { row } else { gap + separator + gap + row }, "x{item}"))
   }
 
   list = named(`{{*a}}` + row + `{{,}}` + separator, "x") + `{{:}}` + empty + `{{/}}`
   pace = Pace { pieces: [1 + rng.below(9)], buffers: [1 + rng.below(9)] }
   listed = run_at(pace, before + list + after, site)
-  written_out = run_at(pace, before + rows + after, site)
+  with_gaps = before + gap + rows + gap + after
+  var written_out = run_at(pace, with_gaps.replace(gap, ""), site)
+
+  // The one exception is a slash that would join a link's first ones, across one of the tags.
+  if listed.refusal?.problem == :unsafe_link and ends_in_first_slashes(listed.output) {
+    expect written_out.output.starts_with(listed.output)
+    written_out = run_at(pace, with_gaps, site)
+  }
+
   expect listed.output.utf8_lossy() == written_out.output.utf8_lossy()
   expect listed.refusal?.problem == written_out.refusal?.problem
-  expect listed.asked.count(question => question[0] == 'x') == written_out.asked.size
+  expect listed.asked.count(question => question[0] == 'x')
+    == written_out.asked.count(question => question[0] == 'x')
 }

@@ -73,7 +73,7 @@ pub spec fn runs_script(scheme: [u8]) -> Bool {
 pub spec fn link_after(pieces: [List<u8>]) -> Link {
   last = pieces.last() else return start
   edge: Edge = if pieces.size % 2 == 1 { :value_start } else { :value_end }
-  link_after(pieces[..pieces.size - 1]).after_all(last).at_placeholder(edge)
+  link_after(pieces[..pieces.size - 1]).after_all(last).at_edge(edge)
 }
 
 pub spec fn url_after(pieces: [List<u8>]) -> Url {
