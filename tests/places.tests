@@ -55,3 +55,19 @@ test "no byte of a value, UTF-8 or not, can end its place" {
     expect not buffer[..step.written].any(written => breaks_out.bytes.has(written))
   }
 }
+
+test "a placeholder is refused in an attribute that a framework would run" {
+  outcome = run(`<b @click="{{x}}">`)
+  expect outcome.refusal == Refusal { problem: :misplaced_value, offset: 16 }
+  expect outcome.asked.is_empty()
+  for name in [":title", "v-html", "X-Data", "hx-on:click", "data-hx-on-click"] {
+    expect with_x("<b {name}" + `="{{x}}">`, "") fails Refusal { problem: :misplaced_value, .. }
+  }
+}
+
+test "attributes with similar names take values, and so does what follows a framework's" {
+  name = each("data-dish", "hx-confirm", "value", "xml:lang")
+  expect with_x("<b {name}" + `="{{x}}">`, "it's") == "<b {name}" + `="it&#39;s">`
+  expect with_x(`<b @click="add()" title="{{x}}">{{x}}`, "it's")
+    == `<b @click="add()" title="it&#39;s">it's`
+}
