@@ -7,6 +7,9 @@ import ./caller { Outcome, Pace, Site, run_at }
 
 type Landing = text | attribute | link | elsewhere
 
+// A browser or a framework runs an attribute whose name begins with one of these.
+const code_prefixes: List<Text> = ["on", "@", ":", "v-", "x-", "hx-on", "data-hx-on"]
+
 fn fill(template: Str, value: Str) -> Outcome {
   run_at(Pace { pieces: [128], buffers: [128] }, template, Site { values: [("x", value)] })
 }
@@ -33,7 +36,8 @@ fn landing_by_tokenizer(before: Str) -> Landing {
 
     :start(tag) = token else continue
     (name, _) = tag.attributes.first_where(each => each.1.contains("zz zz")) else continue
-    if name.starts_with("on") or name is "style" | "srcdoc" { return :elsewhere }
+    is_run = code_prefixes.any(prefix => name.starts_with(prefix))
+    if is_run or name is "style" | "srcdoc" { return :elsewhere }
     return if name is "href" | "src" { :link } else { :attribute }
   }
 
@@ -99,6 +103,20 @@ test "whatever byte stands at the *, a value lands where the tokenizer says" {
     if byte == '{' { continue }  // It would be the start of the placeholder.
     before = pattern.replace("*", "{Char(u8(byte))}")
     expect (before, landing_by_filler(before)) == (before, landing_by_tokenizer(before))
+  }
+}
+
+test "on any element, whatever byte is in an attribute's name, no value lands where it's run" {
+  element = each("p", "script", "style", "set", "svg", "math", "foreignObject", "title")
+  prefix = each(code_prefixes)
+  for name in [prefix, prefix.upper_ascii() + "click.once"] {
+    for at in 0..=prefix.size {
+      for byte in 1..128 {
+        if byte is '{' | '>' { continue }  // One begins a placeholder, and one ends the tag.
+        before = "<{element} {name[..at]}{Char(u8(byte))}{name[at..]}=\""
+        expect (before, landing_by_filler(before)) == (before, landing_by_tokenizer(before))
+      }
+    }
   }
 }
 
