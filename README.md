@@ -162,9 +162,11 @@ The filler follows the HTML that it writes, so it knows where each value lands.
 | Inside a link, as in `href="/menu/{{dish}}"` | All but letters, digits and `-._~` is percent-encoded. If an empty value would turn a path into a host, as in `/{{language}}/{{city}}` or `https://{{cdn}}/{{city}}`, the link is refused as `unsafe_link` |
 | The start of a link, as in `href="{{url}}"` | The URL keeps its punctuation. A scheme other than http, https, mailto or tel is refused as `unsafe_link`. So is a path that it would turn into a host, as `/` would in `{{base}}/{{city}}` |
 | Straight after a host, as in `href="https://shop.example{{path}}"` | The path keeps its punctuation. Unless it's empty or begins with `/`, `?` or `#`, it's refused as `unsafe_link`. See Hosts, below |
-| Anywhere else: in a tag, an unquoted attribute, a comment, a script or a style, an `on…`, `style` or `srcdoc` attribute, an SVG animation's `to`, `from`, `by` or `values`, or a `javascript:`, `vbscript:` or `data:` link | The placeholder is refused as `misplaced_value` |
+| Anywhere else: in a tag, an unquoted attribute, a comment, a script or a style, an `on…`, `style` or `srcdoc` attribute, a framework's attribute (see below), the `to`, `from`, `by` or `values` of an `<animate>` or a `<set>`, or a `javascript:`, `vbscript:` or `data:` link | The placeholder is refused as `misplaced_value` |
 
 The link attributes are `href`, `src`, `action`, `formaction`, `poster`, `cite`, `data`, `background`, `xlink:href`, `codebase`, `longdesc` and `manifest`. `ping`, `srcset` and `imagesrcset` hold several links, and each of those is treated in the same way. A value is never more than one of them, so write `srcset="{{small}} 1x, {{large}} 2x"`. In a srcset, its commas are percent-encoded too.
+
+A page's framework may run an attribute as a script. The filler can't know every framework, so it refuses a placeholder in one whose name begins `@`, `:`, `v-`, `x-`, `hx-on` or `data-hx-on`, in either case, and takes any other, such as `ng-click`, for plain text. Pass the value in a `data-` attribute, as in `<button data-dish="{{dish}}" @click="add($el.dataset.dish)">`.
 
 A value can't join an `&` before it to make a character reference. In `&{{filter}}`, its first byte is escaped even if that's a letter, so `not_spicy` is written as `&#x6E;ot_spicy`, or in a link as `%6Eot_spicy`.
 

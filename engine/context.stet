@@ -6,8 +6,8 @@ import ./markup { Landmark, Place, State }
 
 // If the rules outgrow these, the build fails. A power of two for the states would make the columns
 // compete for the same cache sets.
-const max_states = 2912
-const max_classes = 55
+const max_states = 3040
+const max_classes = 56
 
 const edge_count = 3
 

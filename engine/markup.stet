@@ -67,7 +67,10 @@ const container_ends: List<Text> =
 
 const known_elements: List<Text> = container_names + ["script", "style", "set", "animate"]
 
-const code_attributes: List<Text> = ["on", "style", "srcdoc"]
+// A name that begins with one of these is taken for an event handler, or a framework's code.
+const code_prefixes: List<Text> = ["on", "@", ":", "v-", "x-", "hx-on", "data-hx-on"]
+
+const code_attributes: List<Text> = code_prefixes + ["style", "srcdoc"]
 
 const link_attributes: List<Text> = [
   "href", "src", "action", "formaction", "poster", "cite", "data", "background", "xlink:href",
@@ -286,7 +289,6 @@ fn TagPart.after(self, byte: u8, element: Element) -> TagPart {
   }
 }
 
-// Every name that begins with "on" is taken for an event handler.
 fn spell_attribute(name: Str, byte: u8, element: Element) -> TagPart {
   known = match element {
     :ordinary | :svg | :math | :foreignobject | :title => known_in_ordinary
@@ -294,7 +296,7 @@ fn spell_attribute(name: Str, byte: u8, element: Element) -> TagPart {
     :script | :style => known_attributes
   }
 
-  :in_name(if name == "on" { "on" } else { words.spell(name, byte, known) })
+  :in_name(if words.is_any(name, code_prefixes) { name } else { words.spell(name, byte, known) })
 }
 
 fn attribute_named(name: Str) -> Attribute {

@@ -4,10 +4,10 @@
 // Stands for any word that's none of the ones being looked for.
 pub const other = "?"
 
-// Adds a byte to a word that's being spelled from its start. Known words only have letters and
-// colons, and ruling out other bytes first saves much of the work of making the table.
+// Adds a byte to a word that's being spelled from its start. Known words only have letters, `:`,
+// `-` and `@`, and ruling out other bytes first saves much of the work of making the table.
 pub fn spell(word: Str, byte: u8, known: [Text]) -> Text {
-  if not (byte.is_letter() or byte == ':') { return other }
+  if not (byte.is_letter() or byte is ':' | '-' | '@') { return other }
   longer = "{word}{Char(byte.lower_ascii())}"
   if begins_any(longer, known) { longer } else { other }
 }
