@@ -3,7 +3,7 @@
 import filler { Refusal }
 import html
 import random
-import ./caller { Site, filled, with_x }
+import ./caller { Site, filled, run, with_x }
 
 type Syntax = one_link | spaced_links | images
 
@@ -98,4 +98,26 @@ test "a value can't give any of an attribute's links an unsafe scheme" {
       }
     }
   }
+}
+
+test "a missing image is refused before its size becomes the link" {
+  site = Site { values: [("url", ""), ("small", "/a.jpg"), ("large", "")] }
+  first = run(`<img srcset="{{url}} {{width}}w">`, site)
+  expect first.refusal == Refusal { problem: :unsafe_link, offset: 20 }
+  expect first.output.utf8() == `<img srcset="` and first.asked == ["url"]
+
+  second = run(`<img srcset="{{small}} 1x, {{large}} 2x">`, site)
+  expect second.refusal?.problem == :unsafe_link
+  expect second.output.utf8() == `<img srcset="/a.jpg 1x, `
+}
+
+test "a condition can leave out a missing image with its size" {
+  site = Site { values: [("large", "/b.jpg")] }
+  expect filled(`<img srcset="{{?has_small}}{{small}} 1x,{{/}} {{large}} 2x">`, site)
+    == `<img srcset=" /b.jpg 2x">`
+}
+
+test "a value may be empty where no size would take its place" {
+  page = each(`<img srcset="{{x}}/a.jpg 1x">`, `<img srcset="{{x}}">`, `<a ping="{{x}} /b">`)
+  expect with_x(page, "") == page.replace(`{{x}}`, "")
 }
