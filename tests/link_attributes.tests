@@ -121,3 +121,37 @@ test "a value may be empty where no size would take its place" {
   page = each(`<img srcset="{{x}}/a.jpg 1x">`, `<img srcset="{{x}}">`, `<a ping="{{x}} /b">`)
   expect with_x(page, "") == page.replace(`{{x}}`, "")
 }
+
+// Each is an image's template, and its link. `no` is empty, and `yes` is true.
+const images: List<(Text, Text)> = [
+  (`{{url}}`, "b.jpg"),
+  (`{{no}}/a.jpg`, "/a.jpg"),
+  (`a{{no}}`, "a"),
+  (`/{{no}}`, "/"),
+  (`{{no}}`, ""),
+  (`{{+no}}{{no}}{{no}}`, ""),
+  (`{{?yes}}{{no}}{{/}}`, ""),
+]
+
+const image_ends: List<Text> = [",", ", ", " 9w,", "\t9w, ", "\n9w ,", "\r9w,", "\u{c}9w,"]
+
+test "a srcset is refused just if an empty value would make a size into a link" (seed: u32) {
+  var rng = random.new(seed), template = "", plain = ""
+  opening = "<{each("img srcset", "link imagesrcset")}='"
+  site = Site { values: [("url", "b.jpg"), ("no", "")], truths: ["yes"] }
+  for _ in 0..3 {
+    (image, link) = images[rng.below(images.size)]
+    end = image_ends[rng.below(image_ends.size)]
+    template.add(image + end)
+    plain.add(link + end)
+  }
+
+  outcome = run(opening + template, site)
+  written = outcome.output[opening.size..].utf8_lossy()
+  expect not images_in(written).any(link => link.starts_with("9w"))
+  if images_in(plain).any(link => link.starts_with("9w")) {
+    expect outcome.refusal?.problem == :unsafe_link and plain.starts_with(written)
+  } else {
+    expect (written, outcome.refusal) == (plain, none)
+  }
+}
