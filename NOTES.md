@@ -53,6 +53,8 @@
 - A value that begins a link may name a host by itself. If it stops short of one, as `/`, `//` and `https://` do, a slash after it is refused as `unsafe_link`. So is a character reference that could hide one.
 - After a link's first slashes and a section, a row or a fragment, a character reference that may hide a slash is refused as `unsafe_link`, once its `&` is written. That's one that begins `&#`, `&s`, `&b`, `&T` or `&N`.
 - After a value, a section, a row or a fragment that leaves the link at `http:` or `https:`, the template may write `//` and a host. With only one slash, that's written and the path is refused, since an https page reads `http:/menu` as the host `menu`.
+- In a srcset, an empty value straight after a comma counts as an empty link, even with no blank before it. So `/a.jpg,{{large}} 2x` is refused if `large` is empty.
+- Only a value counts as leaving a srcset's link empty. `{{?has_small}}/a.jpg{{/}} 1x` is written even if the condition is false.
 - A scheme that the template writes in full, such as `courier:`, is trusted.
 - Every placeholder is refused after the end tag of an open title, textarea, noscript, iframe, xmp, noembed, noframes or desc, if that end tag is inside a tag, a comment, a script or a style. So is one whose value could finish such an end tag.
 - Every placeholder is refused after a script or a style that may be read as markup, if it holds what would then be a tag or a comment, such as `a<b`. `a < b` is fine.

@@ -166,6 +166,8 @@ The filler follows the HTML that it writes, so it knows where each value lands.
 
 The link attributes are `href`, `src`, `action`, `formaction`, `poster`, `cite`, `data`, `background`, `xlink:href`, `codebase`, `longdesc` and `manifest`. `ping`, `srcset` and `imagesrcset` hold several links, and each of those is treated in the same way. A value is never more than one of them, so write `srcset="{{small}} 1x, {{large}} 2x"`. In a srcset, its commas are percent-encoded too.
 
+If a link in a srcset or an imagesrcset is still empty after a value, a blank straight after it is refused as `unsafe_link`, since a browser would take the size for the link. To leave out a missing image, put both it and its size in a condition: `srcset="{{?has_small}}{{small}} 1x,{{/}} {{large}} 2x"`.
+
 A page's framework may run an attribute as a script. The filler can't know every framework, so it refuses a placeholder in one whose name begins `@`, `:`, `v-`, `x-`, `hx-on` or `data-hx-on`, in either case, and takes any other, such as `ng-click`, for plain text. Pass the value in a `data-` attribute, as in `<button data-dish="{{dish}}" @click="add($el.dataset.dish)">`.
 
 A value can't join an `&` before it to make a character reference. In `&{{filter}}`, its first byte is escaped even if that's a letter, so `not_spicy` is written as `&#x6E;ot_spicy`, or in a link as `%6Eot_spicy`.

@@ -12,7 +12,8 @@ pub type Position =
   | after_comma    // The comma ends the image if a blank follows it.
   | in_descriptor  // Such as 2x
 
-pub data LinkList { position: Position, current: Link = link.start }
+// `lacks_image` says that a value has written nothing where an image would begin.
+pub data LinkList { position: Position, current: Link = link.start, lacks_image: Bool = false }
 
 type Separator = blank | comma | neither
 
@@ -37,6 +38,8 @@ table next_position(position: Position, separator: Separator) -> Position {
 pub fn LinkList.after(self, byte: u8) -> LinkList {
   position = next_position(@position, separator_of(byte))
   current: Link = match position {
+    // A browser would skip the blank, and take the image's size for its link.
+    _ if @lacks_image and separator_of(byte) is :blank => :forbidden
     :before_ping | :before_image => link.start
     :in_descriptor => :settled
     else => @current.after(byte)
@@ -46,7 +49,8 @@ pub fn LinkList.after(self, byte: u8) -> LinkList {
 }
 
 pub fn LinkList.at_edge(self, edge: Edge) -> LinkList {
-  LinkList { ..self, current: @current.at_edge(edge) }
+  is_missing = edge is not :boundary and @position is :before_image | :after_comma
+  LinkList { ..self, current: @current.at_edge(edge), lacks_image: @lacks_image or is_missing }
 }
 
 // Only here can the bytes of an escaped value change anything.

@@ -155,3 +155,9 @@ test "a srcset is refused just if an empty value would make a size into a link" 
     expect (written, outcome.refusal) == (plain, none)
   }
 }
+
+test "an image is missing even if only a comma parts it from the one before" {
+  outcome = run(`<img srcset="/a.jpg,{{large}} 2x">`, Site { values: [("large", "")] })
+  expect outcome.output.utf8() == `<img srcset="/a.jpg,`
+    and outcome.refusal?.problem == :unsafe_link
+}
