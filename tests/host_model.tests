@@ -1,5 +1,5 @@
-// Compares the filler with a plain version of the rules for a host. That one has no table, and
-// reads the whole link again at each placeholder.
+// Compares the filler with a plain version of the rules for a host and for a base. That one has no
+// table, and reads the whole link again at each placeholder.
 
 import filler { Problem }
 import random
@@ -28,6 +28,17 @@ fn open_host(link: Str) -> Str? {
   if rest.find_in(ends_host) is none { rest } else { none }
 }
 
+fn ends_in_path(base: Str) -> Bool {
+  start = host_starts.first_where(start => base.starts_with(start))?.size else 0
+  base[start..].contains("/")
+    and not (base.ends_with("/") or base.contains("?") or base.contains("#"))
+}
+
+fn is_path_after(first: Part, value: Str) -> Bool {
+  :value(base) = first else return false
+  value.get(0) is some('/' | '?' | '#') and (base.is_empty() or ends_in_path(base))
+}
+
 fn with_punctuation(value: Str, is_image: Bool) -> Text {
   escaped = value.replace("&", "&amp;").replace("\\", "%5C").replace("é", "%C3%A9")
   if is_image { escaped.replace(",", "%2C") } else { escaped }
@@ -39,12 +50,16 @@ fn expand(parts: [Part], is_image: Bool) -> (Text, Problem?) {
     host = open_host(link)
     match part {
       :text(text) => {
-        if host == "" and text[0] is '/' | '\\' { return (link, :unsafe_link) }
+        if (host == "" or link == "/") and text[0] is '/' | '\\' { return (link, :unsafe_link) }
         link.add(text)
         follows_host_value = false
       }
       :value(_) if follows_host_value => return (link, :misplaced_value)
       :value(value) if at == 0 => link.add(with_punctuation(value, is_image))
+      :value(value) if at == 1 and is_path_after(parts[0], value) => {
+        if link.is_empty() and value.starts_with("//") { return ("/", :unsafe_link) }
+        link.add(with_punctuation(value, is_image))
+      }
       :value(value) if host is some(name) and is_whole(name) => {
         if value.size > 0 and value[0] is not '/' | '?' | '#' { return (link, :unsafe_link) }
         link.add(with_punctuation(value, is_image))
@@ -84,23 +99,38 @@ fn draw_parts(edit rng: random.Rng) -> List<Part> {
   parts
 }
 
-test "in and after a host, the filler writes and refuses what the plain version does" (seed: u32) {
-  var rng = random.new(seed)
-  for (opening, is_image) in openings {
-    parts = draw_parts(edit rng)
-    var template = copy opening, site = Site {}
-    for at, part in parts {
-      match part {
-        :text(text) => template.add(text)
-        :value(value) => {
-          template.add(`{{` + "{at}" + `}}`)
-          site.values.push(("{at}", value))
-        }
+fn compare(parts: [Part], opening: Str, is_image: Bool) {
+  var template = copy opening, site = Site {}
+  for at, part in parts {
+    match part {
+      :text(text) => template.add(text)
+      :value(value) => {
+        template.add(`{{` + "{at}" + `}}`)
+        site.values.push(("{at}", value))
       }
     }
+  }
 
-    (link, problem) = expand(parts, is_image)
-    outcome = run(template, site)
-    expect (outcome.output.utf8_lossy(), outcome.refusal?.problem) == (opening + link, problem)
+  (link, problem) = expand(parts, is_image)
+  outcome = run(template, site)
+  expect (outcome.output.utf8_lossy(), outcome.refusal?.problem) == (opening + link, problem)
+}
+
+test "in and after a host, the filler writes and refuses what the plain version does" (seed: u32) {
+  var rng = random.new(seed)
+  for (opening, is_image) in openings { compare(draw_parts(edit rng), opening, is_image) }
+}
+
+const bases: List<Text> = ["", "/", "/a", "/&", "8", "8/a", "tel:a", "//a", "HTTPS://a.example/app"]
+const path_starts: List<Text> = ["", "/", "/", "//", "?", "#"]
+
+test "so it does where a link begins with a base and a path, and has more after them" (seed: u32) {
+  var rng = random.new(seed)
+  for (opening, is_image) in openings {
+    var base = copy bases[rng.below(bases.size)]
+    if base.size > 1 or base == "8" { base.add(draw_text(edit rng, 0)) }
+    path = path_starts[rng.below(path_starts.size)] + draw_text(edit rng, 0)
+    third = path_starts[rng.below(path_starts.size)] + draw_text(edit rng, 0)
+    compare([:value(base), :value(path), :value(third), :text("/menu")], opening, is_image)
   }
 }
