@@ -46,7 +46,7 @@
 - No `<br>` is written in the rest of a foreignObject that has had another inside it, or anywhere after `<svg>` or `<math>` has nested 255 deep.
 - If a placeholder comes before the end of a link's scheme, the scheme has to be a safe one even where the template writes the colon. A character reference there that could hide a colon is refused too.
 - A placeholder is also refused after such a reference, as in `href="caf&eacute;/{{dish}}"`. With `./` before it, that link is fine.
-- In `href="{{base}}{{path}}"`, `path` only keeps its punctuation if `base` ends in a whole host. It doesn't if `base` is empty.
+- A link begins with two placeholders if only blanks are written before the first, and nothing between them. A section or a fragment may stand between, but a line break may not.
 - The rules for a host read a link's start as a browser does. They ignore leading blanks, tabs and line breaks, take `\` for `/`, and skip a third slash.
 - A character reference in a host counts as letters of its name, whatever it stands for. A placeholder is refused as `misplaced_value` straight after an `&` there, or if the host so far is only references.
 - Until a link has more than slashes and references, any reference may be a slash. So `/&#26085;/{{x}}/menu` is refused as `unsafe_link` if `x` is empty, and so is a section in place of `{{x}}`.

@@ -162,6 +162,7 @@ The filler follows the HTML that it writes, so it knows where each value lands.
 | Inside a link, as in `href="/menu/{{dish}}"` | All but letters, digits and `-._~` is percent-encoded. If an empty value would turn a path into a host, as in `/{{language}}/{{city}}` or `https://{{cdn}}/{{city}}`, the link is refused as `unsafe_link` |
 | The start of a link, as in `href="{{url}}"` | The URL keeps its punctuation. A scheme other than http, https, mailto or tel is refused as `unsafe_link`. So is a path that it would turn into a host, as `/` would in `{{base}}/{{city}}` |
 | Straight after a host, as in `href="https://shop.example{{path}}"` | The path keeps its punctuation. Unless it's empty or begins with `/`, `?` or `#`, it's refused as `unsafe_link`. See Hosts, below |
+| Straight after a value that begins a link, as in `href="{{base}}{{path}}"` | A path keeps its punctuation, within the limits under Bases, below |
 | Anywhere else: in a tag, an unquoted attribute, a comment, a script or a style, an `on…`, `style` or `srcdoc` attribute, a framework's attribute (see below), the `to`, `from`, `by` or `values` of an `<animate>` or a `<set>`, or a `javascript:`, `vbscript:` or `data:` link | The placeholder is refused as `misplaced_value` |
 
 The link attributes are `href`, `src`, `action`, `formaction`, `poster`, `cite`, `data`, `background`, `xlink:href`, `codebase`, `longdesc` and `manifest`. `ping`, `srcset` and `imagesrcset` hold several links, and each of those is treated in the same way. A value is never more than one of them, so write `srcset="{{small}} 1x, {{large}} 2x"`. In a srcset, its commas are percent-encoded too.
@@ -193,6 +194,15 @@ A template doesn't say where its host ends, so the filler uses a simple rule. It
 | `/{{?has_language}}{{language}}{{/}}/{{city}}` | `{{?has_language}}/{{language}}{{/}}/{{city}}` |
 
 A value that begins a link or is part of a host still chooses where the link leads. A value can also add to the host in any other kind of link, such as `courier://order{{n}}`, `http:shop.example{{path}}` or one whose two slashes are character references. And the template's own text carries a host on after an empty value: in `https://shop.example{{path}}.{{format}}`, an empty `path` makes `format` part of the host, so give it at least `/`.
+
+## Bases
+In a link that begins with two placeholders, as `{{base}}{{path}}` does, the second value keeps its punctuation if it begins with `/`, `?` or `#`, and the first value is one of these:
+
+- It's empty. Then a second that begins `//` is refused as `unsafe_link`.
+- It ends in a whole host, such as `https://shop.example`. See Hosts.
+- It ends in a path, such as `https://shop.example/app` or `/fr`. That is, it has a `/` past any host, has no `?` or `#`, and doesn't end in `/`.
+
+Otherwise the rules above apply. So `/menu/` and `/a?b` give `/menu/%2Fa%3Fb`, and `/orders/no-` and `7/cancel` give `/orders/no-7%2Fcancel`. Give a base without its last slash. A third value is percent-encoded, unless it's straight after a whole host.
 
 ## Speed
 bench/main.stet times 64 MB templates. On one core of a server, with a 16 KB buffer, it fills about 7 GB/s of prose, 750 MB/s of dense markup, 500 MB/s of menu rows with seven tags each, 1.5 GB/s of one long value, and 900 MB/s of one whose short lines each get a `<br>`. With a one-byte buffer, the menu rows run at 160 MB/s. The constant tables take about 340 KB.

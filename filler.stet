@@ -12,7 +12,7 @@ part plain, laws, proofs/runs
 import ./engine/breaks { Breaks }
 import ./engine/escapes
 import ./engine/fragments { Fragments, Inclusion }
-import ./engine/markup { Place }
+import ./engine/landing { Landing }
 import ./engine/name
 import ./engine/problem
 import ./engine/reader { Reader }
@@ -65,7 +65,7 @@ spec fn Step.is_honest(self, input_size: Int, room: Int, is_last: Bool) -> Bool 
 type Phase =
   | scanning
   | writing_brace
-  | awaiting_value(Place)
+  | awaiting_value(Landing)
   | awaiting_lines  // That's a value in text, whose line breaks are to be shown.
   | awaiting_condition(wanted: Bool)
   | awaiting_item(at: Tag)  // That's the tag that opened the list, or ended its row.
@@ -88,7 +88,8 @@ pub type Filler {
 
   // Only the value that's being written has any of an escape left over.
   claim match @phase {
-    :awaiting_value(place) => @writer.pending.stays_in(place) and not @writer.met_unsafe_link()
+    :awaiting_value(landing) =>
+      @writer.pending.stays_in(landing.place) and not @writer.met_unsafe_link()
     :awaiting_lines => @writer.reader.is_in_text()
     :refused(_) => true
     else => not @writer.has_pending()
@@ -262,6 +263,7 @@ pub fn Filler.feed_value(edit self, input: [u8], edit output: [u8], is_last: Boo
   claim identical(@scanner, old @scanner) and identical(@sections, old @sections)
   claim identical(@fragments, old @fragments)
   claim @phase == old @phase
+    or (@phase is :awaiting_value(_) and old @phase is :awaiting_value(_))
     or @phase is :scanning | :refused(Refusal { problem: :unsafe_link, .. })
 
   // The buffer's size makes no difference, as in `feed`.
@@ -275,11 +277,13 @@ pub fn Filler.feed_value(edit self, input: [u8], edit output: [u8], is_last: Boo
   // No byte is written that could end the place where the filler found the placeholder. laws.stet
   // says what's written where line breaks are shown.
   claim if old @phase is :awaiting_value(found) {
-    every at in 0..result.written { not escapes.breaks_out(found, output[at]) }
+    every at in 0..result.written { not escapes.breaks_out(found.place_for(input), output[at]) }
   }
 
-  (consumed, written) = if @phase is :awaiting_value(place) {
-    @writer.write_value(place, input, edit output)
+  (consumed, written) = if edit @phase is :awaiting_value(landing) {
+    sizes = @writer.write_value(landing.place_for(input), input, edit output)
+    landing = landing.after(input[..sizes.0])
+    sizes
   } else {
     @writer.write_lines(input, edit output)
   }
@@ -295,7 +299,7 @@ pub fn Filler.feed_value(edit self, input: [u8], edit output: [u8], is_last: Boo
   }
 
   if not is_last { return Step { consumed, written, pause: :needs_input } }
-  @writer.end_value()
+  @writer.end_value(if @phase is :awaiting_value(landing) { landing.end() } else { :value_end })
   @phase = :scanning
   Step { consumed, written, pause: :ended }
 }

@@ -49,8 +49,8 @@ internal proof fn a_value_may_be_cut(filler: Filler, first: [u8], second: [u8], 
       Run { ..begun, rest: begun.rest + second }
     }
 
-  if filler.phase is :awaiting_value(place) {
-    writer.escape_may_be_cut(filler.writer.reader, place, first, second)
+  if filler.phase is :awaiting_value(landing) {
+    writer.escape_may_be_cut(filler.writer.reader, landing.place_for(first + second), first, second)
   } else {
     writer.lines_may_be_cut(filler.writer.reader, filler.writer.breaks, first, second)
   }

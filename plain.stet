@@ -74,16 +74,19 @@ spec fn Filler.plain_feed(self, input: [u8], is_last: Bool) -> Run {
 spec fn Filler.plain_feed_value(self, input: [u8], is_last: Bool) -> Run {
   require @needs_value()
 
-  :awaiting_value(place) = @phase else return @plain_feed_lines(input, is_last)
-  escaped = @writer.owed(place, input)
+  :awaiting_value(landing) = @phase else return @plain_feed_lines(input, is_last)
+  escaped = @writer.owed(landing.place_for(input), input)
   done = Writer().with_reader(escaped.reader).with_breaks(@writer.breaks)
   run = if escaped.reader.met_unsafe_link() {
     Filler { ..self, writer: done, phase: :scanning }.stopped_at_link(input[escaped.size..])
   } else if is_last {
-    ended = done.with_reader(escaped.reader.at_edge(:value_end))
+    ended = done.with_reader(escaped.reader.at_edge(landing.after(input).end()))
     Filler { ..self, writer: ended, phase: :scanning }.paused(:ended, [])
   } else {
-    Filler { ..self, writer: done }.paused(:needs_input, [])
+    Filler { ..self, writer: done, phase: :awaiting_value(landing.after(input)) }.paused(
+      :needs_input,
+      [],
+    )
   }
 
   run.preceded_by(escaped.output)

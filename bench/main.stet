@@ -74,6 +74,8 @@ fn main() {
   report("menu rows", repeated(menu))
   report("menu rows, 1-byte buffer", repeated(menu), buffer_size: 1)
   report("menu rows from a list", `{{*dishes}}` + menu + `{{/}}`)
+  report("whole links", repeated(`<a href="{{url}}">Menu</a>`), value: "/menu/lyon/fish-and-chips")
+  report("one long link", `<a href="{{url}}">`, value: repeated("/fish-and-chips"))
   report("fragments", repeated(`{{>divider.html}}`))
   report("false branch", `{{!open}}` + repeated(menu) + `{{/}}`)
   report("one long value", `{{text}}`, value: repeated(prose))

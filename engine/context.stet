@@ -1,15 +1,16 @@
 // Follows the HTML that's written, at one table lookup for each byte. The table is made from the
 // rules in markup.stet at build time.
 
+import ./landing { Role }
 import ./link { Edge }
 import ./markup { Landmark, Place, State }
 
 // If the rules outgrow these, the build fails. A power of two for the states would make the columns
 // compete for the same cache sets.
-const max_states = 3040
+const max_states = 3104
 const max_classes = 56
 
-const edge_count = 3
+const edge_count = 4
 
 // A state's number in the table.
 pub type Context = u16 where it < max_states
@@ -24,6 +25,7 @@ type Table {
   classes: [Class; 256] = [0; 256],
   columns: [Column; max_classes] = [[0; max_states]; max_classes],
   places: [Place?; max_states] = [none; max_states],
+  roles: [Role; max_states] = [:other; max_states],
   is_undecided: [Bool; max_states] = [false; max_states],
   is_in_reference: [Bool; max_states] = [false; max_states],
   at_edge: [Column; edge_count] = [[0; max_states]; edge_count],
@@ -62,6 +64,8 @@ pub fn after(context: Context, byte: u8) -> Context {
 
 // Returns none where no escape would make a value safe.
 pub fn place(context: Context) -> Place? { compiled.places[context] }
+
+pub fn role(context: Context) -> Role { compiled.roles[context] }
 
 pub fn is_undecided(context: Context) -> Bool { compiled.is_undecided[context] }
 
@@ -173,6 +177,7 @@ fn compile(states: [State]) -> Table {
   for context, state in states {
     table.landmarks[context] = state.landmark()
     table.places[context] = state.place()
+    table.roles[context] = state.role()
     table.is_undecided[context] = state.is_undecided()
     table.is_in_reference[context] = state is :in_reference(_)
     for edge in Edge.all {

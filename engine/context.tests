@@ -12,6 +12,7 @@ test "the table agrees with the rules for every state and byte" {
     expect landmark(context) == state.landmark()
     expect has_landmark(context) == (state.landmark() is not none)
     expect place(context) == state.place() and is_undecided(context) == state.is_undecided()
+    expect role(context) == state.role()
     expect is_in_reference(context) == (state is :in_reference(_))
     for edge in Edge.all { expect states[at_edge(context, edge)] == state.at_edge(edge) }
 

@@ -39,6 +39,9 @@ pub type Link =
   // These are the inner link, but watch for a slash that would join those before a boundary.
   | after_boundary(Link)
   | boundary_ampersand(Link)
+  // So are these, but a value here may be a path. The second is at its start, after an empty base.
+  | after_base(Link)
+  | before_path(Link)
 
 // How a host ends so far. `is_empty` says that a value has left all of the host empty.
 pub type Host =
@@ -49,20 +52,34 @@ pub type Host =
   | after_value(is_empty: Bool)  // Another value could be meant as more of it, or as a path.
   | after_ampersand(is_empty: Bool)
 
-// A boundary is where a section, a branch, a row or a fragment begins or ends.
-pub type Edge = value_start | value_end | boundary
+pub type Edge =
+  | value_start
+  | value_end
+  | base_end  // It's the end of a link's first value, which is empty or has a `/` as a path does.
+  | boundary  // A section, a branch, a row or a fragment begins or ends.
 
 pub const start: Link = :in_scheme("", has_value: false)
 
 fn Link.inner(self) -> read Link {
   match self {
     :after_boundary(inner) | :boundary_ampersand(inner) => inner
+    :after_base(inner) | :before_path(inner) => inner
     else => self
   }
 }
 
 pub fn Link.at_edge(self, edge: Edge) -> Link {
-  if edge is :boundary { @at_boundary() } else { @inner().at_placeholder(edge) }
+  match edge {
+    :value_start if self is :after_base(:in_scheme(_, _)) => :before_path(@inner())
+    :value_start | :value_end => @inner().at_placeholder(edge)
+    :base_end => @inner().at_placeholder(:value_end).as_base()
+    :boundary => @at_boundary()
+  }
+}
+
+// A base's slashes only make a path if it has got past any host.
+fn Link.as_base(self) -> Link {
+  if self is :settled or self == :in_scheme("", has_value: true) { :after_base(self) } else { self }
 }
 
 // What was left out here may have kept two slashes apart, as an empty value may.
@@ -113,6 +130,7 @@ pub fn Link.after(self, byte: u8) -> Link {
       else => inner.step(byte)
     }
     :boundary_ampersand(_) if may_hide_slash(byte) => :forbidden
+    :before_path(_) if byte == '/' => :after_slash(has_value: true)
     else => @inner().step(byte)
   }
 }
@@ -169,7 +187,8 @@ fn Link.step(self, byte: u8) -> Link {
     }
     :after_ampersand(_) => :settled
     :settled | :script | :forbidden => self
-    :after_boundary(_) | :boundary_ampersand(_) => panic("no link is wrapped twice")
+    :after_boundary(_) | :boundary_ampersand(_) | :after_base(_) | :before_path(_) =>
+      panic("no link is wrapped twice")
   }
 }
 

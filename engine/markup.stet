@@ -3,6 +3,7 @@
 // They're written to be read, and only run at build time, when context.stet makes them a table.
 
 import ./cdata { Cdata }
+import ./landing { Role }
 import ./link { Edge }
 import ./link_list { LinkList, Position }
 import ./nesting { Container }
@@ -114,12 +115,20 @@ pub fn State.place(self) -> Place? {
 }
 
 fn place_in(links: LinkList) -> Place? {
-  if links.current.keeps_punctuation() {
-    is_image = links.position is :before_image | :in_image | :after_comma
-    return if is_image { :listed_image } else { :whole_link }
-  }
-
+  if links.current.keeps_punctuation() { return place_with_punctuation(links) }
   if links.current.takes_value() { :link_part } else { none }
+}
+
+fn place_with_punctuation(links: LinkList) -> Place {
+  is_image = links.position is :before_image | :in_image | :after_comma
+  if is_image { :listed_image } else { :whole_link }
+}
+
+// What a value that began here would be to its link.
+pub fn State.role(self) -> Role {
+  :in_tag(_, :quoted(_, :link(links))) = @inner() else return :other
+  if links.current is :after_base(_) { return :path(place_with_punctuation(links)) }
+  if links.current == link.start { :empty_base } else { :other }
 }
 
 // Only here can the bytes of an escaped value change the state.

@@ -6,6 +6,7 @@
 
 import ./context { Context }
 import ./flow { Flow }
+import ./landing { Landing }
 import ./link { Edge }
 import ./markup { Landmark, Place }
 import ./nesting { Nesting }
@@ -43,6 +44,10 @@ pub fn Reader.is_in_reference(self) -> Bool { context.is_in_reference(@as_markup
 // Returns none where no escape would make a value safe, as where it could finish an end tag.
 pub fn Reader.place(self) -> Place? {
   if @as_text == context.raw_text { context.place(@as_markup) } else { none }
+}
+
+pub fn Reader.landing(self) -> Landing? {
+  Landing { place: try @place(), role: context.role(@as_markup) }
 }
 
 // Whether a `<br>` would serve as a line break here.

@@ -4,6 +4,8 @@ part proofs/lines
 
 import ./breaks { Breaks }
 import ./escapes { Escape, breaks_out }
+import ./landing { Landing }
+import ./link { Edge }
 import ./markup { Place }
 import ./reader { Reader }
 
@@ -138,12 +140,12 @@ pub fn Writer.write_brace(edit self, edit output: [u8]) {
 }
 
 // Returns where the value will land, or none if no escape would make it safe.
-pub fn Writer.begin_value(edit self) -> Place? {
+pub fn Writer.begin_value(edit self) -> Landing? {
   claim if result is not none { not @met_unsafe_link() }
 
-  place = @reader.place()
+  landing = @reader.landing()
   @reader = @reader.at_edge(:value_start)
-  place
+  landing
 }
 
 pub fn Writer.begin_lines(edit self) {
@@ -156,7 +158,7 @@ pub fn Writer.begin_lines(edit self) {
   @breaks = Breaks()
 }
 
-pub fn Writer.end_value(edit self) { @reader = @reader.at_edge(:value_end) }
+pub fn Writer.end_value(edit self, edge: Edge) { @reader = @reader.at_edge(edge) }
 
 // Notes that a section, a branch, a row or a fragment begins or ends.
 pub fn Writer.pass_boundary(edit self) { @reader = @reader.at_edge(:boundary) }

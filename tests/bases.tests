@@ -1,7 +1,7 @@
 // Links that begin with two placeholders, as `{{base}}{{path}}` does.
 
 import filler { Problem }
-import ./caller { Site, filled, run }
+import ./caller { Pace, Site, filled, run, run_at }
 
 const opening = `<a href="`
 
@@ -34,4 +34,29 @@ test "a path can't name a host after an empty base" {
   expect link("", "/\\evil.example") == ("/%5Cevil.example", none)
   expect link("", "//evil.example") == ("/", :unsafe_link)
   expect link("", "/", `{{base}}{{path}}/{{city}}`) == ("/", :unsafe_link)
+}
+
+test "a base only ends in a path if it has a slash past any host" {
+  for base in ["fr", "https://shop.", "https://shop.example/", "/a#b/c"] {
+    expect link(base, "/menu") == ("{base}%2Fmenu", none)
+  }
+}
+
+test "only a link's second placeholder is a path, and only straight after its first" {
+  for (template, written) in [
+    (`{{base}}{{?a}}x{{/}}{{!a}}{{path}}{{/}}`, "/fr/menu"),
+    (`{{base}}{{+path}}{{path}}`, "/fr/menu%2Fmenu"),
+    (`{{base}}` + "\n" + `{{path}}`, "/fr\n%2Fmenu"),
+    (`/a{{base}}{{path}}`, "/a%2Ffr%2Fmenu"),
+    (`//a{{base}}{{path}}`, "//a/fr%2Fmenu"),
+  ] {
+    expect link("/fr", "/menu", template) == (written, none)
+  }
+}
+
+test "an empty piece, or a call with no room, doesn't decide what the second value is" {
+  site = Site { values: [("base", each("", "/fr")), ("path", each("/a/b", "a/b"))] }
+  template = opening + `{{base}}{{path}}`
+  pace = Pace { pieces: [0, each(0, 1), each(1, 2)], buffers: [0, 1] }
+  expect run_at(pace, template, site) == run(template, site)
 }

@@ -17,7 +17,7 @@ test "a value that begins a link keeps its structure" {
   expect link(`{{x}}`, "https://a.example/b%20c?d=1&e=2#f")
     == "https://a.example/b%20c?d=1&amp;e=2#f"
   expect link(`{{x}}`, `/a b"'<>\`) == "/a%20b%22%27%3C%3E%5C"
-  expect link(` {{x}}{{x}}`, "/a") == " /a%2Fa"
+  expect link(` {{x}}{{x}}`, "a/b") == " a/ba%2Fb" and link(` {{x}}{{x}}`, "/a") == " /a/a"
   expect link(`{{x}}`, "fish&chips:2") == "fish&amp;chips:2"
 
   harmless = each("", "HTTP://a", "mailto:a@b.example", "tel:+1555", "menu.html", "12:30", "/a:b")

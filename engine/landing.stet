@@ -1,0 +1,43 @@
+// Where a value lands, and what it has to remember if it's one of the two that begin a link, as in
+// `{{base}}{{path}}`.
+//
+// The reader only follows a value to the end of a host. A base has to be looked at to its end, and
+// searching each piece of it is much faster than following each byte.
+
+import ./link { Edge }
+import ./markup { Place }
+
+// A base begins a link. Once it has a `?` or a `#`, no path can follow it, so it's `other`.
+pub type Role =
+  | other
+  | empty_base
+  | base_before_slash
+  | base_at_slash
+  | base_past_slash
+  | path(Place)  // It follows a base and has no byte yet. If it's a path, it lands in this place.
+
+pub data Landing { place: Place, role: Role }
+
+const ends_path = ascii_set("?#")
+
+// Where the value lands, if these bytes come next.
+pub inline fn Landing.place_for(self, bytes: [u8]) -> Place {
+  if @role is :path(place) and bytes.first() is some('/' | '?' | '#') { place } else { @place }
+}
+
+pub inline fn Landing.after(self, bytes: [u8]) -> Landing {
+  if @role is :other or bytes.is_empty() { return self }
+  Landing { place: @place_for(bytes), role: @role.after(bytes) }
+}
+
+fn Role.after(self, bytes: [u8]) -> Role {
+  if self is :path(_) or bytes.find_in(ends_path) is not none { return :other }
+  if bytes.last() == '/' { return :base_at_slash }
+  has_slash = self is :base_at_slash | :base_past_slash or bytes.has('/')
+  if has_slash { :base_past_slash } else { :base_before_slash }
+}
+
+// The edge that the value has, if it ends here.
+pub fn Landing.end(self) -> Edge {
+  if @role is :empty_base | :base_past_slash { :base_end } else { :value_end }
+}
