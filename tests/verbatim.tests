@@ -1,7 +1,9 @@
 // An xmp, and all that follows a plaintext, shows each escape as it's written.
 
 import filler { Refusal }
-import ./caller { run, with_x }
+import html
+import random
+import ./caller { Site, run, with_x }
 
 test "a placeholder is refused where a reader would see its escapes" {
   for (template, offset) in [
@@ -18,4 +20,38 @@ test "a placeholder is refused where a reader would see its escapes" {
 test "a value is written after an xmp, after a plaintext that's no tag, and in a textarea" {
   page = each(`<xmp>a</xmp>{{x}}`, `<!--<plaintext>-->{{x}}`, `<textarea>{{x}}</textarea>`)
   expect with_x(page, "a&b") == page.replace(`{{x}}`, "a&amp;b")
+}
+
+const names: List<Text> = ["xmp", "XMP", "plaintext", "textarea", "title", "pre", "select", "xmps"]
+const tags: List<Text> = ["<N>", "<N/>", "<N href='>' id=a>", "</N>", "</N>", "<!--<N>-->"]
+const uses: List<Text> = [`{{x}}`, `{{+x}}`, `<N id="{{x}}">`, `<N href="/" id="{{x}}">`]
+
+fn draw(edit rng: random.Rng, shapes: [Text]) -> Text {
+  shapes[rng.below(shapes.size)].replace("N", names[rng.below(names.size)])
+}
+
+// A page's text and its attributes' values, as someone else's HTML tokenizer reads them.
+fn read_back(page: Str) -> Text {
+  parts = html.tokens(page).map(token => match token {
+    :text(text) => "{text}"
+    :start(tag) => tag.attributes.map(attribute => "{attribute.1}").join(" ")
+    else => ""
+  })
+
+  parts.join(" ")
+}
+
+test "after any tags, a value reads as it was supplied, or is refused if it wouldn't" (seed: u32) {
+  var rng = random.new(seed), before = ""
+  for _ in 0..6 {
+    before.add(draw(edit rng, tags))
+    template = before + draw(edit rng, uses)
+    escaped = template.replace(`{{x}}`, "Sat &amp; Sun").replace(`{{+x}}`, "Sat &amp; Sun")
+    outcome = run(template, Site { values: [("x", "Sat & Sun")] })
+    if read_back(escaped).contains("Sat & Sun") {
+      expect (outcome.output.utf8_lossy(), outcome.refusal) == (escaped, none)
+    } else {
+      expect (template, outcome.refusal?.problem) == (template, :misplaced_value)
+    }
+  }
 }
