@@ -60,4 +60,5 @@
 - Every placeholder is refused after a script or a style that may be read as markup, if it holds what would then be a tag or a comment, such as `a<b`. `a < b` is fine.
 - A script or a style may be read as markup inside an `<svg>`. It may anywhere after a `<math>`, a `<foreignObject>`, a `<frameset>`, a tag inside an SVG's title or desc, or a `<col>` that follows a template's tag with no `<table>` between. A style also may after a `<select>`.
 - In SVG, only `<title/>` and `<desc/>`, spelled just so, are known to be empty. `<title />`, `<svg/>`, `<script/>` and `<style/>` count as open in these refusals.
+- An `<xmp>` or a `<plaintext>` stops placeholders wherever a browser may take it for a tag, which includes an SVG. It doesn't in a comment, a script or an element that only holds text, and its own attributes still take values.
 - A placeholder is refused inside a CDATA section, and anywhere after one that holds `</`, `<!`, or a `<` after a `>`.

@@ -146,7 +146,7 @@ Where a `<br>` wouldn't serve as a line break, the tag writes none, and does jus
 | No `<br>` is written in | Because a browser would |
 |-|-|
 | An attribute, including a link's URL | Take it for part of the attribute |
-| `<title>`, `<textarea>`, `<iframe>`, `<xmp>`, `<noembed>` or `<noframes>`, or anything after `<plaintext>` | Take it for text |
+| `<title>`, `<textarea>`, `<iframe>`, `<noembed>` or `<noframes>` | Take it for text |
 | `<select>` or `<datalist>`, with their options, or `<frameset>` | Leave it out |
 | `<svg>`, apart from the HTML in a `<foreignObject>`, or anywhere in `<math>` | End the drawing or the formula there, in most parts of one |
 
@@ -164,6 +164,8 @@ The filler follows the HTML that it writes, so it knows where each value lands.
 | Straight after a host, as in `href="https://shop.example{{path}}"` | The path keeps its punctuation. Unless it's empty or begins with `/`, `?` or `#`, it's refused as `unsafe_link`. See Hosts, below |
 | Straight after a value that begins a link, as in `href="{{base}}{{path}}"` | A path keeps its punctuation, within the limits under Bases, below |
 | Anywhere else: in a tag, an unquoted attribute, a comment, a script or a style, an `on…`, `style` or `srcdoc` attribute, a framework's attribute (see below), the `to`, `from`, `by` or `values` of an `<animate>` or a `<set>`, or a `javascript:`, `vbscript:` or `data:` link | The placeholder is refused as `misplaced_value` |
+
+A browser decodes nothing inside an `<xmp>`, or anywhere after `<plaintext>`, so a reader would see the escapes. A placeholder there is refused as `misplaced_value`. Use `<pre>` instead.
 
 The link attributes are `href`, `src`, `action`, `formaction`, `poster`, `cite`, `data`, `background`, `xlink:href`, `codebase`, `longdesc` and `manifest`. `ping`, `srcset` and `imagesrcset` hold several links, and each of those is treated in the same way. A value is never more than one of them, so write `srcset="{{small}} 1x, {{large}} 2x"`. In a srcset, its commas are percent-encoded too.
 
@@ -245,7 +247,7 @@ Links. These are proved of the rules in engine/link.stet, and only up to a link'
 - Which placeholders in or after a host are asked for, which values keep their punctuation, and that a harmless path isn't refused. Drawn links, alone and in lists, are compared with a plain version of the rules under Hosts.
 - Which attributes hold links, and where each link in a list begins. Drawn lists are split up again by the HTML standard's rules.
 - That a whole list gives the same page as its rows written out, and what `lists()` reports. Drawn lists are compared with their rows written out, in and around links and scripts. test/large_lists.stet fills a million items, and a row of 10 MB.
-- Reading placeholders, comments and `{{{}}`, refusing malformed templates, and that an escaped value reads back as it was supplied, even if it holds or follows an `&`. It doesn't in `<xmp>` or after `<plaintext>`, where a browser shows the escapes (see REVIEWS.md). Generated pages are also compared with a plain expander that shares none of the filler's code.
+- Reading placeholders, comments and `{{{}}`, refusing malformed templates, and that an escaped value reads back as it was supplied, even if it holds or follows an `&`. In drawn pages, a placeholder has to be refused just if the tokenizer would show its escapes. Generated pages are also compared with a plain expander that shares none of the filler's code.
 
 ## Where things are
 filler.stet is the interface and the main loop. plain.stet is a version that it's proved to match, which follows the same rules a byte at a time and has no buffer. laws.stet states the rules for cutting input and for each tag. The proofs/ folders have the lemmas.

@@ -8,6 +8,9 @@ import ./nesting { Container }
 // A count that gets this far stays there, so that it never ends too soon.
 const max_depth = 255
 
+// With scripts on, a noscript's end tag also ends an element that's open inside it.
+type Noscript = closed | open | ended_in_text
+
 pub type Flow {
   text_of: Container? = none,     // It shows any tag as text, up to its own end tag.
   dropped_by: Container? = none,  // It shows no `<br>`, and so would join the words around one.
@@ -19,12 +22,19 @@ pub type Flow {
 
   // It may be HTML's title, since a tag such as `<p>` ends an SVG. So `</svg>` may not end it.
   has_svg_title: Bool = false,
+
+  noscript: Noscript = :closed,
 }
 
 pub fn Flow.new() -> Flow { Flow {} }
 
 pub fn Flow.takes_br(self) -> Bool {
   @text_of is none and @dropped_by is none and @is_html() and not @has_svg_title
+}
+
+// Whether a browser may take a tag here for one, and not for text.
+pub fn Flow.may_read_tags(self) -> Bool {
+  @text_of is none or not @is_html() or @noscript is :ended_in_text
 }
 
 pub fn Flow.open(edit self, container: Container) {
@@ -43,7 +53,8 @@ pub fn Flow.open(edit self, container: Container) {
     :foreignobject => if @svg_depth < max_depth { @outer_svgs = @svg_depth }
 
     // A noscript's content is markup whenever it's shown.
-    :noscript | :desc | :template | :table | :col => {}
+    :noscript => if @noscript is :closed { @noscript = :open }
+    :desc | :template | :table | :col => {}
   }
 }
 
@@ -55,6 +66,11 @@ pub fn Flow.self_close(edit self, container: Container) {
 pub fn Flow.close(edit self, container: Container) {
   match container {
     :plaintext => {}  // Nothing ends it.
+    :noscript if @noscript is :open => @noscript = if @text_of is none {
+      :closed
+    } else {
+      :ended_in_text
+    }
     _ if @text_of == container => @text_of = none
     _ if @text_of is not none => {}
     _ if @dropped_by == container => @dropped_by = none

@@ -10,12 +10,14 @@ import ./landing { Landing }
 import ./link { Edge }
 import ./markup { Landmark, Place }
 import ./nesting { Nesting }
+import ./verbatim { Verbatim }
 
 pub type Reader {
   as_markup: Context = context.text,
   as_text: Context = context.raw_text,  // It only moves where the markup may be text.
   nesting: Nesting = Nesting(),
   flow: Flow = Flow(),
+  verbatim: Verbatim = Verbatim(),
 }
 
 const lost = Reader { as_markup: context.lost }
@@ -41,9 +43,11 @@ pub fn Reader.is_undecided(self) -> Bool { context.is_undecided(@as_markup) }
 // Whether the next byte could join an `&` before it in a character reference.
 pub fn Reader.is_in_reference(self) -> Bool { context.is_in_reference(@as_markup) }
 
-// Returns none where no escape would make a value safe, as where it could finish an end tag.
+// Returns none where no escape would make a value safe, as where it could finish an end tag, and
+// where a reader would see the escapes.
 pub fn Reader.place(self) -> Place? {
-  if @as_text == context.raw_text { context.place(@as_markup) } else { none }
+  found = try context.place(@as_markup)
+  if @as_text == context.raw_text and not @verbatim.shows_escapes(found) { found } else { none }
 }
 
 pub fn Reader.landing(self) -> Landing? {
@@ -126,6 +130,7 @@ pub proof fn a_value_stays_in_text(reader: Reader, bytes: [u8]) {
 
 fn Reader.follow_with_care(edit self, byte: u8, next: Context) {
   if @as_markup == context.tag_open and byte.is_letter() { @nesting.begin_tag() }
+  if next == context.tag_open { @verbatim.begin_tag() }
   @as_markup = next
   if @nesting.may_be_text() { @read_as_text(byte) }
   if context.landmark(@as_markup) is some(landmark) { @pass(landmark) }
@@ -141,6 +146,11 @@ fn Reader.read_as_text(edit self, byte: u8) {
 fn Reader.pass(edit self, landmark: Landmark) {
   match landmark {
     :opens(container) => {
+      if container is :xmp | :plaintext and @flow.may_read_tags() {
+        @verbatim.open(container)
+        @nesting.open(:xmp)  // Even for a plaintext, this has the next `<` followed with care.
+      }
+
       @nesting.open(container)
       @flow.open(container)
     }
@@ -152,6 +162,7 @@ fn Reader.pass(edit self, landmark: Landmark) {
     :closes(container) => {
       @nesting.close(container)
       @flow.close(container)
+      if container is :xmp { @verbatim.close_xmp() }
     }
     :script_begins => if @nesting.script_may_be_markup() { @as_markup = context.doubtful_script }
     :style_begins => if @nesting.style_may_be_markup() { @as_markup = context.doubtful_style }

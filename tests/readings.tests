@@ -59,11 +59,12 @@ test "an end tag is noticed after prose of any length" {
 
 test "values are written where the readings agree" {
   name = each(containers)
-  expect_text("<{name}>")
-  expect_text("<{name} id=a>1 < 2 <b id='</b>'><!-- </p> -->")
+  end = if name == "xmp" { "</xmp>" } else { "" }  // A value inside one is refused.
+  expect_text("<{name}>{end}")
+  expect_text("<{name} id=a>1 < 2 <b id='</b>'><!-- </p> -->{end}")
   expect_text("<{name}></{name}><!-- <{name}></{name}> -->")
   expect_text("<{name}s><!-- </{name}> -->")
-  expect_text("<{name}><!-- </{name}s> -->")
+  expect_text("<{name}><!-- </{name}s> -->{end}")
   expect_text("<noscript><style>p \{}</style><!-- </title> -->")
 }
 

@@ -55,3 +55,20 @@ test "after any tags, a value reads as it was supplied, or is refused if it woul
     }
   }
 }
+
+test "an xmp or a plaintext counts if any browser may take it for a tag" {
+  before = each("<svg>", "<svg><textarea><p>", "<noscript>", "<noscript><iframe></noscript>")
+  expect with_x(before + each("<xmp>", "<plaintext>") + `{{x}}`, "") fails Refusal {
+    problem: :misplaced_value,
+    ..,
+  }
+}
+
+test "a value is written where there's only doubt about another element's end" {
+  before = each(
+    "<svg><textarea><title></title></textarea></svg>",
+    "<noscript><iframe><plaintext></iframe></noscript>",
+    "<textarea><noscript></noscript><xmp></textarea>",
+  )
+  expect with_x(before + `{{x}}`, "a&b") == before + "a&amp;b"
+}
