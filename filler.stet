@@ -12,7 +12,7 @@ part plain, laws, proofs/runs
 import ./engine/breaks { Breaks }
 import ./engine/escapes
 import ./engine/fragments { Fragments, Inclusion }
-import ./engine/landing { Landing }
+import ./engine/landing as landings { Landing }
 import ./engine/name
 import ./engine/problem
 import ./engine/reader { Reader }
@@ -88,8 +88,9 @@ pub type Filler {
 
   // Only the value that's being written has any of an escape left over.
   claim match @phase {
-    :awaiting_value(landing) =>
-      @writer.pending.stays_in(landing.place) and not @writer.met_unsafe_link()
+    :awaiting_value(landing) => @writer.pending.stays_in(landing.place)
+      and not @writer.met_unsafe_link()
+      and not (landing.role is :path(_) and @writer.has_pending())
     :awaiting_lines => @writer.reader.is_in_text()
     :refused(_) => true
     else => not @writer.has_pending()
@@ -277,11 +278,15 @@ pub fn Filler.feed_value(edit self, input: [u8], edit output: [u8], is_last: Boo
   // No byte is written that could end the place where the filler found the placeholder. laws.stet
   // says what's written where line breaks are shown.
   claim if old @phase is :awaiting_value(found) {
-    every at in 0..result.written { not escapes.breaks_out(found.place_for(input), output[at]) }
+    every at in 0..result.written {
+      not escapes.breaks_out(found.place_for(input.first()), output[at])
+    }
   }
 
   (consumed, written) = if edit @phase is :awaiting_value(landing) {
-    sizes = @writer.write_value(landing.place_for(input), input, edit output)
+    sizes = @writer.write_value(landing.place_for(input.first()), input, edit output)
+    proof landings.a_piece_may_be_searched(landing, input[..sizes.0])
+    proof landings.a_landing_may_be_cut(landing, input[..sizes.0], input[sizes.0..])
     landing = landing.after(input[..sizes.0])
     sizes
   } else {

@@ -75,15 +75,15 @@ spec fn Filler.plain_feed_value(self, input: [u8], is_last: Bool) -> Run {
   require @needs_value()
 
   :awaiting_value(landing) = @phase else return @plain_feed_lines(input, is_last)
-  escaped = @writer.owed(landing.place_for(input), input)
+  escaped = @writer.owed(landing.place_for(input.first()), input)
   done = Writer().with_reader(escaped.reader).with_breaks(@writer.breaks)
   run = if escaped.reader.met_unsafe_link() {
     Filler { ..self, writer: done, phase: :scanning }.stopped_at_link(input[escaped.size..])
   } else if is_last {
-    ended = done.with_reader(escaped.reader.at_edge(landing.after(input).end()))
+    ended = done.with_reader(escaped.reader.at_edge(landing.plain_after(input).end()))
     Filler { ..self, writer: ended, phase: :scanning }.paused(:ended, [])
   } else {
-    Filler { ..self, writer: done, phase: :awaiting_value(landing.after(input)) }.paused(
+    Filler { ..self, writer: done, phase: :awaiting_value(landing.plain_after(input)) }.paused(
       :needs_input,
       [],
     )

@@ -20,14 +20,14 @@ pub data Landing { place: Place, role: Role }
 
 const ends_path = ascii_set("?#")
 
-// Where the value lands, if these bytes come next.
-pub inline fn Landing.place_for(self, bytes: [u8]) -> Place {
-  if @role is :path(place) and bytes.first() is some('/' | '?' | '#') { place } else { @place }
+// Where the value lands, if this is its next byte.
+pub inline fn Landing.place_for(self, next: u8?) -> Place {
+  if @role is :path(place) and next is some('/' | '?' | '#') { place } else { @place }
 }
 
 pub inline fn Landing.after(self, bytes: [u8]) -> Landing {
   if @role is :other or bytes.is_empty() { return self }
-  Landing { place: @place_for(bytes), role: @role.after(bytes) }
+  Landing { place: @place_for(bytes.first()), role: @role.after(bytes) }
 }
 
 fn Role.after(self, bytes: [u8]) -> Role {
@@ -40,4 +40,43 @@ fn Role.after(self, bytes: [u8]) -> Role {
 // The edge that the value has, if it ends here.
 pub fn Landing.end(self) -> Edge {
   if @role is :empty_base | :base_past_slash { :base_end } else { :value_end }
+}
+
+// What `after` has to do, worked out a byte at a time.
+pub spec fn Landing.plain_after(self, bytes: [u8]) -> Landing {
+  claim bytes.is_empty()
+    or (result.place == @place_for(bytes.first()) and result.role is not :path(_))
+
+  byte = bytes.first() else return self
+  @after_byte(byte).plain_after(bytes[1..])
+}
+
+spec fn Landing.after_byte(self, byte: u8) -> Landing {
+  role: Role = match @role {
+    :other | :path(_) => :other
+    _ if byte is '?' | '#' => :other
+    _ if byte == '/' => :base_at_slash
+    :empty_base | :base_before_slash => :base_before_slash
+    :base_at_slash | :base_past_slash => :base_past_slash
+  }
+
+  Landing { place: @place_for(byte), role }
+}
+
+pub proof fn a_piece_may_be_searched(start: Landing, bytes: [u8]) {
+  require bytes.size <= Size.max_items()
+
+  claim start.after(bytes) == start.plain_after(bytes)
+
+  if bytes.size > 0 {
+    a_piece_may_be_searched(start.after_byte(bytes[0]), bytes[1..])
+  }
+}
+
+pub proof fn a_landing_may_be_cut(start: Landing, first: [u8], second: [u8]) {
+  claim start.plain_after(first + second) == start.plain_after(first).plain_after(second)
+
+  if first.size > 0 {
+    a_landing_may_be_cut(start.after_byte(first[0]), first[1..], second)
+  }
 }

@@ -187,8 +187,8 @@ fn Link.step(self, byte: u8) -> Link {
     }
     :after_ampersand(_) => :settled
     :settled | :script | :forbidden => self
-    :after_boundary(_) | :boundary_ampersand(_) | :after_base(_) | :before_path(_) =>
-      panic("no link is wrapped twice")
+    // `after` has unwrapped these, and no link is wrapped twice.
+    :after_boundary(_) | :boundary_ampersand(_) | :after_base(_) | :before_path(_) => :forbidden
   }
 }
 

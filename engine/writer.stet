@@ -221,6 +221,7 @@ pub fn Writer.write_value(edit self, place: Place, input: [u8], edit output: [u8
     result.1 == output.size or (result.0 == input.size and not @has_pending())
   }
 
+  claim if result.0 == 0 and @has_pending() { (old self).has_pending() }
   claim @pending.stays_in(place)
   claim every at in 0..result.1 { not breaks_out(place, output[at]) }
 
