@@ -228,15 +228,16 @@ Conditions, lists and fragments:
 Values. These take the filler's word for where a value lands, and for whether a `<br>` would serve there. Finding those out is only tested.
 - A value is never read as template syntax: it can't begin, add to or end a tag, a section or a fragment.
 - A value never writes `<` or `>`, apart from the `<br>` of `{{+name}}`. In an attribute or a link, it writes no quote.
-- In a link, it writes no space, byte below a space or backslash, and in a srcset no comma. It writes none of `:/?#&=@;,` there either, unless it begins the link or follows a whole host.
+- In a link, it writes no space, byte below a space or backslash, and in a srcset no comma. It writes none of `:/?#&=@;,` there either, unless it begins the link, follows a whole host, or begins with `/`, `?` or `#` after a base.
 - `{{+name}}` is refused just where `{{name}}` would be, and otherwise asks for that name. Where a `<br>` wouldn't serve, the two do just the same.
 - Where one would, each line break inside the value becomes one `<br>`, and those at its start and end write nothing. The rest of the value is written as `{{name}}` would write it.
 
-Links. These are proved of the rules in engine/link.stet, and only up to a link's first `&`. That the filler refuses what those rules forbid is only tested.
+Links. These are proved of the rules in engine/link.stet, and only up to a link's first `&`. That the filler tells them of each value, section, row and fragment, and refuses what they forbid, is only tested.
 - If a placeholder comes before the end of a link's scheme, the rules allow http, https, mailto and tel, and forbid every other scheme.
 - They recognize any `javascript:`, `vbscript:` or `data:` link that a template writes. Refusing a placeholder in one is only tested.
-- If a placeholder comes after the start of a path on the page's own site, as in `/{{language}}/{{city}}`, they forbid anything that would turn that path into a host.
-- If the template follows a value with a single slash, as in `{{base}}/{{city}}`, and the link has no host yet, they forbid anything that would give it one. This leaves out a slash with a tab or a line break straight after it.
+- If a placeholder, or the start or end of a section, a row or a fragment, comes after the start of a path on the page's own site, as in `/{{language}}/{{city}}`, they forbid anything that would turn that path into a host.
+- If the template follows one of those with a single slash, as in `{{base}}/{{city}}`, and the link has no host yet, they forbid anything that would give it one. This leaves out a slash with a tab or a line break straight after it.
+- If the second value begins with `/` after an empty base, they forbid anything that would give the link a host.
 - A value straight after a whole host, as Hosts defines one, is forbidden at its first byte just if that isn't `/`, `?` or `#`. Otherwise it leaves the host as it was.
 
 ### Only tested
@@ -244,8 +245,8 @@ Links. These are proved of the rules in engine/link.stet, and only up to a link'
 - Refusing a placeholder where browsers could disagree. That tokenizer covers titles, textareas, CDATA, and scripts and styles in SVG. The other cases have examples written by hand, and none has been tried in a real browser.
 - Finding where a `<br>` would serve. Each element under Line breaks has examples written by hand, and in random markup that tokenizer checks that each `<br>` is read as a tag. test/large_lines.stet fills values with millions of line breaks.
 - That the filler acts on the rules for links, and what it does with a character reference at a link's start or in its host. The table that it runs is compared with the rules for every state and byte.
-- Which placeholders in or after a host are asked for, which values keep their punctuation, and that a harmless path isn't refused. Drawn links, alone and in lists, are compared with a plain version of the rules under Hosts.
-- Which attributes hold links, and where each link in a list begins. Drawn lists are split up again by the HTML standard's rules.
+- Which placeholders in or after a host are asked for, which values keep their punctuation, and that a harmless path isn't refused. Drawn links, alone and in lists, are compared with a plain version of the rules under Hosts and Bases. Each kind of section, row and fragment is tried after each short start of a link.
+- Which attributes hold links, where each link in a list begins, and that an empty value doesn't make a srcset's size into a link. Drawn lists are split up again by the HTML standard's rules.
 - That a whole list gives the same page as its rows written out, and what `lists()` reports. Drawn lists are compared with their rows written out, in and around links and scripts. test/large_lists.stet fills a million items, and a row of 10 MB.
 - Reading placeholders, comments and `{{{}}`, refusing malformed templates, and that an escaped value reads back as it was supplied, even if it holds or follows an `&`. In drawn pages, a placeholder has to be refused just if the tokenizer would show its escapes. Generated pages are also compared with a plain expander that shares none of the filler's code.
 

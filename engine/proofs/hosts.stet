@@ -1,4 +1,4 @@
-// Proves what the rules for a link let a value do to its host.
+// Proves what the rules for a link let a value, a section or a fragment do to its host.
 // - Links with a character reference are only tested.
 
 part of link
@@ -12,15 +12,41 @@ spec fn begins_path(text: [u8]) -> Bool {
     and (text.size == 1 or text[1] is not '/' | '\\' | '\t' | '\n' | '\r')
 }
 
-// If the template follows a value with a path, and the link has no host yet, it never gets one.
-pub proof fn a_path_never_becomes_a_host(pieces: [List<u8>], path_at: Int) {
-  require not pieces.any(piece => piece.has('&'))
-  require 0 < path_at < pieces.size and path_at % 2 == 0 and begins_path(pieces[path_at])
-  require not url_after(pieces[..path_at]).has_host()
+spec fn is_in_value(pieces: [Piece]) -> Bool {
+  last = pieces.last() else return false
+  last.edge is :value_start or (last.edge is :boundary and is_in_value(pieces[..pieces.size - 1]))
+}
+
+// If the template follows a value, a section, a row or a fragment with a path, and the link has no
+// host yet, it never gets one.
+pub proof fn a_path_never_becomes_a_host(pieces: [Piece], path_at: Int) {
+  require not has_ampersand(pieces)
+  require 0 < path_at < pieces.size and begins_path(pieces[path_at].bytes)
+  require not is_in_value(pieces[..path_at]) and not url_after(pieces[..path_at]).has_host()
 
   claim link_after(pieces) is :forbidden or not url_after(pieces).has_host()
 
-  a_path_shuts_hosts_out(pieces, path_at)
+  a_path_shuts_hosts_out(pieces[..path_at], pieces[path_at])
+  hosts_stay_shut_out_of(pieces, path_at + 1)
+}
+
+// Nor does it if a value begins with a slash after an empty base, whatever follows.
+pub proof fn a_path_after_an_empty_base_has_no_host(pieces: [Piece]) {
+  require not has_ampersand(pieces) and pieces.size > 3 and pieces[3].bytes.first() == '/'
+  require pieces[..3].all(piece => piece.bytes.is_empty())
+  require pieces[0].edge is :value_start and pieces[1].edge is :base_end
+  require pieces[2].edge is :value_start
+
+  claim link_after(pieces) is :forbidden or not url_after(pieces).has_host()
+
+  prove link_after(pieces[..3]) is :before_path(_)
+      and url_after(pieces[..3]) == :unfinished([]) by {
+    unfold link_after(pieces[..3]) 4
+    unfold url_after(pieces[..3]) 4
+  }
+
+  hosts_stay_shut_out(:after_slash(has_value: true), :at_root, pieces[3].bytes[1..])
+  hosts_stay_shut_out_of(pieces, 4)
 }
 
 spec fn is_whole(host: [u8]) -> Bool {
@@ -29,8 +55,9 @@ spec fn is_whole(host: [u8]) -> Bool {
 
 // If a value is asked for after a whole host, it leaves that host as it was, or is forbidden. It's
 // forbidden just if it begins with anything but `/`, `?` or `#`, and then at its first byte.
-pub proof fn a_value_never_changes_a_whole_host(before: [List<u8>], host: List<u8>, value: [u8]) {
-  require before.size % 2 == 1 and not before.any(piece => piece.has('&'))
+pub proof fn a_value_never_changes_a_whole_host(before: [Piece], host: List<u8>, value: [u8]) {
+  require before.last()?.edge == :value_start and not is_in_value(before[..before.size - 1])
+  require not has_ampersand(before)
   require url_after(before) == :in_host(host) and is_whole(host)
   require link_after(before).takes_value()
   require every byte in value { byte > ' ' }  // It has been escaped.
@@ -42,7 +69,7 @@ pub proof fn a_value_never_changes_a_whole_host(before: [List<u8>], host: List<u
   claim (link is :forbidden) == (value.size > 0 and value[0] is not '/' | '?' | '#')
 
   earlier = before[..before.size - 1]
-  text = before[before.size - 1]
+  text = before[before.size - 1].bytes
   always_in_step(earlier)
   in_step_after_all(link_after(earlier), url_after(earlier), text)
   if value.size > 0 { nothing_changes_past_a_host(host, value[1..]) }
@@ -58,19 +85,23 @@ proof fn nothing_changes_past_a_host(host: List<u8>, rest: [u8]) {
 // The rules and the standard are at the same point, unless the link is already forbidden.
 spec fn in_step(link: Link, url: Url) -> Bool {
   link is :forbidden or match url {
-    :unfinished(_) => agree(link, url, false) or agree(link, url, true)
-    :at_root => link is :after_slash(_)
-    :after_http => link is :after_colon(_)
-    :after_http_slash => link is :after_slash(_) | :needs_slash(_)
-    :before_host => link is :before_host(_) | :in_host(:in_value(true) | :after_value(true))
+    :unfinished(scheme) => (agree(link.inner(), url, false) or agree(link.inner(), url, true))
+      and (link is :in_scheme(_, _)
+        or (link is :after_base(_) | :before_path(_) and scheme.size == 0))
+    :at_root => link is :after_slash(_) | :after_boundary(:after_slash(false))
+    :after_http => link is :after_colon(_) | :after_boundary(:after_colon(false))
+    :after_http_slash =>
+      link is :after_slash(_) | :needs_slash(_) | :after_boundary(:after_slash(false))
+    :before_host => link is :before_host(_) | :after_boundary(:before_host(false))
+      or link is :in_host(:in_value(true) | :after_value(true))
     :in_host(host) => link is :in_host(:in_value(false) | :after_value(false))
       or if is_whole(host) {
         link is :in_host(:whole | :needs_path)
       } else {
         link is :in_host(:unfinished)
       }
-    :with_scheme(_) => link is :settled | :script
-    :with_host(_) | :may_have_host | :without_host | :relative => link is :settled
+    :with_scheme(_) => link.is_settled() or link is :script
+    :with_host(_) | :may_have_host | :without_host | :relative => link.is_settled()
   }
 }
 
@@ -85,15 +116,16 @@ proof fn in_step_after_all(link: Link, url: Url, bytes: [u8]) {
   }
 }
 
-proof fn always_in_step(pieces: [List<u8>]) {
-  require not pieces.any(piece => piece.has('&'))
+proof fn always_in_step(pieces: [Piece]) {
+  require not has_ampersand(pieces)
 
   claim in_step(link_after(pieces), url_after(pieces))
+  claim if link_after(pieces) is :in_host(:in_value(_)) { is_in_value(pieces) }
 
   if pieces.last() is some(last) {
     earlier = pieces[..pieces.size - 1]
     always_in_step(earlier)
-    in_step_after_all(link_after(earlier), url_after(earlier), last)
+    in_step_after_all(link_after(earlier), url_after(earlier), last.bytes)
   }
 }
 
@@ -101,7 +133,7 @@ proof fn always_in_step(pieces: [List<u8>]) {
 spec fn shuts_hosts_out(link: Link, url: Url) -> Bool {
   link is :forbidden or match url {
     :with_scheme(_) | :without_host | :relative => true
-    :at_root => link == :after_slash(has_value: true)
+    :at_root => link.guards_root()
     :after_http_slash => link == :needs_slash(has_value: true)
     else => false
   }
@@ -117,28 +149,35 @@ proof fn hosts_stay_shut_out(link: Link, url: Url, bytes: [u8]) {
   }
 }
 
-proof fn a_path_shuts_hosts_out(pieces: [List<u8>], path_at: Int) {
-  require not pieces.any(piece => piece.has('&'))
-  require 0 < path_at < pieces.size and path_at % 2 == 0 and begins_path(pieces[path_at])
-  require not url_after(pieces[..path_at]).has_host()
+proof fn hosts_stay_shut_out_of(pieces: [Piece], from: Int) {
+  require not has_ampersand(pieces) and 0 <= from <= pieces.size
+  require shuts_hosts_out(link_after(pieces[..from]), url_after(pieces[..from]))
 
   claim shuts_hosts_out(link_after(pieces), url_after(pieces))
 
-  earlier = pieces[..pieces.size - 1]
-  last = pieces[pieces.size - 1]
-  link = link_after(earlier)
-  url = url_after(earlier)
-  if path_at < earlier.size {
-    a_path_shuts_hosts_out(earlier, path_at)
-    hosts_stay_shut_out(link, url, last)
-  } else {
-    always_in_step(earlier)
-    if last.size > 1 {
-      hosts_stay_shut_out(
-        link.after(last[0]).after(last[1]),
-        url.after(last[0]).after(last[1]),
-        last[2..],
-      )
-    }
+  if from < pieces.size {
+    earlier = pieces[..pieces.size - 1]
+    hosts_stay_shut_out_of(earlier, from)
+    hosts_stay_shut_out(link_after(earlier), url_after(earlier), pieces[pieces.size - 1].bytes)
+  }
+}
+
+proof fn a_path_shuts_hosts_out(before: [Piece], path: Piece) {
+  require before.size > 0 and not has_ampersand(before) and not is_in_value(before)
+  require not url_after(before).has_host() and begins_path(path.bytes) and not path.bytes.has('&')
+
+  spec link = link_after(before)
+  spec url = url_after(before)
+  spec text = path.bytes
+
+  claim shuts_hosts_out(link.after_all(text).at_edge(path.edge), url.after_all(text))
+
+  always_in_step(before)
+  if text.size > 1 {
+    hosts_stay_shut_out(
+      link.after(text[0]).after(text[1]),
+      url.after(text[0]).after(text[1]),
+      text[2..],
+    )
   }
 }

@@ -69,41 +69,58 @@ pub spec fn runs_script(scheme: [u8]) -> Bool {
   scheme == "javascript".bytes or scheme == "vbscript".bytes or scheme == "data".bytes
 }
 
-// The pieces are the template's text and a value's, in turn. So a value begins or ends after each.
-pub spec fn link_after(pieces: [List<u8>]) -> Link {
+// Some of a link's text or of a value, and the edge that follows it. Edges may come in any order.
+pub spec data Piece { bytes: List<u8>, edge: Edge }
+
+pub spec fn link_after(pieces: [Piece]) -> Link {
   last = pieces.last() else return start
-  edge: Edge = if pieces.size % 2 == 1 { :value_start } else { :value_end }
-  link_after(pieces[..pieces.size - 1]).after_all(last).at_edge(edge)
+  link_after(pieces[..pieces.size - 1]).after_all(last.bytes).at_edge(last.edge)
 }
 
-pub spec fn url_after(pieces: [List<u8>]) -> Url {
+pub spec fn url_after(pieces: [Piece]) -> Url {
   last = pieces.last() else return :unfinished([])
-  url_after(pieces[..pieces.size - 1]).after_all(last)
+  url_after(pieces[..pieces.size - 1]).after_all(last.bytes)
+}
+
+spec fn has_ampersand(pieces: [Piece]) -> Bool { pieces.any(piece => piece.bytes.has('&')) }
+
+spec fn has_placeholder(pieces: [Piece]) -> Bool {
+  last = pieces.last() else return false
+  last.edge is not :boundary or has_placeholder(pieces[..pieces.size - 1])
 }
 
 // If a placeholder comes before the end of a scheme, then whoever writes the rest, the link is
-// forbidden just if it gets a scheme other than http, https, mailto or tel.
-pub proof fn a_value_only_makes_a_harmless_scheme(before: [List<u8>], rest: [u8]) {
-  require before.size > 0 and not before.any(piece => piece.has('&')) and not rest.has('&')
+// forbidden just if it gets a scheme other than http, https, mailto or tel, or if a path after an
+// empty base names a host.
+pub proof fn a_value_only_makes_a_harmless_scheme(before: [Piece], rest: [u8]) {
+  require has_placeholder(before) and not has_ampersand(before) and not rest.has('&')
   require url_after(before) is :unfinished(_)
 
-  claim (link_after(before).after_all(rest) is :forbidden)
-    == (url_after(before).after_all(rest) is :with_scheme(scheme) and not is_harmless(scheme))
+  spec link = link_after(before)
+  spec url = url_after(before).after_all(rest)
 
-  agree_at_placeholder(before)
-  agree_after_all(link_after(before), url_after(before), true, rest)
+  claim (link.after_all(rest) is :forbidden)
+    == if link is :before_path(_) and rest.first() == '/' {
+      url is not :at_root | :relative
+    } else {
+      url is :with_scheme(scheme) and not is_harmless(scheme)
+    }
+
+  agree_after_pieces(before)
+  agree_after_all(link.inner(), url_after(before), true, rest)
+  if rest.size > 0 { only_a_host_is_forbidden(rest[1..]) }
 }
 
-// If a value begins or ends in a path on the page's own site, the link is forbidden just if it then
-// names a host.
-pub proof fn a_value_keeps_a_path_on_its_site(before: [List<u8>], rest: [u8]) {
-  require before.size > 0 and not before.any(piece => piece.has('&')) and not rest.has('&')
+// If a value, a section, a row or a fragment begins or ends in a path on the page's own site, the
+// link is forbidden just if it then names a host.
+pub proof fn an_edge_keeps_a_path_on_its_site(before: [Piece], rest: [u8]) {
+  require not has_ampersand(before) and not rest.has('&')
   require url_after(before) is :at_root | :relative
 
   claim (link_after(before).after_all(rest) is :forbidden)
     == (url_after(before).after_all(rest) is not :at_root | :relative)
 
-  agree_at_placeholder(before)
+  agree_after_pieces(before)
   only_a_host_is_forbidden(rest)
 }
 
@@ -118,24 +135,52 @@ pub proof fn a_script_link_is_noticed(written: [u8]) {
   agree_after_all(start, :unfinished([]), false, written)
 }
 
-proof fn agree_at_placeholder(pieces: [List<u8>]) {
-  require pieces.size > 0 and not pieces.any(piece => piece.has('&'))
+// The link is one slash, and an edge has followed it.
+spec fn Link.guards_root(self) -> Bool {
+  self is :after_slash(true) | :after_boundary(:after_slash(false))
+}
 
-  claim match url_after(pieces) {
-    :unfinished(_) => agree(link_after(pieces), url_after(pieces), true)
-    :at_root => link_after(pieces) == :after_slash(has_value: true)
-    :relative => link_after(pieces) is :settled
+spec fn Link.is_settled(self) -> Bool { self is :settled | :after_base(:settled) }
+
+// How the rules and the standard agree at an edge, while the link has no scheme or host.
+spec fn agree_at_edge(link: Link, url: Url, has_value: Bool) -> Bool {
+  match url {
+    :unfinished(scheme) => agree(link.inner(), url, has_value)
+      and (link is :in_scheme(_, _)
+        or (link is :after_base(_) | :before_path(_) and scheme.size == 0 and has_value))
+    :at_root => link.guards_root()
+    :relative => link.is_settled()
     else => true
   }
+}
 
-  earlier = pieces[..pieces.size - 1]
-  last = pieces[pieces.size - 1]
-  if earlier.size > 0 { agree_at_placeholder(earlier) }
-  if url_after(earlier) is :unfinished(_) {
-    agree_after_all(link_after(earlier), url_after(earlier), earlier.size > 0, last)
+proof fn agree_after_pieces(pieces: [Piece]) {
+  require not has_ampersand(pieces)
+
+  claim agree_at_edge(link_after(pieces), url_after(pieces), has_placeholder(pieces))
+
+  if pieces.last() is some(last) {
+    earlier = pieces[..pieces.size - 1]
+    agree_after_pieces(earlier)
+    agree_after_piece(link_after(earlier), url_after(earlier), has_placeholder(earlier), last)
+  }
+}
+
+proof fn agree_after_piece(link: Link, url: Url, has_value: Bool, piece: Piece) {
+  require agree_at_edge(link, url, has_value) and not piece.bytes.has('&')
+
+  claim agree_at_edge(
+    link.after_all(piece.bytes).at_edge(piece.edge),
+    url.after_all(piece.bytes),
+    has_value or piece.edge is not :boundary,
+  )
+
+  if url is :unfinished(_) {
+    agree_after_all(link.inner(), url, has_value, piece.bytes)
+    if piece.bytes.size > 0 { only_a_host_is_forbidden(piece.bytes[1..]) }
   } else {
-    only_a_host_is_forbidden(last)
-    a_url_never_goes_back(url_after(earlier), last)
+    only_a_host_is_forbidden(piece.bytes)
+    a_url_never_goes_back(url, piece.bytes)
   }
 }
 
@@ -157,6 +202,14 @@ proof fn only_a_host_is_forbidden(rest: [u8]) {
     else => :forbidden
   }
 
+  spec parted = Link.after_boundary(:after_slash(has_value: false))
+  claim parted.after_all(rest) == match Url.at_root.after_all(rest) {
+    :at_root => parted
+    :relative => :settled
+    else => :forbidden
+  }
+
+  claim Link.after_base(:settled).after_all(rest).is_settled()
   claim Url.at_root.after_all(rest) is not :unfinished(_)
 
   if rest.size > 0 {
