@@ -245,7 +245,7 @@ Links. These are proved of the rules in engine/link.stet, and only up to a link'
 - Refusing a placeholder where browsers could disagree. That tokenizer covers titles, textareas, CDATA, and scripts and styles in SVG. The other cases have examples written by hand, and none has been tried in a real browser.
 - Finding where a `<br>` would serve. Each element under Line breaks has examples written by hand, and in random markup that tokenizer checks that each `<br>` is read as a tag. test/large_lines.stet fills values with millions of line breaks.
 - That the filler acts on the rules for links, and what it does with a character reference at a link's start or in its host. The table that it runs is compared with the rules for every state and byte.
-- Which placeholders in or after a host are asked for, which values keep their punctuation, and that a harmless path isn't refused. Drawn links, alone and in lists, are compared with a plain version of the rules under Hosts and Bases. Each kind of section, row and fragment is tried after each short start of a link.
+- Which placeholders in or after a host are asked for, which values keep their punctuation, and that a harmless path isn't refused. Drawn links, alone and in lists, are compared with a plain version of the rules under Hosts and Bases. test/large_links.stet fills bases and paths of 10 MB. Each kind of section, row and fragment is tried after each short start of a link.
 - Which attributes hold links, where each link in a list begins, and that an empty value doesn't make a srcset's size into a link. Drawn lists are split up again by the HTML standard's rules.
 - That a whole list gives the same page as its rows written out, and what `lists()` reports. Drawn lists are compared with their rows written out, in and around links and scripts. test/large_lists.stet fills a million items, and a row of 10 MB.
 - Reading placeholders, comments and `{{{}}`, refusing malformed templates, and that an escaped value reads back as it was supplied, even if it holds or follows an `&`. In drawn pages, a placeholder has to be refused just if the tokenizer would show its escapes. Generated pages are also compared with a plain expander that shares none of the filler's code.
