@@ -2,11 +2,10 @@
 
 ## Open questions
 - The ticket on skipped sections only speaks of a link that has a slash so far. But `http:{{?cdn}}//cdn.example{{/}}/{{city}}` would let `city` choose the host on an https page, so rule 5 refuses that too: after a bare `http:` or `https:` and a section, one slash isn't enough.
+- Rule 5 has two gaps that a condition can use. `https://{{?own}}shop.example/{{/}}{{city}}` can't be told from the `https://{{?a}}test.{{/}}{{city}}.example` that the ticket allows. And `&#47;{{?fr}}fr{{/}}/menu` is outside the rules for hosts. README.md warns of both.
 - SPEC.md doesn't say who decides where a value lands. The filler works it out by following the HTML that it writes, so a template's author can't pick the wrong escape.
 - SPEC.md names three places for a value. Anywhere else, such as in a script or an unquoted attribute, the placeholder is refused, since none of the three escapes is safe there.
 - SPEC.md asks for fixed stacks and gives no sizes. They hold 64 sections and 32 fragments, and a name has up to 64 bytes.
-- The ticket for `{{+name}}` only gives examples of where a `<br>` wouldn't serve. README.md has the whole list. It takes in `<select>`, `<svg>` and `<math>`, but not `<noscript>`, whose content is markup whenever it's shown.
-- An icon's `<title/>` is taken to be empty, so that lines still break after the icon. In the broken `<svg><p><title/></svg>`, a browser takes the rest of the page for its title, with any `<br>`. The filler doesn't see that, so rule 8 doesn't hold there.
 
 ## Rules that must always hold
 1. A value that I supply is never read as template syntax.
@@ -22,8 +21,14 @@
 - Decided: a template that puts a placeholder in `<script src>`, `<base href>` or a `<meta>` refresh has chosen to trust that value. These get no rule of their own.
 - Decided: a value of `..` is written. It stays on the same site, and refusing it would let one odd dish's name stop a whole menu.
 - Decided: a value's control bytes are written in text and attributes, and a page has to declare UTF-8.
-- Decided: the rules for a host don't cover `http:shop.example{{path}}`, `http:/shop.example{{path}}` or a link whose two slashes are character references, so a value can still add to that name. README.md warns of it.
+- Decided: the rules for a host don't cover `http:shop.example{{path}}`, `http:/shop.example{{path}}` or a link that writes even one of its first slashes as a character reference, so a value can still add to that name. README.md warns of it.
 - Decided: the template's own text carries on a whole host after an empty value. In `https://shop.example{{path}}.{{format}}`, an empty `path` makes the `.` and `format` part of the host. README.md warns of it.
+- Decided: a value can cut a host short, as in `https://shop.co{{env}}.uk`.
+- Decided: blanks around a supplied URL are encoded, so I trim them.
+- Decided: `tel:{{phone}}` and `mailto:{{address}}` encode `+` and `@`, so I supply the whole link.
+- Decided: `&sect{{n}}` in a link needs `&amp;`.
+- Decided: markup that's shown in a textarea isn't escaped for pasting.
+- Decided: the places that get a `<br>` stand, including a `<noscript>`, a lone `<option>`, and those after broken or unclosed markup. So in `<svg><p><title/></svg>`, where a browser takes the rest of the page for its title, a later `<br>` is read as text, despite rule 8.
 - Decided: the cautious refusals below remain, though they stop some harmless pages.
 - A false branch still has to be well formed, and its sections count toward the limit.
 - A tag or a section has to end in the template or fragment where it began. HTML needn't: a fragment may open a tag that its includer closes.

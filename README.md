@@ -150,7 +150,7 @@ Where a `<br>` wouldn't serve as a line break, the tag writes none, and does jus
 | `<select>` or `<datalist>`, with their options, or `<frameset>` | Leave it out |
 | `<svg>`, apart from the HTML in a `<foreignObject>`, or anywhere in `<math>` | End the drawing or the formula there, in most parts of one |
 
-Lines break again after such an element's end tag. They do break in a link's text, a `<pre>` and a `<noscript>`. The filler only knows the HTML that it has written, so use `{{hours}}` in an `<option>` whose `<select>` comes from elsewhere. NOTES.md has the rules for odd markup.
+Lines break again after such an element's end tag. They do break in a link's text, a `<pre>` and a `<noscript>`. The filler only knows the HTML that it has written, so use `{{hours}}` in an `<option>` whose `<select>` comes from elsewhere. After broken or unclosed markup, it may write a `<br>` that won't serve, or leave out one that would. NOTES.md has those rules.
 
 ## Escaping
 The filler follows the HTML that it writes, so it knows where each value lands.
@@ -177,6 +177,12 @@ A value can't join an `&` before it to make a character reference. In `&{{filter
 
 Browsers read a few elements as markup or as text, by what's around them. If the two readings could end one in different places, as in `<textarea><a title="</textarea>`, every later placeholder is refused as `misplaced_value`. NOTES.md lists the cases.
 
+These are left to you:
+- Blanks and line breaks around a supplied URL are percent-encoded, which breaks the link. Trim them first.
+- `tel:{{phone}}` and `mailto:{{address}}` encode `+` and `@`. Supply the whole link instead, as in `href="{{phone_link}}"`.
+- In a link, `&sect{{n}}` is read as `§` and then the value. Write `&amp;sect{{n}}`.
+- Markup that's shown in a textarea is escaped for the page, and not for pasting. What a reader copies has the value just as you supplied it.
+
 Values needn't be trusted, but templates and fragments are. The filler doesn't judge where a link leads or what an element does with an attribute, so don't give a stranger's value to `<script src>`, `<base href>` or a `<meta>` refresh. A value can also be `..` in a path, which turns `/orders/{{id}}/cancel` into `/cancel`.
 
 Declare the page as UTF-8. A browser that has to guess could be led by a value to choose ISO-2022-JP, in which no escaping holds.
@@ -195,7 +201,9 @@ A template doesn't say where its host ends, so the filler uses a simple rule. It
 | `https://{{host}}{{path}}` | `{{base}}{{path}}` with a `base` such as `https://shop.example`, or `https://{{host}}/{{page}}` for one part of a path |
 | `/{{?has_language}}{{language}}{{/}}/{{city}}` | `{{?has_language}}/{{language}}{{/}}/{{city}}` |
 
-A value that begins a link or is part of a host still chooses where the link leads. A value can also add to the host in any other kind of link, such as `courier://order{{n}}`, `http:shop.example{{path}}` or one whose two slashes are character references. And the template's own text carries a host on after an empty value: in `https://shop.example{{path}}.{{format}}`, an empty `path` makes `format` part of the host, so give it at least `/`.
+A value that begins a link or is part of a host still chooses where the link leads. A value can also add to the host in any other kind of link, such as `courier://order{{n}}`, `http:shop.example{{path}}` or one that writes even one of its first slashes as a character reference. And the template's own text carries a host on after an empty value: in `https://shop.example{{path}}.{{format}}`, an empty `path` makes `format` part of the host, so give it at least `/`. A value can cut a host short too: `https://shop.co{{env}}.uk` leads to `shop.co` if `env` is `/`.
+
+The filler only sees what's written. So `https://{{?own}}shop.example/{{/}}{{city}}` lets `city` choose the host if the condition is false. And if a link begins with a reference, as `&#47;{{?fr}}fr{{/}}/menu` does, a skipped section can make a host of its path, though no value may follow.
 
 ## Bases
 In a link that begins with two placeholders, as `{{base}}{{path}}` does, the second value keeps its punctuation if it begins with `/`, `?` or `#`, and the first value is one of these:
@@ -207,7 +215,7 @@ In a link that begins with two placeholders, as `{{base}}{{path}}` does, the sec
 Otherwise the rules above apply. So `/menu/` and `/a?b` give `/menu/%2Fa%3Fb`, and `/orders/no-` and `7/cancel` give `/orders/no-7%2Fcancel`. Give a base without its last slash. A third value is percent-encoded, unless it's straight after a whole host.
 
 ## Speed
-bench/main.stet times 64 MB templates. On one core of a server, with a 16 KB buffer, it fills about 7 GB/s of prose, 750 MB/s of dense markup, 500 MB/s of menu rows with seven tags each, 1.5 GB/s of one long value, and 900 MB/s of one whose short lines each get a `<br>`. With a one-byte buffer, the menu rows run at 160 MB/s. The constant tables take about 340 KB.
+bench/main.stet times 64 MB templates. On one core of a server, with a 16 KB buffer, it fills about 7 GB/s of prose, 750 MB/s of dense markup, 500 MB/s of menu rows with seven tags each, 1.5 GB/s of one long value, and 900 MB/s of one whose short lines each get a `<br>`. With a one-byte buffer, the menu rows run at 160 MB/s. The constant tables take about 410 KB.
 
 ## What's proved, and what's tested
 ### Proved for every input
@@ -253,4 +261,4 @@ Links. These are proved of the rules in engine/link.stet, and only up to a link'
 ## Where things are
 filler.stet is the interface and the main loop. plain.stet is a version that it's proved to match, which follows the same rules a byte at a time and has no buffer. laws.stet states the rules for cutting input and for each tag. The proofs/ folders have the lemmas.
 
-In engine/, scanner.stet has the state table for tags, sections.stet (for conditions and lists) and fragments.stet are the stacks, and writer.stet fills the output, with breaks.stet counting a value's line breaks. markup.stet, cdata.stet, link.stet and link_list.stet are the rules for where a value lands, which context.stet makes into a table at build time. reader.stet runs that table, and nesting.stet remembers what it can't. flow.stet remembers where a `<br>` would serve.
+In engine/, scanner.stet has the state table for tags, sections.stet (for conditions and lists) and fragments.stet are the stacks, and writer.stet fills the output, with breaks.stet counting a value's line breaks, and landing.stet following a base and a path. markup.stet, cdata.stet, link.stet and link_list.stet are the rules for where a value lands, which context.stet makes into a table at build time. reader.stet runs that table, and nesting.stet remembers what it can't. flow.stet remembers where a `<br>` would serve, and verbatim.stet where a reader would see an escape.
