@@ -181,6 +181,7 @@ pub fn Filler.feed(edit self, input: [u8], edit output: [u8], is_last: Bool) -> 
 
   var consumed: Size = 0, written: Size = 0
   loop {
+    // The work so far stays inside the buffers, and adds up with what remains.
     invariant consumed <= input.size and written <= output.size
     invariant whole == @plain_feed(input[consumed..], is_last).preceded_by(output[..written])
 
@@ -246,6 +247,8 @@ pub fn Filler.feed(edit self, input: [u8], edit output: [u8], is_last: Bool) -> 
       consumed += size
       written += size
       prove output[..written] == so_far + rest[..size]
+
+      // The copied text is the first part of what remained.
       prove remaining == @plain_feed(input[consumed..], is_last).preceded_by(rest[..size])
     }
   }
