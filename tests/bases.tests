@@ -1,20 +1,15 @@
 // Links that begin with two placeholders, as `{{base}}{{path}}` does.
 
-import filler { Problem }
-import ./caller { Pace, Site, filled, run, run_at }
+import ./caller { Pace, Site, filled, href, link, run, run_at }
 
-const opening = `<a href="`
+const joined = `{{base}}{{path}}`
 
-// What's written inside an href, and why it's refused, if it is.
-fn link(base: Str, path: Str, template: Str = `{{base}}{{path}}`) -> (Text, Problem?) {
-  outcome = run(opening + template, Site { values: [("base", base), ("path", path)] })
-  (outcome.output.utf8_lossy().trim_prefix(opening), outcome.refusal?.problem)
-}
+fn parts(base: Str, path: Str) -> List<(Text, Text)> { [("base", base), ("path", path)] }
 
 test "a path keeps its punctuation after a base that's empty, or that has a path" {
   base = each("https://shop.example/app", "/fr", "")
-  expect link(base, "/fish pie?a=1&b=2") == ("{base}/fish%20pie?a=1&amp;b=2", none)
-  expect link(base, "#fees") == ("{base}#fees", none)
+  expect link(joined, parts(base, "/fish pie?a=1&b=2")) == ("{base}/fish%20pie?a=1&amp;b=2", none)
+  expect link(joined, parts(base, "#fees")) == ("{base}#fees", none)
 }
 
 test "its commas are still encoded in a srcset" {
@@ -24,21 +19,21 @@ test "its commas are still encoded in a srcset" {
 }
 
 test "any other second value is one part of the link" {
-  expect link("/menu/", "/a?b") == ("/menu/%2Fa%3Fb", none)
-  expect link("/find?in=a/b", "/a?b") == ("/find?in=a/b%2Fa%3Fb", none)
-  expect link("/orders/no-", "7/cancel") == ("/orders/no-7%2Fcancel", none)
-  expect link("", "https://evil.example") == ("https%3A%2F%2Fevil.example", none)
+  expect link(joined, parts("/menu/", "/a?b")) == ("/menu/%2Fa%3Fb", none)
+  expect link(joined, parts("/find?in=a/b", "/a?b")) == ("/find?in=a/b%2Fa%3Fb", none)
+  expect link(joined, parts("/orders/no-", "7/cancel")) == ("/orders/no-7%2Fcancel", none)
+  expect link(joined, parts("", "https://evil.example")) == ("https%3A%2F%2Fevil.example", none)
 }
 
 test "a path can't name a host after an empty base" {
-  expect link("", "/\\evil.example") == ("/%5Cevil.example", none)
-  expect link("", "//evil.example") == ("/", :unsafe_link)
-  expect link("", "/", `{{base}}{{path}}/{{city}}`) == ("/", :unsafe_link)
+  expect link(joined, parts("", "/\\evil.example")) == ("/%5Cevil.example", none)
+  expect link(joined, parts("", "//evil.example")) == ("/", :unsafe_link)
+  expect link(joined + `/{{city}}`, parts("", "/")) == ("/", :unsafe_link)
 }
 
 test "a base only ends in a path if it has a slash past any host" {
   for base in ["fr", "https://shop.", "https://shop.example/", "/a#b/c"] {
-    expect link(base, "/menu") == ("{base}%2Fmenu", none)
+    expect link(joined, parts(base, "/menu")) == ("{base}%2Fmenu", none)
   }
 }
 
@@ -50,13 +45,13 @@ test "only a link's second placeholder is a path, and only straight after its fi
     (`/a{{base}}{{path}}`, "/a%2Ffr%2Fmenu"),
     (`//a{{base}}{{path}}`, "//a/fr%2Fmenu"),
   ] {
-    expect link("/fr", "/menu", template) == (written, none)
+    expect link(template, parts("/fr", "/menu")) == (written, none)
   }
 }
 
 test "an empty piece, or a call with no room, doesn't decide what the second value is" {
   site = Site { values: [("base", each("", "/fr")), ("path", each("/a/b", "a/b"))] }
-  template = opening + `{{base}}{{path}}`
+  template = href + joined
   pace = Pace { pieces: [0, each(0, 1), each(1, 2)], buffers: [0, 1] }
   expect run_at(pace, template, site) == run(template, site)
 }

@@ -1,42 +1,35 @@
 // What may follow a link's first slashes, where a section, a branch, a row or a fragment begins or
 // ends.
 
-import filler { Problem, Refusal }
-import ./caller { Site, run }
+import filler { Refusal }
+import ./caller { Site, href, link, run }
 
-const opening = `<a href="`
-const lyon = Site { values: [("city", "lyon"), ("language", "")] }
-
-// What's written inside an href, and why it's refused, if it is.
-fn link(template: Str, site: Site = lyon) -> (Text, Problem?) {
-  outcome = run(opening + template, site)
-  (outcome.output.utf8_lossy().trim_prefix(opening), outcome.refusal?.problem)
-}
+const lyon: List<(Text, Text)> = [("city", "lyon"), ("language", "")]
 
 test "a skipped section can't turn the next part of a path into a host" {
   template = `/{{?has_language}}{{language}}{{/}}/{{city}}/menu`
-  outcome = run(opening + template, lyon)
+  outcome = run(href + template, Site { values: lyon })
   expect outcome.refusal == Refusal { problem: :unsafe_link, offset: 44 }
   expect outcome.output.utf8() == `<a href="/` and outcome.asked == ["?has_language"]
 
-  french = Site { values: [("city", "lyon"), ("language", "fr")], truths: ["has_language"] }
-  expect link(template, french) == ("/fr/lyon/menu", none)
-  expect link(`https://{{?cdn}}cdn.example{{/}}/{{city}}`) == ("https://", :unsafe_link)
+  french: List<(Text, Text)> = [("city", "lyon"), ("language", "fr")]
+  expect link(template, french, Site { truths: ["has_language"] }) == ("/fr/lyon/menu", none)
+  expect link(`https://{{?cdn}}cdn.example{{/}}/{{city}}`, lyon) == ("https://", :unsafe_link)
 }
 
 test "nor can an empty list" {
   template = `/{{*areas}}{{area}}{{,}}/{{/}}/{{city}}`
-  expect link(template) == ("/", :unsafe_link)
+  expect link(template, lyon) == ("/", :unsafe_link)
 
   values: List<(Text, Text)> = [("city", "lyon"), ("area 1", "a"), ("area 2", "b")]
-  expect link(template, Site { values, lists: [("areas", 2)] }) == ("/a/b/lyon", none)
+  expect link(template, values, Site { lists: [("areas", 2)] }) == ("/a/b/lyon", none)
 }
 
 test "nor can a fragment that's empty, or that begins with a slash" {
-  site = Site { ..lyon, fragments: [("language", ""), ("page", `/{{city}}`)] }
-  expect link(`/{{>language}}/{{city}}`, site) == ("/", :unsafe_link)
+  site = Site { fragments: [("language", ""), ("page", `/{{city}}`)] }
+  expect link(`/{{>language}}/{{city}}`, lyon, site) == ("/", :unsafe_link)
 
-  outcome = run(opening + `/{{>page}}`, site)
+  outcome = run(href + `/{{>page}}`, site)
   expect outcome.refusal == Refusal { problem: :unsafe_link, offset: 0 }
   expect outcome.output.utf8() == `<a href="/` and outcome.stopped_in == "page"
 }
@@ -49,26 +42,28 @@ test "a section may be skipped anywhere else in a link" {
     (`{{?a}}https:{{/}}//{{city}}.example`, "//lyon.example"),
     (`https://{{?a}}test.{{/}}{{city}}.example`, "https://lyon.example"),
   ] {
-    expect link(template) == (written, none)
+    expect link(template, lyon) == (written, none)
   }
 }
 
 test "both slashes of a host may follow a section that ends in a scheme, but one alone may not" {
-  expect link(`{{!a}}https:{{/}}//{{city}}.example`) == ("https://lyon.example", none)
-  expect link(`http:{{?a}}//cdn.example{{/}}/{{city}}`) == ("http:/", :unsafe_link)
+  expect link(`{{!a}}https:{{/}}//{{city}}.example`, lyon) == ("https://lyon.example", none)
+  expect link(`http:{{?a}}//cdn.example{{/}}/{{city}}`, lyon) == ("http:/", :unsafe_link)
 }
 
 test "each row may write a slash, unless the link has nothing else yet" {
   site = Site { lists: [("a", 2)] }
-  expect link(`{{*a}}/{{/}}menu`, site) == ("/", :unsafe_link)
-  expect link(`{{*a}}/menu{{/}}`, site) == ("/menu/menu", none)
+  expect link(`{{*a}}/{{/}}menu`, lyon, site) == ("/", :unsafe_link)
+  expect link(`{{*a}}/menu{{/}}`, lyon, site) == ("/menu/menu", none)
 }
 
-test "a comment is no boundary" { expect link(`/{{# a note }}/{{city}}`) == ("//lyon", none) }
+test "a comment is no boundary" {
+  expect link(`/{{# a note }}/{{city}}`, lyon) == ("//lyon", none)
+}
 
 test "each link in a list has its own first slashes" {
   start = each(`<a ping="/a `, `<img srcset="/a.jpg 1x,`)
-  outcome = run(start + `/{{?a}}fr{{/}}/{{city}}`, lyon)
+  outcome = run(start + `/{{?a}}fr{{/}}/{{city}}`, Site { values: lyon })
   expect outcome.output.utf8() == "{start}/" and outcome.refusal?.problem == :unsafe_link
-  expect run(start + `/{{?a}}fr{{/}} ,/{{city}}`, lyon).refusal is none
+  expect run(start + `/{{?a}}fr{{/}} ,/{{city}}`, Site { values: lyon }).refusal is none
 }

@@ -2,7 +2,8 @@
 
 import html
 import random
-import ./caller { Outcome, Pace, Site, ends_in_first_slashes, filled, run_at, with_x }
+import ./caller { Outcome, Pace, Site, ends_in_first_slashes, filled, run_at, run_once, with_x }
+import ./draws { jumble, pick }
 
 const scraps: List<Text> = [
   "<p",
@@ -36,10 +37,6 @@ const scraps: List<Text> = [
 ]
 
 const hostile = `"'></script></style>--><b onclick=f() `
-
-fn fill(template: Str, value: Str) -> Outcome {
-  run_at(Pace { pieces: [256], buffers: [256] }, template, Site { values: [("x", value)] })
-}
 
 // A page's tags, attribute names and comments.
 fn shape(page: [u8]) -> List<Text> {
@@ -75,15 +72,15 @@ test "so it does in a jumble that happens to end in a host, as src='//<p does" {
 fn attack_jumble(choices: [Text], seed: u32) {
   var rng = random.new(seed), before = ""
   for _ in 0..20 {
-    before.add(choices[rng.below(choices.size)])
+    before.add(pick(edit rng, choices))
     template = before + `{{x}}"'><hr>`
-    harmless = fill(template, "/a")
-    var attacked = fill(template, hostile)
+    harmless = run_once(template, "/a")
+    var attacked = run_once(template, hostile)
 
     // Straight after a whole host, only a path gets in.
     if before.contains("//") and attacked.refusal?.problem == :unsafe_link {
       expect attacked.output == before.bytes
-      attacked = fill(template, "/" + hostile)
+      attacked = run_once(template, "/" + hostile)
     }
 
     expect attacked.refusal == harmless.refusal
@@ -91,8 +88,8 @@ fn attack_jumble(choices: [Text], seed: u32) {
 
     // `{{+x}}` does just as a plain tag of its size does, or else adds a `<br>` that's read as a
     // tag.
-    plain = fill(template.replace(`{{x}}`, `{{ x}}`), "{hostile}\n{hostile}")
-    lined = fill(template.replace(`{{x}}`, `{{+x}}`), "{hostile}\n{hostile}")
+    plain = run_once(template.replace(`{{x}}`, `{{ x}}`), "{hostile}\n{hostile}")
+    lined = run_once(template.replace(`{{x}}`, `{{+x}}`), "{hostile}\n{hostile}")
     if lined == plain { continue }
     expect lined == Outcome { ..plain, output: plain.output.replace("\n", "<br>") }
     expect shape(lined.output).count(part => part == "br []") == 1
@@ -104,14 +101,14 @@ test "neither a value nor a fragment's edge makes the filler lose its place" (se
   var rng = random.new(seed), flat = "", spliced = "", site = Site { values: [("x", hostile)] }
   choices = scraps + [`<script id="`, `">`, "<svg>", "<textarea>", "</textarea>"]
   for number in 0..20 {
-    scrap = choices[rng.below(choices.size)]
+    scrap = pick(edit rng, choices)
     site.fragments.push(("{number}", scrap))
 
     // A slash can't join a link's first ones across a fragment's edge, or across a section's.
     if scrap == "/" and ends_in_first_slashes(flat) { flat.add(`{{!no}}{{/}}`) }
     flat.add(scrap)
     spliced.add(`{{>` + "{number}" + `}}`)
-    expected = fill(flat + `{{x}}`, hostile)
+    expected = run_once(flat + `{{x}}`, hostile)
     outcome = run_at(Pace { pieces: [256], buffers: [256] }, spliced + `{{x}}`, site)
     expect outcome.output == expected.output
       and outcome.refusal?.problem == expected.refusal?.problem
@@ -147,18 +144,12 @@ const reference_scraps: List<Text> = [
   "&", "&", "&#", "#", "x", "3", "8", ";", "=", "_", " ", "n", "ot", "not", "in;", "amp", "LT", "é",
 ]
 
-fn draw_reference_scraps(edit rng: random.Rng, least: Size) -> Text {
-  List
-    .filled_by(least + rng.below(3), _ => reference_scraps[rng.below(reference_scraps.size)])
-    .join("")
-}
-
 test "a value and the template's text around it don't change how each other is read" (seed: u32) {
   var rng = random.new(seed)
   for opening in ["", "<title>", `<p id="`, "<script id='", `<a href="?`, "<img srcset='a,"] {
-    before = "&" + draw_reference_scraps(edit rng, 0)
-    value = draw_reference_scraps(edit rng, 1)
-    after = draw_reference_scraps(edit rng, 0)
+    before = "&" + jumble(edit rng, reference_scraps, rng.below(3))
+    value = jumble(edit rng, reference_scraps, 1 + rng.below(3))
+    after = jumble(edit rng, reference_scraps, rng.below(3))
     site = Site { values: [("empty", ""), ("x", value)] }
     page = filled(opening + before + `{{empty}}{{x}}` + after, site)
 
@@ -180,7 +171,7 @@ test "no mix of values and template text makes a script link" {
     for value in parts {
       for after in parts {
         // What was written before a refusal counts too, since the caller may have sent it.
-        outcome = fill(`<a href="` + before + `{{x}}` + after, value)
+        outcome = run_once(`<a href="` + before + `{{x}}` + after, value)
         if outcome.asked.is_empty() { continue }
         [:start(tag)] =
           html.tokens(outcome.output.utf8_lossy() + `">`) else panic("the shape changed")

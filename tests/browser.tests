@@ -3,20 +3,16 @@
 // in engine/.
 
 import html
-import ./caller { Outcome, Pace, Site, run_at }
+import ./caller { run_once }
 
 type Landing = text | attribute | link | elsewhere
 
 // A browser or a framework runs an attribute whose name begins with one of these.
 const code_prefixes: List<Text> = ["on", "@", ":", "v-", "x-", "hx-on", "data-hx-on"]
 
-fn fill(template: Str, value: Str) -> Outcome {
-  run_at(Pace { pieces: [128], buffers: [128] }, template, Site { values: [("x", value)] })
-}
-
 // The filler shows where it thinks a value is by how it escapes it.
 fn landing_by_filler(before: Str) -> Landing {
-  outcome = fill(before + `{{x}}`, `" `)
+  outcome = run_once(before + `{{x}}`, `" `)
   if outcome.refusal?.problem == :misplaced_value { return :elsewhere }
   match outcome.output[before.size..].utf8_lossy() {
     `" ` => :text
@@ -152,7 +148,7 @@ test "whatever byte stands at the *, a link is refused just if a value gave it a
     is_unsafe = not is_trusted
       and scheme_of(link.replace(`{{x}}`, value)) is some(scheme)
       and scheme is not "http" | "https" | "mailto" | "tel"
-    problem = fill(`<a href="` + link, value).refusal?.problem
+    problem = run_once(`<a href="` + link, value).refusal?.problem
     expect (link, problem) == (link, if is_unsafe { :unsafe_link } else { none })
   }
 }
@@ -163,7 +159,7 @@ test "whatever byte stands at the *, a placeholder is refused just if it's in a 
     if not is_plain_in_link(byte) { continue }
     link = pattern.replace("*", "{Char(u8(byte))}")
     is_script = scheme_of(link) is some("javascript" | "vbscript" | "data")
-    problem = fill(`<a href="` + link + `{{x}}`, "1").refusal?.problem
+    problem = run_once(`<a href="` + link + `{{x}}`, "1").refusal?.problem
     expect (link, problem) == (link, if is_script { :misplaced_value } else { none })
   }
 }
@@ -171,7 +167,7 @@ test "whatever byte stands at the *, a placeholder is refused just if it's in a 
 test "whatever byte of a value stands at the *, what's written has a safe scheme or none" {
   pattern = each("*javascript:a", "java*script:a", "javascript*a", "web*app:a", "http*:a")
   for byte in 0..128 {
-    outcome = fill(`<a href="{{x}}`, pattern.replace("*", "{Char(u8(byte))}"))
+    outcome = run_once(`<a href="{{x}}`, pattern.replace("*", "{Char(u8(byte))}"))
     [:start(tag)] = html.tokens(outcome.output.utf8_lossy() + `">`) else panic("the shape changed")
     expect scheme_of(try tag.get("href")) is none | some("http" | "https")
   }

@@ -1,7 +1,7 @@
 // A caller for the tests to share. It cuts everything into pieces, checks that each step keeps its
 // promises, and records what happened.
 
-import filler { Filler, Refusal }
+import filler { Filler, Problem, Refusal }
 
 // The conditions in `truths` are true, and all others are false. `lists` says how many items each
 // has. A name may be followed by item numbers, as in "name 1 2", to mean it only in those items.
@@ -55,6 +55,20 @@ pub fn filled(template: Str, site: Site = Site {}) -> Text {
 // Fills a template whose only placeholder is `x`.
 pub fn with_x(template: Str, value: Str) -> Text {
   filled(template, Site { values: [("x", value)] })
+}
+
+// Fills such a template at just one pace, for the tests that try thousands.
+pub fn run_once(template: Str, value: Str) -> Outcome {
+  run_at(Pace { pieces: [256], buffers: [256] }, template, Site { values: [("x", value)] })
+}
+
+pub const href = `<a href="`
+
+// What a template writes inside an href, and why it's refused, if it is. `others` has the answers
+// that aren't values.
+pub fn link(template: Str, values: [(Text, Text)], others: Site = Site {}) -> (Text, Problem?) {
+  outcome = run(href + template, Site { ..others, values })
+  (outcome.output.utf8_lossy().trim_prefix(href), outcome.refusal?.problem)
 }
 
 // A name that the site lacks stands for itself, since a damaged template may ask for any name.

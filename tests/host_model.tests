@@ -4,6 +4,7 @@
 import filler { Problem }
 import random
 import ./caller { Site, run }
+import ./draws { jumble, pick }
 
 type Part = text(Text) | value(Text)
 
@@ -77,12 +78,12 @@ fn expand(parts: [Part], is_image: Bool) -> (Text, Problem?) {
 fn is_whole(host: Str) -> Bool { host.size > 0 and host[host.size - 1] is not '.' | '-' | ':' }
 
 fn draw_text(edit rng: random.Rng, least: Size) -> Text {
-  List.filled_by(least + rng.below(3), _ => scraps[rng.below(scraps.size)]).join("")
+  jumble(edit rng, scraps, least + rng.below(3))
 }
 
 fn draw_parts(edit rng: random.Rng) -> List<Part> {
   starts = if rng.below(4) == 0 { other_starts } else { host_starts }
-  var start = copy starts[rng.below(starts.size)]
+  var start = pick(edit rng, starts)
   if rng.below(3) > 0 { start.add("a" + draw_text(edit rng, 0)) }
 
   var parts: List<Part> = [if rng.below(2) == 0 { :text(start) } else { :value(start) }]
@@ -127,10 +128,10 @@ const path_starts: List<Text> = ["", "/", "/", "//", "?", "#"]
 test "so it does where a link begins with a base and a path, and has more after them" (seed: u32) {
   var rng = random.new(seed)
   for (opening, is_image) in openings {
-    var base = copy bases[rng.below(bases.size)]
+    var base = pick(edit rng, bases)
     if base.size > 1 or base == "8" { base.add(draw_text(edit rng, 0)) }
-    path = path_starts[rng.below(path_starts.size)] + draw_text(edit rng, 0)
-    third = path_starts[rng.below(path_starts.size)] + draw_text(edit rng, 0)
+    path = pick(edit rng, path_starts) + draw_text(edit rng, 0)
+    third = pick(edit rng, path_starts) + draw_text(edit rng, 0)
     compare([:value(base), :value(path), :value(third), :text("/menu")], opening, is_image)
   }
 }

@@ -1,16 +1,7 @@
 // What a value may do to a link's host.
 
-import filler { Problem }
 import html
-import ./caller { Outcome, Pace, Site, run, run_at }
-
-const opening = `<a href="`
-
-// What's written inside an href, and why it's refused, if it is.
-fn link(template: Str, values: [(Text, Text)]) -> (Text, Problem?) {
-  outcome = run(opening + template, Site { values })
-  (outcome.output.utf8_lossy().trim_prefix(opening), outcome.refusal?.problem)
-}
+import ./caller { Outcome, Pace, Site, href, link, run, run_at }
 
 test "a value after a whole host is a path, and keeps its punctuation" {
   (path, written) = each(
@@ -51,7 +42,7 @@ test "a placeholder straight after a value in a host is refused without being as
   host = each("shop.example", "", "shop.")
   outcome = run(`<a href="https://{{host}}{{p}}">`, Site { values: [("host", host)] })
   expect outcome.refusal?.problem == :misplaced_value and outcome.asked == ["host"]
-  expect outcome.output.utf8() == "{opening}https://{host}"
+  expect outcome.output.utf8() == "{href}https://{host}"
 }
 
 test "each image in a srcset has its own host" {
@@ -75,8 +66,8 @@ test "a host carries on across sections and fragments" {
   }
 
   rest = `{{?is_local}}:{{/}}{{# a note }}{{x}}`
-  expect run(opening + `{{>origin}}` + rest, site).refusal?.problem == :unsafe_link
-  expect run(opening + `{{>domain}}` + rest, site).refusal?.problem == :misplaced_value
+  expect run(href + `{{>origin}}` + rest, site).refusal?.problem == :unsafe_link
+  expect run(href + `{{>domain}}` + rest, site).refusal?.problem == :misplaced_value
 }
 
 test "a placeholder is refused where a character reference leaves a host in doubt" {
@@ -88,7 +79,7 @@ test "an empty host is refused before the slash of the path" {
   start = each("https://", "//")
   template = start + `{{cdn}}/{{city}}/menu.js`
   expect link(template, [("cdn", ""), ("city", "evil.example")]) == (start, :unsafe_link)
-  expect run(opening + template, Site { values: [("cdn", "")] }).asked == ["cdn"]
+  expect run(href + template, Site { values: [("cdn", "")] }).asked == ["cdn"]
   expect link(template, [("cdn", "cdn.example"), ("city", "lyon")])
     == ("{start}cdn.example/lyon/menu.js", none)
 }
@@ -207,7 +198,7 @@ fn parted(parting: Str, first: Str, second: Str) -> Outcome {
     lists: [("one", 1), ("two", 2)],
   }
 
-  template = opening + parting.replace("A", first).replace("B", second)
+  template = href + parting.replace("A", first).replace("B", second)
   run_at(Pace { pieces: [1], buffers: [1] }, template, site)
 }
 
@@ -216,7 +207,7 @@ test "a path after a section, a row or a fragment is refused just if it would be
   for start in runs_of(["https:", "/", "\\", "\t", " ", "a"], 3) {
     for parting in partings {
       outcome = parted(parting, start, path)
-      written = outcome.output.utf8_lossy().trim_prefix(opening)
+      written = outcome.output.utf8_lossy().trim_prefix(href)
 
       // A reference's `&` is written before the byte that shows what it may be.
       expect (parting, start, host_of(written.trim_suffix("&"))) == (parting, start, host_of(start))
@@ -234,7 +225,7 @@ test "no character reference before one of those lets the path become the host" 
   for scraps in runs_of(["/", "&#47;", "&#92", "&sol;", "&Tab;", "&eacute;", "_"], 2) {
     start = slash + scraps
     for parting in partings {
-      written = parted(parting, start, "/lyon").output.utf8_lossy().trim_prefix(opening)
+      written = parted(parting, start, "/lyon").output.utf8_lossy().trim_prefix(href)
       expect (parting, start, host_of(written)) == (parting, start, host_of(start))
     }
   }

@@ -4,6 +4,7 @@ import filler { Refusal }
 import html
 import random
 import ./caller { Site, filled, run, with_x }
+import ./draws { pick }
 
 type Syntax = one_link | spaced_links | images
 
@@ -76,8 +77,8 @@ test "whatever the values, an attribute has just the links that its template gav
   for (attribute, syntax) in attributes {
     var template = "<{attribute}='", expected = List<Text>()
     for _ in 0..if syntax is :one_link { 1 } else { 4 } {
-      (link, decoded) = links[rng.below(links.size)]
-      template.add(link + separators(syntax)[rng.below(separators(syntax).size)])
+      (link, decoded) = pick(edit rng, links)
+      template.add(link + pick(edit rng, separators(syntax)))
       expected.push(decoded)
     }
 
@@ -140,8 +141,8 @@ test "a srcset is refused just if an empty value would make a size into a link" 
   opening = "<{each("img srcset", "link imagesrcset")}='"
   site = Site { values: [("url", "b.jpg"), ("no", "")], truths: ["yes"] }
   for _ in 0..3 {
-    (image, link) = images[rng.below(images.size)]
-    end = image_ends[rng.below(image_ends.size)]
+    (image, link) = pick(edit rng, images)
+    end = pick(edit rng, image_ends)
     template.add(image + end)
     plain.add(link + end)
   }

@@ -1,27 +1,23 @@
 import filler { Filler, Refusal, Step }
-import ./caller { Site, filled, run, with_x }
-
-// Fills the inside of an href.
-fn link(template: Str, value: Str) -> Text {
-  with_x("<a href=\"{template}", value).trim_prefix(`<a href="`)
-}
+import ./caller { Site, filled, href, link, run, with_x }
 
 test "a value inside a link is one percent-encoded part of it" {
-  expect link(`/menu/{{x}}`, "São Paulo/../a") == "/menu/S%C3%A3o%20Paulo%2F..%2Fa"
-  expect link(`?q={{x}}`, `a&b=c#"'<%-_~`) == "?q=a%26b%3Dc%23%22%27%3C%25-_~"
-  expect link(`menu{{x}}`, ":a") == "menu%3Aa"
-  expect link(`courier://order/{{x}}`, "7") == "courier://order/7"
+  expect link(`/menu/{{x}}`, [("x", "São Paulo/../a")]) == ("/menu/S%C3%A3o%20Paulo%2F..%2Fa", none)
+  expect link(`?q={{x}}`, [("x", `a&b=c#"'<%-_~`)]) == ("?q=a%26b%3Dc%23%22%27%3C%25-_~", none)
+  expect link(`menu{{x}}`, [("x", ":a")]) == ("menu%3Aa", none)
+  expect link(`courier://order/{{x}}`, [("x", "7")]) == ("courier://order/7", none)
 }
 
 test "a value that begins a link keeps its structure" {
-  expect link(`{{x}}`, "https://a.example/b%20c?d=1&e=2#f")
-    == "https://a.example/b%20c?d=1&amp;e=2#f"
-  expect link(`{{x}}`, `/a b"'<>\`) == "/a%20b%22%27%3C%3E%5C"
-  expect link(` {{x}}{{x}}`, "a/b") == " a/ba%2Fb" and link(` {{x}}{{x}}`, "/a") == " /a/a"
-  expect link(`{{x}}`, "fish&chips:2") == "fish&amp;chips:2"
+  expect link(`{{x}}`, [("x", "https://a.example/b%20c?d=1&e=2#f")])
+    == ("https://a.example/b%20c?d=1&amp;e=2#f", none)
+  expect link(`{{x}}`, [("x", `/a b"'<>\`)]) == ("/a%20b%22%27%3C%3E%5C", none)
+  expect link(` {{x}}{{x}}`, [("x", "a/b")]) == (" a/ba%2Fb", none)
+  expect link(` {{x}}{{x}}`, [("x", "/a")]) == (" /a/a", none)
+  expect link(`{{x}}`, [("x", "fish&chips:2")]) == ("fish&amp;chips:2", none)
 
   harmless = each("", "HTTP://a", "mailto:a@b.example", "tel:+1555", "menu.html", "12:30", "/a:b")
-  expect link(`{{x}}`, harmless) == harmless
+  expect link(`{{x}}`, [("x", harmless)]) == (harmless, none)
 }
 
 test "each link attribute is known, in either case and either quote" {
@@ -49,9 +45,9 @@ test "a value's unsafe scheme is refused before its colon is written" {
 }
 
 test "a value can't disguise a scheme" {
-  expect link(`{{x}}`, " javascript:a") == "%20javascript:a"
-  expect link(`{{x}}`, "java\tscript:a") == "java%09script:a"
-  expect link(`{{x}}`, "javascript&#58;a") == "javascript&amp;#58;a"
+  expect link(`{{x}}`, [("x", " javascript:a")]) == ("%20javascript:a", none)
+  expect link(`{{x}}`, [("x", "java\tscript:a")]) == ("java%09script:a", none)
+  expect link(`{{x}}`, [("x", "javascript&#58;a")]) == ("javascript&amp;#58;a", none)
 }
 
 test "a value can't make an unsafe scheme with the template's help" {
@@ -67,9 +63,10 @@ test "a value can't make an unsafe scheme with the template's help" {
     ("", "", "&fjlig;:a"),
     ("", "", " javascript:a"),
   )
-  expect link(before + `{{x}}` + after, value) fails Refusal { problem: :unsafe_link, .. }
-  expect link(`{{x}}://a`, "ftp") fails Refusal { problem: :unsafe_link, offset: 14 }
-  expect link(`{{x}}://a`, "https") == "https://a" and link(`http{{x}}://a`, "s") == "https://a"
+  expect link(before + `{{x}}` + after, [("x", value)]).1 == :unsafe_link
+  expect with_x(href + `{{x}}://a`, "ftp") fails Refusal { problem: :unsafe_link, offset: 14 }
+  expect link(`{{x}}://a`, [("x", "https")]) == ("https://a", none)
+  expect link(`http{{x}}://a`, [("x", "s")]) == ("https://a", none)
 }
 
 test "the template may write a script link, but can't put a value in it" {
@@ -81,8 +78,8 @@ test "the template may write a script link, but can't put a value in it" {
     "&#106;avascript:",
     "javascript&",
   )
-  expect link(script, "") == script
-  expect link(script + `{{x}}`, "1") fails Refusal { problem: :misplaced_value, .. }
+  expect link(script, [("x", "")]) == (script, none)
+  expect link(script + `{{x}}`, [("x", "1")]).1 == :misplaced_value
 }
 
 test "once a value is refused, the template can't go on" {
@@ -124,15 +121,15 @@ test "a path is kept from becoming a host, however its two slashes are written" 
   template = each("/", " \\", "/\t", `{{x}}/`)
     + each(`{{x}}`, `{{x}}{{x}}`)
     + each("/", "\\", "\n/", "&#47;", "&bsol;")
-  expect link(template, "") fails Refusal { problem: :unsafe_link, .. }
-  expect link(template, "en") == template.replace(`{{x}}`, "en")
+  expect link(template, [("x", "")]).1 == :unsafe_link
+  expect link(template, [("x", "en")]) == (template.replace(`{{x}}`, "en"), none)
 }
 
 test "a value may be empty anywhere else, and a link may begin with a host" {
   template =
     each(`/{{x}}`, `{{x}}/a`, `/{{x}}a/`, `/a/{{x}}/b`, `/{{x}}?a=/`, `{{x}}//a`, `//{{x}}`)
-  expect link(template, "") == template.replace(`{{x}}`, "")
-  expect link(`{{x}}`, "//a.example/b") == "//a.example/b"
+  expect link(template, [("x", "")]) == (template.replace(`{{x}}`, ""), none)
+  expect link(`{{x}}`, [("x", "//a.example/b")]) == ("//a.example/b", none)
 }
 
 test "several values can't make an unsafe scheme between them" {

@@ -4,6 +4,7 @@
 import filler { Problem }
 import random
 import ./caller { Pace, Site, look_up, run, run_at }
+import ./draws { pick }
 
 type Where = text | attribute | link_part
 
@@ -184,8 +185,6 @@ fn part_of(sign: Str, part: List<Node>?) -> Text {
 }
 
 fn tag(inside: Str) -> Text { `{{` + inside + `}}` }
-
-fn pick(edit rng: random.Rng, choices: [Text]) -> Text { choices[rng.below(choices.size)] }
 
 fn draw_text(edit rng: random.Rng, choices: [Text]) -> Text {
   List

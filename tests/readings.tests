@@ -3,6 +3,7 @@
 import filler { Refusal }
 import random
 import ./caller { Site, filled, run, with_x }
+import ./draws { pick }
 
 const containers: List<Text> = [
   "title", "textarea", "NoScript", "iframe", "xmp", "noembed", "noframes",
@@ -172,8 +173,8 @@ fn draw_elements(edit rng: random.Rng, is_svg: Bool, depth: Int) -> Text {
   }
 
   leaves: List<Text> = ["title", "script", "style", if is_svg { "desc" } else { "textarea" }]
-  parent = parents[rng.below(parents.size)]
-  leaf = leaves[rng.below(leaves.size)]
+  parent = pick(edit rng, parents)
+  leaf = pick(edit rng, leaves)
   children = draw_elements(edit rng, is_svg or parent == "svg", depth - 1)
   "<{parent}>{children}</{parent}><{leaf}>a</{leaf}>{draw_elements(edit rng, is_svg, depth - 1)}"
 }

@@ -4,6 +4,7 @@ import filler { Refusal }
 import html
 import random
 import ./caller { Site, run, with_x }
+import ./draws { pick }
 
 test "a placeholder is refused where a reader would see its escapes" {
   for (template, offset) in [
@@ -27,7 +28,7 @@ const tags: List<Text> = ["<N>", "<N/>", "<N href='>' id=a>", "</N>", "</N>", "<
 const uses: List<Text> = [`{{x}}`, `{{+x}}`, `<N id="{{x}}">`, `<N href="/" id="{{x}}">`]
 
 fn draw(edit rng: random.Rng, shapes: [Text]) -> Text {
-  shapes[rng.below(shapes.size)].replace("N", names[rng.below(names.size)])
+  pick(edit rng, shapes).replace("N", pick(edit rng, names))
 }
 
 // A page's text and its attributes' values, as someone else's HTML tokenizer reads them.

@@ -2,6 +2,7 @@
 
 import random
 import ./caller { Pace, Site, ends_in_first_slashes, run_at }
+import ./draws { jumble, pick }
 
 // These leave a row's start and end anywhere in a link, a tag or a script. Each X is a placeholder.
 const scraps: List<Text> = link_scraps + markup_scraps + ["X", "X", "X", "X", `{{{}}`]
@@ -11,11 +12,7 @@ const markup_scraps: List<Text> = [`">`, "<", `<a href="`, "<script>", "</script
 const values: List<Text> = ["", "/", "/a,b", "evil.example", "https://a", "script:", `">&{{/}}`]
 const openings: List<Text> = ["", `<a href="`, `<a href="//`, `<img srcset="`, `<p id="`]
 
-fn pick(edit rng: random.Rng, choices: [Text]) -> Text { choices[rng.below(choices.size)] }
-
-fn draw_part(edit rng: random.Rng) -> Text {
-  List.filled_by(rng.below(4), _ => pick(edit rng, scraps)).join("")
-}
+fn draw_part(edit rng: random.Rng) -> Text { jumble(edit rng, scraps, rng.below(4)) }
 
 fn named(part: Str, name: Str) -> Text { part.replace("X", `{{` + name + `}}`) }
 
