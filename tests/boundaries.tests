@@ -2,7 +2,9 @@
 // ends.
 
 import filler { Refusal }
-import ./caller { Site, href, link, run }
+import ./caller { Outcome, Pace, Site, href, link, run, run_at }
+import ./draws { runs_of }
+import ./urls { host_of }
 
 const lyon: List<(Text, Text)> = [("city", "lyon"), ("language", "")]
 
@@ -66,4 +68,76 @@ test "each link in a list has its own first slashes" {
   outcome = run(start + `/{{?a}}fr{{/}}/{{city}}`, Site { values: lyon })
   expect outcome.output.utf8() == "{start}/" and outcome.refusal?.problem == :unsafe_link
   expect run(start + `/{{?a}}fr{{/}} ,/{{city}}`, Site { values: lyon }).refusal is none
+}
+
+// Each writes A and then B, with a section, a branch, a row or a fragment beginning or ending
+// there.
+const partings: List<Text> = [
+  `A{{?no}}x{{/}}B`,
+  `A{{!no}}B{{/}}`,
+  `{{!no}}A{{/}}B`,
+  `A{{?no}}x{{:}}B{{/}}`,
+  `{{!no}}A{{:}}x{{/}}B`,
+  `A{{*none}}x{{/}}B`,
+  `A{{*none}}x{{:}}B{{/}}`,
+  `A{{*one}}B{{/}}`,
+  `{{*one}}A{{,}}x{{/}}B`,
+  `{{*two}}{{?first}}A{{:}}B{{/}}{{/}}`,
+  `A{{*two}}{{,}}B{{/}}`,
+  `A{{>empty}}B`,
+  `{{>a}}B`,
+  `A{{>b}}`,
+]
+
+fn parted(parting: Str, first: Str, second: Str) -> Outcome {
+  site = Site {
+    values: [("x", "")],
+    truths: ["first 1"],
+    fragments: [("empty", ""), ("a", first), ("b", second)],
+    lists: [("one", 1), ("two", 2)],
+  }
+
+  template = href + parting.replace("A", first).replace("B", second)
+  run_at(Pace { pieces: [1], buffers: [1] }, template, site)
+}
+
+test "a path after a section, a row or a fragment is refused just if it would become the host" {
+  path = each("/lyon", "\t\\lyon", "&#47;lyon", "&sol;lyon", "&bsol;lyon", "&Tab;/lyon")
+  for start in runs_of(["https:", "/", "\\", "\t", " ", "a"], 3) {
+    for parting in partings {
+      outcome = parted(parting, start, path)
+      written = outcome.output.utf8_lossy().trim_prefix(href)
+
+      // A reference's `&` is written before the byte that shows what it may be.
+      expect (parting, start, host_of(written.trim_suffix("&"))) == (parting, start, host_of(start))
+      if host_of(start + path) == host_of(start) {
+        expect (written, outcome.refusal) == (start + path, none)
+      } else {
+        expect (start, outcome.refusal?.problem) == (start, :unsafe_link)
+      }
+    }
+  }
+}
+
+test "no character reference before one of those lets the path become the host" {
+  slash = each("/", "https:")
+  for scraps in runs_of(["/", "&#47;", "&#92", "&sol;", "&Tab;", "&eacute;", "_"], 2) {
+    start = slash + scraps
+    for parting in partings {
+      written = parted(parting, start, "/lyon").output.utf8_lossy().trim_prefix(href)
+      expect (parting, start, host_of(written)) == (parting, start, host_of(start))
+    }
+  }
+}
+
+test "whatever else follows one of those is written or refused as if it weren't there" {
+  rest = each("lyon", "?/", " /", "courier:", "&eacute;/", "&/", `&amp;{{x}}/`, `&{{x}}`, `{{x}}`)
+  for start in runs_of(["https:", "/", "&eacute;", "a"], 3) {
+    together = parted("AB", start, rest)
+    for parting in partings {
+      apart = parted(parting, start, rest)
+      expect (apart.output.utf8_lossy(), apart.refusal?.problem)
+        == (together.output.utf8_lossy(), together.refusal?.problem)
+    }
+  }
 }

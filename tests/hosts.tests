@@ -1,7 +1,9 @@
 // What a value may do to a link's host.
 
-import html
-import ./caller { Outcome, Pace, Site, href, link, run, run_at }
+import filler { Refusal }
+import ./caller { Site, href, link, run }
+import ./draws { runs_of }
+import ./urls { host_of }
 
 test "a value after a whole host is a path, and keeps its punctuation" {
   (path, written) = each(
@@ -75,6 +77,28 @@ test "a placeholder is refused where a character reference leaves a host in doub
   expect link(`//&eacute;{{x}}`, [("x", ".evil.example")]) == ("//&eacute;", :misplaced_value)
 }
 
+test "an empty value can't turn the next part of a path into a host" {
+  site = Site { values: [("language", ""), ("city", "evil.example")] }
+  outcome = run(`<script src="/{{language}}/{{city}}/menu.js">`, site)
+  expect outcome.output.utf8() == `<script src="/`
+  expect outcome.refusal == Refusal { problem: :unsafe_link, offset: 26 }
+}
+
+test "a path is kept from becoming a host, however its two slashes are written" {
+  template = each("/", " \\", "/\t", `{{x}}/`)
+    + each(`{{x}}`, `{{x}}{{x}}`)
+    + each("/", "\\", "\n/", "&#47;", "&bsol;")
+  expect link(template, [("x", "")]).1 == :unsafe_link
+  expect link(template, [("x", "en")]) == (template.replace(`{{x}}`, "en"), none)
+}
+
+test "a value may be empty anywhere else, and a link may begin with a host" {
+  template =
+    each(`/{{x}}`, `{{x}}/a`, `/{{x}}a/`, `/a/{{x}}/b`, `/{{x}}?a=/`, `{{x}}//a`, `//{{x}}`)
+  expect link(template, [("x", "")]) == (template.replace(`{{x}}`, ""), none)
+  expect link(`{{x}}`, [("x", "//a.example/b")]) == ("//a.example/b", none)
+}
+
 test "an empty host is refused before the slash of the path" {
   start = each("https://", "//")
   template = start + `{{cdn}}/{{city}}/menu.js`
@@ -116,28 +140,6 @@ test "a path or a host that begins with a character reference still takes values
   expect link(`{{a}}/menu`, [("a", "/&")]) == ("/&amp;/menu", none)
 }
 
-const slashes = ascii_set("/\\")
-const ends_host = ascii_set("/\\?#")
-
-// The host that the URL standard finds. `http:` needs no slashes on an https page, and vice versa.
-fn host_of(written: Str) -> Text {
-  url = html.unescape_attribute(written).replace("\t", "").trim_start().lower_ascii()
-  rest = url.trim_prefix("http:").trim_prefix("https:")
-  if rest == url and rest.skip(0, slashes) < 2 { return "" }
-  host = rest[rest.skip(0, slashes)..]
-  host[..host.find_in(ends_host) else host.size]
-}
-
-// Each run of up to `size` of the scraps.
-fn runs_of(scraps: [Text], size: Size) -> List<Text> {
-  var runs: List<Text> = [""]
-  for _ in 0..size {
-    runs = [""] + runs.flat_map(start => scraps.map(scrap => start + scrap))
-  }
-
-  runs
-}
-
 test "a path after a value is refused just if it would become the host" {
   path = each(`/{{city}}`, "\t\\lyon", `/{{empty}}lyon`, `/{lyon`)
   for before in ["", " ", "/", "\\\t/", "///", "HTTP:", "https:/", "https://", "//a."] {
@@ -167,78 +169,6 @@ test "no character reference before an empty value lets the path become the host
     // Once there's a plain byte, the path is safe. Only a scheme may be in doubt.
     if start.contains("_") and (scheme != "" or start.starts_with("/")) {
       expect (start, problem) == (start, none)
-    }
-  }
-}
-
-// Each writes A and then B, with a section, a branch, a row or a fragment beginning or ending
-// there.
-const partings: List<Text> = [
-  `A{{?no}}x{{/}}B`,
-  `A{{!no}}B{{/}}`,
-  `{{!no}}A{{/}}B`,
-  `A{{?no}}x{{:}}B{{/}}`,
-  `{{!no}}A{{:}}x{{/}}B`,
-  `A{{*none}}x{{/}}B`,
-  `A{{*none}}x{{:}}B{{/}}`,
-  `A{{*one}}B{{/}}`,
-  `{{*one}}A{{,}}x{{/}}B`,
-  `{{*two}}{{?first}}A{{:}}B{{/}}{{/}}`,
-  `A{{*two}}{{,}}B{{/}}`,
-  `A{{>empty}}B`,
-  `{{>a}}B`,
-  `A{{>b}}`,
-]
-
-fn parted(parting: Str, first: Str, second: Str) -> Outcome {
-  site = Site {
-    values: [("x", "")],
-    truths: ["first 1"],
-    fragments: [("empty", ""), ("a", first), ("b", second)],
-    lists: [("one", 1), ("two", 2)],
-  }
-
-  template = href + parting.replace("A", first).replace("B", second)
-  run_at(Pace { pieces: [1], buffers: [1] }, template, site)
-}
-
-test "a path after a section, a row or a fragment is refused just if it would become the host" {
-  path = each("/lyon", "\t\\lyon", "&#47;lyon", "&sol;lyon", "&bsol;lyon", "&Tab;/lyon")
-  for start in runs_of(["https:", "/", "\\", "\t", " ", "a"], 3) {
-    for parting in partings {
-      outcome = parted(parting, start, path)
-      written = outcome.output.utf8_lossy().trim_prefix(href)
-
-      // A reference's `&` is written before the byte that shows what it may be.
-      expect (parting, start, host_of(written.trim_suffix("&"))) == (parting, start, host_of(start))
-      if host_of(start + path) == host_of(start) {
-        expect (written, outcome.refusal) == (start + path, none)
-      } else {
-        expect (start, outcome.refusal?.problem) == (start, :unsafe_link)
-      }
-    }
-  }
-}
-
-test "no character reference before one of those lets the path become the host" {
-  slash = each("/", "https:")
-  for scraps in runs_of(["/", "&#47;", "&#92", "&sol;", "&Tab;", "&eacute;", "_"], 2) {
-    start = slash + scraps
-    for parting in partings {
-      written = parted(parting, start, "/lyon").output.utf8_lossy().trim_prefix(href)
-      expect (parting, start, host_of(written)) == (parting, start, host_of(start))
-    }
-  }
-}
-
-test "whatever else follows one of those is written or refused as if it weren't there" {
-  rest = each("lyon", "?/", " /", "courier:", "&eacute;/", "&/", `&amp;{{x}}/`, `&{{x}}`, `{{x}}`)
-  for start in runs_of(["https:", "/", "&eacute;", "a"], 3) {
-    together = parted("AB", start, rest)
-    for parting in partings {
-      apart = parted(parting, start, rest)
-      expect (apart.output.utf8_lossy(), apart.refusal?.problem)
-        == (together.output.utf8_lossy(), together.refusal?.problem)
     }
   }
 }

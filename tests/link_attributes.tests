@@ -1,10 +1,38 @@
-// Fills each attribute that holds links, and splits it up again as the HTML standard says to.
+// The attributes that hold links, including srcsets. The broad tests split each up again as the
+// HTML standard says to.
 
 import filler { Refusal }
 import html
 import random
 import ./caller { Site, filled, run, with_x }
 import ./draws { pick }
+
+test "each link attribute is known, in either case and either quote" {
+  name = each(
+    "href",
+    "SRC",
+    "action",
+    "formaction",
+    "poster",
+    "cite",
+    "data",
+    "background",
+    "xlink:href",
+  )
+  expect with_x("<a {name} = '/" + `{{x}}' id='{{x}}'>`, "a b") == "<a {name} = '/a%20b' id='a b'>"
+  expect with_x(`<a data-city="{{x}}" hreflang="{{x}}">`, "a: b")
+    == `<a data-city="a: b" hreflang="a: b">`
+}
+
+test "a value in a srcset, a ping or a codebase is in a link" {
+  expect with_x(`<img srcset="/{{x}}.jpg 2x">`, "a 1x, //evil.example/b")
+    == `<img srcset="/a%201x%2C%20%2F%2Fevil.example%2Fb.jpg 2x">`
+  expect with_x(`<a ping="/{{x}}">`, "a //evil.example") == `<a ping="/a%20%2F%2Fevil.example">`
+  expect with_x(`<object codebase="{{x}}">`, "javascript:a") fails Refusal {
+    problem: :unsafe_link,
+    ..,
+  }
+}
 
 type Syntax = one_link | spaced_links | images
 

@@ -1,3 +1,5 @@
+// How a value is escaped in a link, and which schemes it may give one.
+
 import filler { Filler, Refusal, Step }
 import ./caller { Site, filled, href, link, run, with_x }
 
@@ -18,23 +20,6 @@ test "a value that begins a link keeps its structure" {
 
   harmless = each("", "HTTP://a", "mailto:a@b.example", "tel:+1555", "menu.html", "12:30", "/a:b")
   expect link(`{{x}}`, [("x", harmless)]) == (harmless, none)
-}
-
-test "each link attribute is known, in either case and either quote" {
-  name = each(
-    "href",
-    "SRC",
-    "action",
-    "formaction",
-    "poster",
-    "cite",
-    "data",
-    "background",
-    "xlink:href",
-  )
-  expect with_x("<a {name} = '/" + `{{x}}' id='{{x}}'>`, "a b") == "<a {name} = '/a%20b' id='a b'>"
-  expect with_x(`<a data-city="{{x}}" hreflang="{{x}}">`, "a: b")
-    == `<a data-city="a: b" hreflang="a: b">`
 }
 
 test "a value's unsafe scheme is refused before its colon is written" {
@@ -69,6 +54,13 @@ test "a value can't make an unsafe scheme with the template's help" {
   expect link(`http{{x}}://a`, [("x", "s")]) == ("https://a", none)
 }
 
+test "several values can't make an unsafe scheme between them" {
+  site = Site { values: [("empty", ""), ("a", "java"), ("b", "script"), ("url", "javascript:a")] }
+  template = each(`{{a}}{{b}}:`, `{{empty}}{{a}}{{b}}:`, `{{empty}}{{empty}}javascript:`)
+  expect filled(`<a href="` + template, site) fails Refusal { problem: :unsafe_link, .. }
+  expect filled(`<a href="{{empty}}{{empty}}{{url}}`, site) == `<a href="javascript%3Aa`
+}
+
 test "the template may write a script link, but can't put a value in it" {
   script = each(
     "javascript:f(",
@@ -88,53 +80,4 @@ test "once a value is refused, the template can't go on" {
   pause = filler.feed_value("javascript:a", edit buffer, is_last: true).pause
   expect pause is :refused(_) and not filler.needs_value()
   expect filler.feed(`:b">`, edit buffer, is_last: true) == Step { consumed: 0, written: 0, pause }
-}
-
-test "a value can't reach a link through an SVG animation" {
-  tag = "<svg><a><{each("set", "Animate")} attributeName=href {each("to", "from", "by", "values")}"
-  expect with_x(tag + `="{{x}}">`, "javascript:a") fails Refusal { problem: :misplaced_value, .. }
-}
-
-test "an animation's other attributes take values, and so does another element's `to`" {
-  before = each(`<animate dur="`, `<set total="`, `<set to="1"><p id="`, `<router-link to="`)
-  expect with_x(before + `{{x}}`, "1 s") == before + "1 s"
-}
-
-test "a value in a srcset, a ping or a codebase is in a link" {
-  expect with_x(`<img srcset="/{{x}}.jpg 2x">`, "a 1x, //evil.example/b")
-    == `<img srcset="/a%201x%2C%20%2F%2Fevil.example%2Fb.jpg 2x">`
-  expect with_x(`<a ping="/{{x}}">`, "a //evil.example") == `<a ping="/a%20%2F%2Fevil.example">`
-  expect with_x(`<object codebase="{{x}}">`, "javascript:a") fails Refusal {
-    problem: :unsafe_link,
-    ..,
-  }
-}
-
-test "an empty value can't turn the next part of a path into a host" {
-  site = Site { values: [("language", ""), ("city", "evil.example")] }
-  outcome = run(`<script src="/{{language}}/{{city}}/menu.js">`, site)
-  expect outcome.output.utf8() == `<script src="/`
-  expect outcome.refusal == Refusal { problem: :unsafe_link, offset: 26 }
-}
-
-test "a path is kept from becoming a host, however its two slashes are written" {
-  template = each("/", " \\", "/\t", `{{x}}/`)
-    + each(`{{x}}`, `{{x}}{{x}}`)
-    + each("/", "\\", "\n/", "&#47;", "&bsol;")
-  expect link(template, [("x", "")]).1 == :unsafe_link
-  expect link(template, [("x", "en")]) == (template.replace(`{{x}}`, "en"), none)
-}
-
-test "a value may be empty anywhere else, and a link may begin with a host" {
-  template =
-    each(`/{{x}}`, `{{x}}/a`, `/{{x}}a/`, `/a/{{x}}/b`, `/{{x}}?a=/`, `{{x}}//a`, `//{{x}}`)
-  expect link(template, [("x", "")]) == (template.replace(`{{x}}`, ""), none)
-  expect link(`{{x}}`, [("x", "//a.example/b")]) == ("//a.example/b", none)
-}
-
-test "several values can't make an unsafe scheme between them" {
-  site = Site { values: [("empty", ""), ("a", "java"), ("b", "script"), ("url", "javascript:a")] }
-  template = each(`{{a}}{{b}}:`, `{{empty}}{{a}}{{b}}:`, `{{empty}}{{empty}}javascript:`)
-  expect filled(`<a href="` + template, site) fails Refusal { problem: :unsafe_link, .. }
-  expect filled(`<a href="{{empty}}{{empty}}{{url}}`, site) == `<a href="javascript%3Aa`
 }

@@ -71,3 +71,13 @@ test "attributes with similar names take values, and so does what follows a fram
   expect with_x(`<b @click="add()" title="{{x}}">{{x}}`, "it's")
     == `<b @click="add()" title="it&#39;s">it's`
 }
+
+test "a value can't reach a link through an SVG animation" {
+  tag = "<svg><a><{each("set", "Animate")} attributeName=href {each("to", "from", "by", "values")}"
+  expect with_x(tag + `="{{x}}">`, "javascript:a") fails Refusal { problem: :misplaced_value, .. }
+}
+
+test "an animation's other attributes take values, and so does another element's `to`" {
+  before = each(`<animate dur="`, `<set total="`, `<set to="1"><p id="`, `<router-link to="`)
+  expect with_x(before + `{{x}}`, "1 s") == before + "1 s"
+}
