@@ -55,7 +55,7 @@ test "an attribute lasts until its own quote" {
   expect place_after(html) == :attribute
 }
 
-test "nowhere else is a place for a value" {
+test "only text and a harmless quoted attribute are places for a value" {
   html = each(
     "<",
     "</",

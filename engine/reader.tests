@@ -25,7 +25,7 @@ test "a <br> serves in ordinary text" {
   )
 }
 
-test "it doesn't in a tag, a comment or a script" {
+test "a <br> doesn't serve in a tag, a comment or a script" {
   expect not takes_br_after(each("<", "<p ", `<p id="`, `<a href="`, "<!--", "<script>", "<style>"))
 }
 
@@ -39,7 +39,7 @@ test "some elements take no <br> until their own end tag" {
   }
 }
 
-test "one of them inside another doesn't end it" {
+test "an element that takes no <br> isn't ended by another inside it" {
   outer = each(elements_without_br)
   for inner in elements_without_br {
     if inner == outer and inner is not "svg" | "math" { continue }

@@ -12,13 +12,13 @@ test "a path keeps its punctuation after a base that's empty, or that has a path
   expect link(joined, parts(base, "#fees")) == ("{base}#fees", none)
 }
 
-test "its commas are still encoded in a srcset" {
+test "in a srcset, a path after a base still has its commas encoded" {
   site = Site { values: [("base", "/img"), ("path", "/w_4,h_3/a.jpg")] }
   expect filled(`<img srcset="{{base}}{{path}} 1x">`, site)
     == `<img srcset="/img/w_4%2Ch_3/a.jpg 1x">`
 }
 
-test "any other second value is one part of the link" {
+test "a second value is one part of the link, unless it's a path that follows a base" {
   expect link(joined, parts("/menu/", "/a?b")) == ("/menu/%2Fa%3Fb", none)
   expect link(joined, parts("/find?in=a/b", "/a?b")) == ("/find?in=a/b%2Fa%3Fb", none)
   expect link(joined, parts("/orders/no-", "7/cancel")) == ("/orders/no-7%2Fcancel", none)

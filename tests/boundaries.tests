@@ -19,7 +19,7 @@ test "a skipped section can't turn the next part of a path into a host" {
   expect link(`https://{{?cdn}}cdn.example{{/}}/{{city}}`, lyon) == ("https://", :unsafe_link)
 }
 
-test "nor can an empty list" {
+test "an empty list can't turn the next part of a path into a host" {
   template = `/{{*areas}}{{area}}{{,}}/{{/}}/{{city}}`
   expect link(template, lyon) == ("/", :unsafe_link)
 
@@ -27,7 +27,7 @@ test "nor can an empty list" {
   expect link(template, values, Site { lists: [("areas", 2)] }) == ("/a/b/lyon", none)
 }
 
-test "nor can a fragment that's empty, or that begins with a slash" {
+test "a fragment that's empty, or that begins with a slash, can't turn a path into a host" {
   site = Site { fragments: [("language", ""), ("page", `/{{city}}`)] }
   expect link(`/{{>language}}/{{city}}`, lyon, site) == ("/", :unsafe_link)
 
@@ -36,7 +36,7 @@ test "nor can a fragment that's empty, or that begins with a slash" {
   expect outcome.output.utf8() == `<a href="/` and outcome.stopped_in == "page"
 }
 
-test "a section may be skipped anywhere else in a link" {
+test "a section may be skipped in a link if that joins none of its first slashes" {
   for (template, written) in [
     (`{{?a}}/fr{{/}}/{{city}}`, "/lyon"),
     (`/{{?a}}fr/{{/}}{{city}}`, "/lyon"),
@@ -59,7 +59,7 @@ test "each row may write a slash, unless the link has nothing else yet" {
   expect link(`{{*a}}/menu{{/}}`, lyon, site) == ("/menu/menu", none)
 }
 
-test "a comment is no boundary" {
+test "a link's first slashes may join across a template's comment" {
   expect link(`/{{# a note }}/{{city}}`, lyon) == ("//lyon", none)
 }
 
@@ -119,7 +119,7 @@ test "a path after a section, a row or a fragment is refused just if it would be
   }
 }
 
-test "no character reference before one of those lets the path become the host" {
+test "no character reference before a boundary lets the path become the host" {
   slash = each("/", "https:")
   for scraps in runs_of(["/", "&#47;", "&#92", "&sol;", "&Tab;", "&eacute;", "_"], 2) {
     start = slash + scraps
@@ -130,7 +130,7 @@ test "no character reference before one of those lets the path become the host" 
   }
 }
 
-test "whatever else follows one of those is written or refused as if it weren't there" {
+test "a boundary makes no difference to a link unless a slash may follow it" {
   rest = each("lyon", "?/", " /", "courier:", "&eacute;/", "&/", `&amp;{{x}}/`, `&{{x}}`, `{{x}}`)
   for start in runs_of(["https:", "/", "&eacute;", "a"], 3) {
     together = parted("AB", start, rest)

@@ -52,7 +52,7 @@ test "in any jumble of markup, a value leaves the page's shape alone" (seed: u32
   attack_jumble(scraps, seed)
 }
 
-test "so it does around an element that a browser may read in two ways" (seed: u32) {
+test "a value leaves the page's shape alone around an element with two readings" (seed: u32) {
   name = each("textarea", "title", "script", "style")
   attack_jumble(
     ["<{name}>", "</{name}>", "<svg>", "</svg>", "<![CDATA[", "]]>", "<a id='", "'>", ">", "<img "],
@@ -60,12 +60,12 @@ test "so it does around an element that a browser may read in two ways" (seed: u
   )
 }
 
-test "so it does among several of those, however they nest" (seed: u32) {
+test "a value leaves the page's shape alone however SVGs, titles and textareas nest" (seed: u32) {
   tags = ["svg", "title", "textarea"].flat_map(name => ["<{name}>", "</{name}>"].list())
   attack_jumble(tags + ["<p>", "<svg/>"], seed)
 }
 
-test "so it does in a jumble that happens to end in a host, as src='//<p does" {
+test "a value leaves the page's shape alone in a jumble that ends in a host, as src='//<p does" {
   attack_jumble(scraps, 7_929_867)
 }
 
@@ -128,7 +128,9 @@ test "a value reads back as it was supplied" (text: Text) {
   expect (try tag.get("href")).percent_decode() == "/{value}"
 }
 
-test "so does each line of one whose line breaks are shown" (texts: List<Text>) {
+test "where line breaks are shown, each line of a value reads back as it was supplied" (
+  texts: List<Text>,
+) {
   lines = texts.map(text => "lt;" + text.replace("\r", "").replace("\n", "").replace("\u{0}", ""))
   page = with_x(`&{{+x}}`, "\n" + lines.join(each("\n", "\r", "\r\n")))
   parts = html.tokens(page).map(token => match token {

@@ -64,7 +64,7 @@ test "an offset doesn't count the fragments before it" {
   }
 }
 
-test "nor does an offset in a fragment" {
+test "an offset in a fragment doesn't count the fragments before it" {
   site = site_with([("a", `{{>b}}{{}}`), ("b", "some text")])
   expect filled(`menu {{>a}}`, site) fails Refusal { problem: :malformed_tag, offset: 8 }
 }

@@ -125,7 +125,7 @@ test "in and after a host, the filler writes and refuses what the plain version 
 const bases: List<Text> = ["", "/", "/a", "/&", "8", "8/a", "tel:a", "//a", "HTTPS://a.example/app"]
 const path_starts: List<Text> = ["", "/", "/", "//", "?", "#"]
 
-test "so it does where a link begins with a base and a path, and has more after them" (seed: u32) {
+test "after a base, the filler writes and refuses what the plain version does" (seed: u32) {
   var rng = random.new(seed)
   for (opening, is_image) in openings {
     var base = pick(edit rng, bases)

@@ -16,7 +16,7 @@ test "a value after a whole host is a path, and keeps its punctuation" {
     == ("https://shop.example{written}", none)
 }
 
-test "any other value there is refused before it's written" {
+test "a value after a whole host is refused before it's written, unless it's a path" {
   path = each(".evil.example", "@evil.example", ":8080", "menu")
   template = each(`https://shop.example{{p}}`, `{{base}}{{p}}`)
   expect link(template, [("base", "https://shop.example"), ("p", path)])
@@ -92,7 +92,7 @@ test "a path is kept from becoming a host, however its two slashes are written" 
   expect link(template, [("x", "en")]) == (template.replace(`{{x}}`, "en"), none)
 }
 
-test "a value may be empty anywhere else, and a link may begin with a host" {
+test "a value may be empty if that turns no path into a host, and may name a link's host" {
   template =
     each(`/{{x}}`, `{{x}}/a`, `/{{x}}a/`, `/a/{{x}}/b`, `/{{x}}?a=/`, `{{x}}//a`, `//{{x}}`)
   expect link(template, [("x", "")]) == (template.replace(`{{x}}`, ""), none)

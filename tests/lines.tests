@@ -34,17 +34,17 @@ test "an attribute and a link keep a value's line breaks as they are" {
     == "<a title=\"1 Rue\nLyon\n\" href=\"/map/1%20Rue%0ALyon%0A\">1 Rue<br>Lyon</a>"
 }
 
-test "so do a title and a textarea" {
+test "a title and a textarea keep a value's line breaks as they are" {
   expect with_x(`<title>{{+x}}</title><textarea>{{+x}}</textarea>{{+x}}`, "x\ny")
     == "<title>x\ny</title><textarea>x\ny</textarea>x<br>y"
 }
 
-test "so do an option and an SVG's text" {
+test "an option and an SVG's text keep a value's line breaks as they are" {
   (start, end) = each(("<select><option>", "</select>"), ("<svg><title/><text>", "</text></svg>"))
   expect with_x(start + `{{+x}}` + end + `{{+x}}`, "\nx\ny") == "{start}\nx\ny{end}x<br>y"
 }
 
-test "where it writes no <br>, the tag is written or refused just as a plain one is" {
+test "where no <br> serves, a placeholder with a + is written or refused as a plain one is" {
   before = each(
     `<p id="&`,
     `<a href="`,
@@ -83,7 +83,7 @@ test "no line break carries over to the next value" {
   expect with_x(`{{+x}}{{+x}}{{x}}{{+x}}`, "\na\r") == "aa\na\ra"
 }
 
-test "a misplaced or malformed tag is refused" {
+test "a placeholder with a + is refused if it's misplaced or malformed" {
   outcome = run(`<script>{{+a}}`)
   expect outcome.refusal == Refusal { problem: :misplaced_value, offset: 14 }
   expect outcome.asked.is_empty()

@@ -315,7 +315,7 @@ test "a damaged template has the same outcome at any pace" (seed: u32) {
   expect run_at(draw_pace(edit rng), source, page.site) == by_bytes
 }
 
-test "so does one whose damage happens to make a new placeholder" {
+test "a template whose damage makes a new placeholder has the same outcome at any pace" {
   outcome = run(`{{ zzz}}zz}}z{{?a}}{{!ab}}{{a}}<a href="/{{a}}{{?c".d}}{{# no else}}{{/}}`)
   expect outcome.asked == ["zzz", "?a"] and outcome.refusal?.problem == :malformed_tag
 }

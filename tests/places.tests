@@ -1,7 +1,7 @@
 import filler { Filler, Refusal }
 import ./caller { Site, filled, run, with_x }
 
-test "a value in a quoted attribute has its quotes escaped too" {
+test "a value in a quoted attribute has its quotes and its markup escaped" {
   value = `"Bo's" <&>`
   escaped = "&quot;Bo&#39;s&quot; &lt;&amp;&gt;"
   expect with_x(`<p title="{{x}}">`, value) == "<p title=\"{escaped}\">"
@@ -9,7 +9,7 @@ test "a value in a quoted attribute has its quotes escaped too" {
   expect with_x(`<p id="{{x}}">{{x}}`, `"`) == `<p id="&quot;">"`
 }
 
-test "a placeholder is refused anywhere else, before its value is asked for" {
+test "a placeholder where no escape is safe is refused before its value is asked for" {
   before = each(
     "<",
     "<p ",
@@ -65,7 +65,7 @@ test "a placeholder is refused in an attribute that a framework would run" {
   }
 }
 
-test "attributes with similar names take values, and so does what follows a framework's" {
+test "a value may follow a framework's attribute, or be in one with a similar name" {
   name = each("data-dish", "hx-confirm", "value", "xml:lang")
   expect with_x("<b {name}" + `="{{x}}">`, "it's") == "<b {name}" + `="it&#39;s">`
   expect with_x(`<b @click="add()" title="{{x}}">{{x}}`, "it's")
@@ -77,7 +77,7 @@ test "a value can't reach a link through an SVG animation" {
   expect with_x(tag + `="{{x}}">`, "javascript:a") fails Refusal { problem: :misplaced_value, .. }
 }
 
-test "an animation's other attributes take values, and so does another element's `to`" {
+test "an animation's harmless attributes take values, and so does another element's `to`" {
   before = each(`<animate dur="`, `<set total="`, `<set to="1"><p id="`, `<router-link to="`)
   expect with_x(before + `{{x}}`, "1 s") == before + "1 s"
 }

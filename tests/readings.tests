@@ -98,7 +98,7 @@ test "no value follows a tag or a comment in a script or a style that may be mar
   }
 }
 
-test "anything that SVG would take for a tag or a comment counts" {
+test "no value follows an SVG's script or style that holds anything like a tag or a comment" {
   name = each("script", "style")
   inside = each(
     "<!--",
@@ -146,7 +146,7 @@ test "no value is in a CDATA section, or after one in which HTML would find a ta
   )
 }
 
-test "text resumes after any other CDATA section" {
+test "text resumes after a CDATA section in which HTML would find no tag" {
   expect_text(each("<![CDATA[]]>", "<![CDATA[ a < b > c ]]]>", "<![CDATA>", "<![endif]>"))
 }
 
@@ -160,7 +160,7 @@ test "an icon's empty title casts no doubt on later scripts, but may still be te
   expect with_x(`<iframe/src="/{{x}}">`, " ") == `<iframe/src="/%20">`
 }
 
-test "nor does an icon inside a noscript cast doubt on them" {
+test "an icon inside a noscript casts no doubt on later scripts" {
   expect_text("<noscript><svg><path/></svg>Turn scripts on</noscript><script>i<n</script>")
 }
 
@@ -184,7 +184,7 @@ test "a value may follow any well-nested page that has none of the cases in NOTE
   expect_text(draw_elements(edit rng, is_svg: false, depth: 3) + "<script>i<n</script>")
 }
 
-test "line breaks are shown again after any such page" (seed: u32) {
+test "line breaks are shown again after any well-nested page" (seed: u32) {
   var rng = random.new(seed)
   page = draw_elements(edit rng, is_svg: false, depth: 3)
   expect with_x(page + `{{+x}}`, "a\nb") == page + "a<br>b"

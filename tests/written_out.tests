@@ -23,7 +23,7 @@ test "a list gives the same page as its row written out for each item" (seed: u3
   compare_list(seed)
 }
 
-test "so does one whose tag happens to part a link's first slashes, until it's refused" {
+test "a list that parts a link's first slashes matches its rows written out, until it's refused" {
   compare_list(3_616_038_681)
 }
 
