@@ -1,5 +1,6 @@
 // Links that begin with two placeholders, as `{{base}}{{path}}` does.
 
+import filler { Refusal }
 import ./caller { Pace, Site, filled, href, link, run, run_at }
 
 const joined = `{{base}}{{path}}`
@@ -47,6 +48,33 @@ test "only a link's second placeholder is a path, and only straight after its fi
   ] {
     expect link(template, parts("/fr", "/menu")) == (written, none)
   }
+}
+
+test "a fragment may stand between a base and its path" {
+  fragments: List<(Text, Text)> = [("page", `{{path}}`), ("root", `{{base}}`)]
+  for template in [`{{base}}{{>page}}`, `{{>root}}{{path}}`] {
+    expect link(template, parts("/fr", "/menu?a=1"), Site { fragments }) == ("/fr/menu?a=1", none)
+  }
+
+  outcome = run(href + `{{base}}{{>page}}`, Site { values: parts("", "//evil.example"), fragments })
+  expect outcome.refusal == Refusal { problem: :unsafe_link, offset: 8 }
+  expect outcome.output.utf8() == `<a href="/` and outcome.stopped_in == "page"
+}
+
+test "each row of a srcset has its own base" {
+  site = Site {
+    values: [
+      ("base 1", "/img"),
+      ("w 1", "400"),
+      ("base 2", ""),
+      ("w 2", "800"),
+      ("path", "/a,b.jpg"),
+    ],
+    lists: [("sizes", 2)],
+  }
+
+  expect filled(`<img srcset="{{*sizes}}{{base}}{{path}} {{w}}w{{,}}, {{/}}">`, site)
+    == `<img srcset="/img/a%2Cb.jpg 400w, /a%2Cb.jpg 800w">`
 }
 
 test "an empty piece, or a call with no room, doesn't decide what the second value is" {

@@ -70,6 +70,17 @@ test "each link in a list has its own first slashes" {
   expect run(start + `/{{?a}}fr{{/}} ,/{{city}}`, Site { values: lyon }).refusal is none
 }
 
+// These two are the limits of rule 5 in NOTES.md.
+test "a skipped section that held a whole host leaves the host to a value" {
+  expect link(`https://{{?own}}shop.example/{{/}}{{city}}`, lyon) == ("https://lyon", none)
+}
+
+test "a section may be skipped after a slash that's a character reference, but no value may follow" {
+  start = `&#47;{{?fr}}fr{{/}}/`
+  expect link(start + "menu", lyon) == ("&#47;/menu", none)
+  expect run(href + start + `{{city}}`).refusal == Refusal { problem: :misplaced_value, offset: 37 }
+}
+
 // Each writes A and then B, with a section, a branch, a row or a fragment beginning or ending
 // there.
 const partings: List<Text> = [

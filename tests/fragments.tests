@@ -26,6 +26,17 @@ test "a fragment that includes itself is refused before it's asked for again" {
   expect ring.asked == [">a", ">b", ">c", "?yes"]
 }
 
+test "a template that includes itself is refused inside its copy" {
+  page = `a{{>page}}`
+  outcome = run(page, site_with([("page", page)]))
+  expect outcome.output.utf8() == "aa" and outcome.stopped_in == "page"
+  expect "{try outcome.refusal}" == "a fragment includes itself, at byte 10"
+}
+
+test "fragments whose names differ in case are different" {
+  expect filled(`{{>Page}}`, site_with([("Page", `a{{>page}}`), ("page", "b")])) == "ab"
+}
+
 test "a fragment may name itself in a false branch" {
   expect filled(`{{>a}}`, site_with([("a", `1{{?no}}{{>a}}{{/}}`)])) == "1"
 }

@@ -40,6 +40,16 @@ test "a value is part of a host that isn't whole yet" {
   expect link(`https://cdn{{n}}.example/`, [("n", "2")]) == ("https://cdn", :unsafe_link)
 }
 
+test "a value can cut a host short, and the template can carry one on after an empty value" {
+  expect link(`https://shop.co{{x}}.uk`, [("x", "/")]) == ("https://shop.co/.uk", none)
+  expect link(`https://shop.example{{x}}.{{city}}`, [("x", ""), ("city", "lyon")])
+    == ("https://shop.example.lyon", none)
+}
+
+test "a value can add to a host that has no slashes before it" {
+  expect link(`http:shop.example{{x}}`, [("x", ".fr")]) == ("http:shop.example.fr", none)
+}
+
 test "a placeholder straight after a value in a host is refused without being asked for" {
   host = each("shop.example", "", "shop.")
   outcome = run(`<a href="https://{{host}}{{p}}">`, Site { values: [("host", host)] })

@@ -44,6 +44,27 @@ test "an option and an SVG's text keep a value's line breaks as they are" {
   expect with_x(start + `{{+x}}` + end + `{{+x}}`, "\nx\ny") == "{start}\nx\ny{end}x<br>y"
 }
 
+test "a <br> is written in a lone option, and after a title that only seems to be an SVG's" {
+  before = each("<option>", "<svg><p><title/></svg>")
+  expect with_x(before + `{{+x}}`, "a\nb") == before + "a<br>b"
+}
+
+test "no <br> is written after a select or an SVG whose end the filler can't be sure of" {
+  before = each(
+    "<td><select><option>a</td><td>",
+    "<svg><p>",
+    "<svg><textarea><title></title></textarea></svg>",
+  )
+  expect with_x(before + `{{+x}}`, "a\nb") == before + "a\nb"
+}
+
+test "no <br> is written in the rest of a foreignObject that has had another inside it" {
+  inside = "<svg><foreignObject><svg><foreignObject></foreignObject></svg>"
+  outside = inside + "</foreignObject></svg>"
+  expect with_x(inside + `{{+x}}`, "a\nb") == inside + "a\nb"
+  expect with_x(outside + `{{+x}}`, "a\nb") == outside + "a<br>b"
+}
+
 test "where no <br> serves, a placeholder with a + is written or refused as a plain one is" {
   before = each(
     `<p id="&`,

@@ -190,3 +190,7 @@ test "an image is missing even if only a comma parts it from the one before" {
   expect outcome.output.utf8() == `<img srcset="/a.jpg,`
     and outcome.refusal?.problem == :unsafe_link
 }
+
+test "an image that only a condition leaves out isn't refused" {
+  expect filled(`<img srcset="{{?has_small}}/a.jpg{{/}} 1x">`) == `<img srcset=" 1x">`
+}

@@ -22,6 +22,25 @@ test "a value that begins a link keeps its structure" {
   expect link(`{{x}}`, [("x", harmless)]) == (harmless, none)
 }
 
+test "a value after tel: or mailto: has its + and its @ encoded" {
+  expect link(`tel:{{x}}`, [("x", "+33 1")]) == ("tel:%2B33%201", none)
+  expect link(`mailto:{{x}}`, [("x", "a@b.example")]) == ("mailto:a%40b.example", none)
+}
+
+test "the blanks around a supplied URL are encoded" {
+  expect link(`{{x}}`, [("x", " /menu\n")]) == ("%20/menu%0A", none)
+}
+
+test "a value of .. is written in a path" {
+  expect link(`/orders/{{x}}/cancel`, [("x", "..")]) == ("/orders/../cancel", none)
+}
+
+test "a placeholder is refused after a character reference that could hide a scheme's colon" {
+  template = `caf&eacute;/{{city}}`
+  expect run(href + template).refusal == Refusal { problem: :misplaced_value, offset: 29 }
+  expect link("./" + template, [("city", "lyon")]) == ("./caf&eacute;/lyon", none)
+}
+
 test "a value's unsafe scheme is refused before its colon is written" {
   scheme = each("javascript", "JavaScript", "data", "file", "htt", "httpss", "web+app")
   outcome = run(`<a href="{{x}}">`, Site { values: [("x", "{scheme}:alert(1)")] })

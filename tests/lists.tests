@@ -91,6 +91,12 @@ test "a list is a section, which has to be well formed and end where it began" {
   }
 }
 
+test "a fault in a list's empty branch is refused once all the rows are written" {
+  outcome = run(`{{*a}}x{{:}}y`, with_items(2))
+  expect outcome.output.utf8() == "xx"
+  expect "{try outcome.refusal}" == "a section is never closed, at byte 13"
+}
+
 test "a fragment that includes itself through a list is refused" {
   fragments: List<(Text, Text)> = [("f", `{{*a}}{{>f}}{{/}}`)]
   outcome = run(`{{>f}}`, Site { ..with_items(1), fragments })

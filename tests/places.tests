@@ -72,6 +72,10 @@ test "a value may follow a framework's attribute, or be in one with a similar na
     == `<b @click="add()" title="it&#39;s">it's`
 }
 
+test "an unknown framework's attribute is taken for plain text" {
+  expect with_x(`<b ng-click="{{x}}">`, "it's") == `<b ng-click="it&#39;s">`
+}
+
 test "a value can't reach a link through an SVG animation" {
   tag = "<svg><a><{each("set", "Animate")} attributeName=href {each("to", "from", "by", "values")}"
   expect with_x(tag + `="{{x}}">`, "javascript:a") fails Refusal { problem: :misplaced_value, .. }

@@ -23,6 +23,12 @@ test "a value is written after an xmp, after a plaintext that's no tag, and in a
   expect with_x(page, "a&b") == page.replace(`{{x}}`, "a&amp;b")
 }
 
+test "a plaintext's own attributes take values, unless they've held an xmp's end tag" {
+  expect with_x(`<plaintext title="</b>" id="{{x}}">`, "a") == `<plaintext title="</b>" id="a">`
+  expect run(`<plaintext title="</xmp>" id="{{x}}">`).refusal
+    == Refusal { problem: :misplaced_value, offset: 35 }
+}
+
 const names: List<Text> = ["xmp", "XMP", "plaintext", "textarea", "title", "pre", "select", "xmps"]
 const tags: List<Text> = ["<N>", "<N/>", "<N href='>' id=a>", "</N>", "</N>", "<!--<N>-->"]
 const uses: List<Text> = [`{{x}}`, `{{+x}}`, `<N id="{{x}}">`, `<N href="/" id="{{x}}">`]
