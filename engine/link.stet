@@ -20,28 +20,33 @@ const script_schemes: List<Text> = ["javascript", "vbscript", "data"]
 
 const known_schemes: List<Text> = safe_schemes + script_schemes
 
-// `has_value` says that a placeholder came before the scheme was settled. Past the scheme, it says
-// that a value has just begun or ended.
+// `has_value` says that a placeholder has come, so the template isn't trusted with the scheme.
 pub type Link =
   | in_scheme(Text, has_value: Bool)
-  | after_colon(has_value: Bool)  // Of a web scheme
-  | after_slash(has_value: Bool)  // A second slash would turn the path into a host.
-  // A slash follows `http:` and an edge. Without a second, its path would be the host.
-  | needs_slash(has_value: Bool)
-  | before_host(has_value: Bool)  // A browser skips any more slashes, even the one of a path.
+  | after_ampersand(has_value: Bool)  // A character reference here could hide a colon or a slash.
+  | in_slashes(Slashes, Gap)
   // Only slashes and character references have come, so a host may not have begun yet.
-  | obscured(is_in_reference: Bool, is_in_host: Bool)
+  | obscured(is_in_reference: Bool, is_in_host: Bool, Gap)
+  | parted_ampersand(is_in_host: Bool)  // It's obscured, and its last `&` followed a boundary.
   | in_host(Host)
-  | after_ampersand(has_value: Bool)
   | settled  // It has a harmless scheme or is relative, and is past any host.
   | script
-  | forbidden  // The byte that leads here mustn't be written.
-  // These are the inner link, but watch for a slash that would join those before a boundary.
-  | after_boundary(Link)
-  | boundary_ampersand(Link)
-  // So are these, but a value here may be a path. The second is at its start, after an empty base.
-  | after_base(Link)
-  | before_path(Link)
+  | forbidden         // The byte that leads here mustn't be written.
+  // These are for `{{base}}{{path}}`, whose rule is at the top of landing.stet.
+  | after_base        // It's settled, and a value here may be a path.
+  | after_empty_base  // It's still empty, and a value here may be a path.
+  | before_path       // That value has begun, after an empty base.
+
+// The slashes that a link begins with, after any web scheme.
+pub type Slashes =
+  | zero          // It's only `http:` or `https:`.
+  | one           // A second would turn the path into a host.
+  | needs_second  // It's `http:`, a gap and a slash. Without a second, its path would be the host.
+  | two           // A browser skips any more, even the slash of a path.
+
+// The edge that has just passed, which is a gap until the next byte that a browser keeps. What was
+// left out there may have been meant to keep two slashes apart. A value outranks a boundary.
+pub type Gap = closed | boundary | value
 
 // How a host ends so far. `is_empty` says that a value has left all of the host empty.
 pub type Host =
@@ -60,51 +65,43 @@ pub type Edge =
 
 pub const start: Link = :in_scheme("", has_value: false)
 
-fn Link.inner(self) -> read Link {
-  match self {
-    :after_boundary(inner) | :boundary_ampersand(inner) => inner
-    :after_base(inner) | :before_path(inner) => inner
-    else => self
-  }
-}
-
 pub fn Link.at_edge(self, edge: Edge) -> Link {
   match edge {
-    :value_start if self is :after_base(:in_scheme(_, _)) => :before_path(@inner())
-    :value_start | :value_end => @inner().at_placeholder(edge)
-    :base_end => @inner().at_placeholder(:value_end).as_base()
+    :value_start | :value_end => @at_placeholder(edge)
+    :base_end => @at_placeholder(:value_end).as_base()
     :boundary => @at_boundary()
   }
 }
 
 // A base's slashes only make a path if it has got past any host.
-fn Link.as_base(self) -> Link {
-  if self is :settled or self == :in_scheme("", has_value: true) { :after_base(self) } else { self }
+table Link.as_base(self) -> Link {
+  :settled          => :after_base
+  :in_scheme("", _) => :after_empty_base
+  else              => self
 }
 
-// What was left out here may have kept two slashes apart, as an empty value may.
 fn Link.at_boundary(self) -> Link {
   match self {
-    :after_colon(false) | :after_slash(false) | :before_host(false) | :obscured(_, _) =>
-      :after_boundary(self)
-    :needs_slash(_) => :needs_slash(has_value: true)
+    :in_slashes(slashes, :closed) => :in_slashes(slashes, :boundary)
+    :obscured(is_in_reference, is_in_host, _) => :obscured(is_in_reference, is_in_host, :boundary)
     else => self
   }
 }
 
 fn Link.at_placeholder(self, edge: Edge) -> Link {
+  is_start = edge is :value_start
   match self {
     :in_scheme(scheme, _) => :in_scheme(scheme, has_value: true)
-    :after_colon(_) => :after_colon(has_value: true)
-    :after_slash(_) => :after_slash(has_value: true)
-    :needs_slash(_) => :needs_slash(has_value: true)
-    :before_host(_) if edge is :value_start => :in_host(:in_value(is_empty: true))
-    :before_host(_) => :before_host(has_value: true)
-    :obscured(_, _) if edge is :value_start => :after_slash(has_value: true)
+    :in_slashes(:two, _) if is_start => :in_host(:in_value(is_empty: true))
+    :in_slashes(slashes, _) => :in_slashes(slashes, :value)
+    :obscured(_, _, _) | :parted_ampersand(_) if is_start => :in_slashes(:one, :value)
     // A value's only reference is `&amp;`, which hides nothing.
-    :obscured(_, is_in_host) => if is_in_host { :in_host(:whole) } else { :settled }
+    :obscured(_, true, _) | :parted_ampersand(true) => :in_host(:whole)
+    :obscured(_, false, _) | :parted_ampersand(false) | :after_base => :settled
     :in_host(host) => :in_host(host.at_placeholder(edge))
-    else => self
+    :after_empty_base if is_start => :before_path
+    :after_empty_base | :before_path => :in_scheme("", has_value: true)
+    :after_ampersand(_) | :settled | :script | :forbidden => self
   }
 }
 
@@ -119,77 +116,78 @@ fn Host.at_placeholder(self, edge: Edge) -> Host {
 
 pub fn Link.after(self, byte: u8) -> Link {
   match self {
-    :after_boundary(inner) => match byte {
-      '\t' | '\n' | '\r' => self
-      '/' | '\\' => if inner is :after_colon(_) {
-        :needs_slash(has_value: false)
-      } else {
-        :forbidden
-      }
-      '&' => :boundary_ampersand(inner.step(byte))
-      else => inner.step(byte)
-    }
-    :boundary_ampersand(_) if may_hide_slash(byte) => :forbidden
-    :before_path(_) if byte == '/' => :after_slash(has_value: true)
-    else => @inner().step(byte)
+    :in_scheme(_, _) | :in_slashes(_, _) | :obscured(_, _, _) | :in_host(_) if is_dropped(byte) =>
+      self
+    :in_scheme(scheme, has_value) => in_scheme(scheme, has_value, byte)
+    :after_ampersand(_) if not may_hide_syntax(byte) => :settled
+    :after_ampersand(has_value) => if has_value { :forbidden } else { :script }
+    :in_slashes(slashes, gap) => in_slashes(slashes, gap, byte)
+    :obscured(is_in_reference, is_in_host, gap) =>
+      in_obscured(is_in_reference, is_in_host, gap, byte)
+    :parted_ampersand(_) if may_hide_slash(byte) => :forbidden
+    :parted_ampersand(is_in_host) if is_dropped(byte) =>
+      :obscured(is_in_reference: true, is_in_host, :closed)
+    :parted_ampersand(is_in_host) => in_obscured(is_in_reference: true, is_in_host, :closed, byte)
+    :in_host(host) => host.after(byte)
+    :settled | :script | :forbidden => self
+    :after_base => :settled
+    // The path mustn't name a host, so its first slash is guarded as one before an empty value is.
+    :before_path if byte == '/' => :in_slashes(:one, :value)
+    :after_empty_base | :before_path => in_scheme("", has_value: true, byte)
   }
 }
 
-fn Link.step(self, byte: u8) -> Link {
-  // A browser drops tabs and line breaks anywhere, and other blanks at the start.
-  if byte is '\t' | '\n' | '\r' and self is not :after_ampersand(_) { return self }
-  match self {
-    :in_scheme(scheme, has_value) => match byte {
-      0..=' ' if scheme.is_empty() => self
-      'a'..='z' | 'A'..='Z' => :in_scheme(words.spell(scheme, byte, known_schemes), has_value)
-      '0'..='9' | '+' | '-' | '.' if not scheme.is_empty() => :in_scheme(words.other, has_value)
-      ':' if not scheme.is_empty() => judge(scheme, has_value)
-      '/' | '\\' if scheme.is_empty() => :after_slash(has_value: false)
-      '&' => :after_ampersand(has_value)
-      else => :settled
-    }
-    :after_colon(has_value) => match byte {
-      '/' | '\\' if has_value => :needs_slash(has_value: false)
-      '/' | '\\' => :after_slash(has_value: false)
-      '&' if has_value => :after_ampersand(has_value)
-      '&' => :obscured(is_in_reference: true, is_in_host: false)
-      else => :settled
-    }
-    :needs_slash(has_value) => match byte {
-      '/' | '\\' if not has_value => :before_host(has_value: false)
-      '?' | '#' => :settled
-      else => :forbidden
-    }
-    :after_slash(has_value) => match byte {
-      '/' | '\\' => if has_value { :forbidden } else { :before_host(has_value: false) }
-      '&' if has_value => :after_ampersand(has_value)
-      '&' => :obscured(is_in_reference: true, is_in_host: false)
-      else => :settled
-    }
-    :before_host(has_value) => match byte {
-      '/' | '\\' => if has_value { :forbidden } else { self }
-      '&' if has_value => :in_host(:after_ampersand(is_empty: true))
-      '&' => :obscured(is_in_reference: true, is_in_host: true)
-      else => Host.unfinished.after(byte)
-    }
-    :obscured(is_in_reference, is_in_host) => match byte {
-      'a'..='z' | 'A'..='Z' | '0'..='9' | '#' if is_in_reference => self
-      ';' if is_in_reference => :obscured(is_in_reference: false, is_in_host)
-      '&' => :obscured(is_in_reference: true, is_in_host)
-      '/' | '\\' => :obscured(is_in_reference: false, is_in_host: false)
-      else => if is_in_host { Host.unfinished.after(byte) } else { :settled }
-    }
-    :in_host(host) => host.after(byte)
-    :after_ampersand(has_value) if may_hide_syntax(byte) => if has_value {
-      :forbidden
-    } else {
-      :script
-    }
-    :after_ampersand(_) => :settled
-    :settled | :script | :forbidden => self
-    // `after` has unwrapped these, and no link is wrapped twice.
-    :after_boundary(_) | :boundary_ampersand(_) | :after_base(_) | :before_path(_) => :forbidden
+// A browser drops tabs and line breaks anywhere in a link, and other blanks at its start.
+fn is_dropped(byte: u8) -> Bool { byte is '\t' | '\n' | '\r' }
+
+fn in_scheme(scheme: Str, has_value: Bool, byte: u8) -> Link {
+  match byte {
+    0..=' ' if scheme.is_empty() => :in_scheme(scheme, has_value)
+    'a'..='z' | 'A'..='Z' => :in_scheme(words.spell(scheme, byte, known_schemes), has_value)
+    '0'..='9' | '+' | '-' | '.' if not scheme.is_empty() => :in_scheme(words.other, has_value)
+    ':' if not scheme.is_empty() => judge(scheme, has_value)
+    '/' | '\\' if scheme.is_empty() => :in_slashes(:one, :closed)
+    '&' => :after_ampersand(has_value)
+    else => :settled
   }
+}
+
+fn in_slashes(slashes: Slashes, gap: Gap, byte: u8) -> Link {
+  match byte {
+    '/' | '\\' => with_slash(slashes, gap)
+    '?' | '#' => :settled
+    _ if slashes is :needs_second => :forbidden
+    '&' => with_ampersand(gap, is_in_host: slashes is :two)
+    else => if slashes is :two { Host.unfinished.after(byte) } else { :settled }
+  }
+}
+
+fn in_obscured(is_in_reference: Bool, is_in_host: Bool, gap: Gap, byte: u8) -> Link {
+  match byte {
+    'a'..='z' | 'A'..='Z' | '0'..='9' | '#' if is_in_reference =>
+      :obscured(is_in_reference, is_in_host, :closed)
+    ';' if is_in_reference => :obscured(is_in_reference: false, is_in_host, :closed)
+    '&' => with_ampersand(gap, is_in_host)
+    '/' | '\\' if gap is not :closed => :forbidden
+    '/' | '\\' => :obscured(is_in_reference: false, is_in_host: false, :closed)
+    else => if is_in_host { Host.unfinished.after(byte) } else { :settled }
+  }
+}
+
+// No slash may join another across a gap.
+table with_slash(slashes: Slashes, gap: Gap) -> Link {
+  :zero | :closed => :in_slashes(:one, :closed)
+  :zero | _       => :in_slashes(:needs_second, :closed)
+  _     | :closed => :in_slashes(:two, :closed)
+  _     | _       => :forbidden
+}
+
+// Nor may a character reference that could hide one, so after a gap its next byte is watched.
+table with_ampersand(gap: Gap, is_in_host: Bool) -> Link {
+  :closed   | _     => :obscured(is_in_reference: true, is_in_host, :closed)
+  :boundary | _     => :parted_ampersand(is_in_host)
+  :value    | false => :after_ampersand(has_value: true)
+  :value    | true  => :in_host(:after_ampersand(is_empty: true))
 }
 
 fn Host.after(self, byte: u8) -> Link {
@@ -212,8 +210,11 @@ fn Host.after(self, byte: u8) -> Link {
 }
 
 pub fn Link.takes_value(self) -> Bool {
-  @inner() is not :after_ampersand(_) | :obscured(_, true) | :script | :forbidden
-    and self is not :in_host(:after_value(_) | :after_ampersand(_))
+  match self {
+    :after_ampersand(_) | :obscured(_, true, _) | :parted_ampersand(true) => false
+    :in_host(:after_value(_) | :after_ampersand(_)) | :script | :forbidden => false
+    else => true
+  }
 }
 
 // A value here is all of a link, or all that follows its host.
@@ -226,7 +227,7 @@ pub fn Link.is_undecided(self) -> Bool {
 
 fn judge(scheme: Str, has_value: Bool) -> Link {
   if has_value and not words.is_any(scheme, safe_schemes) { return :forbidden }
-  if words.is_any(scheme, web_schemes) { return :after_colon(has_value: false) }
+  if words.is_any(scheme, web_schemes) { return :in_slashes(:zero, :closed) }
   if words.is_any(scheme, script_schemes) { :script } else { :settled }
 }
 

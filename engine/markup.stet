@@ -127,7 +127,10 @@ fn place_with_punctuation(links: LinkList) -> Place {
 // What a value that began here would be to its link.
 pub fn State.role(self) -> Role {
   :in_tag(_, :quoted(_, :link(links))) = @inner() else return :other
-  if links.current is :after_base(_) { return :path(place_with_punctuation(links)) }
+  if links.current is :after_base | :after_empty_base {
+    return :path(place_with_punctuation(links))
+  }
+
   if links.current == link.start { :empty_base } else { :other }
 }
 

@@ -39,13 +39,12 @@ pub proof fn a_path_after_an_empty_base_has_no_host(pieces: [Piece]) {
 
   claim link_after(pieces) is :forbidden or not url_after(pieces).has_host()
 
-  prove link_after(pieces[..3]) is :before_path(_)
-      and url_after(pieces[..3]) == :unfinished([]) by {
+  prove link_after(pieces[..3]) is :before_path and url_after(pieces[..3]) == :unfinished([]) by {
     unfold link_after(pieces[..3]) 4
     unfold url_after(pieces[..3]) 4
   }
 
-  hosts_stay_shut_out(:after_slash(has_value: true), :at_root, pieces[3].bytes[1..])
+  hosts_stay_shut_out(:in_slashes(:one, :value), :at_root, pieces[3].bytes[1..])
   hosts_stay_shut_out_of(pieces, 4)
 }
 
@@ -85,15 +84,13 @@ proof fn nothing_changes_past_a_host(host: List<u8>, rest: [u8]) {
 // The rules and the standard are at the same point, unless the link is already forbidden.
 spec fn in_step(link: Link, url: Url) -> Bool {
   link is :forbidden or match url {
-    :unfinished(scheme) => (agree(link.inner(), url, false) or agree(link.inner(), url, true))
-      and (link is :in_scheme(_, _)
-        or (link is :after_base(_) | :before_path(_) and scheme.size == 0))
-    :at_root => link is :after_slash(_) | :after_boundary(:after_slash(false))
-    :after_http => link is :after_colon(_) | :after_boundary(:after_colon(false))
-    :after_http_slash =>
-      link is :after_slash(_) | :needs_slash(_) | :after_boundary(:after_slash(false))
-    :before_host => link is :before_host(_) | :after_boundary(:before_host(false))
-      or link is :in_host(:in_value(true) | :after_value(true))
+    :unfinished(_) =>
+      agree(link.without_base(), url, false) or agree(link.without_base(), url, true)
+    :at_root => link is :in_slashes(:one, _)
+    :after_http => link is :in_slashes(:zero, _)
+    :after_http_slash => link is :in_slashes(:one | :needs_second, _)
+    :before_host =>
+      link is :in_slashes(:two, _) or link is :in_host(:in_value(true) | :after_value(true))
     :in_host(host) => link is :in_host(:in_value(false) | :after_value(false))
       or if is_whole(host) {
         link is :in_host(:whole | :needs_path)
@@ -134,7 +131,7 @@ spec fn shuts_hosts_out(link: Link, url: Url) -> Bool {
   link is :forbidden or match url {
     :with_scheme(_) | :without_host | :relative => true
     :at_root => link.guards_root()
-    :after_http_slash => link == :needs_slash(has_value: true)
+    :after_http_slash => link is :in_slashes(:needs_second, :boundary | :value)
     else => false
   }
 }

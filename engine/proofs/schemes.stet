@@ -100,14 +100,14 @@ pub proof fn a_value_only_makes_a_harmless_scheme(before: [Piece], rest: [u8]) {
   spec url = url_after(before).after_all(rest)
 
   claim (link.after_all(rest) is :forbidden)
-    == if link is :before_path(_) and rest.first() == '/' {
+    == if link is :before_path and rest.first() == '/' {
       url is not :at_root | :relative
     } else {
       url is :with_scheme(scheme) and not is_harmless(scheme)
     }
 
   agree_after_pieces(before)
-  agree_after_all(link.inner(), url_after(before), true, rest)
+  agree_after_all(link.without_base(), url_after(before), true, rest)
   if rest.size > 0 { only_a_host_is_forbidden(rest[1..]) }
 }
 
@@ -136,18 +136,18 @@ pub proof fn a_script_link_is_noticed(written: [u8]) {
 }
 
 // The link is one slash, and an edge has followed it.
-spec fn Link.guards_root(self) -> Bool {
-  self is :after_slash(true) | :after_boundary(:after_slash(false))
-}
+spec fn Link.guards_root(self) -> Bool { self is :in_slashes(:one, :boundary | :value) }
 
-spec fn Link.is_settled(self) -> Bool { self is :settled | :after_base(:settled) }
+spec fn Link.is_settled(self) -> Bool { self is :settled | :after_base }
+
+spec fn Link.without_base(self) -> Link {
+  if self is :after_empty_base | :before_path { :in_scheme("", has_value: true) } else { self }
+}
 
 // How the rules and the standard agree at an edge, while the link has no scheme or host.
 spec fn agree_at_edge(link: Link, url: Url, has_value: Bool) -> Bool {
   match url {
-    :unfinished(scheme) => agree(link.inner(), url, has_value)
-      and (link is :in_scheme(_, _)
-        or (link is :after_base(_) | :before_path(_) and scheme.size == 0 and has_value))
+    :unfinished(_) => agree(link.without_base(), url, has_value)
     :at_root => link.guards_root()
     :relative => link.is_settled()
     else => true
@@ -176,7 +176,7 @@ proof fn agree_after_piece(link: Link, url: Url, has_value: Bool, piece: Piece) 
   )
 
   if url is :unfinished(_) {
-    agree_after_all(link.inner(), url, has_value, piece.bytes)
+    agree_after_all(link.without_base(), url, has_value, piece.bytes)
     if piece.bytes.size > 0 { only_a_host_is_forbidden(piece.bytes[1..]) }
   } else {
     only_a_host_is_forbidden(piece.bytes)
@@ -196,20 +196,20 @@ proof fn only_a_host_is_forbidden(rest: [u8]) {
 
   claim Link.settled.after_all(rest) is :settled and Link.forbidden.after_all(rest) is :forbidden
   claim Url.relative.after_all(rest) is :relative
-  claim Link.after_slash(has_value: true).after_all(rest) == match Url.at_root.after_all(rest) {
-    :at_root => Link.after_slash(has_value: true)
+  claim Link.in_slashes(:one, :value).after_all(rest) == match Url.at_root.after_all(rest) {
+    :at_root => Link.in_slashes(:one, :value)
     :relative => :settled
     else => :forbidden
   }
 
-  spec parted = Link.after_boundary(:after_slash(has_value: false))
+  spec parted = Link.in_slashes(:one, :boundary)
   claim parted.after_all(rest) == match Url.at_root.after_all(rest) {
     :at_root => parted
     :relative => :settled
     else => :forbidden
   }
 
-  claim Link.after_base(:settled).after_all(rest).is_settled()
+  claim Link.after_base.after_all(rest).is_settled()
   claim Url.at_root.after_all(rest) is not :unfinished(_)
 
   if rest.size > 0 {
@@ -235,10 +235,10 @@ spec fn agree(link: Link, url: Url, has_value: Bool) -> Bool {
     } else {
       link is :settled
     }
-    :at_root => link == :after_slash(has_value: false)
-    :after_http => link == :after_colon(has_value: false)
-    :after_http_slash => link == :after_slash(has_value: false)
-    :before_host => link == :before_host(has_value: false)
+    :at_root => link == :in_slashes(:one, :closed)
+    :after_http => link == :in_slashes(:zero, :closed)
+    :after_http_slash => link == :in_slashes(:one, :closed)
+    :before_host => link == :in_slashes(:two, :closed)
     :in_host(_) => link is :in_host(:unfinished | :whole)
     :with_host(_) | :may_have_host | :without_host | :relative => link is :settled
   }
