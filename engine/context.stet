@@ -1,9 +1,9 @@
 // Follows the HTML that's written, at one table lookup for each byte. The table is made from the
 // rules in markup.stet at build time.
 
-import ./landing { Role }
+import ./landing as landings { Landing, Place }
 import ./link { Edge }
-import ./markup { Landmark, Place, State }
+import ./markup { Landmark, State }
 
 // If the rules outgrow these, the build fails. A power of two for the states would make the columns
 // compete for the same cache sets.
@@ -24,8 +24,7 @@ type Column = [Context; max_states]
 type Table {
   classes: [Class; 256] = [0; 256],
   columns: [Column; max_classes] = [[0; max_states]; max_classes],
-  places: [Place?; max_states] = [none; max_states],
-  roles: [Role; max_states] = [:other; max_states],
+  landings: [Landing?; max_states] = [none; max_states],
   is_undecided: [Bool; max_states] = [false; max_states],
   is_in_reference: [Bool; max_states] = [false; max_states],
   at_edge: [Column; edge_count] = [[0; max_states]; edge_count],
@@ -63,9 +62,11 @@ pub fn after(context: Context, byte: u8) -> Context {
 }
 
 // Returns none where no escape would make a value safe.
-pub fn place(context: Context) -> Place? { compiled.places[context] }
+pub fn landing(context: Context) -> Landing? { compiled.landings[context] }
 
-pub fn role(context: Context) -> Role { compiled.roles[context] }
+pub fn place(context: Context) -> Place? { compiled.place(context) }
+
+fn Table.place(self, context: Context) -> Place? { @landings[context]?.place }
 
 pub fn is_undecided(context: Context) -> Bool { compiled.is_undecided[context] }
 
@@ -111,7 +112,7 @@ const are_placeholders_safe: Bool = compiled.has_safe_placeholders()
 
 fn Table.has_safe_placeholders(self) -> Bool {
   every context in 0..max_states {
-    @places[context] is none or @at_edge[Int(Edge.value_start)][context] != unsafe_link
+    @landings[context] is none or @at_edge[Int(Edge.value_start)][context] != unsafe_link
   }
 }
 
@@ -127,7 +128,7 @@ pub proof fn only_an_angle_leaves_text(context: Context, byte: u8) {
 }
 
 proof fn each_text_lasts(table: Table, context: Context, byte: u8) {
-  require table.has_lasting_text() and table.places[context] == :text
+  require table.has_lasting_text() and table.place(context) == :text
 
   claim table.text_lasts(context, byte)
 }
@@ -136,15 +137,15 @@ const does_text_last: Bool = compiled.has_lasting_text()
 
 fn Table.has_lasting_text(self) -> Bool {
   every context in 0..max_states {
-    @places[context] != :text or every byte in 0..256 { @text_lasts(u16(context), u8(byte)) }
+    @place(u16(context)) != :text or every byte in 0..256 { @text_lasts(u16(context), u8(byte)) }
   }
 }
 
 fn Table.text_lasts(self, context: Context, byte: u8) -> Bool {
   next = @columns[@classes[byte]][context]
   context != unsafe_link
-    and @places[@at_edge[Int(Edge.value_start)][context]] == :text
-    and (byte == '<' or (@places[next] == :text and next < @first_marked))
+    and @place(@at_edge[Int(Edge.value_start)][context]) == :text
+    and (byte == '<' or (@place(next) == :text and next < @first_marked))
 }
 
 // Those with a landmark come last, so that telling them from the others takes no lookup.
@@ -176,8 +177,7 @@ fn compile(states: [State]) -> Table {
   table.first_marked = states.count(state => state is not :marked(_, _))
   for context, state in states {
     table.landmarks[context] = state.landmark()
-    table.places[context] = state.place()
-    table.roles[context] = state.role()
+    table.landings[context] = state.landing()
     table.is_undecided[context] = state.is_undecided()
     table.is_in_reference[context] = state is :in_reference(_)
     for edge in Edge.all {

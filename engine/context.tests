@@ -11,8 +11,8 @@ test "the table agrees with the rules for every state and byte" {
     context: Context = u16(position)
     expect landmark(context) == state.landmark()
     expect has_landmark(context) == (state.landmark() is not none)
-    expect place(context) == state.place() and is_undecided(context) == state.is_undecided()
-    expect role(context) == state.role()
+    expect landing(context) == state.landing() and place(context) == state.landing()?.place
+    expect is_undecided(context) == state.is_undecided()
     expect is_in_reference(context) == (state is :in_reference(_))
     for edge in Edge.all { expect states[at_edge(context, edge)] == state.at_edge(edge) }
 
@@ -33,7 +33,7 @@ test "a brace only makes a link unsafe where any other ordinary byte would" {
 test "no byte that a value may write takes any state out of its place" {
   states = reachable_states()
   for state in states {
-    found = state.place() else continue
+    found = state.landing()?.place else continue
     inside = state.at_edge(:value_start)
     for byte in 0..256 {
       if breaks_out(found, u8(byte)) { continue }
@@ -52,7 +52,7 @@ test "no byte that a value may write takes any state out of its place" {
 // It relies on this too, for the `&` that begins an escape.
 test "no escape leaves a character reference unfinished" {
   for position, state in reachable_states() {
-    found = state.place() else continue
+    found = state.landing()?.place else continue
     for byte in 0..256 {
       escape = if state is :in_reference(_) {
         escapes.ending_reference(found, u8(byte))

@@ -1,6 +1,6 @@
 // How each byte of a value is written.
 
-import ./markup { Place }
+import ./landing { Place }
 
 const max_size = 7
 const hex_digits = "0123456789ABCDEF"

@@ -1,13 +1,22 @@
-// Where a value lands, and what it has to remember if it's one of the two that begin a link, as in
-// `{{base}}{{path}}`.
+// Where a value lands, and what it has to remember if it's one of the two that begin a link.
 //
-// The reader only follows a value to the end of a host. A base has to be looked at to its end, and
-// searching each piece of it is much faster than following each byte.
+// In `{{base}}{{path}}`, the second value keeps its punctuation if it begins with `/`, `?` or `#`,
+// and the base is empty or ends in a path. That takes four steps:
+// 1. A value that begins a link is a base. Its `Role` follows its slashes, `?` and `#`. The reader
+//    stops at the end of a host, and searching each piece is much faster than following each byte.
+// 2. If the base is empty, or ends as a path would, its edge is `base_end`. Unless its slashes were
+//    only a host's, the link is then `after_empty_base` or `after_base`, until a byte is written.
+// 3. A value there has the role `path`, and its first byte decides where it lands.
+// 4. After an empty base, the link is then `before_path`, which forbids a path that begins `//`.
+//
+// A base that ends in a whole host needs none of this, since any value there has to be a path.
 
 import ./link { Edge }
-import ./markup { Place }
+import ./link_list { LinkList }
 
-// A base begins a link. Once it has a `?` or a `#`, no path can follow it, so it's `other`.
+pub type Place = text | attribute | whole_link | listed_image | link_part
+
+// Once a base has a `?` or a `#`, no path can follow it, so it's `other`.
 pub type Role =
   | other
   | empty_base
@@ -16,7 +25,19 @@ pub type Role =
   | base_past_slash
   | path(Place)  // It follows a base and has no byte yet. If it's a path, it lands in this place.
 
-pub data Landing { place: Place, role: Role }
+pub data Landing { place: Place, role: Role = :other }
+
+// Returns none where no escape would make a value safe.
+pub fn in_link(links: LinkList) -> Landing? {
+  is_image = links.position is :before_image | :in_image | :after_comma
+  punctuated: Place = if is_image { :listed_image } else { :whole_link }
+  match links.current {
+    _ if links.current == link.start => Landing { place: punctuated, role: :empty_base }
+    :after_base | :after_empty_base => Landing { place: :link_part, role: :path(punctuated) }
+    :in_host(:whole) => Landing { place: punctuated }
+    else => if links.current.takes_value() { Landing { place: :link_part } } else { none }
+  }
+}
 
 const ends_path = ascii_set("?#")
 

@@ -217,9 +217,6 @@ pub fn Link.takes_value(self) -> Bool {
   }
 }
 
-// A value here is all of a link, or all that follows its host.
-pub fn Link.keeps_punctuation(self) -> Bool { self == start or self is :in_host(:whole) }
-
 // Whether a value here could help to decide the link's scheme or its host.
 pub fn Link.is_undecided(self) -> Bool {
   @takes_value() and self is not :settled | :in_host(:in_value(false))

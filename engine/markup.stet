@@ -3,13 +3,11 @@
 // They're written to be read, and only run at build time, when context.stet makes them a table.
 
 import ./cdata { Cdata }
-import ./landing { Role }
+import ./landing { Landing }
 import ./link { Edge }
 import ./link_list { LinkList, Position }
 import ./nesting { Container }
 import ./words
-
-pub type Place = text | attribute | whole_link | listed_image | link_part
 
 pub type State =
   | text
@@ -105,33 +103,13 @@ pub fn State.inner(self) -> read State {
 }
 
 // Returns none where no escape would make a value safe.
-pub fn State.place(self) -> Place? {
+pub fn State.landing(self) -> Landing? {
   match @inner() {
-    :text => :text
-    :in_tag(_, :quoted(_, :plain)) => :attribute
-    :in_tag(_, :quoted(_, :link(links))) => place_in(links)
+    :text => Landing { place: :text }
+    :in_tag(_, :quoted(_, :plain)) => Landing { place: :attribute }
+    :in_tag(_, :quoted(_, :link(links))) => landing.in_link(links)
     else => none
   }
-}
-
-fn place_in(links: LinkList) -> Place? {
-  if links.current.keeps_punctuation() { return place_with_punctuation(links) }
-  if links.current.takes_value() { :link_part } else { none }
-}
-
-fn place_with_punctuation(links: LinkList) -> Place {
-  is_image = links.position is :before_image | :in_image | :after_comma
-  if is_image { :listed_image } else { :whole_link }
-}
-
-// What a value that began here would be to its link.
-pub fn State.role(self) -> Role {
-  :in_tag(_, :quoted(_, :link(links))) = @inner() else return :other
-  if links.current is :after_base | :after_empty_base {
-    return :path(place_with_punctuation(links))
-  }
-
-  if links.current == link.start { :empty_base } else { :other }
 }
 
 // Only here can the bytes of an escaped value change the state.

@@ -1,7 +1,7 @@
-fn place_after(html: Str) -> Place? {
+fn place_after(html: Str) -> landing.Place? {
   var state = State.text
   for byte in html.bytes { state = state.after(byte) }
-  state.place()
+  state.landing()?.place
 }
 
 test "text resumes after a tag, a comment or a script" {

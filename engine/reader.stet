@@ -6,9 +6,9 @@
 
 import ./context { Context }
 import ./flow { Flow }
-import ./landing { Landing }
+import ./landing { Landing, Place }
 import ./link { Edge }
-import ./markup { Landmark, Place }
+import ./markup { Landmark }
 import ./nesting { Nesting }
 import ./verbatim { Verbatim }
 
@@ -45,14 +45,16 @@ pub fn Reader.is_in_reference(self) -> Bool { context.is_in_reference(@as_markup
 
 // Returns none where no escape would make a value safe, as where it could finish an end tag, and
 // where a reader would see the escapes.
-pub fn Reader.place(self) -> Place? {
-  found = try context.place(@as_markup)
-  if @as_text == context.raw_text and not @verbatim.shows_escapes(found) { found } else { none }
+pub fn Reader.landing(self) -> Landing? {
+  found = try context.landing(@as_markup)
+  if @as_text == context.raw_text and not @verbatim.shows_escapes(found.place) {
+    found
+  } else {
+    none
+  }
 }
 
-pub fn Reader.landing(self) -> Landing? {
-  Landing { place: try @place(), role: context.role(@as_markup) }
-}
+pub fn Reader.place(self) -> Place? { @landing()?.place }
 
 // Whether a `<br>` would serve as a line break here.
 pub fn Reader.takes_br(self) -> Bool { @place() == :text and @flow.takes_br() }

@@ -1,7 +1,7 @@
 // Remembers whether the page may be inside an xmp or past a plaintext. A browser decodes nothing
 // there, so a reader would see a value's escapes.
 
-import ./markup { Place }
+import ./landing { Place }
 import ./nesting { Container }
 
 // The element opens at the end of its name, and its own attributes are still decoded. They have

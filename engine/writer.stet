@@ -4,9 +4,8 @@ part proofs/lines
 
 import ./breaks { Breaks }
 import ./escapes { Escape, breaks_out }
-import ./landing { Landing }
+import ./landing { Landing, Place }
 import ./link { Edge }
-import ./markup { Place }
 import ./reader { Reader }
 
 // Between HTML's tags, no other byte needs a look, so a vector search can pass over them. It's only
