@@ -15,8 +15,7 @@ pub type State =
   | end_tag_open  // After </
   | tag_name(Text)
   | end_tag_name(Text)
-  | after_slash(Container)        // After <title/
-  | after_other_slash(Container)  // After <svg/ or <title id="map"/
+  | after_slash(Container, is_bare: Bool)  // After <title/, which is bare, or <title id="map"/
   | in_tag(Element, TagPart)
   | bang         // After <!
   | bang_dash    // After <!-
@@ -35,8 +34,7 @@ pub type State =
 // What reader.stet has to be told, since it depends on more than a table can remember.
 pub type Landmark =
   | opens(Container)
-  | self_closes(Container)
-  | ends_in_slash(Container)  // It's any other `/>`, which only decides where a `<br>` serves.
+  | self_closes(Container, is_bare: Bool)  // Its tag ends in `/>`. A bare one has only its name.
   | closes(Container)
   | script_begins
   | style_begins
@@ -153,10 +151,9 @@ fn State.step(self, byte: u8) -> State {
     :end_tag_open if byte.is_letter() => :end_tag_name(words.spell("", byte, known_elements))
     :tag_name(name) if ends_name.has(byte) => after_start_tag_name(name, byte)
     :tag_name(name) => :tag_name(words.spell(name, byte, known_elements))
-    :after_slash(container) if byte == '>' => :marked(:self_closes(container), :text)
-    :after_other_slash(container) if byte == '>' => :marked(:ends_in_slash(container), :text)
-    :after_slash(container) | :after_other_slash(container) =>
-      in_tag(element_named(container.name), :before_name, byte)
+    :after_slash(container, is_bare) if byte == '>' =>
+      :marked(:self_closes(container, is_bare), :text)
+    :after_slash(container, _) => in_tag(element_named(container.name), :before_name, byte)
     :end_tag_name(name) if ends_name.has(byte) => after_end_tag_name(name, byte)
     :end_tag_name(name) => :end_tag_name(words.spell(name, byte, known_elements))
     :in_tag(element, part) if byte == '>' and part is not :quoted(_, _) => content_of(element)
@@ -197,7 +194,7 @@ fn after_start_tag_name(name: Str, byte: u8) -> State {
   container = Container.from_name(name) else return next
   :marked(
     :opens(container),
-    if byte == '/' and container.may_be_text { :after_slash(container) } else { next },
+    if byte == '/' { :after_slash(container, is_bare: true) } else { next },
   )
 }
 
@@ -219,12 +216,12 @@ fn in_tag(element: Element, part: TagPart, byte: u8) -> State {
   if next is :quoted(_, :link(links)) and links.current is :forbidden { return :unsafe_link }
   container = container_of(element) else return :in_tag(element, next)
   match next {
-    :before_name if byte == '/' => :after_other_slash(container)
+    :before_name if byte == '/' => :after_slash(container, is_bare: false)
 
     // A link means nothing on these, so they share the many states that the table has for one.
     // That hides the tag's end, so a foreignObject is taken to be empty, and the others to be open.
     :before_value(:link(_)) if element is :foreignobject =>
-      :marked(:ends_in_slash(container), :in_tag(:ordinary, next))
+      :marked(:self_closes(container, is_bare: false), :in_tag(:ordinary, next))
     :before_value(:link(_)) => :in_tag(:ordinary, next)
     else => :in_tag(element, next)
   }

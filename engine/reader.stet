@@ -156,11 +156,10 @@ fn Reader.pass(edit self, landmark: Landmark) {
       @nesting.open(container)
       @flow.open(container)
     }
-    :self_closes(container) => {
-      @nesting.self_close(container)
+    :self_closes(container, is_bare) => {
+      if is_bare { @nesting.self_close(container) }
       @flow.self_close(container)
     }
-    :ends_in_slash(container) => @flow.self_close(container)
     :closes(container) => {
       @nesting.close(container)
       @flow.close(container)
