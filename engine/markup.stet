@@ -3,10 +3,10 @@
 // They're written to be read, and only run at build time, when context.stet makes them a table.
 
 import ./cdata { Cdata }
+import ./elements { Container }
 import ./landing { Landing }
 import ./link { Edge }
 import ./link_list { LinkList, Position }
-import ./nesting { Container }
 import ./words
 
 pub type State =

@@ -1,35 +1,11 @@
-// Remembers which elements may be open, among the few that change how a browser reads what's in
-// them. It builds no tree, so where it can't tell whether one has ended, it says that it may not
-// have.
+// Remembers the open elements that could make browsers read the page in different ways. Where it
+// can't tell whether one has ended, it says that it may not have.
 
-// The content of those that may be text is followed as markup, which it is in SVG or with scripts
-// turned off. Elsewhere a browser takes it for text, up to the first end tag of that name. A desc
-// is never text, but it holds HTML as an SVG title does, and so is watched in the same way. A
-// plaintext has no end tag to watch for.
-pub table Container | may_be_text: Bool {
-  title             | true
-  textarea          | true
-  noscript          | true
-  iframe            | true
-  xmp               | true
-  noembed           | true
-  noframes          | true
-  desc              | true
-  svg               | false
-  foreignobject     | false
-  math              | false
-  select            | false
-  frameset          | false
-  template          | false
-  table             | false
-  col               | false
-  datalist          | false
-  plaintext         | false
-}
+import ./elements { Container }
 
 pub type Nesting {
-  text_containers: u16 = 0,  // Each that's open has a bit.
-  self_closed: u16 = 0,      // Those of them that hold text, or in SVG nothing.
+  text_containers: u32 = 0,  // Each that's open has a bit.
+  self_closed: u32 = 0,      // Those of them that hold text, or in SVG nothing.
   svg_depth: u8 = 0,
   has_select: Bool = false,
   may_start_template: Bool = false,
@@ -40,8 +16,9 @@ pub fn Nesting.new() -> Nesting { Nesting {} }
 
 pub fn Nesting.may_be_text(self) -> Bool { @text_containers != 0 }
 
-pub fn Nesting.may_be_text_of(self, container: Container) -> Bool {
-  (@text_containers & bit_of(container)) != 0
+// Whether this element's end tag may be the end of some text.
+pub fn Nesting.may_end_text(self, container: Container) -> Bool {
+  (@text_containers & ended_by(container)) != 0
 }
 
 // SVG and MathML read a script's content as markup. So does a browser that ignores its start tag,
@@ -58,7 +35,7 @@ pub fn Nesting.begin_tag(edit self) {
 }
 
 pub fn Nesting.open(edit self, container: Container) {
-  @text_containers |= bit_of(container)
+  if container.may_be_text { @text_containers |= bit_of(container) }
   @self_closed &= ~bit_of(container)
   match container {
     :svg if @svg_depth < 255 => @svg_depth += 1
@@ -71,11 +48,15 @@ pub fn Nesting.open(edit self, container: Container) {
   }
 }
 
+// A plaintext holds text too. It has no end tag to clear up a doubt, so it only counts if it may be
+// a tag.
+pub fn Nesting.open_plaintext(edit self) { @text_containers |= bit_of(:plaintext) }
+
 // HTML ignores the slash in `<title/>`, so the element may still be open.
 pub fn Nesting.self_close(edit self, container: Container) { @self_closed |= bit_of(container) }
 
 pub fn Nesting.close(edit self, container: Container) {
-  @text_containers &= ~bit_of(container)
+  @text_containers &= ~ended_by(container)
   match container {
     :svg if @svg_depth > 0 => @svg_depth -= 1
     :template => @may_start_template = true  // There may be another around it.
@@ -83,6 +64,13 @@ pub fn Nesting.close(edit self, container: Container) {
   }
 }
 
-fn bit_of(container: Container) -> u16 {
-  if container.may_be_text { u16(1) << Int(container) } else { 0 }
+// Nothing really ends a plaintext. It's watched for `</xmp>` all the same, which is only cautious:
+// that refuses `<plaintext title="</xmp>" id="{{x}}">`, and Verbatim refuses any later value.
+table ended_by(container: Container) -> u32 {
+  :xmp       => bit_of(:xmp) | bit_of(:plaintext)
+  :plaintext => 0
+  else       => bit_of(container)
 }
+
+// There's a bit for every container, so their order doesn't matter.
+fn bit_of(container: Container) -> u32 { u32(1) << Int(container) }

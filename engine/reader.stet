@@ -5,19 +5,15 @@
 // different places, the reader is lost, and no value may follow.
 
 import ./context { Context }
-import ./flow { Flow }
+import ./elements { Elements }
 import ./landing { Landing, Place }
 import ./link { Edge }
 import ./markup { Landmark }
-import ./nesting { Nesting }
-import ./verbatim { Verbatim }
 
 pub type Reader {
   as_markup: Context = context.text,
   as_text: Context = context.raw_text,  // It only moves where the markup may be text.
-  nesting: Nesting = Nesting(),
-  flow: Flow = Flow(),
-  verbatim: Verbatim = Verbatim(),
+  elements: Elements = Elements(),
 }
 
 const lost = Reader { as_markup: context.lost }
@@ -47,7 +43,7 @@ pub fn Reader.is_in_reference(self) -> Bool { context.is_in_reference(@as_markup
 // where a reader would see the escapes.
 pub fn Reader.landing(self) -> Landing? {
   found = try context.landing(@as_markup)
-  if @as_text == context.raw_text and not @verbatim.shows_escapes(found.place) {
+  if @as_text == context.raw_text and not @elements.verbatim.shows_escapes(found.place) {
     found
   } else {
     none
@@ -57,7 +53,7 @@ pub fn Reader.landing(self) -> Landing? {
 pub fn Reader.place(self) -> Place? { @landing()?.place }
 
 // Whether a `<br>` would serve as a line break here.
-pub fn Reader.takes_br(self) -> Bool { @place() == :text and @flow.takes_br() }
+pub fn Reader.takes_br(self) -> Bool { @place() == :text and @elements.flow.takes_br() }
 
 pub fn Reader.at_edge(self, edge: Edge) -> Reader {
   claim if edge is :value_start and @place() is not none { not result.met_unsafe_link() } by {
@@ -69,7 +65,8 @@ pub fn Reader.at_edge(self, edge: Edge) -> Reader {
 
 pub inline fn Reader.follow(edit self, byte: u8) {
   next = context.after(@as_markup, byte)
-  may_be_in_tag_name = @nesting.may_be_text() and (byte == '<' or @as_text != context.raw_text)
+  may_be_in_tag_name =
+    @elements.nesting.may_be_text() and (byte == '<' or @as_text != context.raw_text)
   if may_be_in_tag_name or context.has_landmark(next) {
     @follow_with_care(byte, next)
   } else {
@@ -131,41 +128,30 @@ pub proof fn a_value_stays_in_text(reader: Reader, bytes: [u8]) {
 }
 
 fn Reader.follow_with_care(edit self, byte: u8, next: Context) {
-  if @as_markup == context.tag_open and byte.is_letter() { @nesting.begin_tag() }
-  if next == context.tag_open { @verbatim.begin_tag() }
+  if @as_markup == context.tag_open and byte.is_letter() { @elements.begin_tag() }
+  if next == context.tag_open { @elements.pass_angle() }
   @as_markup = next
-  if @nesting.may_be_text() { @read_as_text(byte) }
+  if @elements.nesting.may_be_text() { @read_as_text(byte) }
   if context.landmark(@as_markup) is some(landmark) { @pass(landmark) }
 }
 
 fn Reader.read_as_text(edit self, byte: u8) {
   @as_text = context.after(@as_text, byte)
   some(:closes(container)) = context.landmark(@as_text) else return
-  if @nesting.may_be_text_of(container) and @as_text != @as_markup { self = lost }
+  if @elements.nesting.may_end_text(container) and @as_text != @as_markup { self = lost }
   @as_text = context.raw_text
 }
 
 fn Reader.pass(edit self, landmark: Landmark) {
   match landmark {
-    :opens(container) => {
-      if container is :xmp | :plaintext and @flow.may_read_tags() {
-        @verbatim.open(container)
-        @nesting.open(:xmp)  // Even for a plaintext, this has the next `<` followed with care.
-      }
-
-      @nesting.open(container)
-      @flow.open(container)
+    :opens(container) => @elements.open(container)
+    :self_closes(container, is_bare) => @elements.self_close(container, is_bare)
+    :closes(container) => @elements.close(container)
+    :script_begins => if @elements.nesting.script_may_be_markup() {
+      @as_markup = context.doubtful_script
     }
-    :self_closes(container, is_bare) => {
-      if is_bare { @nesting.self_close(container) }
-      @flow.self_close(container)
+    :style_begins => if @elements.nesting.style_may_be_markup() {
+      @as_markup = context.doubtful_style
     }
-    :closes(container) => {
-      @nesting.close(container)
-      @flow.close(container)
-      if container is :xmp { @verbatim.close_xmp() }
-    }
-    :script_begins => if @nesting.script_may_be_markup() { @as_markup = context.doubtful_script }
-    :style_begins => if @nesting.style_may_be_markup() { @as_markup = context.doubtful_style }
   }
 }
