@@ -12,7 +12,7 @@ part plain, laws, proofs/runs
 import ./engine/breaks { Breaks }
 import ./engine/escapes
 import ./engine/fragments { Fragments, Inclusion }
-import ./engine/landing as landings { Landing }
+import ./engine/landing as landings
 import ./engine/name
 import ./engine/problem
 import ./engine/reader { Reader }
@@ -65,7 +65,7 @@ spec fn Step.is_honest(self, input_size: Int, room: Int, is_last: Bool) -> Bool 
 type Phase =
   | scanning
   | writing_brace
-  | awaiting_value(Landing)
+  | awaiting_value
   | awaiting_lines  // That's a value in text, whose line breaks are to be shown.
   | awaiting_condition(wanted: Bool)
   | awaiting_item(at: Tag)  // That's the tag that opened the list, or ended its row.
@@ -88,9 +88,7 @@ pub type Filler {
 
   // Only the value that's being written has any of an escape left over.
   claim match @phase {
-    :awaiting_value(landing) => @writer.pending.stays_in(landing.place)
-      and not @writer.met_unsafe_link()
-      and not (landing.role is :path(_) and @writer.has_pending())
+    :awaiting_value => @writer.is_in_value()
     :awaiting_lines => @writer.reader.is_in_text()
     :refused(_) => true
     else => not @writer.has_pending()
@@ -138,7 +136,7 @@ pub fn Filler.lists(self) -> OpenLists {
   @sections.open_lists(is_asking: @needs_item())
 }
 
-pub fn Filler.needs_value(self) -> Bool { @phase is :awaiting_value(_) | :awaiting_lines }
+pub fn Filler.needs_value(self) -> Bool { @phase is :awaiting_value | :awaiting_lines }
 
 pub fn Filler.needs_condition(self) -> Bool { @phase is :awaiting_condition(_) }
 
@@ -199,7 +197,7 @@ pub fn Filler.feed(edit self, input: [u8], edit output: [u8], is_last: Bool) -> 
         @write_brace(edit output[written..])
         written += 1
       }
-      :awaiting_value(_) | :awaiting_lines => return Step { consumed, written, pause: :needs_value }
+      :awaiting_value | :awaiting_lines => return Step { consumed, written, pause: :needs_value }
       :awaiting_condition(_) => return Step { consumed, written, pause: :needs_condition }
       :awaiting_item(_) => return Step { consumed, written, pause: :needs_item }
       :rewinding => {
@@ -267,7 +265,6 @@ pub fn Filler.feed_value(edit self, input: [u8], edit output: [u8], is_last: Boo
   claim identical(@scanner, old @scanner) and identical(@sections, old @sections)
   claim identical(@fragments, old @fragments)
   claim @phase == old @phase
-    or (@phase is :awaiting_value(_) and old @phase is :awaiting_value(_))
     or @phase is :scanning | :refused(Refusal { problem: :unsafe_link, .. })
 
   // The buffer's size makes no difference, as in `feed`.
@@ -280,18 +277,14 @@ pub fn Filler.feed_value(edit self, input: [u8], edit output: [u8], is_last: Boo
 
   // No byte is written that could end the place where the filler found the placeholder. laws.stet
   // says what's written where line breaks are shown.
-  claim if old @phase is :awaiting_value(found) {
+  claim if old @phase is :awaiting_value {
     every at in 0..result.written {
-      not escapes.breaks_out(found.place_for(input.first()), output[at])
+      not escapes.breaks_out((old @writer.landing).place_for(input.first()), output[at])
     }
   }
 
-  (consumed, written) = if edit @phase is :awaiting_value(landing) {
-    sizes = @writer.write_value(landing.place_for(input.first()), input, edit output)
-    proof landings.a_piece_may_be_searched(landing, input[..sizes.0])
-    proof landings.a_landing_may_be_cut(landing, input[..sizes.0], input[sizes.0..])
-    landing = landing.after(input[..sizes.0])
-    sizes
+  (consumed, written) = if @phase is :awaiting_value {
+    @writer.write_value(input, edit output)
   } else {
     @writer.write_lines(input, edit output)
   }
@@ -307,7 +300,7 @@ pub fn Filler.feed_value(edit self, input: [u8], edit output: [u8], is_last: Boo
   }
 
   if not is_last { return Step { consumed, written, pause: :needs_input } }
-  @writer.end_value(if @phase is :awaiting_value(landing) { landing.end() } else { :value_end })
+  @writer.end_value()
   @phase = :scanning
   Step { consumed, written, pause: :ended }
 }
@@ -477,7 +470,10 @@ fn Filler.obey(edit self, tag: Tag) fails Problem {
       @writer.begin_lines()
       @phase = :awaiting_lines
     }
-    :value | :lines => @phase = :awaiting_value(@writer.begin_value() else fail :misplaced_value)
+    :value | :lines => {
+      @writer.begin_value(@writer.reader.landing() else fail :misplaced_value)
+      @phase = :awaiting_value
+    }
     :fragment => @enter_fragment()
     :list => @open_list()
     :separator => @separate()

@@ -49,7 +49,8 @@ internal proof fn a_value_may_be_cut(filler: Filler, first: [u8], second: [u8], 
       Run { ..begun, rest: begun.rest + second }
     }
 
-  if filler.phase is :awaiting_value(landing) {
+  if filler.phase is :awaiting_value {
+    landing = filler.writer.landing
     landings.a_landing_may_be_cut(landing, first, second)
     writer.escape_may_be_cut(
       filler.writer.reader,

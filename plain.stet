@@ -39,7 +39,7 @@ spec fn Filler.plain_feed(self, input: [u8], is_last: Bool) -> Run {
   match @phase {
     :scanning => {}
     :writing_brace => return @after_brace().plain_feed(input, is_last).preceded_by(['{'])
-    :awaiting_value(_) | :awaiting_lines => return @paused(:needs_value, input)
+    :awaiting_value | :awaiting_lines => return @paused(:needs_value, input)
     :awaiting_condition(_) => return @paused(:needs_condition, input)
     :awaiting_item(_) => return @paused(:needs_item, input)
     :rewinding =>
@@ -74,19 +74,14 @@ spec fn Filler.plain_feed(self, input: [u8], is_last: Bool) -> Run {
 spec fn Filler.plain_feed_value(self, input: [u8], is_last: Bool) -> Run {
   require @needs_value()
 
-  :awaiting_value(landing) = @phase else return @plain_feed_lines(input, is_last)
-  escaped = @writer.owed(landing.place_for(input.first()), input)
-  done = Writer().with_reader(escaped.reader).with_breaks(@writer.breaks)
+  if @phase is :awaiting_lines { return @plain_feed_lines(input, is_last) }
+  escaped = @writer.owed(@writer.landing.place_for(input.first()), input)
+  landing = @writer.landing.plain_after(input[..escaped.size])
+  done = Writer().with_reader(escaped.reader).with_landing(landing).with_breaks(@writer.breaks)
   run = if escaped.reader.met_unsafe_link() {
     Filler { ..self, writer: done, phase: :scanning }.stopped_at_link(input[escaped.size..])
-  } else if is_last {
-    ended = done.with_reader(escaped.reader.at_edge(landing.plain_after(input).end()))
-    Filler { ..self, writer: ended, phase: :scanning }.paused(:ended, [])
   } else {
-    Filler { ..self, writer: done, phase: :awaiting_value(landing.plain_after(input)) }.paused(
-      :needs_input,
-      [],
-    )
+    Filler { ..self, writer: done }.after_piece(is_last)
   }
 
   run.preceded_by(escaped.output)
@@ -96,15 +91,17 @@ spec fn Filler.plain_feed_lines(self, input: [u8], is_last: Bool) -> Run {
   require @phase is :awaiting_lines
 
   lined = @writer.owed_lines(input)
-  done = Writer().with_reader(lined.reader).with_breaks(lined.breaks)
-  run = if is_last {
-    ended = done.with_reader(lined.reader.at_edge(:value_end))
-    Filler { ..self, writer: ended, phase: :scanning }.paused(:ended, [])
-  } else {
-    Filler { ..self, writer: done }.paused(:needs_input, [])
-  }
+  done = Writer().with_reader(lined.reader).with_landing(@writer.landing).with_breaks(lined.breaks)
+  Filler { ..self, writer: done }.after_piece(is_last).preceded_by(lined.output)
+}
 
-  run.preceded_by(lined.output)
+// All of a value's piece has been written.
+spec fn Filler.after_piece(self, is_last: Bool) -> Run {
+  require not @writer.has_pending()
+
+  if not is_last { return @paused(:needs_input, []) }
+  ended = @writer.with_reader(@writer.reader.at_edge(@writer.landing.end()))
+  Filler { ..self, writer: ended, phase: :scanning }.paused(:ended, [])
 }
 
 // The filler panics where this stops counting.

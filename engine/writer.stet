@@ -4,8 +4,7 @@ part proofs/lines
 
 import ./breaks { Breaks }
 import ./escapes { Escape, breaks_out }
-import ./landing { Landing, Place }
-import ./link { Edge }
+import ./landing as landings { Landing, Place }
 import ./reader { Reader }
 
 // Between HTML's tags, no other byte needs a look, so a vector search can pass over them. It's only
@@ -17,6 +16,7 @@ const block_size = 32
 pub type Writer {
   pub readonly reader: Reader = Reader(),
   pub readonly pending: Escape = Escape {},
+  pub readonly landing: Landing = Landing { place: :text },  // It's that of the latest value.
   pub readonly breaks: Breaks = Breaks(),  // They're those of the latest value that shows them.
 }
 
@@ -25,6 +25,8 @@ pub fn Writer.new() -> Writer { Writer {} }
 pub spec fn Writer.with_reader(self, reader: Reader) -> Writer { Writer { ..self, reader } }
 
 pub spec fn Writer.with_breaks(self, so_far: Breaks) -> Writer { Writer { ..self, breaks: so_far } }
+
+pub spec fn Writer.with_landing(self, landing: Landing) -> Writer { Writer { ..self, landing } }
 
 pub spec fn Writer.at_boundary(self) -> Writer { @with_reader(@reader.at_edge(:boundary)) }
 
@@ -138,13 +140,13 @@ pub fn Writer.write_brace(edit self, edit output: [u8]) {
   @reader.follow('{')
 }
 
-// Returns where the value will land, or none if no escape would make it safe.
-pub fn Writer.begin_value(edit self) -> Landing? {
-  claim if result is not none { not @met_unsafe_link() }
+pub fn Writer.begin_value(edit self, landing: Landing) {
+  proved require @reader.landing() == landing
 
-  landing = @reader.landing()
+  claim not @met_unsafe_link()
+
+  @landing = landing
   @reader = @reader.at_edge(:value_start)
-  landing
 }
 
 pub fn Writer.begin_lines(edit self) {
@@ -153,11 +155,12 @@ pub fn Writer.begin_lines(edit self) {
   claim @reader.is_in_text()
 
   proof reader.a_value_begins_in_text(@reader)
+  @landing = Landing { place: :text }
   @reader = @reader.at_edge(:value_start)
   @breaks = Breaks()
 }
 
-pub fn Writer.end_value(edit self, edge: Edge) { @reader = @reader.at_edge(edge) }
+pub fn Writer.end_value(edit self) { @reader = @reader.at_edge(@landing.end()) }
 
 // Notes that a section, a branch, a row or a fragment begins or ends.
 pub fn Writer.pass_boundary(edit self) { @reader = @reader.at_edge(:boundary) }
@@ -201,13 +204,30 @@ pub proof fn escape_may_be_cut(reader: Reader, place: Place, first: [u8], second
   }
 }
 
+// The value may go on, and any of an escape that's left over is for the place where it has landed.
+pub spec fn Writer.is_in_value(self) -> Bool {
+  @pending.stays_in(@landing.place)
+    and not @met_unsafe_link()
+    and not (@landing.role is :path(_) and @has_pending())
+}
+
 // All that has yet to be written, if `input` is the rest of the value.
 pub spec fn Writer.owed(self, place: Place, input: [u8]) -> Escaped {
   plain_escape(@reader, place, input).preceded_by(0, @pending.bytes())
 }
 
 // Escapes as much of a value as fits, and returns how many bytes it consumed and wrote.
-pub fn Writer.write_value(edit self, place: Place, input: [u8], edit output: [u8]) -> (Size, Size) {
+pub fn Writer.write_value(edit self, input: [u8], edit output: [u8]) -> (Size, Size) {
+  proved require @is_in_value()
+
+  (consumed, written) = @escape(@landing.place_for(input.first()), input, edit output)
+  proof landings.a_piece_may_be_searched(@landing, input[..consumed])
+  proof landings.a_landing_may_be_cut(@landing, input[..consumed], input[consumed..])
+  @landing = @landing.after(input[..consumed])
+  (consumed, written)
+}
+
+fn Writer.escape(edit self, place: Place, input: [u8], edit output: [u8]) -> (Size, Size) {
   proved require @pending.stays_in(place) and not @met_unsafe_link()
 
   spec whole = (old self).owed(place, input)
