@@ -447,7 +447,7 @@ fn Filler.obey(edit self, tag: Tag) fails Problem {
     else => lists
   }
 
-  if tag is not :value | :lines | :brace | :comment { @writer.pass_boundary() }
+  if tag.is_boundary { @writer.pass_boundary() }
 
   is_hidden = @sections.is_hidden()
   match tag {
@@ -464,20 +464,36 @@ fn Filler.obey(edit self, tag: Tag) fails Problem {
 
     :when => @phase = :awaiting_condition(wanted: true)
     :unless => @phase = :awaiting_condition(wanted: false)
-    :brace if @writer.reader.forbids('{') => fail :unsafe_link
-    :brace => @phase = :writing_brace
-    :lines if @writer.reader.takes_br() => {
-      @writer.begin_lines()
-      @phase = :awaiting_lines
-    }
-    :value | :lines => {
-      @writer.begin_value(@writer.reader.landing() else fail :misplaced_value)
-      @phase = :awaiting_value
-    }
+    :brace => @begin_brace()
+    :lines if @writer.reader.takes_br() => @begin_lines()
+    :value | :lines => @begin_value()
     :fragment => @enter_fragment()
     :list => @open_list()
     :separator => @separate()
   }
+}
+
+// A brace is text, so it's refused where other text would make a link unsafe, as in `{{x}}/{`
+// when `x` is `https:`. It's judged here, so that `write_brace` only has to wait for room.
+fn Filler.begin_brace(edit self) fails Problem {
+  proved require @phase is :scanning and not @sections.is_hidden()
+
+  if @writer.reader.forbids('{') { fail :unsafe_link }
+  @phase = :writing_brace
+}
+
+fn Filler.begin_value(edit self) fails Problem {
+  proved require @phase is :scanning and not @sections.is_hidden()
+
+  @writer.begin_value(@writer.reader.landing() else fail :misplaced_value)
+  @phase = :awaiting_value
+}
+
+fn Filler.begin_lines(edit self) {
+  proved require @phase is :scanning and not @sections.is_hidden() and @writer.reader.takes_br()
+
+  @writer.begin_lines()
+  @phase = :awaiting_lines
 }
 
 fn Filler.open_list(edit self) fails Problem {

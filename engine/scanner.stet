@@ -5,18 +5,21 @@ part proofs/spelling
 import ./name { Name }
 import ./problem { Problem }
 
-pub type Tag =
-  | value      // {{name}}
-  | lines      // {{+name}}
-  | when       // {{?name}}
-  | unless     // {{!name}}
-  | list       // {{*name}}
-  | separator  // {{,}}
-  | otherwise  // {{:}}
-  | end        // {{/}}
-  | fragment   // {{>name}}
-  | comment    // {{# anything}}
-  | brace      // {{{}}, or a lone { that turned out not to open a tag
+// A boundary is where a section, a branch, a row or a fragment begins or ends. The text on its two
+// sides wasn't written side by side, so link.stet doesn't let a link's first slashes join there.
+pub table Tag | is_boundary: Bool {
+  value       | false  // {{name}}
+  lines       | false  // {{+name}}
+  when        | true   // {{?name}}
+  unless      | true   // {{!name}}
+  list        | true   // {{*name}}
+  separator   | true   // {{,}}
+  otherwise   | true   // {{:}}
+  end         | true   // {{/}}
+  fragment    | true   // {{>name}}
+  comment     | false  // {{# anything}}
+  brace       | false  // {{{}}, or a lone { that turned out not to open a tag
+}
 
 pub type Token = nothing | tag(Tag) | invalid(Problem)
 
