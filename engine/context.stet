@@ -76,7 +76,10 @@ pub fn at_edge(context: Context, edge: Edge) -> Context { compiled.at_edge[Int(e
 
 pub fn has_landmark(context: Context) -> Bool { context >= first_marked }
 
-pub fn landmark(context: Context) -> Landmark? { compiled.landmarks[context] }
+// Most contexts have none, which is quicker to test than to look up.
+pub fn landmark(context: Context) -> Landmark? {
+  if has_landmark(context) { compiled.landmarks[context] } else { none }
+}
 
 pub proof fn only_markup_ends_text(byte: u8) {
   require byte is not '<' | '&'

@@ -54,7 +54,9 @@ pub inline fn Landing.after(self, bytes: [u8]) -> Landing {
 fn Role.after(self, bytes: [u8]) -> Role {
   if self is :path(_) or bytes.find_in(ends_path) is not none { return :other }
   if bytes.last() == '/' { return :base_at_slash }
-  has_slash = self is :base_at_slash | :base_past_slash or bytes.has('/')
+
+  // Many bases begin with a slash, which saves a search.
+  has_slash = self is :base_at_slash | :base_past_slash or bytes.first() == '/' or bytes.has('/')
   if has_slash { :base_past_slash } else { :base_before_slash }
 }
 

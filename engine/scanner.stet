@@ -2,6 +2,7 @@
 
 part proofs/spelling
 
+import arrays
 import ./name { Name }
 import ./problem { Problem }
 
@@ -71,6 +72,9 @@ table class_of(byte: u8) -> Class {
   else                                       => :other
 }
 
+// One lookup is much faster than testing a byte against the rows above.
+const classes: [Class; 256] = arrays.filled_by(byte => class_of(u8(byte)))
+
 table transition(state: State, class: Class) -> (State, Action) {
   :text                           | :open            => (:one_brace, :skip)
   :one_brace                      | :open            => (:opened, :skip)
@@ -127,7 +131,7 @@ pub fn Scanner.scan(edit self, input: [u8]) -> (Size, Token) {
 
 // Returns 1 if the byte was consumed and 0 if it wasn't, and what it completed.
 inline fn Scanner.step(edit self, byte: u8) -> (Size, Token) {
-  (state, action) = transition(@state, class_of(byte))
+  (state, action) = transition(@state, classes[byte])
   @state = state
   match action {
     :skip => {}
