@@ -12,13 +12,12 @@ part plain, laws, proofs/runs
 import ./engine/breaks { Breaks }
 import ./engine/escapes
 import ./engine/fragments { Fragments, Inclusion }
-import ./engine/landing as landings
 import ./engine/name
 import ./engine/problem
 import ./engine/reader { Reader }
 import ./engine/scanner { Scanner, Spelling, Tag, Token }
 import ./engine/sections { Progress, Sections }
-import ./engine/writer { Writer }
+import ./engine/writer { Landed, Writer }
 
 pub const max_name_size = name.max_size
 pub const max_section_depth = sections.max_depth
@@ -403,6 +402,10 @@ fn Filler.advance(edit self, size: Size) {
 
 fn Filler.apply(edit self, token: Token) {
   proved require @phase is :scanning
+
+  // `feed` needs these to show that it ends.
+  claim @scanner.is_between_tags() == (old @scanner).is_between_tags()
+  claim if token is :invalid(_) { @phase is :refused(_) }
 
   match token {
     :nothing => {}

@@ -50,14 +50,7 @@ internal proof fn a_value_may_be_cut(filler: Filler, first: [u8], second: [u8], 
     }
 
   if filler.phase is :awaiting_value {
-    landing = filler.writer.landing
-    landings.a_landing_may_be_cut(landing, first, second)
-    writer.escape_may_be_cut(
-      filler.writer.reader,
-      landing.place_for((first + second).first()),
-      first,
-      second,
-    )
+    writer.value_may_be_cut(filler.writer.reader, filler.writer.landing, first, second)
   } else {
     writer.lines_may_be_cut(filler.writer.reader, filler.writer.breaks, first, second)
   }

@@ -75,8 +75,7 @@ spec fn Filler.plain_feed_value(self, input: [u8], is_last: Bool) -> Run {
   require @needs_value()
 
   if @phase is :awaiting_lines { return @plain_feed_lines(input, is_last) }
-  escaped = @writer.owed(@writer.landing.place_for(input.first()), input)
-  landing = @writer.landing.plain_after(input[..escaped.size])
+  Landed { escaped, landing } = @writer.owed_value(input)
   done = Writer().with_reader(escaped.reader).with_landing(landing).with_breaks(@writer.breaks)
   run = if escaped.reader.met_unsafe_link() {
     Filler { ..self, writer: done, phase: :scanning }.stopped_at_link(input[escaped.size..])
@@ -97,7 +96,7 @@ spec fn Filler.plain_feed_lines(self, input: [u8], is_last: Bool) -> Run {
 
 // All of a value's piece has been written.
 spec fn Filler.after_piece(self, is_last: Bool) -> Run {
-  require not @writer.has_pending()
+  require @needs_value() and not @writer.has_pending()
 
   if not is_last { return @paused(:needs_input, []) }
   ended = @writer.with_reader(@writer.reader.at_edge(@writer.landing.end()))

@@ -192,7 +192,7 @@ pub spec fn plain_escape(reader: Reader, place: Place, input: [u8]) -> Escaped {
   plain_escape(next, place, input[1..]).preceded_by(1, bytes)
 }
 
-pub proof fn escape_may_be_cut(reader: Reader, place: Place, first: [u8], second: [u8]) {
+proof fn escape_may_be_cut(reader: Reader, place: Place, first: [u8], second: [u8]) {
   spec begun = plain_escape(reader, place, first)
   claim plain_escape(reader, place, first + second)
     == plain_escape(begun.reader, place, second).preceded_by(begun.size, begun.output)
@@ -204,6 +204,35 @@ pub proof fn escape_may_be_cut(reader: Reader, place: Place, first: [u8], second
   }
 }
 
+// What a piece of a value does, once its first byte has settled where it lands.
+pub spec data Landed { escaped: Escaped, landing: Landing }
+
+spec fn Landed.preceded_by(self, size: Int, output: [u8]) -> Landed {
+  Landed { ..self, escaped: @escaped.preceded_by(size, output) }
+}
+
+pub spec fn plain_value(reader: Reader, landing: Landing, input: [u8]) -> Landed {
+  escaped = plain_escape(reader, landing.place_for(input.first()), input)
+  Landed { escaped, landing: landing.plain_after(input[..escaped.size]) }
+}
+
+pub proof fn value_may_be_cut(reader: Reader, landing: Landing, first: [u8], second: [u8]) {
+  spec begun = plain_value(reader, landing, first)
+  spec rest = plain_value(begun.escaped.reader, begun.landing, second)
+  claim plain_value(reader, landing, first + second)
+    == rest.preceded_by(begun.escaped.size, begun.escaped.output)
+
+  escape_may_be_cut(reader, landing.place_for((first + second).first()), first, second)
+  landings.a_landing_may_be_cut(landing, first[..begun.escaped.size], second[..rest.escaped.size])
+  prove (first + second)[..begun.escaped.size + rest.escaped.size]
+    == first[..begun.escaped.size] + second[..rest.escaped.size]
+}
+
+// All that has yet to be done, if `input` is the rest of the value.
+pub spec fn Writer.owed_value(self, input: [u8]) -> Landed {
+  plain_value(@reader, @landing, input).preceded_by(0, @pending.bytes())
+}
+
 // The value may go on, and any of an escape that's left over is for the place where it has landed.
 pub spec fn Writer.is_in_value(self) -> Bool {
   @pending.stays_in(@landing.place)
@@ -211,22 +240,37 @@ pub spec fn Writer.is_in_value(self) -> Bool {
     and not (@landing.role is :path(_) and @has_pending())
 }
 
-// All that has yet to be written, if `input` is the rest of the value.
-pub spec fn Writer.owed(self, place: Place, input: [u8]) -> Escaped {
-  plain_escape(@reader, place, input).preceded_by(0, @pending.bytes())
-}
-
 // Escapes as much of a value as fits, and returns how many bytes it consumed and wrote.
 pub fn Writer.write_value(edit self, input: [u8], edit output: [u8]) -> (Size, Size) {
   proved require @is_in_value()
 
+  spec whole = (old self).owed_value(input)
+  spec place = (old @landing).place_for(input.first())
+
+  claim result.0 <= input.size and result.1 <= output.size
+  claim whole == @owed_value(input[result.0..]).preceded_by(result.0, output[..result.1])
+  claim if @met_unsafe_link() {
+    not @has_pending()
+  } else {
+    @is_in_value() and (result.1 == output.size or (result.0 == input.size and not @has_pending()))
+  }
+
+  claim every at in 0..result.1 { not breaks_out(place, output[at]) }
+
   (consumed, written) = @escape(@landing.place_for(input.first()), input, edit output)
+  spec later = input[consumed..][..@owed(place, input[consumed..]).size]
   proof landings.a_piece_may_be_searched(@landing, input[..consumed])
-  proof landings.a_landing_may_be_cut(@landing, input[..consumed], input[consumed..])
+  proof landings.a_landing_may_be_cut(@landing, input[..consumed], later)
+  prove input[..whole.escaped.size] == input[..consumed] + later
   @landing = @landing.after(input[..consumed])
   (consumed, written)
 }
 
+spec fn Writer.owed(self, place: Place, input: [u8]) -> Escaped {
+  plain_escape(@reader, place, input).preceded_by(0, @pending.bytes())
+}
+
+// Does as `write_value` does, once the place is known.
 fn Writer.escape(edit self, place: Place, input: [u8], edit output: [u8]) -> (Size, Size) {
   proved require @pending.stays_in(place) and not @met_unsafe_link()
 
@@ -377,6 +421,11 @@ pub simd fn Writer.write_lines(edit self, input: [u8], edit output: [u8]) -> (Si
 
 // Returns the escape for a byte that may decide something, once the reader has followed it.
 inline fn Writer.follow_escape(edit self, place: Place, byte: u8) -> Escape {
+  proved require @reader.is_undecided()
+
+  claim result.bytes() == escaped_at(old @reader, place, byte) and result.stays_in(place)
+  claim @reader == (old @reader).after_all(result.bytes())
+
   escape = if @reader.is_in_reference() {
     escapes.ending_reference(place, byte)
   } else {
