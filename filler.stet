@@ -7,7 +7,7 @@ pub module
 
 must only panic explicitly
 
-part plain, laws, proofs/runs
+part plain, laws, proofs/runs, proofs/tags
 
 import ./engine/breaks { Breaks }
 import ./engine/escapes

@@ -4,7 +4,7 @@
 // Output can't be taken back, but a scheme means nothing until its colon. So its letters are
 // written as they come, and the colon is where it's judged.
 
-part proofs/schemes, proofs/hosts
+part proofs/urls, proofs/agreement, proofs/schemes, proofs/hosts
 
 import ./words
 

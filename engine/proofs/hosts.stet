@@ -1,9 +1,7 @@
-// Proves what the rules for a link let a value, a section or a fragment do to its host.
-// - Links with a character reference are only tested.
+// Proves what the rules for a link let a value, a section or a fragment do to its host, up to its
+// first `&`.
 
 part of link
-
-spec fn Url.has_host(self) -> Bool { self is :in_host(_) | :with_host(_) | :may_have_host }
 
 // A path begins with just one slash. With two, the template itself is naming a host.
 spec fn begins_path(text: [u8]) -> Bool {
@@ -12,9 +10,17 @@ spec fn begins_path(text: [u8]) -> Bool {
     and (text.size == 1 or text[1] is not '/' | '\\' | '\t' | '\n' | '\r')
 }
 
-spec fn is_in_value(pieces: [Piece]) -> Bool {
-  last = pieces.last() else return false
-  last.edge is :value_start or (last.edge is :boundary and is_in_value(pieces[..pieces.size - 1]))
+// If a value, a section, a row or a fragment begins or ends in a path on the page's own site, the
+// link is forbidden just if it then names a host.
+pub proof fn an_edge_keeps_a_path_on_its_site(before: [Piece], rest: [u8]) {
+  require not has_ampersand(before) and not rest.has('&')
+  require url_after(before) is :at_root | :relative
+
+  claim (link_after(before).after_all(rest) is :forbidden)
+    == (url_after(before).after_all(rest) is not :at_root | :relative)
+
+  agree_after_pieces(before)
+  only_a_host_is_forbidden(rest)
 }
 
 // If the template follows a value, a section, a row or a fragment with a path, and the link has no
@@ -48,8 +54,24 @@ pub proof fn a_path_after_an_empty_base_has_no_host(pieces: [Piece]) {
   hosts_stay_shut_out_of(pieces, 4)
 }
 
-spec fn is_whole(host: [u8]) -> Bool {
-  host.size > 0 and host[host.size - 1] is not '.' | '-' | ':'
+// A value that begins a link may name a host. If a placeholder comes before the end of any scheme,
+// and the link gets none, or http or https, it's forbidden just if a path after an empty base names
+// a host.
+pub proof fn only_a_path_after_an_empty_base_is_kept_from_a_host(before: [Piece], rest: [u8]) {
+  require has_placeholder(before) and not has_ampersand(before) and not rest.has('&')
+  require url_after(before) is :unfinished(_)
+
+  spec link = link_after(before)
+  spec url = url_after(before).after_all(rest)
+  spec is_path = link is :before_path and rest.first() == '/'
+
+  claim if is_path or url is not :with_scheme(_) {
+    (link.after_all(rest) is :forbidden) == (is_path and url is not :at_root | :relative)
+  }
+
+  agree_after_pieces(before)
+  agree_after_all(link.without_base(), url_after(before), true, rest)
+  if rest.size > 0 { only_a_host_is_forbidden(rest[1..]) }
 }
 
 // If a value is asked for after a whole host, it leaves that host as it was, or is forbidden. It's
@@ -79,51 +101,6 @@ proof fn nothing_changes_past_a_host(host: List<u8>, rest: [u8]) {
   claim Url.with_host(host).after_all(rest) == :with_host(host)
 
   if rest.size > 0 { nothing_changes_past_a_host(host, rest[1..]) }
-}
-
-// The rules and the standard are at the same point, unless the link is already forbidden.
-spec fn in_step(link: Link, url: Url) -> Bool {
-  link is :forbidden or match url {
-    :unfinished(_) =>
-      agree(link.without_base(), url, false) or agree(link.without_base(), url, true)
-    :at_root => link is :in_slashes(:one, _)
-    :after_http => link is :in_slashes(:zero, _)
-    :after_http_slash => link is :in_slashes(:one | :needs_second, _)
-    :before_host =>
-      link is :in_slashes(:two, _) or link is :in_host(:in_value(true) | :after_value(true))
-    :in_host(host) => link is :in_host(:in_value(false) | :after_value(false))
-      or if is_whole(host) {
-        link is :in_host(:whole | :needs_path)
-      } else {
-        link is :in_host(:unfinished)
-      }
-    :with_scheme(_) => link.is_settled() or link is :script
-    :with_host(_) | :may_have_host | :without_host | :relative => link.is_settled()
-  }
-}
-
-proof fn in_step_after_all(link: Link, url: Url, bytes: [u8]) {
-  require in_step(link, url) and not bytes.has('&')
-
-  claim in_step(link.after_all(bytes), url.after_all(bytes))
-  claim if link.after_all(bytes) is :in_host(:in_value(_)) { link is :in_host(:in_value(_)) }
-
-  if bytes.size > 0 {
-    in_step_after_all(link.after(bytes[0]), url.after(bytes[0]), bytes[1..])
-  }
-}
-
-proof fn always_in_step(pieces: [Piece]) {
-  require not has_ampersand(pieces)
-
-  claim in_step(link_after(pieces), url_after(pieces))
-  claim if link_after(pieces) is :in_host(:in_value(_)) { is_in_value(pieces) }
-
-  if pieces.last() is some(last) {
-    earlier = pieces[..pieces.size - 1]
-    always_in_step(earlier)
-    in_step_after_all(link_after(earlier), url_after(earlier), last.bytes)
-  }
 }
 
 // From here, whatever would give the link a host is forbidden.
