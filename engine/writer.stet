@@ -224,8 +224,6 @@ pub proof fn value_may_be_cut(reader: Reader, landing: Landing, first: [u8], sec
 
   escape_may_be_cut(reader, landing.place_for((first + second).first()), first, second)
   landings.a_landing_may_be_cut(landing, first[..begun.escaped.size], second[..rest.escaped.size])
-  prove (first + second)[..begun.escaped.size + rest.escaped.size]
-    == first[..begun.escaped.size] + second[..rest.escaped.size]
 }
 
 // All that has yet to be done, if `input` is the rest of the value.
@@ -261,7 +259,6 @@ pub fn Writer.write_value(edit self, input: [u8], edit output: [u8]) -> (Size, S
   spec later = input[consumed..][..@owed(place, input[consumed..]).size]
   proof landings.a_piece_may_be_searched(@landing, input[..consumed])
   proof landings.a_landing_may_be_cut(@landing, input[..consumed], later)
-  prove input[..whole.escaped.size] == input[..consumed] + later
   @landing = @landing.after(input[..consumed])
   (consumed, written)
 }

@@ -45,11 +45,6 @@ pub proof fn a_path_after_an_empty_base_has_no_host(pieces: [Piece]) {
 
   claim link_after(pieces) is :forbidden or not url_after(pieces).has_host()
 
-  prove link_after(pieces[..3]) is :before_path and url_after(pieces[..3]) == :unfinished([]) by {
-    unfold link_after(pieces[..3]) 4
-    unfold url_after(pieces[..3]) 4
-  }
-
   hosts_stay_shut_out(:in_slashes(:one, :value), :at_root, pieces[3].bytes[1..])
   hosts_stay_shut_out_of(pieces, 4)
 }
