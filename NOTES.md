@@ -15,7 +15,7 @@
 - A false branch, such as a separator after my no, still has to be well formed, and its sections count toward the limit.
 - A tag or a section has to end in the template or fragment where it began, so a `{` that ends a fragment is text. HTML needn't: a fragment may open a tag that its includer closes.
 - A list's empty branch is first read after my no. So a fault in it, or a missing `{{/}}` after it, is refused once all the rows are written.
-- A name that's used twice is asked for twice.
+- A name is asked for each time that it's used, and afresh in each row.
 - Fragments are the same if their names match byte for byte. The outermost template has no name, so if it includes itself, the refusal comes inside that copy.
 - A template's comment ends at its first `}}`.
 - Bytes aren't checked for being UTF-8, and a piece may end inside a character. A value's control bytes are written in text and attributes.
@@ -29,7 +29,7 @@
 ### Links
 - A scheme that the template writes in full, such as `courier:`, is trusted. If a placeholder comes before its end, it has to be a safe one, even where the template writes the colon.
 - A character reference that could hide a scheme's colon is refused after a placeholder, and so is a placeholder after it, as in `href="caf&eacute;/{{dish}}"`. With `./` before it, that link is fine.
-- A link begins with two placeholders if only blanks are written before the first, and nothing between them. A section or a fragment may stand between, but a line break may not.
+- Blanks may come before a base. A section or a fragment may stand between it and its path, but nothing may be written there, not even a line break.
 - The rules for a host read a link's start as a browser does. They ignore leading blanks, tabs and line breaks, take `\` for `/`, and skip a third slash.
 - A character reference in a host counts as letters of its name, whatever it stands for. A placeholder is refused as `misplaced_value` straight after an `&` there, or if the host so far is only references.
 - A value that begins a link may name a host by itself. If it stops short of one, as `/`, `//` and `https://` do, a slash after it is refused as `unsafe_link`, and so is a character reference that could hide one.
