@@ -88,7 +88,7 @@ pub type Filler {
   // Only the value that's being written has any of an escape left over.
   claim match @phase {
     :awaiting_value => @writer.is_in_value()
-    :awaiting_lines => @writer.reader.is_in_text()
+    :awaiting_lines => @writer.reader.is_in_text() and @writer.landing.role is :other
     :refused(_) => true
     else => not @writer.has_pending()
   }
