@@ -2,7 +2,6 @@
 
 part proofs/spelling
 
-import arrays
 import ./name { Name }
 import ./problem { Problem }
 
@@ -73,7 +72,13 @@ table class_of(byte: u8) -> Class {
 }
 
 // One lookup is much faster than testing a byte against the rows above.
-const classes: [Class; 256] = arrays.filled_by(byte => class_of(u8(byte)))
+const classes: [Class; 256] = make_classes()
+
+fn make_classes() -> [Class; 256] {
+  var made = [Class.other; 256]
+  for byte in 0..256 { made[byte] = class_of(u8(byte)) }
+  made
+}
 
 table transition(state: State, class: Class) -> (State, Action) {
   :text                           | :open            => (:one_brace, :skip)
